@@ -1,0 +1,116 @@
+// Cuts a letter into sentences.
+//
+// When in doubt this doesn't cut. Two sentences that stay joined match fewer letters, and so get
+// read, whereas a fragment such as "support the plan" could pick up a label that's wrong for it.
+import unicode
+import ./wording { fold, wording_of }
+
+// What separates a sentence from the one before it.
+pub type Gap = space | line | paragraph
+pub data Cut { text: Text, gap: Gap }
+
+const abbreviations = [
+  "mr", "mrs", "ms", "dr", "cllr", "prof", "st", "rd", "ave", "approx", "vs", "e.g", "i.e", "a.m",
+  "p.m", "p.s",
+]
+
+const greetings = ["Dear", "Hello", "Hi"]
+const headings = ["Re:", "Subject:", "Date:", "Sent:", "To:", "Cc:"]
+
+const sign_offs = [
+  "yours", "yours sincerely", "yours faithfully", "yours truly", "sincerely", "regards",
+  "kind regards", "best regards", "best wishes", "thanks", "many thanks", "thank you",
+]
+
+const most_greeting_words = 8
+
+pub fn cut(letter: Str) -> List<Cut> {
+  var cutter = Cutter {}
+  for line in letter.lines() { cutter.add_line(unicode.words(line)) }
+  cutter.end_sentence()
+  cutter.done
+}
+
+// Returns the name on a letter's last line, if that follows a sign-off such as "Yours sincerely".
+pub fn signed_name(letter: Str) -> Text? {
+  lines = letter.lines().map(line => unicode.words(line)).filter(words => not words.is_empty())
+  [.., sign_off, name] = lines else return none
+  if not is_sign_off(sign_off) or name.size is not 2..=4 { return none }
+  if name.all(is_capitalized) { name.join(" ") } else { none }
+}
+
+type Cutter {
+  done: List<Cut> = [],
+  sentence: Text = "",
+  gap: Gap = :paragraph,
+  is_in_list: Bool = false,
+}
+
+// Mail programs wrap lines anywhere, so a line break alone doesn't end a sentence.
+fn Cutter.add_line(edit self, words: [Str]) {
+  if words.is_empty() {
+    @end_sentence()
+    @gap = :paragraph
+    @is_in_list = false
+    return
+  }
+
+  may_start_item = @is_in_list or @sentence.is_empty() or @sentence.ends_with(":")
+  is_item = may_start_item and words.size > 1 and is_list_marker(words[0])
+  stands_alone = is_greeting(words) or is_sign_off(words) or is_heading(words)
+  if is_item or stands_alone { @end_sentence() }
+  if is_item { @is_in_list = true }
+  if @sentence.is_empty() and @gap == :space { @gap = :line }
+
+  for word in words { @add_word(word) }
+  if stands_alone { @end_sentence() }
+}
+
+fn Cutter.add_word(edit self, word: Str) {
+  is_first = @sentence.is_empty()
+  if not is_first { @sentence.push(' ') }
+  @sentence.add(word)
+  if ends_sentence(word) and not (is_first and is_list_marker(word)) { @end_sentence() }
+}
+
+fn Cutter.end_sentence(edit self) {
+  if @sentence.is_empty() { return }
+  @done.push(Cut { text: replace(edit @sentence, ""), gap: @gap })
+  @gap = :space
+}
+
+fn ends_sentence(word: Str) -> Bool {
+  bare = unicode.trim_where(word, char => char is '"' | '\'' | ')' | '”' | '’')
+  if bare.ends_with("!") or bare.ends_with("?") { return true }
+
+  // What follows an ellipsis often reverses what came before it.
+  if not bare.ends_with(".") or bare.ends_with("..") { return false }
+  is_initial = bare.size == 2 and is_capitalized(bare)
+  not is_initial and not abbreviations.has(fold(bare.trim_prefix("(")))
+}
+
+fn is_list_marker(word: Str) -> Bool {
+  if word is "-" | "*" | "•" | "–" { return true }
+  number = word.strip_suffix(".") else word.strip_suffix(")") else return false
+  number.size <= 2 and number.parse_digits(10) is not none
+}
+
+fn is_greeting(words: [Str]) -> Bool {
+  if words.size > most_greeting_words { return false }
+  line = words.join(" ")
+  opening = line.trim_suffix(",").trim_suffix(":")
+  if opening.equals_no_case_ascii("To whom it may concern") { return true }
+  not opening.has(',')
+    and greetings.any(word => word.equals_no_case_ascii(opening.cut(' ').0))
+    and (is_capitalized(opening) or opening != line)
+}
+
+fn is_sign_off(words: [Str]) -> Bool {
+  if words.size > 2 { return false }
+  line = words.join(" ")
+  (is_capitalized(line) or line.ends_with(",")) and sign_offs.has(wording_of(line.trim_suffix(",")))
+}
+
+fn is_heading(words: [Str]) -> Bool { headings.any(word => word.equals_no_case_ascii(words[0])) }
+
+fn is_capitalized(word: Str) -> Bool { word.char_list().first() is some(c) and unicode.is_upper(c) }
