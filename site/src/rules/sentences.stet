@@ -41,7 +41,7 @@ pub fn signed_name(letter: Str) -> Text? {
 
 type Cutter {
   done: List<Cut> = [],
-  sentence: Text = "",
+  sentence: List<Text> = [],
   gap: Gap = :paragraph,
   is_in_list: Bool = false,
 }
@@ -55,7 +55,7 @@ fn Cutter.add_line(edit self, words: [Str]) {
     return
   }
 
-  may_start_item = @is_in_list or @sentence.is_empty() or @sentence.ends_with(":")
+  may_start_item = @is_in_list or (@sentence.last()?.ends_with(":") else true)
   is_item = may_start_item and words.size > 1 and is_list_marker(words[0])
   stands_alone = is_greeting(words) or is_sign_off(words) or is_heading(words)
   if is_item or stands_alone { @end_sentence() }
@@ -68,14 +68,14 @@ fn Cutter.add_line(edit self, words: [Str]) {
 
 fn Cutter.add_word(edit self, word: Str) {
   is_first = @sentence.is_empty()
-  if not is_first { @sentence.push(' ') }
-  @sentence.add(word)
+  @sentence.push(word)
   if ends_sentence(word) and not (is_first and is_list_marker(word)) { @end_sentence() }
 }
 
 fn Cutter.end_sentence(edit self) {
   if @sentence.is_empty() { return }
-  @done.push(Cut { text: replace(edit @sentence, ""), gap: @gap })
+  @done.push(Cut { text: @sentence.join(" "), gap: @gap })
+  @sentence.clear()
   @gap = :space
 }
 

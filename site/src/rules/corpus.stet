@@ -1,0 +1,121 @@
+// The letters cut into sentences, with an index of who wrote each one.
+import ./inbox { Inbox, Letter, Respondent, respondent_of }
+import ./sentences { Cut, Gap, cut }
+import ./wording { wording_of }
+
+// What a label is attached to. Sentences with the same words are one passage.
+pub data Passage { wording: Text }
+
+pub type Sentence { pub readonly text: Text, pub readonly gap: Gap, pub readonly passage: Passage }
+  claim @passage.wording == wording_of(@text)
+
+// A letter that's ready to be reviewed.
+pub data Response {
+  key id: Int,
+  name: Text,
+  respondent: Respondent,
+  sentences: List<Sentence>,
+  signature: Text?,
+}
+
+pub type Corpus { pub readonly responses: List<Response>, writers: Map<Passage, Set<Respondent>> }
+  // The index lists just the respondents who wrote each passage.
+  claim every passage: Passage {
+    every who: Respondent {
+      is_listed(@writers, passage, who) == wrote(@responses, passage, who)
+    }
+  }
+
+pub spec fn wrote(responses: [Response], passage: Passage, who: Respondent) -> Bool {
+  any response in responses {
+    response.respondent == who
+      and any sentence in response.sentences { sentence.passage == passage }
+  }
+}
+
+spec fn is_listed(
+  writers: Map<Passage, Set<Respondent>>,
+  passage: Passage,
+  who: Respondent,
+) -> Bool {
+  writers.get(passage) is some(listed) and listed.has(who)
+}
+
+pub fn Corpus.new(received: Inbox) -> Corpus {
+  responses = received.letters.map(prepare)
+  Corpus { writers: index_writers(responses), responses }
+}
+
+fn index_writers(responses: [Response]) -> Map<Passage, Set<Respondent>> {
+  claim every passage: Passage {
+    every who: Respondent {
+      is_listed(result, passage, who) == wrote(responses, passage, who)
+    }
+  }
+
+  var writers = Map<Passage, Set<Respondent>>()
+  for done, response in responses {
+    invariant every passage: Passage {
+      every who: Respondent {
+        is_listed(writers, passage, who) == wrote(responses[..done], passage, who)
+      }
+    }
+
+    for at, sentence in response.sentences {
+      invariant every passage: Passage {
+        every who: Respondent {
+          is_listed(writers, passage, who)
+            == (wrote(responses[..done], passage, who)
+              or (who == response.respondent
+                and any earlier in response.sentences[..at] { earlier.passage == passage }))
+        }
+      }
+
+      writers.get_or_insert(sentence.passage, Set()).add(response.respondent)
+    }
+  }
+
+  writers
+}
+
+fn prepare(id: Int, letter: Letter) -> Response {
+  var cuts = cut(letter.text)
+  is_signed = cuts.size > 1 and is_name_of(letter.sender, cuts[cuts.size - 1].text)
+  signature = if is_signed { cuts.pop()?.text } else { none }
+  respondent = respondent_of(letter.sender, id)
+  name = if respondent is :unnamed(_) { "Unnamed (letter {id})" } else { letter.sender }
+  Response { id, name, respondent, sentences: cuts.map(sentence_of), signature }
+}
+
+fn sentence_of(piece: Cut) -> Sentence {
+  Sentence {
+    text: piece.text,
+    gap: piece.gap,
+    passage: Passage { wording: wording_of(piece.text) },
+  }
+}
+
+// A sender may have an address after the name, as in "Ada Obi, 4 Elm Row".
+fn is_name_of(sender: Str, text: Str) -> Bool {
+  name = wording_of(sender.cut(',').0.cut('<').0)
+  not name.is_empty() and name == wording_of(text)
+}
+
+pub fn Corpus.writers_of(self, passage: Passage) -> Set<Respondent> {
+  claim every who: Respondent { result.has(who) == wrote(@responses, passage, who) }
+
+  @writers.get(passage) else Set()
+}
+
+pub fn Corpus.writer_count(self, passage: Passage) -> Int { @writers.get(passage)?.size else 0 }
+
+// A passage that isn't shared is its writer's own, however often they repeat it.
+pub fn Corpus.is_shared(self, passage: Passage) -> Bool {
+  claim result == any one: Respondent {
+    any other: Respondent {
+      one != other and wrote(@responses, passage, one) and wrote(@responses, passage, other)
+    }
+  }
+
+  @writer_count(passage) >= 2
+}
