@@ -1,5 +1,6 @@
 import ./corpus { Corpus, Passage }
 import ./inbox { Inbox, Letter }
+import ./review { Label, Review }
 import ./wording { wording_of }
 
 // Each letter is written as "Sender: text".
@@ -16,3 +17,16 @@ pub fn inbox_of(letters: [Str]) -> Inbox {
 pub fn corpus_of(letters: [Str]) -> Corpus { Corpus(inbox_of(letters)) }
 
 pub fn passage_of(sentence: Str) -> Passage { Passage { wording: wording_of(sentence) } }
+
+pub const for_lanes = Label { issue: 1, stance: :support }
+pub const against_lanes = Label { issue: 1, stance: :object }
+pub const for_trees = Label { issue: 2, stance: :support }
+
+// Returns a review of the issues Lanes and Trees, with these sentences labelled.
+pub fn review_of(labelled: [(Str, Label)]) -> Review {
+  var decided = Review()
+  decided.add_issue("Lanes")
+  decided.add_issue("Trees")
+  for (sentence, label) in labelled { decided.add_label(passage_of(sentence), label) }
+  decided
+}

@@ -1,0 +1,126 @@
+// The officer's work: her list of issues, and what she has decided about each passage.
+//
+// A decision is kept once, under its passage, and is never copied into a letter. That's how it
+// reaches every copy, including those that arrive later, and nothing else.
+import json { Json }
+import unicode
+import ./corpus { Passage, Sentence }
+import ./wording { only_the_same_words_match, wording_of, words_of }
+
+pub table Stance | verb: Str {
+  support        | "Supports"
+  object         | "Objects"
+  comment        | "Comments"
+}
+
+pub data Label { issue: Int, stance: Stance }
+
+pub type Review {
+  pub readonly issues: Map<Int, Text> = Map(),
+  next_issue: Int = 1,
+  // A passage is here once it's reviewed. If it takes no stance, it was found to raise no issue.
+  verdicts: Map<Passage, Map<Int, Stance>> = Map(),
+}
+  claim every issue, _ in @issues { issue < @next_issue }
+  // Every label is for an issue that the report lists.
+  claim every _, stances in @verdicts {
+    every issue, _ in stances { @issues.has(issue) }
+  }
+
+pub Review is Json
+
+pub fn Review.new() -> Review { Review {} }
+
+pub fn Review.is_reviewed(self, passage: Passage) -> Bool { @verdicts.has(passage) }
+
+pub fn Review.has_label(self, passage: Passage, label: Label) -> Bool {
+  @verdicts.get(passage) is some(stances) and stances.get(label.issue) == label.stance
+}
+
+pub fn Review.labels_of(self, passage: Passage) -> List<Label> {
+  stances = @verdicts.get(passage) else return []
+  stances.map((issue, stance) => Label { issue, stance })
+}
+
+// A passage takes one stance on each issue, so this replaces any other.
+pub fn Review.add_label(edit self, passage: Passage, label: Label) {
+  claim if @issues.has(label.issue) { @has_label(passage, label) }
+  claim changes_only(passage, old self, self)
+
+  if not @issues.has(label.issue) { return }
+  @verdicts.get_or_insert(passage, Map())[label.issue] = label.stance
+}
+
+// A passage that loses its last label has to be reviewed again.
+pub fn Review.remove_label(edit self, passage: Passage, label: Label) {
+  claim not @has_label(passage, label)
+  claim changes_only(passage, old self, self)
+
+  if not @has_label(passage, label) { return }
+  @verdicts[passage].retain((issue, _) => issue != label.issue)
+  if @verdicts[passage].is_empty() { @verdicts.swap_remove(passage) }
+}
+
+// Records that a passage has been read. It keeps any labels that it has.
+pub fn Review.mark_reviewed(edit self, passage: Passage) {
+  claim @is_reviewed(passage)
+  claim changes_only(passage, old self, self)
+
+  if not @verdicts.has(passage) { @verdicts[passage] = Map() }
+}
+
+pub fn Review.reopen(edit self, passage: Passage) {
+  claim not @is_reviewed(passage)
+  claim changes_only(passage, old self, self)
+
+  @verdicts.swap_remove(passage)
+}
+
+spec fn changes_only(passage: Passage, before: Review, after: Review) -> Bool {
+  after.issues == before.issues and every other: Passage {
+    other == passage or after.verdicts.get(other) == before.verdicts.get(other)
+  }
+}
+
+// Labelling a sentence labels every copy of it, and neither labels nor reviews a sentence whose
+// words are different.
+pub proof fn labels_follow_words(
+  before: Review,
+  labelled: Sentence,
+  other: Sentence,
+  label: Label,
+) {
+  require before.issues.has(label.issue)
+
+  // This leaves out only a sentence that's too long to fit in memory.
+  require wording_of(labelled.text) returns _ and wording_of(other.text) returns _
+
+  spec after = with_label(before, labelled.passage, label)
+  claim if words_of(other.text) == words_of(labelled.text) { after.has_label(other.passage, label) }
+  claim if words_of(other.text) != words_of(labelled.text) {
+    after.verdicts.get(other.passage) == before.verdicts.get(other.passage)
+  }
+
+  only_the_same_words_match(labelled.text, other.text)
+}
+
+fn with_label(take review: Review, passage: Passage, label: Label) -> Review {
+  review.add_label(passage, label)
+  review
+}
+
+pub fn Review.issue_named(self, name: Str) -> Int? {
+  for issue, other in @issues {
+    if unicode.name_key(other) == unicode.name_key(name) { return issue }
+  }
+
+  none
+}
+
+// Returns false if the name is blank or taken.
+pub fn Review.add_issue(edit self, name: Str) -> ignorable Bool {
+  if unicode.trim(name).is_empty() or @issue_named(name) is not none { return false }
+  @issues[@next_issue] = unicode.trim(name)
+  @next_issue += 1
+  true
+}
