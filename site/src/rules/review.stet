@@ -42,6 +42,16 @@ pub fn Review.labels_of(self, passage: Passage) -> List<Label> {
   stances.map((issue, stance) => Label { issue, stance })
 }
 
+pub fn Review.passages_with(self, label: Label) -> List<Passage> {
+  claim every passage: Passage { result.has(passage) == @has_label(passage, label) }
+
+  @verdicts.filter_map((passage, stances) => if stances.get(label.issue) == label.stance {
+    passage
+  } else {
+    none
+  })
+}
+
 // A passage takes one stance on each issue, so this replaces any other.
 pub fn Review.add_label(edit self, passage: Passage, label: Label) {
   claim if @issues.has(label.issue) { @has_label(passage, label) }
