@@ -28,3 +28,23 @@ pub fn Inbox.add(edit self, letter: Letter) {
   @letters[@next_id] = letter
   @next_id += 1
 }
+
+pub table Repeat | note: Str {
+  sender         | "Has written before: counts once"
+  unnamed_text   | "Already added: would count again"
+}
+
+// Says, for each letter that's about to be added, whether it repeats something.
+pub fn Inbox.repeats_among(self, batch: [Letter]) -> List<Repeat?> {
+  var known = Set.of(@letters.map((id, letter) => respondent_of(letter.sender, id)))
+  earlier = Set.of(@letters.values())
+  var repeats = List<Repeat?>()
+  for i, letter in batch {
+    is_new = known.add(respondent_of(letter.sender, @next_id + i))
+    repeats.push(
+      if not is_new { :sender } else if earlier.has(letter) { :unnamed_text } else { none }
+    )
+  }
+
+  repeats
+}

@@ -1,0 +1,35 @@
+// Steps and letters that the page tests share.
+import test_tabs { BrowserTab, css, open_tab }
+
+// Ada writes twice, Ben adds a sentence, Cy inserts a "not", and Di writes her own letter.
+pub const post = """
+  From: Ada
+  I support the new cycle lanes. Please plant more trees along the street.
+  From: Ben
+  I support the new cycle lanes! My son rides to school. Please plant more
+  trees along the street.
+  From: Cy
+  I do not support the new cycle lanes. Please plant more trees along the street.
+  From: Di
+  The lanes would ruin my shop. Thanks for listening.
+  From: ADA
+  I support the new cycle lanes.
+  """
+
+pub fn open_with(letters: Str) -> BrowserTab {
+  tab = open_tab("/")
+  tab.click("Paste letters")
+  tab.type("Letters to add", letters)
+  tab.click(css("dialog .primary"))
+  tab
+}
+
+pub fn add_more(tab: BrowserTab, letters: Str) {
+  tab.click("Add letters")
+  tab.type("Letters to add", letters)
+  tab.click(css("dialog .primary"))
+}
+
+pub fn open_entry(tab: BrowserTab, name: Str) { tab.click(css(".entry .name", text: name)) }
+
+pub fn statuses(tab: BrowserTab) -> List<Text> { tab.texts(css(".entry .badge")) }

@@ -1,0 +1,87 @@
+// The dialog in which letters are pasted. It shows how they'll be divided before anything is added.
+import widgets/dialog
+import widgets/toasts
+import ../cursor
+import ../desk
+import ../rules/inbox { Letter, respondent_of }
+import ../rules/intake
+
+const example =
+  "From: Ada Obi\nI support the cycle lanes.\n---\nFrom: Ben Roe\nPlease keep the parking."
+
+// This view is always drawn, so that what was pasted outlasts a stray Escape.
+pub view AddLetters(edit is_open: Bool) {
+  var pasted = ""
+  var uses_signatures = false
+
+  live found = intake.from_paste(@pasted)
+  live written = @found.filter(letter => not letter.text.is_empty())
+  live signed = @written.map(intake.named_by_signature)
+  live batch = if @uses_signatures { @signed } else { @written }
+
+  fn add() {
+    if @batch.is_empty() { return }
+    first_id = desk.received.next_id
+    desk.add_letters(@batch)
+    cursor.open_letter(first_id)
+    toasts.show("Added {@batch.size.with_noun("letter", "letters")}.")
+    (@pasted, @is_open) = ("", false)
+  }
+
+  if @is_open {
+    <dialog.Dialog class="intake" aria-label="Add letters" on.close={@is_open = false}>
+      <form on.submit={add()}>
+        <h2>"Add letters"</h2>
+        <label>
+          <span>
+            "Start each letter with "
+            <code>"From: name"</code>
+            ", or put a line of "
+            <code>"---"</code>
+            " between them."
+          </span>
+          <textarea
+            aria-label="Letters to add"
+            autofocus
+            placeholder={example}
+            value={edit @pasted}
+          ></textarea>
+        </label>
+        if @signed != @written {
+          <label>
+            <input type="checkbox" checked={edit @uses_signatures}/>
+            "Take missing names from signatures"
+          </label>
+        }
+        if @found.size > @written.size {
+          <p class="alert warning">
+            "{(@found.size - @written.size).with_noun("sender has", "senders have")} no text, and will be left out."
+          </p>
+        }
+        if not @batch.is_empty() { <Preview batch={@batch}/> }
+        <footer>
+          <button type="button" on.click={@is_open = false}>"Close"</button>
+          <button class="primary" disabled={@batch.is_empty()}>
+            "Add {@batch.size.with_noun("letter", "letters")}"
+          </button>
+        </footer>
+      </form>
+    </dialog.Dialog>
+  }
+}
+
+view Preview(batch: [Letter]) {
+  live repeats = desk.received.repeats_among(batch)
+
+  <ol class="preview" aria-label="Letters found">
+    for i, letter in batch key i row_height 32 {
+      <li>
+        <b>
+          if respondent_of(letter.sender, 0) is :unnamed(_) { "Unnamed" } else { {letter.sender} }
+        </b>
+        if @repeats[i] is some(repeat) { <span class="badge warning">{repeat.note}</span> }
+        <span class="opening">{letter.text.first_chars(120)}</span>
+      </li>
+    }
+  </ol>
+}

@@ -1,0 +1,31 @@
+import test_tabs { css, open_tab }
+import ../steps { open_with }
+
+with test_tabs
+
+test "a paste outlasts Escape, and is cleared once it's added" {
+  tab = open_tab("/")
+  tab.click("Paste letters")
+  expect tab.is_disabled("Add 0 letters")
+  tab.type("Letters to add", "From: Ada\nFrom: Ben\nNo.")
+  expect tab.is_visible("1 sender has no text, and will be left out.")
+  tab.press("escape")
+  tab.click("Paste letters")
+  tab.click("Add 1 letter")
+  expect tab.texts(css(".entry .name")) == ["Ben"]
+  tab.click("Add letters")
+  expect tab.value("Letters to add") == ""
+}
+
+test "the preview warns of repeats, and can take names from signatures" {
+  tab = open_with("From: Ada Obi\nYes.\n---\nMaybe.")
+  tab.click("Add letters")
+  tab.type("Letters to add", "No.\nRegards,\nAda Obi\n---\nMaybe.")
+  expect tab.texts(css(".preview b")) == ["Unnamed", "Unnamed"]
+  tab.click("Take missing names from signatures")
+  expect tab.texts(css(".preview b")) == ["Ada Obi", "Unnamed"]
+  expect tab.texts(css(".preview .badge"))
+    == ["Has written before: counts once", "Already added: would count again"]
+  tab.click("Add 2 letters")
+  expect tab.is_visible("Sent 2 letters, and counts once for each issue and stance.")
+}

@@ -1,0 +1,34 @@
+// The list of letters, beside the one that's open.
+import ../cursor
+import ../desk
+import ../rules/corpus { Response }
+import ./letter_list { LetterList, StatusBadge }
+import ./paper { Paper }
+
+pub view LettersTab() {
+  letter = cursor.letter else return
+
+  <div class="workbench">
+    <LetterList/>
+    <Paper key={letter.id} sentences={letter.sentences} signature={letter.signature}>
+      <Heading letter={letter}/>
+    </Paper>
+  </div>
+}
+
+view Heading(letter: Response) {
+  live shared = letter.sentences.count(sentence => desk.letters.is_shared(sentence.passage))
+  live own = letter.sentences.size - @shared
+  live sent = desk.letters.responses.count(other => other.respondent == letter.respondent)
+
+  <hgroup>
+    <h1>{letter.name}</h1>
+    <p>
+      "Letter {letter.id} · {@own.with_noun("own sentence", "own sentences")} · {@shared} shared"
+    </p>
+    if @sent > 1 {
+      <p>"Sent {@sent} letters, and counts once for each issue and stance."</p>
+    }
+  </hgroup>
+  <StatusBadge id={letter.id}/>
+}

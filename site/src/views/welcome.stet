@@ -1,0 +1,40 @@
+// The first screen, which shows until there are letters.
+
+pub view Welcome(on.paste) {
+  <div class="welcome">
+    <div class="pitch">
+      <h1>"Count the form letters fairly. " <mark>"Read what people added."</mark></h1>
+      <p>
+        "Paste in the replies to a consultation. Wording that residents share is dimmed, so each "
+        "writer's own sentences stand out. Label a shared sentence once, and it reaches every copy."
+      </p>
+      <div class="row">
+        <button class="primary" on.click={on.paste()}>"Paste letters"</button>
+      </div>
+      <small class="muted">"The letters stay in this browser. Nothing is uploaded."</small>
+    </div>
+    <div class="examples">
+      <figure>
+        <p>
+          "I support the protected cycle lanes on Mill Street. Please build the scheme in full."
+        </p>
+        <figcaption>"One label counts every copy"</figcaption>
+      </figure>
+      <figure>
+        <p>
+          "I support the protected cycle lanes on Mill Street. "
+          <mark>"My son was knocked off his bike outside the library."</mark>
+        </p>
+        <figcaption>"An addition waits to be read"</figcaption>
+      </figure>
+      <figure>
+        <p>
+          <mark>
+            "I " <strong>"do not"</strong> " support the protected cycle lanes on Mill Street."
+          </mark>
+        </p>
+        <figcaption>"A changed word stops the label"</figcaption>
+      </figure>
+    </div>
+  </div>
+}
