@@ -16,6 +16,10 @@
   --comment: light-dark(#6b58a6, #b7a6ee);
 }
 
+.stance-support { --stance: var(--support); }
+.stance-object { --stance: var(--object); }
+.stance-comment { --stance: var(--comment); }
+
 .app { display: flex; flex-direction: column; min-height: 100dvh; background: var(--desk); }
 .app > main { flex: 1; min-height: 0; }
 

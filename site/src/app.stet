@@ -2,6 +2,7 @@ import icons { Icon }
 import site
 import widgets/toasts
 import ./desk
+import ./keys
 import ./views/add_letters { AddLetters }
 import ./views/letters_tab { LettersTab }
 import ./views/welcome { Welcome }
@@ -12,7 +13,7 @@ view Page() {
   var is_adding = false
   live has_letters = not desk.letters.responses.is_empty()
 
-  <div class="app">
+  <div class="app" on.keydown={keys.press(event)}>
     <header class="top-bar">
       <span class="logo"><Icon name={icons.highlighter}/>"Letters Sorted"</span>
       <div class="tools">

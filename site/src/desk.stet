@@ -1,9 +1,9 @@
 // The consultation, which is saved in the browser. Every change to it goes through this file.
 import storage
-import ./rules/corpus { Corpus }
+import ./rules/corpus { Corpus, Passage }
 import ./rules/inbox { Inbox, Letter }
 import ./rules/progress { status_of }
-import ./rules/review { Review }
+import ./rules/review { Label, Review }
 
 // These are saved apart, so that a label doesn't have every letter written out and cut up again.
 live inbox_slot = storage.slot("letters", Inbox(), area: :unsent)
@@ -16,4 +16,26 @@ pub live statuses = Map.of(@letters.responses, it => (it.id, status_of(it, @lett
 
 pub fn add_letters(added: [Letter]) {
   @inbox_slot.change(it => for letter in added { it.add(letter) })
+}
+
+pub fn is_read(id: Int) -> Bool { @statuses.get(id) == :read }
+
+pub fn add_issue(name: Str) -> Bool { @review_slot.change(it => it.add_issue(name)) }
+
+pub fn toggle_label(passage: Passage, label: Label) {
+  @review_slot.change(it => {
+    if it.has_label(passage, label) {
+      it.remove_label(passage, label)
+    } else {
+      it.add_label(passage, label)
+    }
+  })
+}
+
+// This does nothing to a passage that has labels, so a stray key can't erase them.
+pub fn toggle_no_issue(passage: Passage) {
+  @review_slot.change(it => {
+    if not it.labels_of(passage).is_empty() { return }
+    if it.is_reviewed(passage) { it.reopen(passage) } else { it.mark_reviewed(passage) }
+  })
 }

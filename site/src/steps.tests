@@ -33,3 +33,22 @@ pub fn add_more(tab: BrowserTab, letters: Str) {
 pub fn open_entry(tab: BrowserTab, name: Str) { tab.click(css(".entry .name", text: name)) }
 
 pub fn statuses(tab: BrowserTab) -> List<Text> { tab.texts(css(".entry .badge")) }
+
+pub fn add_issue(tab: BrowserTab, name: Str) {
+  tab.type("New issue", name)
+  tab.click("Add issue")
+}
+
+// Opens the page with `post`, and the issues Lanes and Trees.
+pub fn open_post() -> BrowserTab {
+  tab = open_with(post)
+  add_issue(tab, "Lanes")
+  add_issue(tab, "Trees")
+  tab
+}
+
+pub fn select(tab: BrowserTab, sentence: Str) { tab.click(css(".sentence", text: sentence)) }
+
+pub fn selected(tab: BrowserTab) -> Text { tab.texts(css(".sentence[aria-current]")).join("|") }
+
+pub fn tags(tab: BrowserTab) -> List<Text> { tab.texts(css("article .tag")) }

@@ -2,6 +2,7 @@
 import ../cursor
 import ../desk
 import ../rules/corpus { Response }
+import ./inspector { Inspector }
 import ./letter_list { LetterList, StatusBadge }
 import ./paper { Paper }
 
@@ -10,9 +11,10 @@ pub view LettersTab() {
 
   <div class="workbench">
     <LetterList/>
-    <Paper key={letter.id} sentences={letter.sentences} signature={letter.signature}>
+    <Paper key={letter.id} signature={letter.signature}>
       <Heading letter={letter}/>
     </Paper>
+    <Inspector/>
   </div>
 }
 

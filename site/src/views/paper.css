@@ -30,5 +30,14 @@ header :global(h1) { font: 600 1.6rem / 1.2 var(--font-letter); }
 .shared { color: var(--dimmed); }
 .shared.waiting { text-decoration: underline dotted 1px; text-underline-offset: 0.25em; }
 
+.sentence { cursor: pointer; scroll-margin-block: 4rem; }
+.sentence:hover { outline: 1px solid var(--input); }
+.sentence[aria-current] { outline: 2px solid var(--primary-text); outline-offset: 1px; }
+
+@media (width < 62rem) {
+  .blotter { overflow: visible; }
+  .sentence { scroll-margin-bottom: 46dvh; }
+}
+
 .legend { display: flex; flex-wrap: wrap; justify-content: center; gap: 0.4rem 1.25rem; margin-top: 1.25rem; padding: 0; font-size: 0.8rem; list-style: none; }
 .legend li { margin: 0; }

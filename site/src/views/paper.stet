@@ -1,13 +1,15 @@
 // A sheet of sentences, on which shared wording is dimmed and unread own words are highlighted.
+import ../cursor
 import ../desk
 import ../rules/corpus { Sentence }
+import ./labels { Tags }
 
-pub view Paper(sentences: [Sentence], children: view(), signature: Text? = none) {
+pub view Paper(children: view(), signature: Text? = none) {
   <div class="blotter">
     <article>
       <header>children()</header>
       <div class="text">
-        for i, sentence in sentences key i {
+        for i, sentence in cursor.sentences key i {
           if i > 0 {
             match sentence.gap {
               :space => " "
@@ -15,7 +17,8 @@ pub view Paper(sentences: [Sentence], children: view(), signature: Text? = none)
               :paragraph => <span class="paragraph-break"></span>
             }
           }
-          <Words sentence={sentence}/>
+          <Words sentence={sentence} at={i}/>
+          <Tags passage={sentence.passage}/>
         }
         if signature is some(name) { <p class="signature">{name}</p> }
       </div>
@@ -29,10 +32,18 @@ pub view Paper(sentences: [Sentence], children: view(), signature: Text? = none)
   </div>
 }
 
-view Words(sentence: Sentence) {
+view Words(sentence: Sentence, at: Int) {
   live is_shared = desk.letters.is_shared(sentence.passage)
 
+  // A real button can't run on from one line to the next.
   <span
+    id="sentence-{at}"
+    role="button"
+    tabindex="0"
+    aria-current={if cursor.position == at { "true" }}
+    on.click={cursor.select(at)}
+    on.keydown.enter={cursor.select(at)}
+    on.keydown.space.prevent={cursor.select(at)}
     class="sentence"
     class.shared={@is_shared}
     class.own={not @is_shared}

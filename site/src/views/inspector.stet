@@ -1,0 +1,95 @@
+// The panel in which the selected sentence is labelled.
+import icons { Icon }
+import ../cursor
+import ../desk
+import ../keys { most_numbered_issues }
+import ../rules/corpus { Passage }
+import ../rules/review { Label, Stance }
+import ./labels { StanceIcon }
+
+pub view Inspector() {
+  sentence = cursor.sentence else return
+  passage = sentence.passage
+
+  <aside class="inspector" aria-label="Label the selected sentence">
+    <Reach passage={passage}/>
+    <StanceGrid passage={passage}/>
+    <NewIssue/>
+    <Finish passage={passage}/>
+    <p class="hints">
+      <kbd>"1"</kbd> " then " <kbd>"S"</kbd> ", " <kbd>"O"</kbd> " or " <kbd>"C"</kbd> " labels. "
+      <kbd>"J"</kbd> " and " <kbd>"K"</kbd> " move."
+    </p>
+  </aside>
+}
+
+view Reach(passage: Passage) {
+  <header class="reach">
+    if desk.letters.is_shared(passage) {
+      <h2>
+        <Icon name={icons.files}/>"Shared by {desk.letters.writer_count(passage)} respondents"
+      </h2>
+      <p>"A label here reaches every copy."</p>
+    } else {
+      <h2><Icon name={icons.pen_line}/>"This writer's own words"</h2>
+      <p>"A label here counts for them alone."</p>
+    }
+  </header>
+}
+
+view StanceGrid(passage: Passage) {
+  if desk.decided.issues.is_empty() {
+    <p class="alert">"Add an issue that the letters raise, such as Parking, to start labelling."</p>
+    return
+  }
+
+  <div class="stances">
+    <span></span>
+    for stance in Stance.all { <small>{stance.verb}</small> }
+    for i, issue in desk.decided.issues.keys() key issue {
+      name = desk.decided.issues.get(issue) else continue
+      <span class="issue">
+        if i < most_numbered_issues { <kbd>"{i + 1}"</kbd> } {name}
+      </span>
+      for stance in Stance.all {
+        <button
+          class="stance-{stance.name}"
+          aria-label="{stance.verb}: {name}"
+          aria-pressed={desk.decided.has_label(passage, Label { issue, stance })}
+          on.click={desk.toggle_label(passage, Label { issue, stance })}
+        >
+          <StanceIcon stance={stance}/>
+        </button>
+      }
+    }
+  </div>
+}
+
+view NewIssue() {
+  var name = ""
+  live is_taken = desk.decided.issue_named(@name) is not none
+
+  <form class="new-issue" on.submit={if desk.add_issue(@name) { @name = "" }}>
+    <input aria-label="New issue" placeholder="New issue" value={edit @name}/>
+    <button disabled={@name.is_blank() or @is_taken}>"Add issue"</button>
+    if @is_taken { <small role="status">"That issue is already listed."</small> }
+  </form>
+}
+
+view Finish(passage: Passage) {
+  live is_labelled = not desk.decided.labels_of(passage).is_empty()
+
+  <div class="finish">
+    <button
+      aria-label="Raises no issue"
+      aria-pressed={desk.decided.is_reviewed(passage) and not @is_labelled}
+      disabled={@is_labelled}
+      on.click={desk.toggle_no_issue(passage)}
+    >
+      "Raises no issue" <kbd>"X"</kbd>
+    </button>
+    <button class="primary" aria-label="Next to review" on.click={cursor.go_to_next_waiting()}>
+      "Next to review" <kbd>"N"</kbd>
+    </button>
+  </div>
+}

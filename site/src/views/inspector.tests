@@ -1,0 +1,65 @@
+import test_tabs
+import ../steps {
+  add_issue, add_more, open_entry, open_post, open_with, select, selected, statuses, tags,
+}
+
+with test_tabs
+
+test "a label reaches every copy, even a later one, but not one with a not in it" {
+  tab = open_post()
+  expect tab.is_visible("Shared by 2 respondents")
+  tab.click("Supports: Lanes")
+  tab.reload()
+  open_entry(tab, "Ben")
+  expect tags(tab) == ["Supports: Lanes"]
+  expect tab.is_visible("This writer's own words")
+  open_entry(tab, "Cy")
+  expect tags(tab) == []
+  add_more(tab, "From: Eve\ni support the new cycle lanes")
+  expect tags(tab) == ["Supports: Lanes"]
+  expect tab.is_visible("Shared by 3 respondents")
+}
+
+test "a letter is read only while its own sentences are reviewed" {
+  tab = open_post()
+  tab.click("Supports: Lanes")
+  tab.click("Next to review")
+  tab.click("Supports: Trees")
+  expect statuses(tab) == ["Read", "1 own to read", "1 own to read", "2 own to read", "Read"]
+  tab.click("Next to review")
+  expect selected(tab) == "My son rides to school."
+  button = each("Raises no issue", "Comments: Lanes")
+  tab.click(button)
+  expect tab.is_visible("3 of 5 letters read")
+  tab.click(button)
+  expect tab.is_visible("2 of 5 letters read")
+}
+
+test "a letter can be reviewed from the keyboard" {
+  tab = open_post()
+  open_entry(tab, "Di")
+  for key in ["k", "2", "s", "1", "o", "2", "s", "x", "j", "j", "x"] { tab.press(key) }
+  expect tags(tab) == ["Objects: Lanes"]
+  expect statuses(tab)[3] == "Read"
+  tab.press("k")
+  expect selected(tab) == "The lanes would ruin my shop."
+}
+
+test "typing an issue's name sets off no shortcut, and a name can't be used twice" {
+  tab = open_post()
+  tab.press_in("New issue", "x")
+  expect statuses(tab)[0] == "2 shared left"
+  tab.type("New issue", "lanes ")
+  expect tab.is_disabled("Add issue") and tab.is_visible("That issue is already listed.")
+}
+
+test "going on comes back to a sentence that was skipped, and says when none is left" {
+  tab = open_with("From: Ada\nOne. Two.\nFrom: Ben\nThree.")
+  select(tab, "Two.")
+  for key in ["x", "n"] { tab.press(key) }
+  expect selected(tab) == "One."
+  for key in ["n", "x", "n", "n"] { tab.press(key) }
+  expect selected(tab) == "One." and tab.is_visible("This is the last sentence to review.")
+  for key in ["x", "n"] { tab.press(key) }
+  expect tab.is_visible("Every letter has been read.")
+}
