@@ -1,4 +1,4 @@
-import test_tabs { css }
+import test_tabs { css, open_tab }
 import ./steps { open_entry, open_with, post, statuses }
 
 with test_tabs
@@ -15,4 +15,17 @@ test "shared wording is dimmed, and a writer's own sentence stands out" {
     == ["I support the new cycle lanes!", "Please plant more trees along the street."]
   expect tab.count(css("[aria-current] .strip > .own")) == 1
   expect tab.count(css("[aria-current] .strip > .own.waiting:nth-child(2)")) == 1
+}
+
+test "in the sample, one label finishes every plain copy of a campaign" {
+  tab = open_tab("/")
+  tab.click("Try 120 sample letters")
+
+  // That's the 41 plain copies of the shops' letter, and Priya, Harold, Yusuf and Wendy.
+  expect tab.is_visible("45 of 120 letters read")
+  steps.select(tab, "The new street trees will give us shade and cleaner air.")
+  tab.click("Supports: Street trees")
+
+  // That adds the 63 plain copies of the cyclists' letter, and Tomasz, Aisha and Nadia.
+  expect tab.is_visible("111 of 120 letters read")
 }

@@ -15,7 +15,10 @@ pub live sentences: List<Sentence> = @letter?.sentences else []
 pub live position = min(@wanted_position, @sentences.size - 1)
 pub live sentence = @sentences.get(@position)
 
-task resume {
+task start { resume() }
+
+// Opens the first letter that hasn't been read.
+pub fn resume() {
   if desk.letters.responses.first_where(it => not desk.is_read(it.id)) is some(unread) {
     open_letter(unread.id)
   }

@@ -39,3 +39,8 @@ pub fn toggle_no_issue(passage: Passage) {
     if it.is_reviewed(passage) { it.reopen(passage) } else { it.mark_reviewed(passage) }
   })
 }
+
+pub fn replace_all(new_inbox: Inbox, new_review: Review) {
+  @inbox_slot.set(new_inbox)
+  @review_slot.set(new_review)
+}

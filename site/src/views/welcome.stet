@@ -1,4 +1,14 @@
 // The first screen, which shows until there are letters.
+import ../cursor
+import ../desk
+import ../rules/corpus { Corpus }
+import ../sample/sample { sample_inbox, sample_review }
+
+fn open_sample() {
+  received = sample_inbox()
+  desk.replace_all(received, sample_review(Corpus(received)))
+  cursor.resume()
+}
 
 pub view Welcome(on.paste) {
   <div class="welcome">
@@ -10,6 +20,7 @@ pub view Welcome(on.paste) {
       </p>
       <div class="row">
         <button class="primary" on.click={on.paste()}>"Paste letters"</button>
+        <button on.click={open_sample()}>"Try 120 sample letters"</button>
       </div>
       <small class="muted">"The letters stay in this browser. Nothing is uploaded."</small>
     </div>
