@@ -1,6 +1,7 @@
 // The consultation, which is saved in the browser. Every change to it goes through this file.
 import storage
-import ./rules/corpus { Corpus, Passage }
+import ./rules/alterations { adapted_from, originals_of }
+import ./rules/corpus { Corpus, Passage, Sentence }
 import ./rules/inbox { Inbox, Letter }
 import ./rules/progress { status_of }
 import ./rules/review { Label, Review }
@@ -12,6 +13,8 @@ live review_slot = storage.slot("review", Review(), area: :unsent)
 pub live received = @inbox_slot.value
 pub live decided = @review_slot.value
 pub live letters = Corpus(@received)
+pub live shared = @letters.shared_sentences()
+live originals = originals_of(@shared)
 pub live statuses = Map.of(@letters.responses, it => (it.id, status_of(it, @letters, @decided)))
 
 pub fn add_letters(added: [Letter]) {
@@ -19,6 +22,11 @@ pub fn add_letters(added: [Letter]) {
 }
 
 pub fn is_read(id: Int) -> Bool { @statuses.get(id) == :read }
+
+// Returns the shared sentence that a writer changed to make this one their own.
+pub fn original_of(sentence: Sentence) -> Sentence? {
+  if @letters.is_shared(sentence.passage) { none } else { adapted_from(sentence, @originals) }
+}
 
 pub fn add_issue(name: Str) -> Bool { @review_slot.change(it => it.add_issue(name)) }
 

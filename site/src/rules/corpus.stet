@@ -119,3 +119,15 @@ pub fn Corpus.is_shared(self, passage: Passage) -> Bool {
 
   @writer_count(passage) >= 2
 }
+
+// Returns the first copy of each shared passage.
+pub fn Corpus.shared_sentences(self) -> List<Sentence> {
+  var seen = Set<Passage>(), found = List<Sentence>()
+  for response in @responses {
+    for sentence in response.sentences {
+      if @is_shared(sentence.passage) and seen.add(sentence.passage) { found.push(sentence) }
+    }
+  }
+
+  found
+}

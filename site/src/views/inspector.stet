@@ -1,9 +1,11 @@
 // The panel in which the selected sentence is labelled.
 import icons { Icon }
+import extra/diff_view
+import extra/prose_diff
 import ../cursor
 import ../desk
 import ../keys { most_numbered_issues }
-import ../rules/corpus { Passage }
+import ../rules/corpus { Passage, Sentence }
 import ../rules/review { Label, Stance }
 import ./labels { StanceIcon }
 
@@ -16,6 +18,7 @@ pub view Inspector() {
     <StanceGrid passage={passage}/>
     <NewIssue/>
     <Finish passage={passage}/>
+    <Alteration sentence={sentence}/>
     <p class="hints">
       <kbd>"1"</kbd> " then " <kbd>"S"</kbd> ", " <kbd>"O"</kbd> " or " <kbd>"C"</kbd> " labels. "
       <kbd>"J"</kbd> " and " <kbd>"K"</kbd> " move."
@@ -92,4 +95,18 @@ view Finish(passage: Passage) {
       "Next to review" <kbd>"N"</kbd>
     </button>
   </div>
+}
+
+view Alteration(sentence: Sentence) {
+  original = desk.original_of(sentence) else return
+
+  <section class="note alteration">
+    <h3>"Changed from wording that {desk.letters.writer_count(original.passage)} share"</h3>
+    <diff_view.Prose
+      class="comparison"
+      before={prose_diff.from_text(original.text)}
+      after={prose_diff.from_text(sentence.text)}
+    />
+    <p>"Labels on the shared wording don't reach this sentence."</p>
+  </section>
 }

@@ -1,4 +1,4 @@
-import test_tabs
+import test_tabs { css }
 import ../steps {
   add_issue, add_more, open_entry, open_post, open_with, select, selected, statuses, tags,
 }
@@ -62,4 +62,15 @@ test "going on comes back to a sentence that was skipped, and says when none is 
   expect selected(tab) == "One." and tab.is_visible("This is the last sentence to review.")
   for key in ["x", "n"] { tab.press(key) }
   expect tab.is_visible("Every letter has been read.")
+}
+
+test "the words that a writer changed are pointed out" {
+  tab = open_post()
+  open_entry(tab, "Cy")
+  expect tab.texts(css(".sentence strong")) == ["do not"]
+  expect selected(tab) == "I do not support the new cycle lanes."
+  expect tab.is_visible("Changed from wording that 2 share")
+  expect tab.has_text(css(".alteration ins"), "do not")
+  open_entry(tab, "Ben")
+  expect tab.count(css(".alteration, .sentence strong")) == 0
 }

@@ -31,6 +31,7 @@ header :global(h1) { font: 600 1.6rem / 1.2 var(--font-letter); }
 .shared.waiting { text-decoration: underline dotted 1px; text-underline-offset: 0.25em; }
 
 .sentence { cursor: pointer; scroll-margin-block: 4rem; }
+.sentence strong { text-decoration: underline 2px var(--object); text-underline-offset: 3px; }
 .sentence:hover { outline: 1px solid var(--input); }
 .sentence[aria-current] { outline: 2px solid var(--primary-text); outline-offset: 1px; }
 

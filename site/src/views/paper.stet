@@ -1,6 +1,7 @@
 // A sheet of sentences, on which shared wording is dimmed and unread own words are highlighted.
 import ../cursor
 import ../desk
+import ../rules/alterations { runs_of }
 import ../rules/corpus { Sentence }
 import ./labels { Tags }
 
@@ -34,6 +35,7 @@ pub view Paper(children: view(), signature: Text? = none) {
 
 view Words(sentence: Sentence, at: Int) {
   live is_shared = desk.letters.is_shared(sentence.passage)
+  live original = desk.original_of(sentence)
 
   // A real button can't run on from one line to the next.
   <span
@@ -49,6 +51,13 @@ view Words(sentence: Sentence, at: Int) {
     class.own={not @is_shared}
     class.waiting={not desk.decided.is_reviewed(sentence.passage)}
   >
-    {sentence.text}
+    if @original is some(original) {
+      for i, run in runs_of(sentence.text, original.text) key i {
+        if i > 0 { " " }
+        if run.is_changed { <strong>{run.text}</strong> } else { {run.text} }
+      }
+    } else {
+      {sentence.text}
+    }
   </span>
 }
