@@ -34,6 +34,9 @@
 }
 .logo { display: flex; align-items: center; gap: 0.5rem; height: 3.25rem; font: 600 1.2rem var(--font-letter); }
 .tools { display: flex; align-items: center; gap: 0.25rem; margin-inline-start: auto; }
+.top-bar [role="tablist"] { align-self: stretch; border: 0; box-shadow: none; }
+.top-bar [role="tab"] { height: auto; min-height: 2.5rem; }
+.tab-panel { display: flow-root; margin: 0; padding: 0; }
 
 .workbench { display: grid; grid-template-columns: minmax(0, 1fr); }
 
@@ -52,6 +55,12 @@
 @media screen and (min-width: 62rem) {
   .app { height: 100dvh; }
   .app > main { position: relative; overflow: auto; }
+  .tab-panel:has(.workbench) { height: 100%; }
   .workbench { grid-template: minmax(0, 1fr) / clamp(15rem, 21vw, 19rem) minmax(0, 1fr) clamp(21rem, 28vw, 26rem); height: 100%; }
   .sidebar { max-height: none; border-inline-end: 1px solid var(--border); }
+}
+
+@media print {
+  .app { display: block; background: none; }
+  .top-bar, .screen-only { display: none; }
 }

@@ -1,10 +1,14 @@
 import icons { Icon }
 import site
+import widgets/tabs
 import widgets/toasts
+import widgets/tooltips
+import ./cursor { Tab }
 import ./desk
 import ./keys
 import ./views/add_letters { AddLetters }
 import ./views/letters_tab { LettersTab }
+import ./views/report_tab { ReportTab }
 import ./views/welcome { Welcome }
 
 const config = site.Config { base: "./" }
@@ -16,6 +20,17 @@ view Page() {
   <div class="app" on.keydown={keys.press(event)}>
     <header class="top-bar">
       <span class="logo"><Icon name={icons.highlighter}/>"Letters Sorted"</span>
+      if @has_letters {
+        <tabs.Tabs
+          id="views"
+          aria-label="Views"
+          items={Tab.all}
+          selected={cursor.tab}
+          on.select={cursor.show(value)}
+        >
+          view label(tab) { {tab.title} }
+        </tabs.Tabs>
+      }
       <div class="tools">
         if @has_letters {
           <button on.click={@is_adding = true}><Icon name={icons.plus}/>"Add letters"</button>
@@ -23,9 +38,19 @@ view Page() {
       </div>
     </header>
     <main>
-      if @has_letters { <LettersTab/> } else { <Welcome on.paste={@is_adding = true}/> }
+      if @has_letters { <OpenTab/> } else { <Welcome on.paste={@is_adding = true}/> }
     </main>
     <AddLetters is_open={edit @is_adding}/>
     <toasts.ToastList/>
+    <tooltips.Tooltips/>
   </div>
+}
+
+view OpenTab() {
+  <tabs.Panel id="views" class="tab-panel">
+    match cursor.tab {
+      :letters => <LettersTab/>
+      :report => <ReportTab/>
+    }
+  </tabs.Panel>
 }

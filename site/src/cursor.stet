@@ -3,6 +3,12 @@ import widgets/toasts
 import ./desk
 import ./rules/corpus { Sentence }
 
+pub table Tab | title: Str {
+  letters     | "Letters"
+  report      | "Report"
+}
+
+pub var tab = Tab.letters
 var letter_id = 0
 var wanted_position = 0
 
@@ -24,7 +30,15 @@ pub fn resume() {
   }
 }
 
+pub fn show(chosen: Tab) { @tab = chosen }
+
+pub fn show_in_letter(id: Int, at: Int) {
+  open_letter(id)
+  select(at)
+}
+
 pub fn open_letter(id: Int) {
+  @tab = :letters
   @letter_id = id
   @wanted_position = @sentences.find_where(it => is_waiting(it) and is_own(it))
     else @sentences.find_where(it => is_waiting(it))

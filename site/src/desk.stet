@@ -16,6 +16,7 @@ pub live letters = Corpus(@received)
 pub live shared = @letters.shared_sentences()
 live originals = originals_of(@shared)
 pub live statuses = Map.of(@letters.responses, it => (it.id, status_of(it, @letters, @decided)))
+pub live read_count = @statuses.count((_, status) => status == :read)
 
 pub fn add_letters(added: [Letter]) {
   @inbox_slot.change(it => for letter in added { it.add(letter) })

@@ -10,7 +10,11 @@ pub const most_numbered_issues = 9
 
 var listener = shortcuts.Listener()
 
-live commands = reading_commands() + label_commands()
+live commands: List<Command<Action>> = if cursor.tab == :report {
+  []
+} else {
+  reading_commands() + label_commands()
+}
 
 fn reading_commands() -> List<Command<Action>> {
   [

@@ -52,3 +52,25 @@ pub fn select(tab: BrowserTab, sentence: Str) { tab.click(css(".sentence", text:
 pub fn selected(tab: BrowserTab) -> Text { tab.texts(css(".sentence[aria-current]")).join("|") }
 
 pub fn tags(tab: BrowserTab) -> List<Text> { tab.texts(css("article .tag")) }
+
+pub fn label(tab: BrowserTab, name: Str, sentence: Str, button: Str) {
+  open_entry(tab, name)
+  select(tab, sentence)
+  tab.click(button)
+}
+
+// Opens the report on `post`, with everything reviewed but Di's last sentence.
+pub fn open_report() -> BrowserTab {
+  tab = open_post()
+  tab.click("Supports: Lanes")
+  label(tab, "Ben", "My son rides to school.", "Supports: Lanes")
+  label(tab, "Ben", "Please plant more trees along the street.", "Supports: Trees")
+  label(tab, "Cy", "I do not support the new cycle lanes.", "Objects: Lanes")
+  label(tab, "Di", "The lanes would ruin my shop.", "Objects: Lanes")
+  add_more(
+    tab,
+    "From: Eve\nI support the new cycle lanes.\nFrom: Flo\nI support the new cycle lanes.",
+  )
+  tab.click("Report")
+  tab
+}

@@ -5,7 +5,7 @@ import ./review { Label, Review }
 
 // Whose words a respondent used to make a point.
 pub table Source | title: Str {
-  own            | "Own words"
+  own            | "Own words only"
   both           | "Campaign text and own words"
   campaign       | "Campaign text only"
 }
@@ -87,5 +87,13 @@ pub fn Tally.of(counted: Map<Respondent, Source>) -> Tally {
     own: sources.count(source => source == :own),
     both: sources.count(source => source == :both),
     campaign: sources.count(source => source == :campaign),
+  }
+}
+
+pub fn Tally.using(self, source: Source) -> Int {
+  match source {
+    :own => @own
+    :both => @both
+    :campaign => @campaign
   }
 }

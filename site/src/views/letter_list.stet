@@ -3,13 +3,11 @@ import ../desk
 import ../rules/corpus { Response }
 
 pub view LetterList() {
-  live read = desk.statuses.count((_, status) => status == :read)
-
   <aside class="sidebar" aria-label="All letters">
     <header>
       <label class="progress">
-        "{@read} of {desk.statuses.size.with_noun("letter", "letters")} read"
-        <progress max={desk.statuses.size} value={@read}></progress>
+        "{desk.read_count} of {desk.statuses.size.with_noun("letter", "letters")} read"
+        <progress max={desk.statuses.size} value={desk.read_count}></progress>
       </label>
     </header>
     <ul id="letters">

@@ -1,0 +1,75 @@
+// Gathers what the report shows: who takes each stance, and the words that they used.
+import ./corpus { Corpus, Passage }
+import ./inbox { Respondent }
+import ./review { Label, Review, Stance }
+import ./tally { Source, Tally, voices }
+
+// The first copy of a passage, and where to find it.
+pub data Quote {
+  key passage: Passage,
+  text: Text,
+  writers: Int,
+  name: Text,
+  letter_id: Int,
+  position: Int,
+}
+
+pub data Side {
+  key stance: Stance,
+  counted: Map<Respondent, Source>,
+  tally: Tally,
+  campaign_text: List<Quote>,
+  remarks: List<Quote>,
+}
+
+pub data Finding { key issue: Int, name: Text, support: Side, object: Side, comment: Side }
+
+pub fn findings_of(letters: Corpus, decided: Review) -> List<Finding> {
+  quotes = quotes_of(letters)
+  decided.issues.map((issue, name) => Finding {
+    issue,
+    name,
+    support: side_of(letters, decided, quotes, Label { issue, stance: :support }),
+    object: side_of(letters, decided, quotes, Label { issue, stance: :object }),
+    comment: side_of(letters, decided, quotes, Label { issue, stance: :comment }),
+  })
+}
+
+pub fn Finding.sides(self) -> List<Side> { [@support, @object, @comment] }
+
+pub fn Finding.on_both_sides(self) -> Int {
+  @support.counted.count((who, _) => @object.counted.has(who))
+}
+
+fn side_of(letters: Corpus, decided: Review, quotes: Map<Passage, Quote>, label: Label) -> Side {
+  counted = voices(letters, decided, label)
+  quoted = decided.passages_with(label)
+    .filter_map(passage => quotes.get(passage))
+    .sorted_by(quote => (-quote.writers, quote.letter_id, quote.position))
+  Side {
+    stance: label.stance,
+    tally: Tally.of(counted),
+    counted,
+    campaign_text: quoted.filter(quote => letters.is_shared(quote.passage)),
+    remarks: quoted.filter(quote => not letters.is_shared(quote.passage)),
+  }
+}
+
+fn quotes_of(letters: Corpus) -> Map<Passage, Quote> {
+  var quotes = Map<Passage, Quote>()
+  for response in letters.responses {
+    for position, sentence in response.sentences {
+      if quotes.has(sentence.passage) { continue }
+      quotes[sentence.passage] = Quote {
+        passage: sentence.passage,
+        text: sentence.text,
+        writers: letters.writer_count(sentence.passage),
+        name: response.name,
+        letter_id: response.id,
+        position,
+      }
+    }
+  }
+
+  quotes
+}
