@@ -49,6 +49,7 @@
 .entry { display: grid; grid-template-columns: minmax(0, 1fr) auto; gap: 0.45rem; width: 100%; padding: 0.7rem 1rem; border-radius: 0; outline-offset: -2px; text-align: start; }
 .entry:hover { background: var(--muted); }
 .entry[aria-current] { background: var(--selected); box-shadow: inset 3px 0 var(--primary-text); }
+.entry small { grid-column: 1 / -1; color: var(--muted-foreground); white-space: normal; }
 .entry .name { overflow: hidden; font-weight: 600; text-overflow: ellipsis; white-space: nowrap; }
 
 /* A wide window is filled by columns that scroll by themselves. */

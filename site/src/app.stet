@@ -7,6 +7,7 @@ import ./cursor { Tab }
 import ./desk
 import ./keys
 import ./views/add_letters { AddLetters }
+import ./views/campaigns_tab { CampaignsTab }
 import ./views/letters_tab { LettersTab }
 import ./views/report_tab { ReportTab }
 import ./views/welcome { Welcome }
@@ -50,6 +51,7 @@ view OpenTab() {
   <tabs.Panel id="views" class="tab-panel">
     match cursor.tab {
       :letters => <LettersTab/>
+      :campaigns => <CampaignsTab/>
       :report => <ReportTab/>
     }
   </tabs.Panel>

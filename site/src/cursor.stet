@@ -1,36 +1,52 @@
-// Where the officer is: the letter that's open, and the sentence that she has selected.
+// Where the officer is: the letter or campaign that's open, and the sentence that's selected.
 import widgets/toasts
 import ./desk
 import ./rules/corpus { Sentence }
 
 pub table Tab | title: Str {
   letters     | "Letters"
+  campaigns   | "Shared wording"
   report      | "Report"
 }
 
 pub var tab = Tab.letters
 var letter_id = 0
-var wanted_position = 0
+var wanted_campaign = 0
+var position_in_letter = 0
+var position_in_campaign = 0
 
-pub live letter =
-  desk.letters.responses.first_where(it => it.id == @letter_id) else desk.letters.responses.first()
+// What was chosen may since have been shortened or removed, so each of these has a fallback.
+live letter_at = desk.letters.responses.find_where(it => it.id >= @letter_id)
+  else (desk.letters.responses.size - 1)
 
-pub live sentences: List<Sentence> = @letter?.sentences else []
+live campaign_at = min(@wanted_campaign, desk.campaigns.size - 1)
 
-// The letter may have been shortened since the sentence was selected.
-pub live position = min(@wanted_position, @sentences.size - 1)
+pub live position = min(
+  if @tab == :campaigns { @position_in_campaign } else { @position_in_letter },
+  @sentences.size - 1,
+)
+
+pub live letter = desk.letters.responses.get(@letter_at)
+pub live campaign = desk.campaigns.get(@campaign_at)
+
+pub live sentences: List<Sentence> = match @tab {
+  :letters => @letter?.sentences else []
+  :campaigns => @campaign?.sentences else []
+  :report => []
+}
+
 pub live sentence = @sentences.get(@position)
 
 task start { resume() }
 
-// Opens the first letter that hasn't been read.
+// Opens the first letter that hasn't been read, or else the first of all.
 pub fn resume() {
-  if desk.letters.responses.first_where(it => not desk.is_read(it.id)) is some(unread) {
-    open_letter(unread.id)
-  }
+  open_letter(desk.letters.responses.first_where(it => not desk.is_read(it.id))?.id else 0)
 }
 
-pub fn show(chosen: Tab) { @tab = chosen }
+pub fn show(chosen: Tab) {
+  if chosen == :campaigns { open_campaign(@wanted_campaign) } else { @tab = chosen }
+}
 
 pub fn show_in_letter(id: Int, at: Int) {
   open_letter(id)
@@ -38,33 +54,52 @@ pub fn show_in_letter(id: Int, at: Int) {
 }
 
 pub fn open_letter(id: Int) {
-  @tab = :letters
-  @letter_id = id
-  @wanted_position = @sentences.find_where(it => is_waiting(it) and is_own(it))
-    else @sentences.find_where(it => is_waiting(it))
-    else 0
+  (@tab, @letter_id) = (:letters, id)
   Window.reveal_row("letters", "{id}")
-  Window.scroll_into_view("sentence-{@wanted_position}")
+  move_to(most_urgent())
+}
+
+pub fn open_campaign(at: Int) {
+  (@tab, @wanted_campaign) = (:campaigns, at)
+  move_to(most_urgent())
 }
 
 pub fn select(at: Int) {
   if not (0 <= at < @sentences.size) { return }
-  @wanted_position = at
+  move_to(at)
   Window.focus("sentence-{at}")
 }
 
-// Goes to the next sentence that needs review, in this letter or else in another.
+fn move_to(at: Int) {
+  if @tab == :campaigns { @position_in_campaign = at } else { @position_in_letter = at }
+  Window.scroll_into_view("sentence-{at}")
+}
+
+fn most_urgent() -> Int {
+  @sentences.find_where(it => is_waiting(it) and not desk.letters.is_shared(it.passage))
+    else @sentences.find_where(it => is_waiting(it))
+    else 0
+}
+
+// Goes to the next sentence that needs review, on this sheet or else on another.
 pub fn go_to_next_waiting() {
   if next_where(@sentences, @position, it => is_waiting(it)) is some(at) { return select(at) }
+  if @tab == :campaigns { go_to_next_campaign() } else { go_to_next_letter() }
+}
 
-  responses = desk.letters.responses
-  current = responses.find_where(it => it.id == @letter?.id) else return
-  if next_where(responses, current, it => not desk.is_read(it.id)) is some(at) {
-    open_letter(responses[at].id)
-  } else if desk.is_read(responses[current].id) {
-    toasts.show("Every letter has been read.", kind: :success)
-  } else {
+fn go_to_next_campaign() {
+  next =
+    next_where(desk.campaigns, @campaign_at, other => other.sentences.any(it => is_waiting(it)))
+  if next is some(at) { open_campaign(at) } else { resume() }
+}
+
+fn go_to_next_letter() {
+  if next_where(desk.letters.responses, @letter_at, it => not desk.is_read(it.id)) is some(at) {
+    open_letter(desk.letters.responses[at].id)
+  } else if @sentences.any(it => is_waiting(it)) {
     toasts.show("This is the last sentence to review.")
+  } else {
+    toasts.show("Every letter has been read.", kind: :success)
   }
 }
 
@@ -79,5 +114,3 @@ fn next_where<T>(items: [T], from: Int, is_wanted: fn(T) -> Bool) -> Int? {
 }
 
 fn is_waiting(it: Sentence) -> Bool { not desk.decided.is_reviewed(it.passage) }
-
-fn is_own(it: Sentence) -> Bool { not desk.letters.is_shared(it.passage) }

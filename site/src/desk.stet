@@ -1,6 +1,7 @@
 // The consultation, which is saved in the browser. Every change to it goes through this file.
 import storage
 import ./rules/alterations { adapted_from, originals_of }
+import ./rules/campaigns { campaigns_of }
 import ./rules/corpus { Corpus, Passage, Sentence }
 import ./rules/inbox { Inbox, Letter }
 import ./rules/progress { status_of }
@@ -14,6 +15,7 @@ pub live received = @inbox_slot.value
 pub live decided = @review_slot.value
 pub live letters = Corpus(@received)
 pub live shared = @letters.shared_sentences()
+pub live campaigns = campaigns_of(@letters)
 live originals = originals_of(@shared)
 pub live statuses = Map.of(@letters.responses, it => (it.id, status_of(it, @letters, @decided)))
 pub live read_count = @statuses.count((_, status) => status == :read)

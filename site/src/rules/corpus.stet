@@ -9,6 +9,8 @@ pub data Passage { wording: Text }
 pub type Sentence { pub readonly text: Text, pub readonly gap: Gap, pub readonly passage: Passage }
   claim @passage.wording == wording_of(@text)
 
+pub fn Sentence.in_own_paragraph(self) -> Sentence { Sentence { ..self, gap: :paragraph } }
+
 // A letter that's ready to be reviewed.
 pub data Response {
   key id: Int,
@@ -118,6 +120,10 @@ pub fn Corpus.is_shared(self, passage: Passage) -> Bool {
   }
 
   @writer_count(passage) >= 2
+}
+
+pub fn Corpus.has_own_words(self, response: Response) -> Bool {
+  response.sentences.any(sentence => not @is_shared(sentence.passage))
 }
 
 // Returns the first copy of each shared passage.

@@ -33,7 +33,7 @@ header :global(h1) { font: 600 1.6rem / 1.2 var(--font-letter); }
 .sentence { cursor: pointer; scroll-margin-block: 4rem; }
 .sentence strong { text-decoration: underline 2px var(--object); text-underline-offset: 3px; }
 .sentence:hover { outline: 1px solid var(--input); }
-.sentence[aria-current] { outline: 2px solid var(--primary-text); outline-offset: 1px; }
+.sentence[aria-current] { color: var(--foreground); outline: 2px solid var(--primary-text); outline-offset: 1px; }
 
 @media (width < 62rem) {
   .blotter { overflow: visible; }
@@ -42,3 +42,7 @@ header :global(h1) { font: 600 1.6rem / 1.2 var(--font-letter); }
 
 .legend { display: flex; flex-wrap: wrap; justify-content: center; gap: 0.4rem 1.25rem; margin-top: 1.25rem; padding: 0; font-size: 0.8rem; list-style: none; }
 .legend li { margin: 0; }
+
+/* A campaign's sheet has no own words to set off, so only what's been reviewed is dimmed. */
+.all-shared .waiting { color: var(--foreground); }
+.all-shared .legend { display: none; }

@@ -6,7 +6,7 @@ import ../rules/corpus { Sentence }
 import ./labels { Tags }
 
 pub view Paper(children: view(), signature: Text? = none) {
-  <div class="blotter">
+  <div class="blotter" class.all-shared={cursor.tab == :campaigns}>
     <article>
       <header>children()</header>
       <div class="text">

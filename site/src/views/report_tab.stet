@@ -29,9 +29,7 @@ pub view ReportTab() {
 view Totals() {
   live responses = desk.letters.responses
   live respondents = Set.of(@responses.map(it => it.respondent)).size
-  live personal = @responses.count(
-    it => it.sentences.any(sentence => not desk.letters.is_shared(sentence.passage))
-  )
+  live personal = @responses.count(it => desk.letters.has_own_words(it))
   live unread = @responses.size - desk.read_count
 
   <dl class="stats">
