@@ -33,6 +33,7 @@ view Page() {
         </tabs.Tabs>
       }
       <div class="tools">
+        if @has_letters or desk.can_undo or desk.can_redo { <UndoButtons/> }
         if @has_letters {
           <button on.click={@is_adding = true}><Icon name={icons.plus}/>"Add letters"</button>
         }
@@ -55,4 +56,25 @@ view OpenTab() {
       :report => <ReportTab/>
     }
   </tabs.Panel>
+}
+
+view UndoButtons() {
+  <button
+    class="ghost icon"
+    aria-label="Undo"
+    data-tip="Undo"
+    disabled={not desk.can_undo}
+    on.click={desk.undo_step()}
+  >
+    <Icon name={icons.undo_2}/>
+  </button>
+  <button
+    class="ghost icon"
+    aria-label="Redo"
+    data-tip="Redo"
+    disabled={not desk.can_redo}
+    on.click={desk.redo_step()}
+  >
+    <Icon name={icons.redo_2}/>
+  </button>
 }

@@ -1,5 +1,6 @@
 // The consultation, which is saved in the browser. Every change to it goes through this file.
 import storage
+import extra/undo { History }
 import ./rules/alterations { adapted_from, originals_of }
 import ./rules/campaigns { campaigns_of }
 import ./rules/corpus { Corpus, Passage, Sentence }
@@ -7,22 +8,31 @@ import ./rules/inbox { Inbox, Letter }
 import ./rules/progress { status_of }
 import ./rules/review { Label, Review }
 
+const most_undo_steps = 100
+
+// Versions share their letters, until those change.
+data Version { received: Frozen<Inbox>, decided: Review }
+
+var history = History<Version>.new(max_steps: most_undo_steps)
+
 // These are saved apart, so that a label doesn't have every letter written out and cut up again.
-live inbox_slot = storage.slot("letters", Inbox(), area: :unsent)
-live review_slot = storage.slot("review", Review(), area: :unsent)
+// Another tab's change clears the history, since Undo would otherwise erase that tab's work.
+live inbox_slot =
+  storage.slot("letters", Frozen.of(Inbox()), area: :unsent, on.outside_change: @history.clear())
+
+live review_slot =
+  storage.slot("review", Review(), area: :unsent, on.outside_change: @history.clear())
 
 pub live received = @inbox_slot.value
 pub live decided = @review_slot.value
-pub live letters = Corpus(@received)
+pub live letters = Corpus(@received.value)
 pub live shared = @letters.shared_sentences()
 pub live campaigns = campaigns_of(@letters)
 live originals = originals_of(@shared)
 pub live statuses = Map.of(@letters.responses, it => (it.id, status_of(it, @letters, @decided)))
 pub live read_count = @statuses.count((_, status) => status == :read)
-
-pub fn add_letters(added: [Letter]) {
-  @inbox_slot.change(it => for letter in added { it.add(letter) })
-}
+pub live can_undo = @history.can_undo()
+pub live can_redo = @history.can_redo()
 
 pub fn is_read(id: Int) -> Bool { @statuses.get(id) == :read }
 
@@ -31,27 +41,71 @@ pub fn original_of(sentence: Sentence) -> Sentence? {
   if @letters.is_shared(sentence.passage) { none } else { adapted_from(sentence, @originals) }
 }
 
-pub fn add_issue(name: Str) -> Bool { @review_slot.change(it => it.add_issue(name)) }
+pub fn add_letters(added: [Letter]) {
+  change_inbox(it => for letter in added { it.add(letter) })
+}
+
+pub fn add_issue(name: Str) { change_review(it => it.add_issue(name)) }
 
 pub fn toggle_label(passage: Passage, label: Label) {
-  @review_slot.change(it => {
-    if it.has_label(passage, label) {
-      it.remove_label(passage, label)
-    } else {
-      it.add_label(passage, label)
-    }
-  })
+  if @decided.has_label(passage, label) {
+    change_review(it => it.remove_label(passage, label))
+  } else {
+    change_review(it => it.add_label(passage, label))
+  }
 }
 
 // This does nothing to a passage that has labels, so a stray key can't erase them.
 pub fn toggle_no_issue(passage: Passage) {
-  @review_slot.change(it => {
-    if not it.labels_of(passage).is_empty() { return }
-    if it.is_reviewed(passage) { it.reopen(passage) } else { it.mark_reviewed(passage) }
+  if not @decided.labels_of(passage).is_empty() { return }
+  change_review(it => if it.is_reviewed(passage) {
+    it.reopen(passage)
+  } else {
+    it.mark_reviewed(passage)
   })
 }
 
 pub fn replace_all(new_inbox: Inbox, new_review: Review) {
-  @inbox_slot.set(new_inbox)
-  @review_slot.set(new_review)
+  commit(Version { received: Frozen.of(new_inbox), decided: new_review })
+}
+
+pub fn undo_step() {
+  var version = current()
+  if @history.undo(edit version) { save(version) }
+}
+
+pub fn redo_step() {
+  var version = current()
+  if @history.redo(edit version) { save(version) }
+}
+
+fn change_review(change: fn(edit Review)) {
+  var next = current()
+  change(edit next.decided)
+  commit(next)
+}
+
+fn change_inbox(change: fn(edit Inbox)) {
+  var next = current()
+  next.received.edit_value(change)
+  commit(next)
+}
+
+// A tab that was asleep may not have heard of another tab's changes yet.
+fn current() -> Version {
+  @inbox_slot.read_again()
+  @review_slot.read_again()
+  Version { received: @received, decided: @decided }
+}
+
+fn commit(next: Version) {
+  before = current()
+  if next == before { return }
+  @history.record(before)
+  save(next)
+}
+
+fn save(version: Version) {
+  if version.received != @received { @inbox_slot.set(version.received) }
+  @review_slot.set(version.decided)
 }

@@ -4,16 +4,23 @@ import ./cursor
 import ./desk
 import ./rules/review { Label, Stance }
 
-type Action = step(Int) | next_waiting | no_issue | toggle(Label)
+type Action = step(Int) | next_waiting | no_issue | toggle(Label) | undo | redo
 
 pub const most_numbered_issues = 9
 
 var listener = shortcuts.Listener()
 
-live commands: List<Command<Action>> = if cursor.tab == :report {
-  []
+live commands = if cursor.sentence is none {
+  history_commands()
 } else {
-  reading_commands() + label_commands()
+  history_commands() + reading_commands() + label_commands()
+}
+
+fn history_commands() -> List<Command<Action>> {
+  [
+    Command { id: Action.undo, label: "Undo", keys: "mod+z" },
+    Command { id: Action.redo, label: "Redo", keys: "mod+shift+z" },
+  ]
 }
 
 fn reading_commands() -> List<Command<Action>> {
@@ -42,6 +49,8 @@ fn label_commands() -> List<Command<Action>> {
 pub fn press(event: KeyEvent) {
   chosen = @listener.press(event, @commands) else return
   match chosen {
+    :undo => desk.undo_step()
+    :redo => desk.redo_step()
     :step(by) => cursor.select(cursor.position + by)
     :next_waiting => cursor.go_to_next_waiting()
     :no_issue => desk.toggle_no_issue(cursor.sentence?.passage else return)

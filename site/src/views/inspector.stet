@@ -72,7 +72,7 @@ view NewIssue() {
   var name = ""
   live is_taken = desk.decided.issue_named(@name) is not none
 
-  <form class="new-issue" on.submit={if desk.add_issue(@name) { @name = "" }}>
+  <form class="new-issue" on.submit={desk.add_issue(replace(edit @name, ""))}>
     <input aria-label="New issue" placeholder="New issue" value={edit @name}/>
     <button disabled={@name.is_blank() or @is_taken}>"Add issue"</button>
     if @is_taken { <small role="status">"That issue is already listed."</small> }

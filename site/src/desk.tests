@@ -1,0 +1,41 @@
+import test_tabs { open_tab }
+import ./steps { add_more, open_post, statuses, tags }
+
+with test_tabs
+
+test "labels and pastes are undone and redone a step at a time" {
+  tab = open_post()
+  tab.click("Supports: Lanes")
+  tab.click("Objects: Lanes")
+  add_more(tab, "From: Eve\nNo.")
+  tab.click("Undo")
+  expect statuses(tab).size == 5 and tags(tab) == ["Objects: Lanes"]
+  tab.press("ctrl+z")
+  expect tags(tab) == ["Supports: Lanes"]
+  tab.click("Redo")
+  tab.reload()
+  expect statuses(tab).size == 5 and tags(tab) == ["Objects: Lanes"]
+}
+
+test "two tabs work on one consultation, and neither can undo the other's work" {
+  first = open_post()
+  second = open_tab("/")
+  first.click("Supports: Lanes")
+  second.click("Objects: Trees")
+  expect tags(first) == ["Supports: Lanes", "Objects: Trees"]
+  expect first.is_disabled("Undo") and second.is_enabled("Undo")
+  add_more(first, "From: Eve\nNo.")
+  add_more(second, "From: Flo\nYes.")
+  expect statuses(first).size == 7
+}
+
+test "a tab that missed another's change doesn't overwrite it" {
+  tab = open_post()
+  before = tab.stored(:unsent, "review")
+  tab.click("Supports: Lanes")
+  after = tab.stored(:unsent, "review")
+  tab.store(:unsent, "review", before)
+  tab.store(:unsent, "review", after, is_heard: false)
+  tab.click("Objects: Trees")
+  expect tags(tab) == ["Supports: Lanes", "Objects: Trees"]
+}
