@@ -52,6 +52,10 @@
 .entry small { grid-column: 1 / -1; color: var(--muted-foreground); white-space: normal; }
 .entry .name { overflow: hidden; font-weight: 600; text-overflow: ellipsis; white-space: nowrap; }
 
+.letter-dialog { width: min(44rem, 100vw - 2rem); max-width: none; }
+.letter-dialog form { grid-template-columns: minmax(0, 1fr); }
+.letter-dialog textarea { height: 13rem; field-sizing: fixed; }
+
 /* A wide window is filled by columns that scroll by themselves. */
 @media screen and (min-width: 62rem) {
   .app { height: 100dvh; }

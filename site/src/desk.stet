@@ -45,6 +45,10 @@ pub fn add_letters(added: [Letter]) {
   change_inbox(it => for letter in added { it.add(letter) })
 }
 
+pub fn correct_letter(id: Int, letter: Letter) { change_inbox(it => it.correct(id, letter)) }
+
+pub fn remove_letter(id: Int) { change_inbox(it => it.remove(id)) }
+
 pub fn add_issue(name: Str) { change_review(it => it.add_issue(name)) }
 
 pub fn toggle_label(passage: Passage, label: Label) {
@@ -88,6 +92,7 @@ fn change_review(change: fn(edit Review)) {
 fn change_inbox(change: fn(edit Inbox)) {
   var next = current()
   next.received.edit_value(change)
+  next.decided.forget_unused(Corpus(next.received.value))
   commit(next)
 }
 

@@ -29,6 +29,12 @@ pub fn Inbox.add(edit self, letter: Letter) {
   @next_id += 1
 }
 
+pub fn Inbox.correct(edit self, id: Int, letter: Letter) {
+  if @letters.has(id) { @letters[id] = letter }
+}
+
+pub fn Inbox.remove(edit self, id: Int) { @letters.retain((other, _) => other != id) }
+
 pub table Repeat | note: Str {
   sender         | "Has written before: counts once"
   unnamed_text   | "Already added: would count again"

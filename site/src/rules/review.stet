@@ -4,7 +4,7 @@
 // reaches every copy, including those that arrive later, and nothing else.
 import json { Json }
 import unicode
-import ./corpus { Passage, Sentence }
+import ./corpus { Corpus, Passage, Sentence }
 import ./wording { only_the_same_words_match, wording_of, words_of }
 
 pub table Stance | verb: Str {
@@ -84,6 +84,15 @@ pub fn Review.reopen(edit self, passage: Passage) {
   claim changes_only(passage, old self, self)
 
   @verdicts.swap_remove(passage)
+}
+
+// Forgets the passages that no letter has, so that a removed letter's words don't stay behind.
+pub fn Review.forget_unused(edit self, letters: Corpus) {
+  claim every passage: Passage {
+    letters.writer_count(passage) == 0 or @verdicts.get(passage) == (old @verdicts).get(passage)
+  }
+
+  @verdicts.retain((passage, _) => letters.writer_count(passage) > 0)
 }
 
 spec fn changes_only(passage: Passage, before: Review, after: Review) -> Bool {

@@ -1,7 +1,3 @@
-.intake { width: min(44rem, 100vw - 2rem); max-width: none; }
-form { grid-template-columns: minmax(0, 1fr); }
-textarea { height: 13rem; field-sizing: fixed; }
-
 .preview { max-height: 10rem; margin: 0; padding: 0; overflow: auto; border-block: 1px solid var(--border); }
 .preview li { display: flex; align-items: center; gap: 0.6rem; height: 2rem; margin: 0; white-space: nowrap; }
 .opening { flex: 1; overflow: hidden; color: var(--muted-foreground); text-overflow: ellipsis; }

@@ -29,7 +29,7 @@ pub view AddLetters(edit is_open: Bool) {
   }
 
   if @is_open {
-    <dialog.Dialog class="intake" aria-label="Add letters" on.close={@is_open = false}>
+    <dialog.Dialog class="letter-dialog" aria-label="Add letters" on.close={@is_open = false}>
       <form on.submit={add()}>
         <h2>"Add letters"</h2>
         <label>

@@ -1,7 +1,9 @@
 // The list of letters, beside the one that's open.
+import icons { Icon }
 import ../cursor
 import ../desk
 import ../rules/corpus { Response }
+import ./edit_letter { EditLetter }
 import ./inspector { Inspector }
 import ./letter_list { LetterList, StatusBadge }
 import ./paper { Paper }
@@ -19,6 +21,8 @@ pub view LettersTab() {
 }
 
 view Heading(letter: Response) {
+  var is_editing = false
+
   live shared = letter.sentences.count(sentence => desk.letters.is_shared(sentence.passage))
   live own = letter.sentences.size - @shared
   live sent = desk.letters.responses.count(other => other.respondent == letter.respondent)
@@ -33,4 +37,15 @@ view Heading(letter: Response) {
     }
   </hgroup>
   <StatusBadge id={letter.id}/>
+  <button
+    class="ghost icon"
+    aria-label="Edit letter"
+    data-tip="Edit letter"
+    on.click={@is_editing = true}
+  >
+    <Icon name={icons.pencil}/>
+  </button>
+  if @is_editing and desk.received.letters.get(letter.id) is some(saved) {
+    <EditLetter id={letter.id} letter={saved} on.close={@is_editing = false}/>
+  }
 }

@@ -1,0 +1,46 @@
+// The dialog in which a letter is corrected or removed.
+import unicode
+import widgets/dialog
+import widgets/toasts
+import ../desk
+import ../rules/inbox { Letter }
+
+pub view EditLetter(id: Int, letter: Letter, on.close) {
+  var sender = letter.sender
+  var text = letter.text
+  live corrected = Letter { sender: unicode.trim(@sender), text: unicode.trim(@text) }
+
+  fn remove() {
+    desk.remove_letter(id)
+    toasts.show("Removed letter {id}. Undo brings it back.")
+    on.close()
+  }
+
+  <dialog.AlertDialog class="letter-dialog" aria-label="Letter {id}" on.close={on.close()}>
+    <form
+      on.submit={
+        desk.correct_letter(id, @corrected)
+        on.close()
+      }
+    >
+      <h2>"Letter {id}"</h2>
+      <label>
+        "From"
+        <input aria-label="From" value={edit @sender}/>
+        <small>
+          "Letters with the same sender count once. Add an address to tell namesakes apart."
+        </small>
+      </label>
+      <label>
+        "Text"
+        <textarea aria-label="Text" value={edit @text}></textarea>
+        <small>"A sentence whose words you change leaves its labels behind."</small>
+      </label>
+      <footer>
+        <button type="button" class="danger" on.click={remove()}>"Remove letter"</button>
+        <button type="button" class="end" on.click={on.close()}>"Cancel"</button>
+        <button class="primary" disabled={@corrected.text.is_empty()}>"Save"</button>
+      </footer>
+    </form>
+  </dialog.AlertDialog>
+}

@@ -1,0 +1,36 @@
+import test_tabs { css }
+import ../steps { open_entry, open_report, open_with, statuses, tags }
+
+with test_tabs
+
+test "a corrected sentence has to be read again, and a namesake can be told apart" {
+  tab = open_report()
+  tab.click("Letters")
+  open_entry(tab, "ADA")
+  tab.click("Edit letter")
+  tab.type("From", "Ada, 9 Oak Way")
+  tab.click("Save")
+  expect tab.is_visible("Shared by 5 respondents")
+
+  tab.click("Edit letter")
+  tab.type("Text", " ")
+  expect tab.is_disabled("Save")
+  tab.click("Cancel")
+  tab.click("Edit letter")
+  expect tab.value("Text") == "I support the new cycle lanes."
+  tab.type("Text", "I can't support the new cycle lanes.")
+  tab.click("Save")
+  expect tags(tab) == [] and statuses(tab)[4] == "1 own to read"
+}
+
+test "removing a letter erases its words, and can leave shared wording as someone's own" {
+  tab = open_with("From: Ada\nI have asthma. Build it.\nFrom: Ben\nBuild it.")
+  tab.click("Raises no issue")
+  expect tab.stored(:unsent, "review")?.contains("asthma") == true
+  tab.click("Edit letter")
+  tab.click("Remove letter")
+  expect statuses(tab) == ["1 own to read"] and tab.count(css("dialog")) == 0
+  expect tab.stored(:unsent, "review")?.contains("asthma") == false
+  tab.click("Undo")
+  expect statuses(tab) == ["1 shared left", "1 shared left"]
+}
