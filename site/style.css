@@ -52,6 +52,11 @@
 .entry small { grid-column: 1 / -1; color: var(--muted-foreground); white-space: normal; }
 .entry .name { overflow: hidden; font-weight: 600; text-overflow: ellipsis; white-space: nowrap; }
 
+.note { display: grid; gap: 0.5rem; padding-top: 1rem; border-top: 1px solid var(--border); }
+.note h3 { font-size: 0.9rem; }
+.note p { color: var(--muted-foreground); font-size: 0.85rem; }
+.note .link { justify-self: start; font-size: 0.85rem; }
+
 .letter-dialog { width: min(44rem, 100vw - 2rem); max-width: none; }
 .letter-dialog form { grid-template-columns: minmax(0, 1fr); }
 .letter-dialog textarea { height: 13rem; field-sizing: fixed; }

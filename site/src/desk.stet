@@ -4,7 +4,7 @@ import extra/undo { History }
 import ./rules/alterations { adapted_from, originals_of }
 import ./rules/campaigns { campaigns_of }
 import ./rules/corpus { Corpus, Passage, Sentence }
-import ./rules/inbox { Inbox, Letter }
+import ./rules/inbox { Exception, Inbox, Letter }
 import ./rules/progress { status_of }
 import ./rules/review { Label, Review }
 
@@ -48,6 +48,10 @@ pub fn add_letters(added: [Letter]) {
 pub fn correct_letter(id: Int, letter: Letter) { change_inbox(it => it.correct(id, letter)) }
 
 pub fn remove_letter(id: Int) { change_inbox(it => it.remove(id)) }
+
+pub fn set_apart(exception: Exception) { change_inbox(it => it.set_apart(exception)) }
+
+pub fn rejoin(exception: Exception) { change_inbox(it => it.rejoin(exception)) }
 
 pub fn add_issue(name: Str) { change_review(it => it.add_issue(name)) }
 

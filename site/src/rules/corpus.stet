@@ -3,8 +3,9 @@ import ./inbox { Inbox, Letter, Respondent, respondent_of }
 import ./sentences { Cut, Gap, cut }
 import ./wording { wording_of }
 
-// What a label is attached to. Sentences with the same words are one passage.
-pub data Passage { wording: Text }
+// What a label is attached to. Sentences with the same words are one passage, except that one
+// which has been set apart belongs only to its letter.
+pub data Passage { wording: Text, only_in: Int? = none }
 
 pub type Sentence { pub readonly text: Text, pub readonly gap: Gap, pub readonly passage: Passage }
   claim @passage.wording == wording_of(@text)
@@ -44,7 +45,7 @@ spec fn is_listed(
 }
 
 pub fn Corpus.new(received: Inbox) -> Corpus {
-  responses = received.letters.map(prepare)
+  responses = received.letters.map((id, letter) => prepare(received, id, letter))
   Corpus { writers: index_writers(responses), responses }
 }
 
@@ -80,21 +81,27 @@ fn index_writers(responses: [Response]) -> Map<Passage, Set<Respondent>> {
   writers
 }
 
-fn prepare(id: Int, letter: Letter) -> Response {
+fn prepare(received: Inbox, id: Int, letter: Letter) -> Response {
   var cuts = cut(letter.text)
   is_signed = cuts.size > 1 and is_name_of(letter.sender, cuts[cuts.size - 1].text)
   signature = if is_signed { cuts.pop()?.text } else { none }
   respondent = respondent_of(letter.sender, id)
   name = if respondent is :unnamed(_) { "Unnamed (letter {id})" } else { letter.sender }
-  Response { id, name, respondent, sentences: cuts.map(sentence_of), signature }
+  Response {
+    id,
+    name,
+    respondent,
+    sentences: cuts.map(piece => sentence_of(received, id, piece)),
+    signature,
+  }
 }
 
-fn sentence_of(piece: Cut) -> Sentence {
-  Sentence {
-    text: piece.text,
-    gap: piece.gap,
-    passage: Passage { wording: wording_of(piece.text) },
-  }
+fn sentence_of(received: Inbox, id: Int, piece: Cut) -> Sentence {
+  claim (result.passage.only_in is none) == not received.is_set_apart(id, result.passage.wording)
+
+  words = wording_of(piece.text)
+  only_in = if received.is_set_apart(id, words) { id } else { none }
+  Sentence { text: piece.text, gap: piece.gap, passage: Passage { wording: words, only_in } }
 }
 
 // A sender may have an address after the name, as in "Ada Obi, 4 Elm Row".

@@ -15,7 +15,14 @@ pub fn respondent_of(sender: Str, letter_id: Int) -> Respondent {
   if non_names.has(name) { :unnamed(letter_id) } else { :named(name) }
 }
 
-pub type Inbox { pub readonly letters: Map<Int, Letter> = Map(), pub readonly next_id: Int = 1 }
+// Wording that the officer has set apart from its copies, in one letter or else in all of them.
+pub data Exception { wording: Text, letter_id: Int? }
+
+pub type Inbox {
+  pub readonly letters: Map<Int, Letter> = Map(),
+  pub readonly next_id: Int = 1,
+  pub readonly exceptions: Set<Exception> = Set(),
+}
   claim every id, _ in @letters { id < @next_id }
 
 pub Inbox is Json
@@ -33,7 +40,18 @@ pub fn Inbox.correct(edit self, id: Int, letter: Letter) {
   if @letters.has(id) { @letters[id] = letter }
 }
 
-pub fn Inbox.remove(edit self, id: Int) { @letters.retain((other, _) => other != id) }
+pub fn Inbox.remove(edit self, id: Int) {
+  @letters.retain((other, _) => other != id)
+  @exceptions.retain(exception => exception.letter_id != id)
+}
+
+pub fn Inbox.set_apart(edit self, exception: Exception) { @exceptions.add(exception) }
+
+pub fn Inbox.rejoin(edit self, exception: Exception) { @exceptions.swap_remove(exception) }
+
+pub fn Inbox.is_set_apart(self, id: Int, wording: Str) -> Bool {
+  @exceptions.any(it => it.wording == wording and (it.letter_id else id) == id)
+}
 
 pub table Repeat | note: Str {
   sender         | "Has written before: counts once"

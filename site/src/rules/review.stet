@@ -101,8 +101,8 @@ spec fn changes_only(passage: Passage, before: Review, after: Review) -> Bool {
   }
 }
 
-// Labelling a sentence labels every copy of it, and neither labels nor reviews a sentence whose
-// words are different.
+// Labelling a sentence labels every copy of it, unless one was set apart. It neither labels nor
+// reviews a sentence whose words are different.
 pub proof fn labels_follow_words(
   before: Review,
   labelled: Sentence,
@@ -115,7 +115,11 @@ pub proof fn labels_follow_words(
   require wording_of(labelled.text) returns _ and wording_of(other.text) returns _
 
   spec after = with_label(before, labelled.passage, label)
-  claim if words_of(other.text) == words_of(labelled.text) { after.has_label(other.passage, label) }
+  spec are_joined = labelled.passage.only_in is none and other.passage.only_in is none
+  claim if are_joined and words_of(other.text) == words_of(labelled.text) {
+    after.has_label(other.passage, label)
+  }
+
   claim if words_of(other.text) != words_of(labelled.text) {
     after.verdicts.get(other.passage) == before.verdicts.get(other.passage)
   }

@@ -17,10 +17,10 @@ h2 { display: flex; align-items: center; gap: 0.5rem; font-size: 1.05rem; }
 .finish button { flex: auto; }
 .finish button[aria-pressed="true"] { border-color: var(--success); background: var(--success-soft); color: var(--success); }
 
-.note { display: grid; gap: 0.5rem; padding-top: 1rem; border-top: 1px solid var(--border); }
-.note h3 { font-size: 0.9rem; }
-.note p { color: var(--muted-foreground); font-size: 0.85rem; }
 .comparison { font: 1.05rem / 1.5 var(--font-letter); }
+
+/* The comparison's count of changed paragraphs says nothing about a single sentence. */
+.comparison > :global(:first-child:not(:last-child)) { display: none; }
 
 @media (min-width: 62rem) {
   .inspector { border-inline-start: 1px solid var(--border); }

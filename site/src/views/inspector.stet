@@ -8,6 +8,7 @@ import ../keys { most_numbered_issues }
 import ../rules/corpus { Passage, Sentence }
 import ../rules/review { Label, Stance }
 import ./labels { StanceIcon }
+import ./setting_apart { SettingApart }
 
 pub view Inspector() {
   sentence = cursor.sentence else return
@@ -19,6 +20,7 @@ pub view Inspector() {
     <NewIssue/>
     <Finish passage={passage}/>
     <Alteration sentence={sentence}/>
+    <SettingApart passage={passage}/>
     <p class="hints">
       <kbd>"1"</kbd> " then " <kbd>"S"</kbd> ", " <kbd>"O"</kbd> " or " <kbd>"C"</kbd> " labels. "
       <kbd>"J"</kbd> " and " <kbd>"K"</kbd> " move."
