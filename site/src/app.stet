@@ -1,5 +1,6 @@
 import icons { Icon }
 import site
+import widgets/dialog
 import widgets/tabs
 import widgets/toasts
 import widgets/tooltips
@@ -43,6 +44,7 @@ view Page() {
       if @has_letters { <OpenTab/> } else { <Welcome on.paste={@is_adding = true}/> }
     </main>
     <AddLetters is_open={edit @is_adding}/>
+    <dialog.ConfirmDialog/>
     <toasts.ToastList/>
     <tooltips.Tooltips/>
   </div>

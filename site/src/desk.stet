@@ -55,6 +55,10 @@ pub fn rejoin(exception: Exception) { change_inbox(it => it.rejoin(exception)) }
 
 pub fn add_issue(name: Str) { change_review(it => it.add_issue(name)) }
 
+pub fn rename_issue(issue: Int, name: Str) { change_review(it => it.rename_issue(issue, name)) }
+
+pub fn remove_issue(issue: Int) { change_review(it => it.remove_issue(issue)) }
+
 pub fn toggle_label(passage: Passage, label: Label) {
   if @decided.has_label(passage, label) {
     change_review(it => it.remove_label(passage, label))

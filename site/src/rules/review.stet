@@ -147,3 +147,26 @@ pub fn Review.add_issue(edit self, name: Str) -> ignorable Bool {
   @next_issue += 1
   true
 }
+
+pub fn Review.can_rename(self, issue: Int, name: Str) -> Bool {
+  @issues.has(issue)
+    and not unicode.trim(name).is_empty()
+    and (@issue_named(name) else issue) == issue
+}
+
+pub fn Review.rename_issue(edit self, issue: Int, name: Str) {
+  if @can_rename(issue, name) { @issues[issue] = unicode.trim(name) }
+}
+
+// A passage whose only label was for this issue has to be reviewed again.
+pub fn Review.remove_issue(edit self, issue: Int) {
+  claim every passage: Passage {
+    every label: Label {
+      @has_label(passage, label) == (label.issue != issue and (old self).has_label(passage, label))
+    }
+  }
+
+  @verdicts.retain((_, stances) => stances.is_empty() or stances.any((other, _) => other != issue))
+  for _, edit stances in @verdicts { stances.retain((other, _) => other != issue) }
+  @issues.retain((other, _) => other != issue)
+}

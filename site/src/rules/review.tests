@@ -25,3 +25,12 @@ test "an issue needs a name that no other has" {
   expect decided.add_issue(" Buses ")
   expect decided.issues.values() == ["Lanes", "Trees", "Buses"]
 }
+
+test "removing an issue reopens only the passages that had no other" {
+  var decided = review_of([("One.", for_lanes), ("Two.", for_lanes), ("Two.", for_trees)])
+  decided.mark_reviewed(passage_of("Three."))
+  decided.remove_issue(for_lanes.issue)
+  expect ["One.", "Two.", "Three."].map(it => decided.is_reviewed(passage_of(it)))
+    == [false, true, true]
+  expect decided.labels_of(passage_of("Two.")) == [for_trees]
+}

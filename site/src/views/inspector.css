@@ -12,7 +12,7 @@ h2 { display: flex; align-items: center; gap: 0.5rem; font-size: 1.05rem; }
 .stances button[aria-pressed="true"] { border-color: var(--stance); background: var(--stance); color: var(--paper); }
 .issue { display: flex; align-items: center; gap: 0.5rem; overflow-wrap: anywhere; }
 
-.new-issue { display: grid; grid-template-columns: minmax(0, 1fr) auto; gap: 0.3rem; }
+.new-issue { display: grid; grid-template-columns: minmax(0, 1fr) auto auto; gap: 0.3rem; }
 .finish { display: flex; flex-wrap: wrap; gap: 0.4rem; }
 .finish button { flex: auto; }
 .finish button[aria-pressed="true"] { border-color: var(--success); background: var(--success-soft); color: var(--success); }

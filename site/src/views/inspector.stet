@@ -7,6 +7,7 @@ import ../desk
 import ../keys { most_numbered_issues }
 import ../rules/corpus { Passage, Sentence }
 import ../rules/review { Label, Stance }
+import ./edit_issues { EditIssues }
 import ./labels { StanceIcon }
 import ./setting_apart { SettingApart }
 
@@ -72,13 +73,25 @@ view StanceGrid(passage: Passage) {
 
 view NewIssue() {
   var name = ""
+  var is_editing = false
   live is_taken = desk.decided.issue_named(@name) is not none
 
   <form class="new-issue" on.submit={desk.add_issue(replace(edit @name, ""))}>
     <input aria-label="New issue" placeholder="New issue" value={edit @name}/>
     <button disabled={@name.is_blank() or @is_taken}>"Add issue"</button>
+    <button
+      type="button"
+      class="ghost icon"
+      aria-label="Edit issues"
+      data-tip="Edit issues"
+      disabled={desk.decided.issues.is_empty()}
+      on.click={@is_editing = true}
+    >
+      <Icon name={icons.pencil}/>
+    </button>
     if @is_taken { <small role="status">"That issue is already listed."</small> }
   </form>
+  if @is_editing { <EditIssues on.close={@is_editing = false}/> }
 }
 
 view Finish(passage: Passage) {
