@@ -1,18 +1,59 @@
+// The list of letters, with how far each has been read.
+import text_search
 import ../cursor
 import ../desk
 import ../rules/corpus { Response }
 
+table Filter | title: Str {
+  everything | "All"
+  unread     | "Unread"
+  personal   | "Own words"
+}
+
+fn passes(letter: Response, filter: Filter) -> Bool {
+  match filter {
+    :everything => true
+    :unread => not desk.is_read(letter.id)
+    :personal => desk.letters.has_own_words(letter)
+  }
+}
+
+fn mentions(letter: Response, query: Str) -> Bool {
+  text_search.contains(letter.name, query)
+    or letter.sentences.any(it => text_search.contains(it.text, query))
+}
+
 pub view LetterList() {
+  var filter = Filter.everything
+  var search = ""
+
+  live found = desk.letters.responses.filter(it => mentions(it, @search.trim()))
+  live listed = @found.filter(it => passes(it, @filter))
+
   <aside class="sidebar" aria-label="All letters">
     <header>
       <label class="progress">
         "{desk.read_count} of {desk.statuses.size.with_noun("letter", "letters")} read"
         <progress max={desk.statuses.size} value={desk.read_count}></progress>
       </label>
+      <input
+        type="search"
+        aria-label="Search letters"
+        placeholder="Search names and words"
+        value={edit @search}
+      />
+      <div class="segmented" role="group" aria-label="Show">
+        for choice in Filter.all {
+          <button aria-pressed={choice == @filter} on.click={@filter = choice}>
+            {choice.title}
+          </button>
+        }
+      </div>
     </header>
     <ul id="letters">
-      for letter in desk.letters.responses row_height 58 { <li><Row letter={letter}/></li> }
+      for letter in @listed row_height 58 { <li><Row letter={letter}/></li> }
     </ul>
+    if @listed.is_empty() { <p class="empty">"No letters match."</p> }
   </aside>
 }
 
