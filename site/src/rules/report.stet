@@ -9,6 +9,7 @@ pub data Quote {
   key passage: Passage,
   text: Text,
   writers: Int,
+  respondent: Respondent,
   name: Text,
   letter_id: Int,
   position: Int,
@@ -64,6 +65,7 @@ fn quotes_of(letters: Corpus) -> Map<Passage, Quote> {
         passage: sentence.passage,
         text: sentence.text,
         writers: letters.writer_count(sentence.passage),
+        respondent: response.respondent,
         name: response.name,
         letter_id: response.id,
         position,

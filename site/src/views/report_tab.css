@@ -13,6 +13,8 @@
 
 header { display: flex; flex-wrap: wrap; align-items: start; justify-content: space-between; gap: 1rem; }
 h1 { font: 600 2.2rem / 1.2 var(--font-letter); }
+h2 { margin-bottom: 1rem; font: 600 1.5rem var(--font-letter); }
+section { padding-top: 1.75rem; border-top: 1px solid var(--border); }
 
 @media print {
   .report { margin: 0; padding: 0; background: none; box-shadow: none; }

@@ -1,11 +1,16 @@
 // The report: each issue's supporters and objectors, and what they wrote.
+import browser
+import icons { Icon }
 import ../desk
+import ../rules/ledger { entries_csv, entries_of, totals_csv }
 import ../rules/report { findings_of }
 import ./balance_chart { BalanceChart }
 import ./issue_findings { IssueFindings }
+import ./ledger_table { LedgerTable }
 
 pub view ReportTab() {
   live findings = findings_of(desk.letters, desk.decided)
+  live entries = entries_of(desk.letters, @findings)
 
   <div class="report">
     <header>
@@ -13,6 +18,15 @@ pub view ReportTab() {
         <h1>"What residents said"</h1>
         <p>"Each respondent counts once for each issue and stance, however often they say it."</p>
       </hgroup>
+      <div class="row screen-only">
+        <button on.click={Files.download(File([totals_csv(@findings)], "totals.csv"))}>
+          <Icon name={icons.download}/>"Totals (CSV)"
+        </button>
+        <button on.click={Files.download(File([entries_csv(@entries)], "names.csv"))}>
+          <Icon name={icons.download}/>"Names (CSV)"
+        </button>
+        <button on.click={Window.print()}><Icon name={icons.printer}/>"Print"</button>
+      </div>
     </header>
     <Totals/>
     if @findings.is_empty() {
@@ -22,6 +36,10 @@ pub view ReportTab() {
     } else {
       <BalanceChart findings={@findings}/>
       for finding in @findings { <IssueFindings finding={finding}/> }
+      <section class="screen-only">
+        <h2>"Who was counted"</h2>
+        <LedgerTable entries={@entries}/>
+      </section>
     }
   </div>
 }
