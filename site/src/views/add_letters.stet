@@ -5,6 +5,7 @@ import ../cursor
 import ../desk
 import ../rules/inbox { Letter, respondent_of }
 import ../rules/intake
+import ./letter_files { LetterFiles, Opened }
 
 const example =
   "From: Ada Obi\nI support the cycle lanes.\n---\nFrom: Ben Roe\nPlease keep the parking."
@@ -12,9 +13,10 @@ const example =
 // This view is always drawn, so that what was pasted outlasts a stray Escape.
 pub view AddLetters(edit is_open: Bool) {
   var pasted = ""
+  var opened = List<Opened>()
   var uses_signatures = false
 
-  live found = intake.from_paste(@pasted)
+  live found = intake.from_paste(@pasted) + @opened.flat_map(file => file.letters)
   live written = @found.filter(letter => not letter.text.is_empty())
   live signed = @written.map(intake.named_by_signature)
   live batch = if @uses_signatures { @signed } else { @written }
@@ -25,7 +27,7 @@ pub view AddLetters(edit is_open: Bool) {
     desk.add_letters(@batch)
     cursor.open_letter(first_id)
     toasts.show("Added {@batch.size.with_noun("letter", "letters")}.")
-    (@pasted, @is_open) = ("", false)
+    (@pasted, @opened, @is_open) = ("", [], false)
   }
 
   if @is_open {
@@ -47,6 +49,7 @@ pub view AddLetters(edit is_open: Bool) {
             value={edit @pasted}
           ></textarea>
         </label>
+        <LetterFiles opened={edit @opened}/>
         if @signed != @written {
           <label>
             <input type="checkbox" checked={edit @uses_signatures}/>

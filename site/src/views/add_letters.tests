@@ -1,4 +1,4 @@
-import test_tabs { css, open_tab }
+import test_tabs { becomes_true, css, open_tab }
 import ../steps { open_with }
 
 with test_tabs
@@ -28,4 +28,20 @@ test "the preview warns of repeats, and can take names from signatures" {
     == ["Has written before: counts once", "Already added: would count again"]
   tab.click("Add 2 letters")
   expect tab.is_visible("Sent 2 letters, and counts once for each issue and stance.")
+}
+
+test "files are read once each, and those that can't be are named" {
+  tab = open_tab("/")
+  tab.click("Paste letters")
+  tab.add_file("post.txt", "text/plain", "From: Ada\nYes.".bytes)
+  tab.add_file("form.CSV", "text/csv", "Name,Text\nBen,No.\nCy,Yes.".bytes)
+  tab.add_file("ages.csv", "text/csv", "Name,Age\nDi,40".bytes)
+  tab.add_file("scan.jpg", "image/jpeg", [0xff, 0xd8])
+  tab.drop_files(css(".drop-zone"), ["post.txt", "form.CSV", "ages.csv", "scan.jpg", "post.txt"])
+  expect becomes_true(5s, () => tab.is_visible("scan.jpg isn't plain text in UTF-8."))
+  expect tab.is_visible("ages.csv needs a column headed Text.")
+  expect tab.texts(css(".preview b")) == ["Ada", "Ben", "Cy"]
+  tab.click("Leave out post.txt")
+  tab.press_in("Add 2 letters", "enter")
+  expect tab.texts(css(".entry .name")) == ["Ben", "Cy"]
 }
