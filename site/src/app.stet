@@ -8,6 +8,7 @@ import ./cursor { Tab }
 import ./desk
 import ./keys
 import ./views/add_letters { AddLetters }
+import ./views/backups { ConsultationMenu, StorageWarning }
 import ./views/campaigns_tab { CampaignsTab }
 import ./views/letters_tab { LettersTab }
 import ./views/report_tab { ReportTab }
@@ -37,9 +38,11 @@ view Page() {
         if @has_letters or desk.can_undo or desk.can_redo { <UndoButtons/> }
         if @has_letters {
           <button on.click={@is_adding = true}><Icon name={icons.plus}/>"Add letters"</button>
+          <ConsultationMenu/>
         }
       </div>
     </header>
+    <StorageWarning/>
     <main>
       if @has_letters { <OpenTab/> } else { <Welcome on.paste={@is_adding = true}/> }
     </main>

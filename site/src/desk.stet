@@ -1,4 +1,5 @@
 // The consultation, which is saved in the browser. Every change to it goes through this file.
+import json { Json }
 import storage
 import extra/undo { History }
 import ./rules/alterations { adapted_from, originals_of }
@@ -12,16 +13,27 @@ const most_undo_steps = 100
 
 // Versions share their letters, until those change.
 data Version { received: Frozen<Inbox>, decided: Review }
+Version is Json { is_saved = true }
 
 var history = History<Version>.new(max_steps: most_undo_steps)
 
 // These are saved apart, so that a label doesn't have every letter written out and cut up again.
 // Another tab's change clears the history, since Undo would otherwise erase that tab's work.
-live inbox_slot =
-  storage.slot("letters", Frozen.of(Inbox()), area: :unsent, on.outside_change: @history.clear())
+live inbox_slot = storage.slot(
+  "letters",
+  Frozen.of(Inbox()),
+  area: :unsent,
+  shows_notice: false,
+  on.outside_change: @history.clear(),
+)
 
-live review_slot =
-  storage.slot("review", Review(), area: :unsent, on.outside_change: @history.clear())
+live review_slot = storage.slot(
+  "review",
+  Review(),
+  area: :unsent,
+  shows_notice: false,
+  on.outside_change: @history.clear(),
+)
 
 pub live received = @inbox_slot.value
 pub live decided = @review_slot.value
@@ -33,6 +45,8 @@ pub live statuses = Map.of(@letters.responses, it => (it.id, status_of(it, @lett
 pub live read_count = @statuses.count((_, status) => status == :read)
 pub live can_undo = @history.can_undo()
 pub live can_redo = @history.can_redo()
+pub live has_save_failed = @inbox_slot.has_failed or @review_slot.has_failed
+pub live is_save_unreadable = @inbox_slot.is_unreadable or @review_slot.is_unreadable
 
 pub fn is_read(id: Int) -> Bool { @statuses.get(id) == :read }
 
@@ -81,6 +95,14 @@ pub fn replace_all(new_inbox: Inbox, new_review: Review) {
   commit(Version { received: Frozen.of(new_inbox), decided: new_review })
 }
 
+pub fn backup() -> Text { json.encode(current()) }
+
+// Returns false if the text isn't a backup.
+pub fn restore(text: Str) -> Bool {
+  commit(json.try_decode<Version>(text) else return false)
+  true
+}
+
 pub fn undo_step() {
   var version = current()
   if @history.undo(edit version) { save(version) }
@@ -119,6 +141,6 @@ fn commit(next: Version) {
 }
 
 fn save(version: Version) {
-  if version.received != @received { @inbox_slot.set(version.received) }
+  if version.received != @received or @inbox_slot.has_failed { @inbox_slot.set(version.received) }
   @review_slot.set(version.decided)
 }

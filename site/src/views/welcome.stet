@@ -3,6 +3,7 @@ import ../cursor
 import ../desk
 import ../rules/corpus { Corpus }
 import ../sample/sample { sample_inbox, sample_review }
+import ./backups { OpenBackup }
 
 fn open_sample() {
   received = sample_inbox()
@@ -22,7 +23,9 @@ pub view Welcome(on.paste) {
         <button class="primary" on.click={on.paste()}>"Paste letters"</button>
         <button on.click={open_sample()}>"Try 120 sample letters"</button>
       </div>
-      <small class="muted">"The letters stay in this browser. Nothing is uploaded."</small>
+      <small class="muted">
+        "The letters stay in this browser. Nothing is uploaded. " <OpenBackup/>
+      </small>
     </div>
     <div class="examples">
       <figure>

@@ -1,0 +1,71 @@
+// Keeping a copy of the consultation outside the browser, bringing one back, and starting again.
+import browser
+import icons { Icon }
+import uploads
+import widgets/dialog
+import widgets/menus
+import widgets/toasts
+import ../cursor
+import ../desk
+import ../rules/inbox { Inbox }
+import ../rules/review { Review }
+
+pub view ConsultationMenu() {
+  <menus.Menu class="ghost icon" aria-label="More">
+    view label() { <Icon name={icons.ellipsis}/> }
+    <menus.MenuItem on.click={download_backup()}>"Download a backup"</menus.MenuItem>
+    <menus.MenuItem on.click={start_over()}>"Start over, or open a backup…"</menus.MenuItem>
+  </menus.Menu>
+}
+
+// This is offered only while there are no letters, so a backup never replaces any.
+pub view OpenBackup() {
+  <uploads.FileButton
+    class="link"
+    accept=".json"
+    multiple={false}
+    on.files={for file in value { restore(file) }}
+  >
+    "Open a backup"
+  </uploads.FileButton>
+}
+
+pub view StorageWarning() {
+  if desk.has_save_failed {
+    <p class="alert danger screen-only" role="alert">
+      "This browser couldn't save your latest work. "
+      <button class="link" on.click={download_backup()}>"Download a backup now"</button>
+    </p>
+  } else if desk.is_save_unreadable {
+    <p class="alert danger screen-only" role="alert">
+      "Some of the work saved in this browser can't be read."
+    </p>
+  }
+}
+
+fn download_backup() { Files.download(File([desk.backup()], "consultation.json")) }
+
+action restore(file: File) {
+  skip if running
+
+  if await Files.read_text(file) is some(text) and desk.restore(text) {
+    cursor.resume()
+  } else {
+    toasts.show("That file isn't a backup from this page.", kind: :error)
+  }
+}
+
+action start_over() {
+  skip if running
+
+  detail =
+    "This removes every letter, issue and label. Download a backup first if you may need them."
+  if await dialog.confirm(
+    "Start over?",
+    detail: detail,
+    accept: "Remove everything",
+    is_destructive: true,
+  ) {
+    desk.replace_all(Inbox(), Review())
+  }
+}

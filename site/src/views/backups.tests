@@ -1,0 +1,48 @@
+import test_tabs { BrowserTab, becomes_true, css }
+import ../steps { add_more, open_post, open_report, statuses }
+
+with test_tabs
+
+fn open_backup(tab: BrowserTab, name: Str, contents: [u8]) {
+  tab.add_file(name, "application/json", contents)
+  tab.type(css("input[type=file]"), name)
+}
+
+test "a backup brings everything back after starting over, and no other file does" {
+  tab = open_report()
+  tab.click("More")
+  tab.click("Download a backup")
+  tab.click("More")
+  tab.click("Start over, or open a backup…")
+  tab.press("escape")
+  expect tab.is_visible("What residents said")
+  tab.click("More")
+  tab.click("Start over, or open a backup…")
+  tab.click("Remove everything")
+
+  open_backup(tab, "other.json", `{}`)
+  expect becomes_true(5s, () => tab.is_visible("That file isn't a backup from this page."))
+  open_backup(tab, "consultation.json", tab.downloads()[0].body)
+  expect becomes_true(5s, () => tab.is_visible("6 of 7 letters read"))
+  tab.click("Report")
+  expect tab.texts(css(".bar b")) == ["2", "4", "0", "3"]
+}
+
+test "a save that fails is announced, and is made good once there's room" {
+  tab = open_post()
+  tab.set_storage_full(true)
+  add_more(tab, "From: Eve\nNo.")
+  expect tab.is_visible("Download a backup now")
+  tab.set_storage_full(false)
+  tab.click("Objects: Lanes")
+  expect not tab.is_visible("Download a backup now")
+  tab.reload()
+  expect statuses(tab)[5] == "Read"
+}
+
+test "damaged saved work is announced" {
+  tab = open_post()
+  tab.store(:unsent, "review", "nonsense")
+  tab.reload()
+  expect tab.is_visible("Some of the work saved in this browser can't be read.")
+}
