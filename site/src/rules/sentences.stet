@@ -55,6 +55,7 @@ fn Cutter.add_line(edit self, words: [Str]) {
     return
   }
 
+  if @ends_before(words[0]) { @end_sentence() }
   may_start_item = @is_in_list or (@sentence.last()?.ends_with(":") else true)
   is_item = may_start_item and words.size > 1 and is_list_marker(words[0])
   stands_alone = is_greeting(words) or is_sign_off(words) or is_heading(words)
@@ -67,9 +68,24 @@ fn Cutter.add_line(edit self, words: [Str]) {
 }
 
 fn Cutter.add_word(edit self, word: Str) {
-  is_first = @sentence.is_empty()
+  if @ends_before(word) { @end_sentence() }
   @sentence.push(word)
-  if ends_sentence(word) and not (is_first and is_list_marker(word)) { @end_sentence() }
+}
+
+fn Cutter.ends_before(self, next: Str) -> Bool {
+  last = @sentence.last() else return false
+  if not ends_sentence(last) or (@sentence.size == 1 and is_list_marker(last)) { return false }
+  if last.equals_no_case_ascii("no.") and next[0].is_digit() { return false }
+  if is_afterthought(next) { return false }
+
+  // Someone who begins sentences with capitals hasn't begun another, as after "etc."
+  not (is_capitalized(@sentence[0]) and next[0] is 'a'..='z')
+}
+
+// This is the last word of "What a good plan. Not!"
+fn is_afterthought(word: Str) -> Bool {
+  bare = unicode.trim_where(word, char => char is '(' | ')' | '.' | '!')
+  bare != word and bare.equals_no_case_ascii("not")
 }
 
 fn Cutter.end_sentence(edit self) {

@@ -20,6 +20,11 @@ test "a not is never cut off from the rest of its sentence" {
     "I support the plan\n- not that one.",
     "I do not think, Dr. Roe, we need lanes (e.g. on Mill St. near J. Lee's shop).",
     "The limit should not be\n20.",
+    "I do not want the No.\n14 bus moved.",
+    "I do not think lanes, trees etc. are needed.",
+    "I do not (really!) support the plan.",
+    "I support the plan. NOT!",
+    "I support the plan. (not)",
   )
   expect texts(letter) == [letter.replace("\n", " ")]
 }
@@ -29,6 +34,7 @@ test "each item of a list is a sentence, and so is a subject line" {
     == ["Re: Mill Street", "I ask for:", "- more trees", "- less traffic", "3. A crossing."]
 }
 
+expect texts("i agree. build it. not later.") == ["i agree.", "build it.", "not later."]
 expect texts(" \n\u{a0}\n").is_empty()
 
 table Token | text: Str {
