@@ -61,6 +61,11 @@
 .letter-dialog form { grid-template-columns: minmax(0, 1fr); }
 .letter-dialog textarea { height: 13rem; field-sizing: fixed; }
 
+@media (width < 48rem) {
+  .top-bar { column-gap: 0.5rem; }
+  .top-bar [role="tablist"] { order: 1; width: 100%; }
+}
+
 /* A wide window is filled by columns that scroll by themselves. */
 @media screen and (min-width: 62rem) {
   .app { height: 100dvh; }

@@ -37,7 +37,9 @@ view Page() {
       <div class="tools">
         if @has_letters or desk.can_undo or desk.can_redo { <UndoButtons/> }
         if @has_letters {
-          <button on.click={@is_adding = true}><Icon name={icons.plus}/>"Add letters"</button>
+          <button aria-label="Add letters" on.click={@is_adding = true}>
+            <Icon name={icons.plus}/><span class="wide-only">"Add letters"</span>
+          </button>
           <ConsultationMenu/>
         }
       </div>

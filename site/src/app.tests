@@ -29,3 +29,19 @@ test "in the sample, one label finishes every plain copy of a campaign" {
   // That adds the 63 plain copies of the cyclists' letter, and Tomasz, Aisha and Nadia.
   expect tab.is_visible("111 of 120 letters read")
 }
+
+test "every screen fits a phone" {
+  tab = open_tab("/")
+  tab.resize(360, 740)
+  expect not tab.overflows_horizontally(css("html"))
+  for button in ["Try 120 sample letters", "Shared wording", "Report"] {
+    tab.click(button)
+    expect not tab.overflows_horizontally(css("html"))
+  }
+}
+
+test "random use breaks nothing" {
+  set_time_limit(120s)
+  tab = steps.open_post()
+  tab.run_random_steps(120)
+}

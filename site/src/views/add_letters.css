@@ -1,3 +1,3 @@
-.preview { max-height: 10rem; margin: 0; padding: 0; overflow: auto; border-block: 1px solid var(--border); }
+.preview { max-height: 10rem; margin: 0; padding: 0; overflow: auto; }
 .preview li { display: flex; align-items: center; gap: 0.6rem; height: 2rem; margin: 0; white-space: nowrap; }
 .opening { flex: 1; overflow: hidden; color: var(--muted-foreground); text-overflow: ellipsis; }

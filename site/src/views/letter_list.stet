@@ -39,7 +39,7 @@ pub view LetterList() {
       <input
         type="search"
         aria-label="Search letters"
-        placeholder="Search names and words"
+        placeholder="Search letters"
         value={edit @search}
       />
       <div class="segmented" role="group" aria-label="Show">

@@ -11,7 +11,7 @@
 
 .pitch { display: grid; gap: 1.25rem; }
 .pitch p { color: var(--muted-foreground); font-size: 1.1rem; line-height: 1.6; }
-.pitch button:not(.primary) { border-color: var(--input); background: var(--paper); }
+.pitch button:not(.primary) { border: 1px solid var(--input); background: var(--paper); }
 .pitch button { min-height: 2.75rem; padding-inline: 1.25rem; font-size: 1rem; }
 h1 { font: 600 clamp(2rem, 4vw, 3.1rem) / 1.2 var(--font-letter); }
 mark { background: var(--highlight); color: var(--foreground); }

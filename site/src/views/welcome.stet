@@ -1,4 +1,5 @@
 // The first screen, which shows until there are letters.
+import widgets/toasts
 import ../cursor
 import ../desk
 import ../rules/corpus { Corpus }
@@ -9,6 +10,7 @@ fn open_sample() {
   received = sample_inbox()
   desk.replace_all(received, sample_review(Corpus(received)))
   cursor.resume()
+  toasts.show("These letters are invented. To use your own, choose Start over in the ⋯ menu.")
 }
 
 pub view Welcome(on.paste) {
