@@ -4,7 +4,8 @@
 // reaches every copy, including those that arrive later, and nothing else.
 import json { Json }
 import unicode
-import ./corpus { Corpus, Passage, Sentence }
+import ./corpus { Corpus, Passage, Sentence, wrote }
+import ./inbox { Respondent }
 import ./wording { only_the_same_words_match, wording_of, words_of }
 
 pub table Stance | verb: Str {
@@ -89,7 +90,9 @@ pub fn Review.reopen(edit self, passage: Passage) {
 // Forgets the passages that no letter has, so that a removed letter's words don't stay behind.
 pub fn Review.forget_unused(edit self, letters: Corpus) {
   claim every passage: Passage {
-    letters.writer_count(passage) == 0 or @verdicts.get(passage) == (old @verdicts).get(passage)
+    if any who: Respondent { wrote(letters.responses, passage, who) } {
+      @verdicts.get(passage) == (old @verdicts).get(passage)
+    }
   }
 
   @verdicts.retain((passage, _) => letters.writer_count(passage) > 0)
