@@ -1,0 +1,30 @@
+# Notes
+
+## Open questions
+
+- **Is punctuation part of "the same words"?** Here commas, question marks and quotation marks are, since "No, changes are needed" reverses "No changes are needed". So a copy that drops a comma has to be labelled by itself, and is reported as an original remark.
+- **How many writers make wording "campaign text"?** Here it's two respondents. So a letter that a couple both send is campaign text, and so is an "I object." that two strangers write, until the officer sets it apart.
+- **Who is one respondent?** Here it's the whole sender line, compared as a sentence is. Namesakes count as one until an address is added, and someone who gives their name in two ways counts as two.
+
+## Rules that must always hold
+
+- A label reaches only sentences with the same words in the same order. It reaches all of those, including later arrivals, unless they've been set apart.
+- A respondent counts once for each issue and stance.
+- A letter is read only while all its sentences are reviewed. That's worked out, and never stored.
+- No label or count depends on the guesses about campaigns and changed words.
+- Letters aren't sent anywhere.
+
+## Other rules
+
+- A passage is a sentence, a greeting, a sign-off, a subject line or a list's item. The cutting knows English. It doesn't cut at a wrapped line, an ellipsis or a common abbreviation, or before a lone "Not!".
+- A last sentence that's just the sender's name is a signature, and needs no review.
+- Shared sentences need review too before a letter is read, but only once for all their copies.
+- Each letter with no sender, or with one such as "Anonymous", is from a respondent of its own.
+- A pasted letter loses the Date, Sent, To and Cc lines above its text.
+- A CSV's text comes from its columns Text, Letter, Response, Comment, Comments, Message and Body. Its sender comes from Name, Full name, From, Sender, Respondent, Address and Email. Other columns are ignored.
+- A passage takes one stance on an issue. A respondent can take both in different passages, and is then counted on both sides.
+- A passage that loses its last label, even by the removal of an issue, has to be reviewed again.
+- A sentence that's set apart starts with no labels, and counts as its writer's own.
+- Labels on wording that no letter has any longer are forgotten.
+- Undo goes back 100 steps. A reload or a change in another tab clears it.
+- A backup is opened from the first screen, so start over to reach it.
