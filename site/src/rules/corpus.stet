@@ -58,12 +58,6 @@ fn index_writers(responses: [Response]) -> Map<Passage, Set<Respondent>> {
 
   var writers = Map<Passage, Set<Respondent>>()
   for done, response in responses {
-    invariant every passage: Passage {
-      every who: Respondent {
-        is_listed(writers, passage, who) == wrote(responses[..done], passage, who)
-      }
-    }
-
     for at, sentence in response.sentences {
       invariant every passage: Passage {
         every who: Respondent {

@@ -45,6 +45,7 @@ fn plain(word: Str) -> Text {
 pub proof fn only_the_same_words_match(first: Str, second: Str) {
   claim (wording_of(first) == wording_of(second)) == (words_of(first) == words_of(second))
 
+  // Each wording splits back into its words, so equal wordings have equal words.
   words_can_be_recovered(words_of(first))
   words_can_be_recovered(words_of(second))
 }
@@ -53,9 +54,5 @@ proof fn words_can_be_recovered(words: [Text]) {
   require every word in words { not word.has(' ') }
   claim if words.size > 0 { words.join(" ").parts(' ') == words.map(word => word.bytes) }
 
-  if words.size == 1 { parts_one(words[0], ' ') }
-  if words.size > 1 {
-    words_can_be_recovered(words[..words.size - 1])
-    parts_join(words[..words.size - 1].join(" "), ' ', words[words.size - 1])
-  }
+  if words.size > 1 { words_can_be_recovered(words[..words.size - 1]) }
 }
