@@ -3,6 +3,7 @@
 ## Open questions
 
 - **Is punctuation part of "the same words"?** Here commas, question marks and quotation marks are, since "No, changes are needed" reverses "No changes are needed". So a copy that drops a comma has to be labelled by itself, and is reported as an original remark.
+- **Should a "not" stop the labels on the sentences around it?** Here it stops only its own sentence's. If a writer puts "I do not want:" above a campaign's list, that line waits to be read, but the items keep their labels until the officer sets them apart.
 - **How many writers make wording "campaign text"?** Here it's two respondents. So a letter that a couple both send is campaign text, and so is an "I object." that two strangers write, until the officer sets it apart.
 - **Who is one respondent?** Here it's the whole sender line, compared as a sentence is. Namesakes count as one until an address is added, and someone who gives their name in two ways counts as two.
 
