@@ -74,3 +74,16 @@ test "the words that a writer changed are pointed out" {
   open_entry(tab, "Ben")
   expect tab.count(css(".alteration, .sentence strong")) == 0
 }
+
+test "the highlight and the buttons show what's been decided" {
+  tab = open_post()
+  open_entry(tab, "Di")
+  pressed = css(".inspector [aria-pressed=true]")
+  expect tab.count(css(".sentence.waiting")) == 2 and tab.count(pressed) == 0
+  tab.click("Objects: Trees")
+  expect tab.texts(css(".sentence.waiting")) == ["Thanks for listening."]
+  expect tab.name_of(pressed) == "Objects: Trees"
+  select(tab, "Thanks for listening.")
+  tab.click("Raises no issue")
+  expect tab.count(css(".sentence.waiting")) == 0 and tab.name_of(pressed) == "Raises no issue"
+}
