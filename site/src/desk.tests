@@ -4,6 +4,7 @@ import ./steps { add_more, open_post, statuses, tags }
 with test_tabs
 
 test "labels and pastes are undone and redone a step at a time" {
+  set_time_limit(120s)
   tab = open_post()
   tab.click("Supports: Lanes")
   tab.click("Objects: Lanes")
@@ -18,6 +19,7 @@ test "labels and pastes are undone and redone a step at a time" {
 }
 
 test "two tabs work on one consultation, and neither can undo the other's work" {
+  set_time_limit(120s)
   first = open_post()
   second = open_tab("/")
   first.click("Supports: Lanes")

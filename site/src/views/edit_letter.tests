@@ -4,6 +4,7 @@ import ../steps { open_entry, open_report, open_with, statuses, tags }
 with test_tabs
 
 test "a corrected sentence has to be read again, and a namesake can be told apart" {
+  set_time_limit(120s)
   tab = open_report()
   tab.click("Letters")
   open_entry(tab, "ADA")

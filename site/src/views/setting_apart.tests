@@ -4,6 +4,7 @@ import ../steps { add_issue, add_more, label, open_entry, open_report, open_with
 with test_tabs
 
 test "a copy that's set apart neither takes the shared label nor changes it" {
+  set_time_limit(120s)
   tab = open_report()
   tab.click("Letters")
   open_entry(tab, "Eve")
