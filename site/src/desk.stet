@@ -55,9 +55,7 @@ pub fn original_of(sentence: Sentence) -> Sentence? {
   if @letters.is_shared(sentence.passage) { none } else { adapted_from(sentence, @originals) }
 }
 
-pub fn add_letters(added: [Letter]) {
-  change_inbox(it => for letter in added { it.add(letter) })
-}
+pub fn add_letters(added: [Letter]) { change_inbox(it => it.add_all(added)) }
 
 pub fn correct_letter(id: Int, letter: Letter) { change_inbox(it => it.correct(id, letter)) }
 

@@ -31,16 +31,41 @@ pub fn Inbox.new() -> Inbox { Inbox {} }
 
 pub fn Inbox.add(edit self, letter: Letter) {
   claim @letters.size == old @letters.size + 1
+  claim @letters.keys() == old @letters.keys() + [old @next_id]
+  claim @letters.values() == old @letters.values() + [letter]
+  claim identical(@exceptions, old @exceptions)
 
   @letters[@next_id] = letter
   @next_id += 1
 }
 
+pub fn Inbox.add_all(edit self, batch: [Letter]) {
+  claim @letters.values() == old @letters.values() + batch
+
+  for letter in batch { @add(letter) }
+}
+
 pub fn Inbox.correct(edit self, id: Int, letter: Letter) {
+  claim @letters.keys() == old @letters.keys()
+  claim every other, was in old @letters {
+    @letters.get(other) == if other == id { letter } else { was }
+  }
+
+  claim identical(@exceptions, old @exceptions)
+
   if @letters.has(id) { @letters[id] = letter }
 }
 
 pub fn Inbox.remove(edit self, id: Int) {
+  claim not @letters.has(id)
+  claim every other: Int {
+    other == id or @letters.get(other) == (old @letters).get(other)
+  }
+
+  claim every exception: Exception {
+    @exceptions.has(exception) == ((old @exceptions).has(exception) and exception.letter_id != id)
+  }
+
   @letters.retain((other, _) => other != id)
   @exceptions.retain(exception => exception.letter_id != id)
 }
@@ -50,6 +75,10 @@ pub fn Inbox.set_apart(edit self, exception: Exception) { @exceptions.add(except
 pub fn Inbox.rejoin(edit self, exception: Exception) { @exceptions.swap_remove(exception) }
 
 pub fn Inbox.is_set_apart(self, id: Int, wording: Str) -> Bool {
+  claim result
+    == (@exceptions.has(Exception { wording, letter_id: id })
+      or @exceptions.has(Exception { wording, letter_id: none }))
+
   @exceptions.any(it => it.wording == wording and (it.letter_id else id) == id)
 }
 
