@@ -6,7 +6,7 @@ import ./rules/alterations { adapted_from, originals_of }
 import ./rules/campaigns { campaigns_of }
 import ./rules/corpus { Corpus, Passage, Sentence }
 import ./rules/inbox { Exception, Inbox, Letter }
-import ./rules/progress { status_of }
+import ./rules/progress { statuses_of }
 import ./rules/review { Label, Review }
 
 const most_undo_steps = 100
@@ -41,7 +41,7 @@ pub live letters = Corpus(@received.value)
 pub live shared = @letters.shared_sentences()
 pub live campaigns = campaigns_of(@letters)
 live originals = originals_of(@shared)
-pub live statuses = Map.of(@letters.responses, it => (it.id, status_of(it, @letters, @decided)))
+pub live statuses = statuses_of(@letters, @decided)
 pub live read_count = @statuses.count((_, status) => status == :read)
 pub live can_undo = @history.can_undo()
 pub live can_redo = @history.can_redo()

@@ -44,7 +44,44 @@ spec fn is_listed(
   writers.get(passage) is some(listed) and listed.has(who)
 }
 
+// These are the sentences that have to be reviewed. Only the sender's name is let off, at the end
+// of a letter that says something else.
+spec fn body_of(letter: Letter) -> [Cut] {
+  written = cut(letter.text)
+  last = written.size - 1
+  if last > 0 and is_name_of(letter.sender, written[last].text) { written[..last] } else { written }
+}
+
+spec fn is_passage_of(passage: Passage, piece: Cut, received: Inbox, id: Int) -> Bool {
+  passage.wording == wording_of(piece.text)
+    and passage.only_in == if received.is_set_apart(id, passage.wording) { some(id) } else { none }
+}
+
+// This asks the letter as it was received, and not the response that was made from it.
+pub spec fn letter_has(received: Inbox, id: Int, letter: Letter, passage: Passage) -> Bool {
+  opaque
+  any piece in body_of(letter) { is_passage_of(passage, piece, received, id) }
+}
+
+// The response is from its letter's sender, and has just that letter's passages.
+pub spec fn is_faithful(response: Response, received: Inbox, letter: Letter) -> Bool {
+  response.respondent == respondent_of(letter.sender, response.id) and every passage: Passage {
+    letter_has(received, response.id, letter, passage)
+      == any sentence in response.sentences { sentence.passage == passage }
+  }
+}
+
 pub fn Corpus.new(received: Inbox) -> Corpus {
+  // Every letter that was received is here, once.
+  claim result.responses.map(response => response.id) == received.letters.keys()
+  claim every id, _ in received.letters {
+    any response in result.responses { response.id == id }
+  }
+
+  claim every response in result.responses {
+    received.letters.get(response.id) is some(letter) and is_faithful(response, received, letter)
+  }
+
   responses = received.letters.map((id, letter) => prepare(received, id, letter))
   Corpus { writers: index_writers(responses), responses }
 }
@@ -76,6 +113,14 @@ fn index_writers(responses: [Response]) -> Map<Passage, Set<Respondent>> {
 }
 
 fn prepare(received: Inbox, id: Int, letter: Letter) -> Response {
+  spec body = body_of(letter)
+  claim result.sentences.size == body.size
+  claim every at, sentence in result.sentences {
+    sentence.text == body[at].text and is_passage_of(sentence.passage, body[at], received, id)
+  }
+
+  claim result.id == id and is_faithful(result, received, letter)
+
   var cuts = cut(letter.text)
   is_signed = cuts.size > 1 and is_name_of(letter.sender, cuts[cuts.size - 1].text)
   signature = if is_signed { cuts.pop()?.text } else { none }
@@ -100,6 +145,13 @@ fn sentence_of(received: Inbox, id: Int, piece: Cut) -> Sentence {
 
 // A sender may have an address after the name, as in "Ada Obi, 4 Elm Row".
 fn is_name_of(sender: Str, text: Str) -> Bool {
+  // Nothing passes for a signature but the words that the sender's line begins with.
+  claim if result {
+    any name: Text {
+      sender.starts_with(name) and wording_of(name) == wording_of(text)
+    }
+  }
+
   name = wording_of(sender.cut(',').0.cut('<').0)
   not name.is_empty() and name == wording_of(text)
 }

@@ -25,3 +25,13 @@ test "only the sender's own name, at the end, is taken for a signature" {
   expect found.responses.map(response => response.sentences.size) == [1, 2, 1]
   expect found.responses[0].signature == "Ada Obi"
 }
+
+test "an address after the sender's name doesn't hide a signature, and a postscript isn't one" {
+  found = corpus_of([
+    "Ada Obi <ada@example.org>: Build it.\nADA OBI",
+    "Ben Roe: Build it. PS Keep the bays.",
+    "Cy Lee: Build it. Cy Lee objects.",
+    "No Lanes Group: Build it? No.",
+  ])
+  expect found.responses.map(response => response.sentences.size) == [1, 2, 2, 2]
+}

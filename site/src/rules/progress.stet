@@ -1,6 +1,7 @@
 // How far each letter has been read. This is worked out from the review each time and never stored,
 // so no later change can leave a letter marked read by mistake.
-import ./corpus { Corpus, Response }
+import ./corpus { Corpus, Passage, Response, letter_has }
+import ./inbox { Inbox }
 import ./review { Review }
 
 // The numbers count the sentences that are left. A writer's own come first.
@@ -26,4 +27,24 @@ pub fn status_of(response: Response, letters: Corpus, decided: Review) -> Status
   })
 
   if own > 0 { :own_left(own) } else { :shared_left(left) }
+}
+
+// Returns each letter's status, by its id.
+pub fn statuses_of(letters: Corpus, decided: Review) -> Map<Int, Status> {
+  claim every response in letters.responses { result.has(response.id) }
+  claim every id, status in result {
+    any response in letters.responses {
+      response.id == id and status == status_of(response, letters, decided)
+    }
+  }
+
+  Map.of(letters.responses, it => (it.id, status_of(it, letters, decided)))
+}
+
+// A letter that was received is read exactly when all that it says has been reviewed.
+pub proof fn read_means_all_reviewed(received: Inbox, decided: Review, id: Int) {
+  require received.letters.has(id)
+  claim (statuses_of(Corpus(received), decided).get(id) == :read) == every passage: Passage {
+    if letter_has(received, id, received.letters[id], passage) { decided.is_reviewed(passage) }
+  }
 }

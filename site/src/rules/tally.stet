@@ -1,6 +1,6 @@
 // Counts the respondents who take a stance on an issue.
-import ./corpus { Corpus, Passage, wrote }
-import ./inbox { Respondent }
+import ./corpus { Corpus, Passage, letter_has, wrote }
+import ./inbox { Inbox, Respondent, respondent_of }
 import ./review { Label, Review }
 
 // Whose words a respondent used to make a point.
@@ -31,6 +31,30 @@ pub fn voices(letters: Corpus, decided: Review, label: Label) -> Map<Respondent,
   in_campaign = writers_among(letters, labelled, true)
   in_own = writers_among(letters, labelled, false)
   merge(in_campaign, in_own)
+}
+
+// Someone is counted exactly when a letter that was received from them makes the point.
+pub proof fn counts_follow_letters(
+  received: Inbox,
+  decided: Review,
+  label: Label,
+  who: Respondent,
+) {
+  // This leaves out only what's too large to fit in memory.
+  require Corpus(received) returns _ and voices(Corpus(received), decided, label) returns _
+
+  spec letters = Corpus(received)
+  claim voices(letters, decided, label).has(who) == any id, letter in received.letters {
+    respondent_of(letter.sender, id) == who and any passage: Passage {
+      letter_has(received, id, letter, passage) and decided.has_label(passage, label)
+    }
+  }
+
+  prove every passage: Passage {
+    wrote(letters.responses, passage, who) == any id, letter in received.letters {
+      respondent_of(letter.sender, id) == who and letter_has(received, id, letter, passage)
+    }
+  }
 }
 
 spec fn says(
