@@ -18,6 +18,8 @@
 ## Other rules
 
 - A passage is a sentence, a greeting, a sign-off, a subject line or a list's item. The cutting knows English. It doesn't cut at a wrapped line, an ellipsis or a common abbreviation, or before a lone "Not!".
+- A blank line is taken for a page break, and doesn't cut, if the sentence is unfinished and either has a "not" in it or goes on with one or in lower case. Words such as "no", "never", "hardly" and "don't" count as a "not". So a title, or a CSV's cell, that has a "not" and no full stop is read as one passage with the sentence after it.
+- An unfinished sentence with a "not" still ends before a list's item, a greeting or a sign-off. A subject line with one ends at a blank line, unless the "not" is its last word or it goes on in lower case.
 - A last sentence that's just the sender's name is a signature, and needs no review.
 - Shared sentences need review too before a letter is read, but only once for all their copies.
 - Each letter with no sender, or with one such as "Anonymous", is from a respondent of its own.

@@ -22,6 +22,13 @@ const sign_offs = [
   "kind regards", "best regards", "best wishes", "thanks", "many thanks", "thank you",
 ]
 
+// Any word that ends in "n't" is one too.
+const negations = [
+  "not", "no", "never", "nor", "neither", "none", "nobody", "nothing", "nowhere", "hardly",
+  "barely", "scarcely", "cannot", "cant", "dont", "doesnt", "didnt", "isnt", "arent", "wont",
+  "wouldnt", "shouldnt", "couldnt", "mustnt",
+]
+
 const most_greeting_words = 8
 
 pub fn cut(letter: Str) -> List<Cut> {
@@ -44,27 +51,42 @@ type Cutter {
   sentence: List<Text> = [],
   gap: Gap = :paragraph,
   is_in_list: Bool = false,
+  is_after_blank: Bool = true,
 }
 
 // Mail programs wrap lines anywhere, so a line break alone doesn't end a sentence.
 fn Cutter.add_line(edit self, words: [Str]) {
   if words.is_empty() {
-    @end_sentence()
-    @gap = :paragraph
+    @is_after_blank = true
     @is_in_list = false
     return
   }
 
-  if @ends_before(words[0]) { @end_sentence() }
-  may_start_item = @is_in_list or (@sentence.last()?.ends_with(":") else true)
+  if @ends_before(words[0]) or (@is_after_blank and not @runs_on(words[0])) { @end_sentence() }
+  may_start_item = @is_in_list or @is_after_blank or (@sentence.last()?.ends_with(":") else true)
   is_item = may_start_item and words.size > 1 and is_list_marker(words[0])
-  stands_alone = is_greeting(words) or is_sign_off(words) or is_heading(words)
+  is_title = is_heading(words) and not has_negation(@sentence)
+  stands_alone = is_greeting(words) or is_sign_off(words) or is_title
   if is_item or stands_alone { @end_sentence() }
   if is_item { @is_in_list = true }
-  if @sentence.is_empty() and @gap == :space { @gap = :line }
+  if @sentence.is_empty() {
+    @gap = if @is_after_blank { :paragraph } else { :line }
+  }
+
+  @is_after_blank = false
 
   for word in words { @add_word(word) }
-  if stands_alone { @end_sentence() }
+  if stands_alone and not has_negation(@sentence) { @end_sentence() }
+}
+
+// A blank line may be only a page break. A sentence with a "not" in it is always given the benefit
+// of that doubt, since its second half would say the opposite if it stood alone.
+fn Cutter.runs_on(self, next: Str) -> Bool {
+  last = @sentence.last() else return false
+  if is_heading(@sentence) { return is_negation(last) or is_lower_case(next) }
+  has_negation(@sentence)
+    or is_afterthought(next)
+    or (not ends_sentence(last) and (is_lower_case(next) or is_negation(next)))
 }
 
 fn Cutter.add_word(edit self, word: Str) {
@@ -79,13 +101,22 @@ fn Cutter.ends_before(self, next: Str) -> Bool {
   if is_afterthought(next) { return false }
 
   // Someone who begins sentences with capitals hasn't begun another, as after "etc."
-  not (is_capitalized(@sentence[0]) and next[0] is 'a'..='z')
+  not (is_capitalized(@sentence[0]) and is_lower_case(next))
 }
 
 // This is the last word of "What a good plan. Not!"
 fn is_afterthought(word: Str) -> Bool {
   bare = unicode.trim_where(word, char => char is '(' | ')' | '.' | '!')
   bare != word and bare.equals_no_case_ascii("not")
+}
+
+fn has_negation(words: [Text]) -> Bool { words.any(word => is_negation(word)) }
+
+// This sees through any punctuation, as in "*not*" and "do—not".
+fn is_negation(word: Str) -> Bool {
+  unicode
+    .split_where(fold(word), char => char is not 'a'..='z' | '\'')
+    .any(part => part.contains("n't") or negations.has(part.replace("'", "")))
 }
 
 fn Cutter.end_sentence(edit self) {
@@ -128,5 +159,7 @@ fn is_sign_off(words: [Str]) -> Bool {
 }
 
 fn is_heading(words: [Str]) -> Bool { headings.any(word => word.equals_no_case_ascii(words[0])) }
+
+fn is_lower_case(word: Str) -> Bool { word.bytes.first() is some('a'..='z') }
 
 fn is_capitalized(word: Str) -> Bool { word.char_list().first() is some(c) and unicode.is_upper(c) }

@@ -13,7 +13,7 @@ test "a letter is cut into its greeting, sentences and sign-off" {
   ]
 }
 
-test "a not is never cut off from the rest of its sentence" {
+test "a wrapped line, an abbreviation or an aside doesn't cut a not off" {
   letter = each(
     "I do not\nSupport the plan.",
     "I support the plan... not.",
@@ -27,6 +27,56 @@ test "a not is never cut off from the rest of its sentence" {
     "I support the plan. (not)",
   )
   expect texts(letter) == [letter.replace("\n", " ")]
+}
+
+test "a page break doesn't cut a sentence in two" {
+  letter = each(
+    "Please do not\n\nremove the parking.",
+    "Please do not\n\nPage 2\n\nRemove the parking.",
+    "Please do not\n\nRe: Mill Street\nDate: 3 May\n\nRemove the parking.",
+    "Subject: Please do not\n\nRemove the parking.",
+    "I refuse to\n\nsupport the plan.",
+    "I WILL\n\nNEVER USE IT.",
+    "I support the plan.\n\nNot!",
+  )
+  expect texts(letter) == [unicode.words(letter).join(" ")]
+}
+
+test "a sentence with a not stays whole, wherever a line or a page ends" {
+  (opening, rest) = each(
+    ("Please", "do not remove the parking."),
+    ("DON’T", "EVER REMOVE THE PARKING."),
+    ("It", "is *hardly* true that I support the plan."),
+    ("I", "do—not—think I support the plan."),
+    ("There", "is 'no' way I support the plan."),
+    ("I", "do not want lanes, trees etc. on the No. 14 route."),
+    ("Hi please do not", "remove the parking outside our shops."),
+    ("Subject: Do not", "ever remove the parking."),
+  )
+  words = unicode.words(rest)
+  for at in 0..words.size {
+    for gap in ["\n", "\n\n", "\r\n \r\n\r\n", "\n\u{c}\n"] {
+      letter = "{opening} {words[..at].join(" ")}{gap}{words[at..].join(" ")}"
+      expect texts(letter) == ["{opening} {rest}"]
+    }
+  }
+}
+
+test "every kind of not holds its sentence together" {
+  negations_to_try = "not no never nor neither none nobody nothing nowhere hardly barely scarcely "
+    + "cannot can't cant don't dont doesnt didnt isnt arent wont wouldnt shouldnt couldnt mustnt"
+  for negation in negations_to_try.words() {
+    expect texts("Please {negation} say\n\nI support it.").size == 1
+  }
+}
+
+test "a blank line still ends a title, a subject or a paragraph that has no full stop" {
+  parts = each(
+    ["Mill Street plan", "I support it", "Plant trees.", "ada@example.org"],
+    ["Subject: No to the lanes", "No lanes, please.", "I do not want them", "Regards,"],
+    ["NO TO THE LANES", "Dear Sir,", "I noticed a note", "Build it."],
+  )
+  expect cut(parts.join("\n\n")) == parts.map(text => Cut { text, gap: :paragraph })
 }
 
 test "each item of a list is a sentence, and so is a subject line" {

@@ -48,3 +48,9 @@ test "the tally matches a plain count" (sent: List<(Person, Line, Line)>, labell
 
   expect Tally.of(voices(letters, decided, for_lanes)) == expected
 }
+
+test "a not before a page break keeps its writer out of the other side's count" {
+  letters = corpus_of(["Ada: Remove the parking.", "Ben: Please do not\n\nremove the parking."])
+  decided = review_of([("Remove the parking.", for_lanes)])
+  expect voices(letters, decided, for_lanes).keys() == [:named("ada")]
+}
