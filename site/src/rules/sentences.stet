@@ -100,6 +100,9 @@ fn Cutter.ends_before(self, next: Str) -> Bool {
   if last.equals_no_case_ascii("no.") and next[0].is_digit() { return false }
   if is_afterthought(next) { return false }
 
+  // These are the dots of an ellipsis that's typed with spaces.
+  if next == "." or (@sentence is [.., before, "."] and before.ends_with(".")) { return false }
+
   // Someone who begins sentences with capitals hasn't begun another, as after "etc."
   not (is_capitalized(@sentence[0]) and is_lower_case(next))
 }
@@ -131,7 +134,7 @@ fn ends_sentence(word: Str) -> Bool {
   if bare.ends_with("!") or bare.ends_with("?") { return true }
 
   // What follows an ellipsis often reverses what came before it.
-  if not bare.ends_with(".") or bare.ends_with("..") { return false }
+  if not bare.ends_with(".") or bare.ends_with("..") or bare.ends_with("….") { return false }
   is_initial = bare.size == 2 and is_capitalized(bare)
   not is_initial and not abbreviations.has(fold(bare.trim_prefix("(")))
 }

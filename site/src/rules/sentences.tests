@@ -29,6 +29,13 @@ test "a wrapped line, an abbreviation or an aside doesn't cut a not off" {
   expect texts(letter) == [letter.replace("\n", " ")]
 }
 
+test "an ellipsis doesn't end a sentence, however it's typed" {
+  letter = "I do not{each("...", "…", "….", " . . .", ". . .", " ...")} Support the plan."
+  expect texts(letter) == [letter]
+}
+
+expect texts("I agree . Build it .") == ["I agree .", "Build it ."]
+
 test "a page break doesn't cut a sentence in two" {
   letter = each(
     "Please do not\n\nremove the parking.",
