@@ -32,30 +32,59 @@ const negations = [
 const most_greeting_words = 8
 
 pub fn cut(letter: Str) -> List<Cut> {
+  spec pieces = pieces_of(words_by_line(letter))
+  claim result.size == pieces.size
+  claim every at, sentence in result { sentence.text == pieces[at].words.join(" ") }
+
+  pieces_of(words_by_line(letter)).map(piece => Cut { text: piece.words.join(" "), gap: piece.gap })
+}
+
+fn words_by_line(letter: Str) -> List<List<Str>> {
+  claim result.size == letter.lines().size
+  claim every at, line in letter.lines() { result[at] == unicode.words(line) }
+
+  letter.lines().map(line => unicode.words(line))
+}
+
+type Piece { words: List<Text>, gap: Gap } where words.size > 0
+
+fn pieces_of(lines: [List<Str>]) -> List<Piece> {
+  // No word is lost, repeated or moved.
+  claim result.flat_map(piece => piece.words) == lines.flat_map(words => words)
+
   var cutter = Cutter {}
-  for line in letter.lines() { cutter.add_line(unicode.words(line)) }
+  for at, words in lines {
+    invariant cutter.words() == lines[..at].flat_map(line => line)
+
+    cutter.add_line(words)
+  }
+
   cutter.end_sentence()
   cutter.done
 }
 
 // Returns the name on a letter's last line, if that follows a sign-off such as "Yours sincerely".
 pub fn signed_name(letter: Str) -> Text? {
-  lines = letter.lines().map(line => unicode.words(line)).filter(words => not words.is_empty())
+  lines = words_by_line(letter).filter(words => not words.is_empty())
   [.., sign_off, name] = lines else return none
   if not is_sign_off(sign_off) or name.size is not 2..=4 { return none }
   if name.all(is_capitalized) { name.join(" ") } else { none }
 }
 
 type Cutter {
-  done: List<Cut> = [],
+  done: List<Piece> = [],
   sentence: List<Text> = [],
   gap: Gap = :paragraph,
   is_in_list: Bool = false,
   is_after_blank: Bool = true,
 }
 
+spec fn Cutter.words(self) -> [Text] { @done.flat_map(piece => piece.words) + @sentence }
+
 // Mail programs wrap lines anywhere, so a line break alone doesn't end a sentence.
 fn Cutter.add_line(edit self, words: [Str]) {
+  claim @words() == (old self).words() + words
+
   if words.is_empty() {
     @is_after_blank = true
     @is_in_list = false
@@ -75,7 +104,12 @@ fn Cutter.add_line(edit self, words: [Str]) {
 
   @is_after_blank = false
 
-  for word in words { @add_word(word) }
+  for at, word in words {
+    invariant @words() == (old self).words() + words[..at]
+
+    @add_word(word)
+  }
+
   if stands_alone and not has_negation(@sentence) { @end_sentence() }
 }
 
@@ -90,6 +124,8 @@ fn Cutter.runs_on(self, next: Str) -> Bool {
 }
 
 fn Cutter.add_word(edit self, word: Str) {
+  claim @words() == (old self).words() + [word]
+
   if @ends_before(word) { @end_sentence() }
   @sentence.push(word)
 }
@@ -123,9 +159,10 @@ fn is_negation(word: Str) -> Bool {
 }
 
 fn Cutter.end_sentence(edit self) {
+  claim @words() == (old self).words() and @sentence.is_empty()
+
   if @sentence.is_empty() { return }
-  @done.push(Cut { text: @sentence.join(" "), gap: @gap })
-  @sentence.clear()
+  @done.push(Piece { words: replace(edit @sentence, []), gap: @gap })
   @gap = :space
 }
 
