@@ -52,15 +52,37 @@ fn pieces_of(lines: [List<Str>]) -> List<Piece> {
   // No word is lost, repeated or moved.
   claim result.flat_map(piece => piece.words) == lines.flat_map(words => words)
 
+  // Nothing is cut off from a "not" just because a line or a page ended.
+  claim are_safely_cut(result)
+
   var cutter = Cutter {}
   for at, words in lines {
     invariant cutter.words() == lines[..at].flat_map(line => line)
+
+    invariant cutter.is_safe() and cutter.can_take_any_word()
 
     cutter.add_line(words)
   }
 
   cutter.end_sentence()
   cutter.done
+}
+
+spec fn are_safely_cut(pieces: [Piece]) -> Bool {
+  every at in 1..pieces.size { may_end(pieces[at - 1], pieces[at].words[0]) }
+}
+
+// A sentence with a "not" ends only at a stop, or before a list's item, a greeting or a sign-off.
+// A subject line needs no stop, but even that isn't cut right after a "not", or before lower case.
+spec fn may_end(piece: Piece, next: Text) -> Bool {
+  last = piece.words[piece.words.size - 1]
+  not has_negation(piece.words)
+    or ends_sentence(last)
+    or is_list_marker(next)
+    or (any line: List<Text> {
+      line.first() == next and (is_greeting(line) or is_sign_off(line))
+    })
+    or (is_heading(piece.words) and not is_negation(last) and not is_lower_case(next))
 }
 
 // Returns the name on a letter's last line, if that follows a sign-off such as "Yours sincerely".
@@ -81,8 +103,28 @@ type Cutter {
 
 spec fn Cutter.words(self) -> [Text] { @done.flat_map(piece => piece.words) + @sentence }
 
+spec fn Cutter.is_safe(self) -> Bool {
+  are_safely_cut(@done)
+    and if @done.size > 0 and @sentence.size > 0 { may_end(@done[@done.size - 1], @sentence[0]) }
+}
+
+// This is the sentence that has just been cut, while the next has no words yet.
+spec fn Cutter.just_ended(self) -> Piece? {
+  if @sentence.is_empty() { @done.last() } else { none }
+}
+
+spec fn Cutter.can_take(self, word: Text) -> Bool {
+  if @just_ended() is some(piece) { may_end(piece, word) }
+}
+
+spec fn Cutter.can_take_any_word(self) -> Bool {
+  if @just_ended() is some(piece) { not has_negation(piece.words) }
+}
+
 // Mail programs wrap lines anywhere, so a line break alone doesn't end a sentence.
 fn Cutter.add_line(edit self, words: [Str]) {
+  proved require @is_safe() and @can_take_any_word()
+  claim @is_safe() and @can_take_any_word()
   claim @words() == (old self).words() + words
 
   if words.is_empty() {
@@ -90,6 +132,23 @@ fn Cutter.add_line(edit self, words: [Str]) {
     @is_in_list = false
     return
   }
+
+  stands_alone = @start_line(words)
+  for at, word in words {
+    invariant @words() == (old self).words() + words[..at]
+    invariant @is_safe() and if at == 0 { @can_take(words[0]) } else { @sentence.size > 0 }
+
+    @add_word(word)
+  }
+
+  if stands_alone and not has_negation(@sentence) { @end_sentence() }
+}
+
+// Ends the sentence if this line starts another, and returns whether the line stands alone.
+fn Cutter.start_line(edit self, words: [Str]) -> Bool {
+  proved require words.size > 0 and @is_safe() and @can_take_any_word()
+  claim @is_safe() and @can_take(words[0])
+  claim @words() == (old self).words()
 
   if @ends_before(words[0]) or (@is_after_blank and not @runs_on(words[0])) { @end_sentence() }
   may_start_item = @is_in_list or @is_after_blank or (@sentence.last()?.ends_with(":") else true)
@@ -103,14 +162,7 @@ fn Cutter.add_line(edit self, words: [Str]) {
   }
 
   @is_after_blank = false
-
-  for at, word in words {
-    invariant @words() == (old self).words() + words[..at]
-
-    @add_word(word)
-  }
-
-  if stands_alone and not has_negation(@sentence) { @end_sentence() }
+  stands_alone
 }
 
 // A blank line may be only a page break. A sentence with a "not" in it is always given the benefit
@@ -124,6 +176,8 @@ fn Cutter.runs_on(self, next: Str) -> Bool {
 }
 
 fn Cutter.add_word(edit self, word: Str) {
+  proved require @is_safe() and @can_take(word)
+  claim @is_safe() and not @sentence.is_empty()
   claim @words() == (old self).words() + [word]
 
   if @ends_before(word) { @end_sentence() }
@@ -160,6 +214,7 @@ fn is_negation(word: Str) -> Bool {
 
 fn Cutter.end_sentence(edit self) {
   claim @words() == (old self).words() and @sentence.is_empty()
+  claim if (old self).is_safe() { @is_safe() }
 
   if @sentence.is_empty() { return }
   @done.push(Piece { words: replace(edit @sentence, []), gap: @gap })
@@ -167,6 +222,8 @@ fn Cutter.end_sentence(edit self) {
 }
 
 fn ends_sentence(word: Str) -> Bool {
+  claim if result { word.has('.') or word.has('!') or word.has('?') }
+
   bare = unicode.trim_where(word, char => char is '"' | '\'' | ')' | '”' | '’')
   if bare.ends_with("!") or bare.ends_with("?") { return true }
 
