@@ -33,3 +33,22 @@ test "small changes that alter the meaning stop the match" {
   )
   expect wording_of(first) != wording_of(second)
 }
+
+test "any other word stops the match too, in any script" {
+  word = each("hardly", "a", "?", ">", "0", "won’t", "nícht", "не", "不", "لا", "👎")
+  expect wording_of("I {word} support it") != wording_of("I support it")
+}
+
+test "a letter, a digit or a symbol is never ignored" {
+  for code in 0x21..0x3000 {
+    char = Char.of(u32(code)) else continue
+    if not (unicode.is_letter(char)
+        or unicode.is_digit(char)
+        or unicode.is_punctuation_or_symbol(char)) {
+      continue
+    }
+
+    if unicode.is_default_ignorable(char) { continue }
+    expect wording_of("I {char}support it") != "i support it"
+  }
+}
