@@ -5,6 +5,8 @@ import ./wording { wording_of }
 // The sender is empty if nobody is named.
 pub data Letter { sender: Text, text: Text }
 
+pub fn Letter.is_empty(self) -> Bool { @sender.is_empty() and @text.is_empty() }
+
 // Letters with the same sender are from one respondent. Each unnamed letter is from its own.
 pub type Respondent = named(Text) | unnamed(letter_id: Int)
 

@@ -22,3 +22,52 @@ test "a signature names only a letter that has no sender" {
   expect named_by_signature(Letter { sender: "", text }).sender == "Ada Obi"
   expect named_by_signature(Letter { sender: "Ben", text }).sender == "Ben"
 }
+
+// These are lines that a tidier of emails might be tempted to drop.
+table Line   | text: Str {
+  plain      | "I object."
+  quoted     | "> I support the lanes."
+  reply      | "On 3 May, Ben wrote:"
+  postscript | "PS Keep the bays."
+  phone      | "Sent from my phone"
+  dashes     | "--"
+  forwarded  | "--- Forwarded ---"
+  item       | "- trees"
+  hash       | "# Lanes"
+  bracket    | "[not] (really) *this*"
+  like_from  | "From my window: traffic."
+  like_to    | "To be clear: no."
+  number     | "2"
+  foreign    | "不要 👎"
+}
+
+// These are kept only once the text has begun.
+table Inner | text: Str {
+  blank     | ""
+  to        | "To: all who'll listen"
+  date      | "Date: never"
+}
+
+table Envelope | opening: Str  | sender: Str {
+  named        | "From: Ada\n" | "Ada"
+  unnamed      | "---\n"       | ""
+  email        | "====\nDate: 3 May\nFROM: Ben <b@example.org>\nSent: today\nTo: Council\nCc: Cy\n\n" | "Ben <b@example.org>"
+}
+
+data Posted { envelope: Envelope, first: Line, rest: List<(Inner?, Line)> }
+
+test "letters come out of a paste as they went in" (post: List<Posted>, is_from_windows: Bool) {
+  var pasted = "", expected = List<Letter>()
+  for posted in post {
+    var text: Text = posted.first.text
+    for (inner, line) in posted.rest {
+      if inner is some(it) { text.add("\n{it.text}") }
+      text.add("\n{line.text}")
+    }
+
+    pasted.add("{posted.envelope.opening}{text}\n")
+    expected.push(Letter { sender: posted.envelope.sender, text })
+  }
+
+  expect from_paste(if is_from_windows { pasted.replace("\n", "\r\n") } else { pasted }) == expected
+}
