@@ -8,33 +8,84 @@ pub data NoTextColumn {}
 const text_columns = ["text", "letter", "response", "comment", "comments", "message", "body"]
 const sender_columns = ["name", "full name", "from", "sender", "respondent", "address", "email"]
 
-// Where several columns fit, all are used, so that no text is lost and namesakes stay apart.
+// The headings are in lower case.
+type Sheet { headings: List<Text>, rows: List<List<Text>> }
+
 pub fn from_csv(text: Str) -> List<Letter> {
-  separator = csv.guess_separator(text)
-  repaired = csv.repair(text, separator)
-  var rows = csv.named_reader(repaired, separator)
-  rows.rename_columns(name => name.trim().lower_ascii())
-  if not text_columns.any(name => rows.names.has(name)) { fail NoTextColumn {} }
-
-  var letters = List<Letter>()
-  while rows.next() {
-    letter = Letter {
-      sender: cells(rows, sender_columns).join(", "),
-      text: cells(rows, text_columns).join("\n\n"),
-    }
-
-    if not letter.sender.is_empty() or not letter.text.is_empty() { letters.push(letter) }
+  // Every row is a letter, unless it has neither a sender nor any text.
+  claim if sheet_of(text) returns sheet {
+    succeeds
+      and result == sheet.rows
+        .map(row => letter_in(row, sheet.headings))
+        .filter(letter => letter != Letter { sender: "", text: "" })
   }
 
-  letters
+  sheet = sheet_of(text)
+  sheet.rows.map(row => letter_in(row, sheet.headings)).filter(letter => not letter.is_empty())
 }
 
-fn cells(row: csv.Reader, columns: [Str]) -> List<Text> {
+fn sheet_of(text: Str) -> Sheet {
+  separator = csv.guess_separator(text)
+  repaired = csv.repair(text, separator)
+  var reader = csv.named_reader(repaired, separator)
+  reader.rename_columns(name => unicode.trim(name).lower_ascii())
+  if not text_columns.any(name => reader.names.has(name)) { fail NoTextColumn {} }
+  Sheet { rows: reader.read_all(), headings: reader.names }
+}
+
+// Where several columns fit, all are used, so that no text is lost and namesakes stay apart.
+fn letter_in(row: [Text], headings: [Text]) -> Letter {
+  claim every at in 0..min(row.size, headings.size) {
+    (if text_columns.has(headings[at]) { result.text.contains(unicode.trim(row[at])) })
+      and if sender_columns.has(headings[at]) { result.sender.contains(unicode.trim(row[at])) }
+  }
+
+  Letter {
+    sender: joined_cells(row, headings, sender_columns, ", "),
+    text: joined_cells(row, headings, text_columns, "\n\n"),
+  }
+}
+
+fn joined_cells(row: [Text], headings: [Text], columns: [Str], separator: Str) -> Text {
+  claim every at in 0..min(row.size, headings.size) {
+    if columns.has(headings[at]) { result.contains(unicode.trim(row[at])) }
+  }
+
+  found = cells(row, headings, columns)
+  proof joining_keeps_each(found, separator)
+  found.join(separator)
+}
+
+spec fn is_kept(cell: Text, found: [Text]) -> Bool {
+  unicode.trim(cell).is_empty() or found.has(unicode.trim(cell))
+}
+
+fn cells(row: [Text], headings: [Text], columns: [Str]) -> List<Text> {
+  spec width = min(row.size, headings.size)
+  claim every at in 0..width {
+    if columns.has(headings[at]) { is_kept(row[at], result) }
+  }
+
   var found = List<Text>()
-  for column in columns {
-    cell = unicode.trim(row.get(column) else continue)
-    if not cell.is_empty() { found.push(cell) }
+  for done, column in columns {
+    for at, heading in headings {
+      invariant every i in 0..width {
+        if columns[..done].has(headings[i]) or (i < at and headings[i] == column) {
+          is_kept(row[i], found)
+        }
+      }
+
+      if heading != column { continue }
+      cell = unicode.trim(row[at])
+      if not cell.is_empty() { found.push(cell) }
+    }
   }
 
   found
+}
+
+proof fn joining_keeps_each(parts: [Text], separator: Str) {
+  claim every part in parts { parts.join(separator).contains(part) }
+
+  if parts.size > 1 { joining_keeps_each(parts[..parts.size - 1], separator) }
 }

@@ -8,3 +8,44 @@ test "a spreadsheet's columns are found by name" {
 
 expect from_csv("Name,Age\nAda,40") fails NoTextColumn {}
 expect from_csv("Name,Text\nAda,\"Yes") fails csv.ParseError { .. }
+
+test "every column of text is kept, and every column that names the sender" {
+  text = "Body,Message,Comments,Comment,Response,Letter,Text,Age,"
+    + "Email,Address,Respondent,Sender,From,Full name,Name\n7,6,5,4,3,2,1,40,g,f,e,d,c,b,a"
+  expect from_csv(text)
+    == [Letter { sender: "a, b, c, d, e, f, g", text: "1\n\n2\n\n3\n\n4\n\n5\n\n6\n\n7" }]
+}
+
+test "a no-break space in its heading doesn't hide a column" {
+  expect from_csv("Text,Comments\u{a0}\nYes.,But not yet.")[0].text == "Yes.\n\nBut not yet."
+}
+
+table Cell | text: Str {
+  empty    | ""
+  plain    | "No."
+  marks    | "Yes, \"truly\"; yes."
+  lines    | "> One\n\nFrom: two\n---"
+  foreign  | "不要 👎"
+}
+
+test "letters come out of a spreadsheet as they went in" (
+  rows: List<(Cell, Cell, Cell)>,
+  uses_semicolons: Bool,
+) {
+  var writer = csv.Writer.for_programs(if uses_semicolons { ';' } else { ',' })
+  var expected = List<Letter>()
+  writer.write_row(["Comments", "Name", "Age", "Text"])
+  for (name, first, second) in rows {
+    writer.write_row([second.text, name.text, "40", first.text])
+    if (name, first, second) == (:empty, :empty, :empty) { continue }
+    expected.push(Letter { sender: name.text, text: "{first.text}\n\n{second.text}".trim() })
+  }
+
+  expect from_csv("\u{feff}{writer.take_text()}") == expected
+}
+
+test "a table that can't be read whole is refused, and not read in part" {
+  expect from_csv(
+    each("Text,Text\nYes.,No.", "Text,TEXT\nYes.,No.", "Name,Text\nAda,Yes.\nBen,No, never.")
+  ) fails csv.ParseError { .. }
+}
