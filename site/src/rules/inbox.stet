@@ -13,8 +13,12 @@ pub type Respondent = named(Text) | unnamed(letter_id: Int)
 const non_names = ["", "anonymous", "anon", "unknown", "name withheld", "a resident", "n/a", "-"]
 
 pub fn respondent_of(sender: Str, letter_id: Int) -> Respondent {
-  name = wording_of(sender)
-  if non_names.has(name) { :unnamed(letter_id) } else { :named(name) }
+  // Two letters are never from one respondent unless their senders have the same words.
+  claim result == :unnamed(letter_id) or result == :named(wording_of(sender))
+
+  // A CSV's sender may come from several columns, as in "Anonymous, n/a".
+  is_unnamed = sender.split(',').all(part => non_names.has(wording_of(part)))
+  if is_unnamed { :unnamed(letter_id) } else { :named(wording_of(sender)) }
 }
 
 // Wording that the officer has set apart from its copies, in one letter or else in all of them.
