@@ -162,7 +162,13 @@ pub fn Corpus.writers_of(self, passage: Passage) -> Set<Respondent> {
   @writers.get(passage) else Set()
 }
 
-pub fn Corpus.writer_count(self, passage: Passage) -> Int { @writers.get(passage)?.size else 0 }
+pub fn Corpus.writer_count(self, passage: Passage) -> Int {
+  claim result == @writers_of(passage).size
+  claim (result > 0) == any who: Respondent { wrote(@responses, passage, who) }
+
+  prove every who in @writers_of(passage) { wrote(@responses, passage, who) }
+  @writers.get(passage)?.size else 0
+}
 
 // A passage that isn't shared is its writer's own, however often they repeat it.
 pub fn Corpus.is_shared(self, passage: Passage) -> Bool {

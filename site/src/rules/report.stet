@@ -25,7 +25,29 @@ pub data Side {
 
 pub data Finding { key issue: Int, name: Text, support: Side, object: Side, comment: Side }
 
+// The side has this label's respondents, and their numbers.
+spec fn counts(side: Side, letters: Corpus, decided: Review, label: Label) -> Bool {
+  side.stance == label.stance
+    and identical(side.counted, voices(letters, decided, label))
+    and side.tally == Tally.of(side.counted)
+}
+
 pub fn findings_of(letters: Corpus, decided: Review) -> List<Finding> {
+  // Every issue is reported once, under its name, and no two sides change places.
+  claim result.map(finding => finding.issue) == decided.issues.keys()
+  claim every finding in result {
+    decided.issues.get(finding.issue) == finding.name
+      and counts(finding.support, letters, decided, Label {
+        issue: finding.issue,
+        stance: :support,
+      })
+      and counts(finding.object, letters, decided, Label { issue: finding.issue, stance: :object })
+      and counts(finding.comment, letters, decided, Label {
+        issue: finding.issue,
+        stance: :comment,
+      })
+  }
+
   quotes = quotes_of(letters)
   decided.issues.map((issue, name) => Finding {
     issue,
@@ -43,6 +65,10 @@ pub fn Finding.on_both_sides(self) -> Int {
 }
 
 fn side_of(letters: Corpus, decided: Review, quotes: Map<Passage, Quote>, label: Label) -> Side {
+  claim counts(result, letters, decided, label)
+  claim every quote in result.campaign_text { letters.is_shared(quote.passage) }
+  claim every quote in result.remarks { not letters.is_shared(quote.passage) }
+
   counted = voices(letters, decided, label)
   quoted = decided.passages_with(label)
     .filter_map(passage => quotes.get(passage))

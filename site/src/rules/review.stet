@@ -30,7 +30,12 @@ pub type Review {
 
 pub Review is Json
 
-pub fn Review.new() -> Review { Review {} }
+pub fn Review.new() -> Review {
+  // No sentence is so slight that it starts out reviewed.
+  claim every passage: Passage { not result.is_reviewed(passage) }
+
+  Review {}
+}
 
 pub fn Review.is_reviewed(self, passage: Passage) -> Bool { @verdicts.has(passage) }
 
@@ -39,6 +44,8 @@ pub fn Review.has_label(self, passage: Passage, label: Label) -> Bool {
 }
 
 pub fn Review.labels_of(self, passage: Passage) -> List<Label> {
+  claim every label: Label { result.has(label) == @has_label(passage, label) }
+
   stances = @verdicts.get(passage) else return []
   stances.map((issue, stance) => Label { issue, stance })
 }
@@ -56,6 +63,10 @@ pub fn Review.passages_with(self, label: Label) -> List<Passage> {
 // A passage takes one stance on each issue, so this replaces any other.
 pub fn Review.add_label(edit self, passage: Passage, label: Label) {
   claim if @issues.has(label.issue) { @has_label(passage, label) }
+  claim every other: Label {
+    other.issue == label.issue or @has_label(passage, other) == (old self).has_label(passage, other)
+  }
+
   claim changes_only(passage, old self, self)
 
   if not @issues.has(label.issue) { return }
@@ -65,6 +76,14 @@ pub fn Review.add_label(edit self, passage: Passage, label: Label) {
 // A passage that loses its last label has to be reviewed again.
 pub fn Review.remove_label(edit self, passage: Passage, label: Label) {
   claim not @has_label(passage, label)
+  claim every other: Label {
+    other == label or @has_label(passage, other) == (old self).has_label(passage, other)
+  }
+
+  claim if (old self).has_label(passage, label) and @verdicts.get(passage) is some(left) {
+    left.size > 0
+  }
+
   claim changes_only(passage, old self, self)
 
   if not @has_label(passage, label) { return }
@@ -75,6 +94,10 @@ pub fn Review.remove_label(edit self, passage: Passage, label: Label) {
 // Records that a passage has been read. It keeps any labels that it has.
 pub fn Review.mark_reviewed(edit self, passage: Passage) {
   claim @is_reviewed(passage)
+  claim every label: Label {
+    @has_label(passage, label) == (old self).has_label(passage, label)
+  }
+
   claim changes_only(passage, old self, self)
 
   if not @verdicts.has(passage) { @verdicts[passage] = Map() }
@@ -92,6 +115,8 @@ pub fn Review.forget_unused(edit self, letters: Corpus) {
   claim every passage: Passage {
     if any who: Respondent { wrote(letters.responses, passage, who) } {
       @verdicts.get(passage) == (old @verdicts).get(passage)
+    } else {
+      not @is_reviewed(passage)
     }
   }
 
@@ -145,6 +170,9 @@ pub fn Review.issue_named(self, name: Str) -> Int? {
 
 // Returns false if the name is blank or taken.
 pub fn Review.add_issue(edit self, name: Str) -> ignorable Bool {
+  claim identical(@verdicts, old @verdicts)
+  claim every issue, other in old @issues { @issues.get(issue) == other }
+
   if unicode.trim(name).is_empty() or @issue_named(name) is not none { return false }
   @issues[@next_issue] = unicode.trim(name)
   @next_issue += 1
@@ -158,6 +186,9 @@ pub fn Review.can_rename(self, issue: Int, name: Str) -> Bool {
 }
 
 pub fn Review.rename_issue(edit self, issue: Int, name: Str) {
+  claim identical(@verdicts, old @verdicts)
+  claim every other, was in old @issues { other == issue or @issues.get(other) == was }
+
   if @can_rename(issue, name) { @issues[issue] = unicode.trim(name) }
 }
 
@@ -167,6 +198,11 @@ pub fn Review.remove_issue(edit self, issue: Int) {
     every label: Label {
       @has_label(passage, label) == (label.issue != issue and (old self).has_label(passage, label))
     }
+  }
+
+  // Nothing comes to pass for "raises no issue" that the officer didn't mark so.
+  claim every passage, stances in @verdicts {
+    if stances.is_empty() { (old @verdicts).get(passage) is some(was) and was.is_empty() }
   }
 
   @verdicts.retain((_, stances) => stances.is_empty() or stances.any((other, _) => other != issue))

@@ -104,6 +104,9 @@ fn merge(in_campaign: Set<Respondent>, in_own: Set<Respondent>) -> Map<Responden
 pub fn Tally.of(counted: Map<Respondent, Source>) -> Tally {
   claim result.total == counted.size
   claim result.own + result.both + result.campaign == result.total
+  claim every source: Source {
+    result.using(source) == counted.values().count(it => it == source)
+  }
 
   sources = counted.values()
   Tally {
