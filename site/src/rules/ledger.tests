@@ -1,0 +1,204 @@
+// Follows whole consultations from the paste to the spreadsheets, beside a plain model that shares
+// no code with the rules.
+import ./corpus { Passage }
+import ./helpers { against_lanes, for_lanes, passage_of, review_of }
+import ./inbox { Exception, Inbox }
+import ./intake { from_paste }
+import ./progress { Status, statuses_of }
+import ./report { findings_of }
+import ./review { Label, Review, Stance }
+
+type Sender = ada | ben | anonymous
+
+table Point | text: Str                          | retyped: Str {
+  remove    | "Remove the parking."              | "REMOVE THE\nPARKING!!"
+  keep      | "Please don't remove the parking." | "Please don’t\n\nRemove the parking."
+  hardly    | "PS Hardly remove the parking."    | "Ps hardly  remove\n\nthe parking!"
+}
+
+type Points = List<Point> where 1 <= it.size <= 3
+data Sent { sender: Sender, points: Points, is_retyped: Bool }
+type Issue = Int where 1 <= it <= 2
+
+type Step =
+  | add(Sent)
+  | correct(Sent)
+  | remove
+  | label(Issue, Stance)
+  | unlabel(Issue)
+  | no_issue
+  | set_apart(is_everywhere: Bool)
+  | rejoin(is_everywhere: Bool)
+
+fn Sent.pasted(self) -> Text {
+  text = @points.map(point => if @is_retyped { point.retyped } else { point.text }).join(" ")
+  "From: {@sender.name}\n{text}\n"
+}
+
+// The number is that of the letter in which the point is set apart.
+data Place { point: Point, letter: Int? }
+
+data Model {
+  letters: Map<Int, Sent> = Map(),
+  added: Int = 0,
+  apart: List<Place> = [],
+  verdicts: Map<Place, Map<Int, Stance>> = Map(),
+}
+
+fn Model.place(self, id: Int, point: Point) -> Place {
+  here = Place { point, letter: id }
+  anywhere = Place { point, letter: none }
+  if @apart.has(here) or @apart.has(anywhere) { here } else { anywhere }
+}
+
+fn Model.writers(self, place: Place) -> Set<Text> {
+  var names = Set<Text>()
+  for id, sent in @letters {
+    if not sent.points.has(place.point) or @place(id, place.point) != place { continue }
+    names.add(
+      if sent.sender == :anonymous { "Unnamed (letter {id})" } else { "{sent.sender.name}" }
+    )
+  }
+
+  names
+}
+
+fn Model.apply(edit self, step: Step, id: Int, point: Point) {
+  place = @place(id, point)
+  match step {
+    :add(sent) => {
+      @added += 1
+      @letters[@added] = sent
+    }
+    :correct(sent) => @letters[id] = sent
+    :remove => @letters.retain((other, _) => other != id)
+    :label(issue, stance) => @verdicts.get_or_insert(place, Map())[issue] = stance
+    :unlabel(issue) => if @verdicts.get(place)?.has(issue) == true {
+      @verdicts[place].swap_remove(issue)
+      if @verdicts[place].is_empty() { @verdicts.swap_remove(place) }
+    }
+    :no_issue => if not @verdicts.has(place) { @verdicts[place] = Map() }
+    :set_apart(is_everywhere) =>
+      @apart.push(Place { point, letter: if is_everywhere { none } else { id } })
+    :rejoin(is_everywhere) =>
+      @apart.retain(it => it != Place { point, letter: if is_everywhere { none } else { id } })
+  }
+
+  for unused in @verdicts.keys().filter(it => @writers(it).is_empty()) {
+    @verdicts.swap_remove(unused)
+  }
+}
+
+fn Model.status(self, id: Int) -> Status {
+  left = @letters[id].points.map(point => @place(id, point)).filter(it => not @verdicts.has(it))
+  own = left.count(it => @writers(it).size == 1)
+  if own > 0 { :own_left(own) } else if left.size > 0 { :shared_left(left.size) } else { :read }
+}
+
+// Returns the rows of the two spreadsheets, without the remarks.
+fn Model.rows(self) -> (List<Text>, List<Text>) {
+  var totals = List<Text>(), names = List<Text>()
+  for (issue, title) in [(1, "Lanes"), (2, "Trees")] {
+    for stance in Stance.all {
+      var copiers = Set<Text>(), authors = Set<Text>()
+      for place, stances in @verdicts {
+        if stances.get(issue) != stance { continue }
+        writers = @writers(place)
+        if writers.size > 1 { copiers.add_all(writers) } else { authors.add_all(writers) }
+      }
+
+      everyone = Set.of(copiers.keys() + authors.keys())
+      both = copiers.count(name => authors.has(name))
+      totals.push(
+        "{title},{stance.verb},{everyone.size},{copiers.size - both},{authors.size - both},{both}"
+      )
+      for name in everyone {
+        source = match (copiers.has(name), authors.has(name)) {
+          (true, true) => "Campaign text and own words"
+          (true, false) => "Campaign text only"
+          else => "Own words only"
+        }
+
+        names.push("{name},{title},{stance.verb},{source}")
+      }
+    }
+  }
+
+  (totals, names)
+}
+
+fn apply(step: Step, id: Int, at: Int, edit received: Inbox, edit decided: Review) {
+  response = Corpus(received).responses.first_where(it => it.id == id) else panic("it's missing")
+  passage = response.sentences[at].passage
+  match step {
+    :add(sent) => received.add_all(from_paste(sent.pasted()))
+    :correct(sent) => received.correct(id, from_paste(sent.pasted())[0])
+    :remove => received.remove(id)
+    :label(issue, stance) => decided.add_label(passage, Label { issue, stance })
+    :unlabel(issue) => for stance in Stance.all {
+      decided.remove_label(passage, Label { issue, stance })
+    }
+    :no_issue => decided.mark_reviewed(passage)
+    :set_apart(is_everywhere) => received.set_apart(exception(passage, id, is_everywhere))
+    :rejoin(is_everywhere) => received.rejoin(exception(passage, id, is_everywhere))
+  }
+
+  decided.forget_unused(Corpus(received))
+}
+
+fn exception(passage: Passage, id: Int, is_everywhere: Bool) -> Exception {
+  Exception { wording: passage.wording, letter_id: if is_everywhere { none } else { id } }
+}
+
+// The numbers with each step pick a letter, and a sentence in it.
+test "a consultation agrees with a plain model" (post: [Sent; 3], steps: List<(Step, u8, u8)>) {
+  set_time_limit(120s)
+  var received = Inbox(), decided = review_of([]), model = Model {}
+  received.add_all(from_paste(post.map(sent => sent.pasted()).join("")))
+  for sent in post { model.apply(:add(sent), 0, :keep) }
+
+  for (step, letter, sentence) in steps {
+    if step is :remove and model.letters.size == 1 { continue }
+    id = model.letters.keys()[Int(letter) % model.letters.size]
+    at = Int(sentence) % model.letters[id].points.size
+    apply(step, id, at, edit received, edit decided)
+    model.apply(step, id, model.letters[id].points[at])
+
+    letters = Corpus(received)
+    findings = findings_of(letters, decided)
+    (totals, names) = model.rows()
+    expect statuses_of(letters, decided)
+      == Map.of(model.letters.keys(), it => (it, model.status(it)))
+    expect totals_csv(findings).lines()[1..].map(row => Text(row)) == totals
+    listed = entries_csv(entries_of(letters, findings))
+    expect listed.lines()[1..].map(row => Text(row.cut_last(',').0)).sorted() == names.sorted()
+  }
+}
+
+test "a thousand letters are all counted and named, and each waits for its postscript" {
+  var pasted = ""
+  for n in 1..=1000 {
+    point = if n % 4 == 0 { "Do not build it." } else { "Build it." }
+    pasted.add("From: Resident {n}\n{point}\n\nPS I live at number {n}.\n")
+  }
+
+  var received = Inbox()
+  received.add_all(from_paste(pasted))
+  letters = Corpus(received)
+  decided = review_of([("Build it.", for_lanes), ("Do not build it.", against_lanes)])
+  findings = findings_of(letters, decided)
+  expect totals_csv(findings).lines()[1..3]
+    == ["Lanes,Supports,750,750,0,0", "Lanes,Objects,250,250,0,0"]
+  expect entries_of(letters, findings).sorted_by(it => it.letter_id).map(it => it.name)
+    == List.filled_by(1000, i => "Resident {i + 1}")
+  expect statuses_of(letters, decided).values() == List.filled(1000, Status.own_left(1))
+}
+
+test "someone who writes twice has one row, with all their remarks and their first letter" {
+  letters = helpers.corpus_of(["Ben: I walk.", "Ada: I ride. Daily.", "ADA: I ride. Sam does too."])
+  decided = review_of(["Sam does too.", "I walk.", "I ride."].map(text => (text, for_lanes)))
+  expect entries_of(letters, findings_of(letters, decided))
+      .map(it => "{it.name} {it.letter_id}: {it.remarks}")
+      .sorted()
+    == ["Ada 2: I ride. Sam does too.", "Ben 1: I walk."]
+}
