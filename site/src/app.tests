@@ -30,6 +30,34 @@ test "in the sample, one label finishes every plain copy of a campaign" {
   expect tab.is_visible("111 of 120 letters read")
 }
 
+test "all that a writer wrote is drawn, and has to be reviewed" {
+  tab = open_with(
+    "From: Ada Obi\n> Remove the parking.\nPlease do not\n\nremove the parking. PS Mend the road.\nAda Obi"
+  )
+  expect tab.texts(css(".sentence.waiting"))
+    == ["> Remove the parking.", "Please do not remove the parking.", "PS Mend the road."]
+  expect tab.texts(css(".signature")) == ["Ada Obi"]
+  for key in ["x", "j", "x", "j"] { tab.press(key) }
+  expect statuses(tab) == ["1 own to read"]
+  tab.press("x")
+  expect statuses(tab) == ["Read"]
+}
+
+test "hundreds of pasted letters are all saved and counted" {
+  set_time_limit(120s)
+  letters = List.filled_by(400, i => "From: Resident {i}\nBuild it.")
+  tab = open_tab("/")
+  tab.click("Paste letters")
+  tab.paste("Letters to add", letters.join("\n") + " I ride.")
+  tab.click("Add 400 letters")
+  steps.add_issue(tab, "Lanes")
+  tab.click("Supports: Lanes")
+  tab.reload()
+  tab.click("Report")
+  expect tab.texts(css(".stats dd")) == ["400", "400", "1", "399"]
+  expect tab.texts(css(".camp h3")) == ["0 objectors", "400 supporters"]
+}
+
 test "every screen fits a phone" {
   tab = open_tab("/")
   tab.resize(360, 740)
