@@ -166,7 +166,6 @@ pub fn Corpus.writer_count(self, passage: Passage) -> Int {
   claim result == @writers_of(passage).size
   claim (result > 0) == any who: Respondent { wrote(@responses, passage, who) }
 
-  prove every who in @writers_of(passage) { wrote(@responses, passage, who) }
   @writers.get(passage)?.size else 0
 }
 

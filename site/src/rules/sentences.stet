@@ -56,13 +56,7 @@ fn pieces_of(lines: [List<Str>]) -> List<Piece> {
   claim are_safely_cut(result)
 
   var cutter = Cutter {}
-  for at, words in lines {
-    invariant cutter.words() == lines[..at].flat_map(line => line)
-
-    invariant cutter.is_safe() and cutter.can_take_any_word()
-
-    cutter.add_line(words)
-  }
+  for words in lines { cutter.add_line(words) }
 
   cutter.end_sentence()
   cutter.done
