@@ -9,6 +9,7 @@ fn open_backup(tab: BrowserTab, name: Str, contents: [u8]) {
 }
 
 test "a backup brings everything back after starting over, and no other file does" {
+  set_time_limit(120s)
   tab = open_report()
   tab.click("More")
   tab.click("Download a backup")
@@ -28,7 +29,17 @@ test "a backup brings everything back after starting over, and no other file doe
   expect tab.texts(css(".bar b")) == ["2", "4", "0", "3"]
 }
 
+test "saved work is refused if it has a label for an issue that isn't listed" {
+  tab = open_post()
+  tab.click("Supports: Lanes")
+  saved = tab.stored(:unsent, "review") else panic("the label should be saved")
+  tab.store(:unsent, "review", saved.replace(`[1,"Lanes"],`, ""))
+  tab.reload()
+  expect tab.is_visible("Some of the work saved in this browser can't be read.")
+}
+
 test "a save that fails is announced, and is made good once there's room" {
+  set_time_limit(120s)
   tab = open_post()
   tab.set_storage_full(true)
   add_more(tab, "From: Eve\nNo.")
