@@ -3,13 +3,16 @@
 ## Open questions
 
 - **Is punctuation part of "the same words"?** Here commas, question marks and quotation marks are, since "No, changes are needed" reverses "No changes are needed". So a copy that drops a comma has to be labelled by itself, and is reported as an original remark.
-- **Should a "not" stop the labels on the sentences around it?** Here it stops only its own sentence's. If a writer puts "I do not want:" above a campaign's list, that line waits to be read, but the items keep their labels until the officer sets them apart.
+- **Should a "not" stop the labels on the sentences around it?** Here it stops only its own sentence's. If a writer puts "I do not want:" above a campaign's list, that line waits to be read, but the items keep their labels until the officer sets them apart. The same goes for "Please do NOT! Remove the parking."
+- **Is a blank line a page break or a new paragraph?** The text doesn't say, so the page guesses, by the rules below. Where there's a "not" it prefers to join. A campaign's sentence that's joined by mistake has to be labelled by itself, and is reported as an original remark.
 - **How many writers make wording "campaign text"?** Here it's two respondents. So a letter that a couple both send is campaign text, and so is an "I object." that two strangers write, until the officer sets it apart.
 - **Who is one respondent?** Here it's the whole sender line, compared as a sentence is. Namesakes count as one until an address is added, and someone who gives their name in two ways counts as two.
 
 ## Rules that must always hold
 
 - A label reaches only sentences with the same words in the same order. It reaches all of those, including later arrivals, unless they've been set apart.
+- A line break or a page break alone never cuts a "not" off from the rest of its sentence, apart from the cases under Other rules.
+- Every letter that's added is put up for review, with all its words but a signature.
 - A respondent counts once for each issue and stance.
 - A letter is read only while all its sentences are reviewed. That's worked out, and never stored.
 - No label or count depends on the guesses about campaigns and changed words.
@@ -19,10 +22,11 @@
 
 - A passage is a sentence, a greeting, a sign-off, a subject line or a list's item. The cutting knows English. It doesn't cut at a wrapped line, an ellipsis or a common abbreviation, or before a lone "Not!".
 - A blank line is taken for a page break, and doesn't cut, if the sentence is unfinished and either has a "not" in it or goes on with one or in lower case. Words such as "no", "never", "hardly" and "don't" count as a "not". So a title, or a CSV's cell, that has a "not" and no full stop is read as one passage with the sentence after it.
-- An unfinished sentence with a "not" still ends before a list's item, a greeting or a sign-off. A subject line with one ends at a blank line, unless the "not" is its last word or it goes on in lower case.
+- An unfinished sentence with a "not" still ends before a list's item, a greeting or a sign-off. A subject line with one runs on into the next line, but ends at a blank one unless the "not" is its last word or it goes on in lower case.
 - A last sentence that's just the sender's name is a signature, and needs no review.
 - Shared sentences need review too before a letter is read, but only once for all their copies.
 - Each letter with no sender, or with one such as "Anonymous" or "Anonymous, n/a", is from a respondent of its own.
+- Any pasted line that starts with "From:" begins a letter, even in the middle of another.
 - A pasted letter loses the Date, Sent, To and Cc lines above its text.
 - A CSV's text comes from its columns Text, Letter, Response, Comment, Comments, Message and Body. Its sender comes from Name, Full name, From, Sender, Respondent, Address and Email. Other columns are ignored.
 - A passage takes one stance on an issue. A respondent can take both in different passages, and is then counted on both sides.
