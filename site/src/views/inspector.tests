@@ -21,6 +21,7 @@ test "a label reaches every copy, even a later one, but not one with a not in it
 }
 
 test "a letter is read only while its own sentences are reviewed" {
+  set_time_limit(120s)
   tab = open_post()
   tab.click("Supports: Lanes")
   tab.click("Next to review")

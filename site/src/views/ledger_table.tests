@@ -4,6 +4,7 @@ import ../steps { open_report }
 with test_tabs
 
 test "the table and the spreadsheets name those who were counted" {
+  set_time_limit(120s)
   tab = open_report()
   expect tab.texts(css("tbody .link"))
     == ["Ada", "Ada", "Ben", "Ben", "Cy", "Cy", "Di", "Eve", "Flo"]

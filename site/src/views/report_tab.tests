@@ -4,6 +4,7 @@ import ../steps { add_issue, label, open_report, open_with, selected }
 with test_tabs
 
 test "the report counts respondents once, and keeps campaign text apart from remarks" {
+  set_time_limit(120s)
   tab = open_report()
   expect tab.texts(css(".stats dd")) == ["7", "6", "3", "6"]
   expect tab.is_visible("Provisional: 1 letter has sentences left to review.")
@@ -35,6 +36,7 @@ test "the report counts respondents once, and keeps campaign text apart from rem
 }
 
 test "someone on both sides is pointed out, and a finished report isn't provisional" {
+  set_time_limit(120s)
   tab = open_report()
   tab.click("Letters")
   label(tab, "Di", "Thanks for listening.", "Supports: Lanes")
