@@ -14,6 +14,14 @@ test "an email keeps its subject, and loses only the headers above its text" {
     == [Letter { sender: "Ada <a@example.org>", text: "Subject: Lanes\n\nNo.\nTo: all, no." }]
 }
 
+test "a subject above its From line isn't given to the writer before" {
+  pasted = "From: Ada\nYes.\n\nSubject: No to the lanes\nDate: 3 May\nFrom: Ben\n\nNo."
+  expect from_paste(pasted) == [
+    Letter { sender: "Ada", text: "Yes." },
+    Letter { sender: "Ben", text: "Subject: No to the lanes\n\nNo." },
+  ]
+}
+
 expect from_paste(" \n---\n").is_empty()
 expect from_paste("From: Ada\nFrom: Ben\nNo.").map(letter => letter.text) == ["", "No."]
 
