@@ -79,3 +79,22 @@ test "letters come out of a paste as they went in" (post: List<Posted>, is_from_
 
   expect from_paste(if is_from_windows { pasted.replace("\n", "\r\n") } else { pasted }) == expected
 }
+
+// The numbers put the headers in order.
+data Email { order: [u8; 5], body: Line?, has_divider: Bool }
+
+test "each email keeps its own subject and text, whatever the order of its headers" (
+  post: List<Email>,
+) {
+  var pasted = "", expected = List<Letter>()
+  for n, email in post {
+    headers = ["From: Writer {n}", "Subject: Point {n}", "Date: 3 May", "To: Council", "Cc: Cy"]
+    ordered = [0, 1, 2, 3, 4].sorted_by(at => email.order[at]).map(at => headers[at])
+    body = email.body?.text else ""
+    if email.has_divider { pasted.add("---\n") }
+    pasted.add("{ordered.join("\n")}\n\n{body}\n")
+    expected.push(Letter { sender: "Writer {n}", text: "Subject: Point {n}\n\n{body}".trim() })
+  }
+
+  expect from_paste(pasted) == expected
+}
