@@ -26,7 +26,7 @@
 - A last sentence that's just the sender's name is a signature, and needs no review.
 - Shared sentences need review too before a letter is read, but only once for all their copies.
 - Each letter with no sender, or with one such as "Anonymous" or "Anonymous, n/a", is from a respondent of its own.
-- Any pasted line that starts with "From:" begins a letter, even in the middle of another.
+- Any pasted line that starts with "From:" begins a letter, even in the middle of another. Headers directly above it go with it, if the email has a subject or follows a blank line.
 - A pasted letter loses the Date, Sent, To and Cc lines above its text.
 - A CSV's text comes from its columns Text, Letter, Response, Comment, Comments, Message and Body. Its sender comes from Name, Full name, From, Sender, Respondent, Address and Email. Other columns are ignored.
 - A passage takes one stance on an issue. A respondent can take both in different passages, and is then counted on both sides.

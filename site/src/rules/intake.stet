@@ -49,15 +49,41 @@ fn drafts_of(lines: [Text]) -> List<Draft> {
     if is_divider(line) {
       drafts.push(replace(edit draft, Draft {}))
     } else if header(line, "from") is some(sender) {
-      if draft.has_body or draft.sender is not none { drafts.push(replace(edit draft, Draft {})) }
+      if draft.has_begun() { drafts.push(replace(edit draft, Draft {})) }
       draft.sender = sender
     } else {
+      if draft.has_begun() and begins_email(lines, at) {
+        drafts.push(replace(edit draft, Draft {}))
+      }
+
       draft.add(line)
     }
   }
 
   drafts.push(draft)
   drafts
+}
+
+fn Draft.has_begun(self) -> Bool { @has_body or @sender is not none }
+
+// Some mail programs put other headers above "From:", and then the email begins at the first. With
+// no subject or blank line to go by, a date there may just be the end of the letter before.
+fn begins_email(lines: [Text], at: Int) -> Bool {
+  if at == 0 or is_header(lines[at - 1]) { return false }
+  rest = lines[at..]
+  headers = rest[..(rest.find_where(line => not is_header(line)) else rest.size)]
+  headers.any(line => header(line, "from") is not none)
+    and (lines[at - 1].is_empty() or headers.any(line => header(line, "subject") is not none))
+}
+
+fn is_header(line: Str) -> Bool {
+  header(line, "from") is not none
+    or header(line, "subject") is not none
+    or is_delivery_header(line)
+}
+
+fn is_delivery_header(line: Str) -> Bool {
+  delivery_headers.any(name => header(line, name) is not none)
 }
 
 fn Draft.add(edit self, line: Text) {
@@ -67,7 +93,7 @@ fn Draft.add(edit self, line: Text) {
   claim if old @has_body { @has_body and @lines == old @lines + [line] }
 
   // An email's date and recipients aren't the writer's words, but its subject is.
-  if not @has_body and delivery_headers.any(name => header(line, name) is not none) { return }
+  if not @has_body and is_delivery_header(line) { return }
   if not line.is_empty() and header(line, "subject") is none { @has_body = true }
   @lines.push(line)
 }

@@ -22,6 +22,11 @@ test "a subject above its From line isn't given to the writer before" {
   ]
 }
 
+test "a date goes with the From line below it only after a blank line" {
+  expect from_paste("Yes.\n\nDate: 3 May\nFrom: Ben\nNo.")[0].text == "Yes."
+  expect from_paste("Yes.\nDate: never\nFrom: Ben\nNo.")[0].text == "Yes.\nDate: never"
+}
+
 expect from_paste(" \n---\n").is_empty()
 expect from_paste("From: Ada\nFrom: Ben\nNo.").map(letter => letter.text) == ["", "No."]
 
