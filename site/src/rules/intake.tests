@@ -27,6 +27,11 @@ test "a date goes with the From line below it only after a blank line" {
   expect from_paste("Yes.\nDate: never\nFrom: Ben\nNo.")[0].text == "Yes.\nDate: never"
 }
 
+test "an opening sentence that looks like a header is kept" {
+  text = "To: whoever drew this, I object.\nPlant more trees."
+  expect from_paste("From: Ada\n\n{text}") == [Letter { sender: "Ada", text }]
+}
+
 expect from_paste(" \n---\n").is_empty()
 expect from_paste("From: Ada\nFrom: Ben\nNo.").map(letter => letter.text) == ["", "No."]
 
