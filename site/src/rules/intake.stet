@@ -1,7 +1,7 @@
 // Finds the letters in what the officer pastes.
 import unicode
 import ./inbox { Letter }
-import ./sentences { signed_name }
+import ./sentences { ends_sentence, signed_name }
 
 const delivery_headers = ["date", "sent", "to", "cc"]
 
@@ -29,10 +29,11 @@ type Draft { sender: Text? = none, lines: List<Text> = [], has_body: Bool = fals
 spec fn may_be_left_out(line: Text) -> Bool {
   is_divider(line)
     or header(line, "from") is not none
-    or header(line, "date") is not none
-    or header(line, "sent") is not none
-    or header(line, "to") is not none
-    or header(line, "cc") is not none
+    or (not ends_as_sentence(line)
+      and (header(line, "date") is not none
+        or header(line, "sent") is not none
+        or header(line, "to") is not none
+        or header(line, "cc") is not none))
 }
 
 spec fn written(lines: [Text]) -> [Text] { lines.filter(line => not may_be_left_out(line)) }
@@ -111,6 +112,10 @@ fn header(line: Str, name: Str) -> Text? {
 
   (before, some(after)) = line.cut(':') else return none
   if before.equals_no_case_ascii(name) { unicode.trim(after) } else { none }
+}
+
+fn ends_as_sentence(line: Str) -> Bool {
+  unicode.words(line).last() is some(word) and ends_sentence(word)
 }
 
 fn is_divider(line: Str) -> Bool {

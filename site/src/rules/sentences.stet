@@ -215,7 +215,7 @@ fn Cutter.end_sentence(edit self) {
   @gap = :space
 }
 
-fn ends_sentence(word: Str) -> Bool {
+pub fn ends_sentence(word: Str) -> Bool {
   claim if result { word.has('.') or word.has('!') or word.has('?') }
 
   bare = unicode.trim_where(word, char => char is '"' | '\'' | ')' | '”' | '’')
