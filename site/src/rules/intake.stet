@@ -84,7 +84,7 @@ fn is_header(line: Str) -> Bool {
 }
 
 fn is_delivery_header(line: Str) -> Bool {
-  delivery_headers.any(name => header(line, name) is not none)
+  delivery_headers.any(name => header(line, name) is not none) and not ends_as_sentence(line)
 }
 
 fn Draft.add(edit self, line: Text) {

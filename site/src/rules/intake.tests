@@ -55,6 +55,8 @@ table Line   | text: Str {
   bracket    | "[not] (really) *this*"
   like_from  | "From my window: traffic."
   like_to    | "To be clear: no."
+  to_whom    | "To: whoever drew this, why?"
+  deadline   | "Date: never!"
   number     | "2"
   foreign    | "不要 👎"
 }
@@ -69,7 +71,7 @@ table Inner | text: Str {
 table Envelope | opening: Str  | sender: Str {
   named        | "From: Ada\n" | "Ada"
   unnamed      | "---\n"       | ""
-  email        | "====\nDate: 3 May\nFROM: Ben <b@example.org>\nSent: today\nTo: Council\nCc: Cy\n\n" | "Ben <b@example.org>"
+  email        | "====\nDate: 3 May\nFROM: Ben <b@example.org>\nSent: today, 9 a.m.\nTo: Council\nCc: Cy\n\n" | "Ben <b@example.org>"
 }
 
 data Posted { envelope: Envelope, first: Line, rest: List<(Inner?, Line)> }
