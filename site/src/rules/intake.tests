@@ -32,6 +32,11 @@ test "an opening sentence that looks like a header is kept" {
   expect from_paste("From: Ada\n\n{text}") == [Letter { sender: "Ada", text }]
 }
 
+test "a word processor's line break ends the sender's line" {
+  expect from_paste("From: Ada\u{2028}I object.\nPlant more trees.")
+    == [Letter { sender: "Ada", text: "I object.\nPlant more trees." }]
+}
+
 expect from_paste(" \n---\n").is_empty()
 expect from_paste("From: Ada\nFrom: Ben\nNo.").map(letter => letter.text) == ["", "No."]
 

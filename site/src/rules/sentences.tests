@@ -34,6 +34,10 @@ test "an ellipsis doesn't end a sentence, however it's typed" {
   expect texts(letter) == [letter]
 }
 
+test "an invisible character after a stop doesn't join two sentences" {
+  expect texts("Build it.\u{200b} My son rides.") == ["Build it.\u{200b}", "My son rides."]
+}
+
 expect texts("I agree . Build it .") == ["I agree .", "Build it ."]
 
 test "a page break doesn't cut a sentence in two" {
