@@ -14,6 +14,16 @@ pub fn inbox_of(letters: [Str]) -> Inbox {
   received
 }
 
+pub table LineEnd | text: Str {
+  unix | "\n"
+  windows | "\r\n"
+  old_mac | "\r"
+  vertical_tab | "\u{b}"
+  next_line | "\u{85}"
+  line_separator | "\u{2028}"
+  paragraph_separator | "\u{2029}"
+}
+
 pub fn corpus_of(letters: [Str]) -> Corpus { Corpus(inbox_of(letters)) }
 
 pub fn passage_of(sentence: Str) -> Passage { Passage { wording: wording_of(sentence) } }

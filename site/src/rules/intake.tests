@@ -1,3 +1,5 @@
+import ./helpers { LineEnd }
+
 test "letters are divided by dashes, or by their From lines" {
   pasted = "From: Ada\nYes.\n\nTruly.\nfrom:Ben\r\n\r\nNo.\r\n---\n\n=====\nMaybe.\n---\n"
   expect from_paste(pasted) == [
@@ -81,7 +83,7 @@ table Envelope | opening: Str  | sender: Str {
 
 data Posted { envelope: Envelope, first: Line, rest: List<(Inner?, Line)> }
 
-test "letters come out of a paste as they went in" (post: List<Posted>, is_from_windows: Bool) {
+test "letters come out of a paste as they went in" (post: List<Posted>, end: LineEnd) {
   var pasted = "", expected = List<Letter>()
   for posted in post {
     var text: Text = posted.first.text
@@ -94,7 +96,7 @@ test "letters come out of a paste as they went in" (post: List<Posted>, is_from_
     expected.push(Letter { sender: posted.envelope.sender, text })
   }
 
-  expect from_paste(if is_from_windows { pasted.replace("\n", "\r\n") } else { pasted }) == expected
+  expect from_paste(pasted.replace("\n", end.text)) == expected
 }
 
 // The numbers put the headers in order.

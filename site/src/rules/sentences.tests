@@ -1,3 +1,5 @@
+import ./helpers { LineEnd }
+
 fn texts(letter: Str) -> List<Text> { cut(letter).map(sentence => sentence.text) }
 
 test "a letter is cut into its greeting, sentences and sign-off" {
@@ -113,6 +115,23 @@ table Token | text: Str {
 test "cutting loses no word, and repeats none" (tokens: List<Token>, rest: Text) {
   letter = tokens.map(token => token.text).join("") + rest
   expect texts(letter).join(" ") == unicode.words(letter).join(" ")
+}
+
+table Invisible | text: Str {
+  nothing       | ""
+  zero_width    | "\u{200b}"
+  left_to_right | "\u{200e}"
+  soft_hyphen   | "\u{ad}"
+}
+
+test "letters that look the same are cut the same" (
+  tokens: List<(Token, Invisible)>,
+  end: LineEnd,
+) {
+  typed = tokens.map(((token, _)) => token.text).join("")
+  mailed = tokens.map(((token, mark)) => "{token.text}{mark.text}").join("").replace("\n", end.text)
+  expect cut(mailed).map(it => (wording_of(it.text), it.gap))
+    == cut(typed).map(it => (wording_of(it.text), it.gap))
 }
 
 expect signed_name("No lanes.\n\nYours sincerely,\n\nÉva  Nagy\n") == "Éva Nagy"
