@@ -2,6 +2,7 @@
 import unicode
 import ./inbox { Letter }
 import ./sentences { ends_sentence, signed_name }
+import ./tidying { tidied }
 
 const delivery_headers = ["date", "sent", "to", "cc"]
 
@@ -17,10 +18,10 @@ pub fn from_paste(pasted: Str) -> List<Letter> {
 }
 
 fn trimmed_lines(pasted: Str) -> List<Text> {
-  claim result.size == pasted.lines().size
-  claim every at, line in pasted.lines() { result[at] == unicode.trim(line) }
+  claim result.size == tidied(pasted).lines().size
+  claim every at, line in tidied(pasted).lines() { result[at] == unicode.trim(line) }
 
-  pasted.lines().map(line => Text(unicode.trim(line)))
+  tidied(pasted).lines().map(line => Text(unicode.trim(line)))
 }
 
 type Draft { sender: Text? = none, lines: List<Text> = [], has_body: Bool = false }

@@ -3,6 +3,7 @@
 // When in doubt this doesn't cut. Two sentences that stay joined match fewer letters, and so get
 // read, whereas a fragment such as "support the plan" could pick up a label that's wrong for it.
 import unicode
+import ./tidying { tidied }
 import ./wording { fold, wording_of }
 
 // What separates a sentence from the one before it.
@@ -32,11 +33,12 @@ const negations = [
 const most_greeting_words = 8
 
 pub fn cut(letter: Str) -> List<Cut> {
-  spec pieces = pieces_of(words_by_line(letter))
+  spec pieces = pieces_of(words_by_line(tidied(letter)))
   claim result.size == pieces.size
   claim every at, sentence in result { sentence.text == pieces[at].words.join(" ") }
 
-  pieces_of(words_by_line(letter)).map(piece => Cut { text: piece.words.join(" "), gap: piece.gap })
+  pieces_of(words_by_line(tidied(letter)))
+    .map(piece => Cut { text: piece.words.join(" "), gap: piece.gap })
 }
 
 fn words_by_line(letter: Str) -> List<List<Str>> {
@@ -81,7 +83,8 @@ spec fn may_end(piece: Piece, next: Text) -> Bool {
 
 // Returns the name on a letter's last line, if that follows a sign-off such as "Yours sincerely".
 pub fn signed_name(letter: Str) -> Text? {
-  lines = words_by_line(letter).filter(words => not words.is_empty())
+  text = tidied(letter)
+  lines = words_by_line(text).filter(words => not words.is_empty())
   [.., sign_off, name] = lines else return none
   if not is_sign_off(sign_off) or name.size is not 2..=4 { return none }
   if name.all(is_capitalized) { name.join(" ") } else { none }

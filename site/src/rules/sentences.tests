@@ -37,7 +37,7 @@ test "an ellipsis doesn't end a sentence, however it's typed" {
 }
 
 test "an invisible character after a stop doesn't join two sentences" {
-  expect texts("Build it.\u{200b} My son rides.") == ["Build it.\u{200b}", "My son rides."]
+  expect texts("Build it.\u{200b} My son rides.") == ["Build it.", "My son rides."]
 }
 
 expect texts("I agree . Build it .") == ["I agree .", "Build it ."]
