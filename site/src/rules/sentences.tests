@@ -31,6 +31,18 @@ test "a wrapped line, an abbreviation or an aside doesn't cut a not off" {
   expect texts(letter) == [letter.replace("\n", " ")]
 }
 
+test "a lone not stays with its sentence, though it has no stop" {
+  expect texts("I support the plan. NOT") == ["I support the plan. NOT"]
+}
+
+test "a wrapped subject keeps the not on its second line" {
+  expect texts("Subject: I support the lanes\nnot one bit.").size == 1
+}
+
+test "a don't that's typed with an accent holds its sentence together" {
+  expect texts("Please don´t\n\nRemove the parking.").size == 1
+}
+
 test "an ellipsis doesn't end a sentence, however it's typed" {
   letter = "I do not{each("...", "…", "….", " . . .", ". . .", " ...")} Support the plan."
   expect texts(letter) == [letter]
