@@ -95,6 +95,34 @@ test "every kind of not holds its sentence together" {
   }
 }
 
+test "a contraction holds its sentence together, whatever stands for its apostrophe" {
+  stems = "ain aren can couldn didn doesn don hadn hasn haven isn mightn mustn needn shan shouldn "
+    + "wasn weren won wouldn"
+  apostrophe = each("'", "’", "‘", "´", "`", "ʼ", "′", "")
+  for stem in stems.words() {
+    expect texts("We {stem}{apostrophe}t say\n\nI support it.").size == 1
+  }
+}
+
+test "a not that ends a paragraph stays with what it denies, however it's set off" {
+  denied = each("I support it.", "i support it!", "Subject: I support it", "Hi I support it")
+  word = each("not", "Not", "NOT")
+  for gap in [" ", "\n"] {
+    for before in ["", "(", "[", "*", "_", "“", "…", "...", "... ", "—", "- "] {
+      for after in ["", ".", "!", ")", "]", "*.", "”", "?!", "…"] {
+        aside = "{before}{word}{after}"
+        expect texts("{denied}{gap}{aside}\n\nRegards,") == ["{denied} {aside}", "Regards,"]
+      }
+    }
+  }
+}
+
+test "a sentence that only begins with a not is cut from the one before" {
+  first = each("Build it. ", "Build it.\n", "Dear Sir,\n", "Subject: Lanes\n")
+  second = each("Not all of us drive.", "Not\nall of us drive.", "“Not here” is no answer.")
+  expect texts(first + second) == [first.trim(), second.replace("\n", " ")]
+}
+
 test "a blank line still ends a title, a subject or a paragraph that has no full stop" {
   parts = each(
     ["Mill Street plan", "I support it", "Plant trees.", "ada@example.org"],
