@@ -20,7 +20,7 @@
 
 ## Other rules
 
-- A passage is a sentence, a greeting, a sign-off, a subject line or a list's item. The cutting knows English. It doesn't cut at a wrapped line, an ellipsis or a common abbreviation, or before a lone "Not!".
+- A passage is a sentence, a greeting, a sign-off, a subject line or a list's item. The cutting knows English. It doesn't cut at a wrapped line, an ellipsis or a common abbreviation, or before a lone "Not!", however that's punctuated. A subject or a greeting with no comma runs on into a lower-case line that leads to a "not".
 - A blank line is taken for a page break, and doesn't cut, if the sentence is unfinished and either has a "not" in it or goes on with one or in lower case. Words such as "no", "never", "hardly" and "don't" count as a "not". So a title, or a CSV's cell, that has a "not" and no full stop is read as one passage with the sentence after it.
 - An unfinished sentence with a "not" still ends before a list's item, a greeting or a sign-off. A subject line with one runs on into the next line, but ends at a blank one unless the "not" is its last word or it goes on in lower case.
 - A last sentence that's just the sender's name is a signature, and needs no review.

@@ -27,7 +27,8 @@ const sign_offs = [
 const negations = [
   "not", "no", "never", "nor", "neither", "none", "nobody", "nothing", "nowhere", "hardly",
   "barely", "scarcely", "cannot", "cant", "dont", "doesnt", "didnt", "isnt", "arent", "wont",
-  "wouldnt", "shouldnt", "couldnt", "mustnt",
+  "wouldnt", "shouldnt", "couldnt", "mustnt", "aint", "hadnt", "hasnt", "havent", "mightnt",
+  "neednt", "shant", "wasnt", "werent",
 ]
 
 const most_greeting_words = 8
@@ -58,10 +59,16 @@ fn pieces_of(lines: [List<Str>]) -> List<Piece> {
   claim are_safely_cut(result)
 
   var cutter = Cutter {}
-  for words in lines { cutter.add_line(words) }
+  for at, words in lines { cutter.add_line(words, words_below(lines, at)) }
 
   cutter.end_sentence()
   cutter.done
+}
+
+// Returns the words of the next two lines, as far as the paragraph goes.
+fn words_below(lines: [List<Str>], at: Int) -> List<Str> {
+  next = lines.get(at + 1) else return []
+  if next.is_empty() { [] } else { next + (lines.get(at + 2) else []) }
 }
 
 spec fn are_safely_cut(pieces: [Piece]) -> Bool {
@@ -119,7 +126,7 @@ spec fn Cutter.can_take_any_word(self) -> Bool {
 }
 
 // Mail programs wrap lines anywhere, so a line break alone doesn't end a sentence.
-fn Cutter.add_line(edit self, words: [Str]) {
+fn Cutter.add_line(edit self, words: [Str], below: [Str]) {
   proved require @is_safe() and @can_take_any_word()
   claim @is_safe() and @can_take_any_word()
   claim @words() == (old self).words() + words
@@ -130,24 +137,28 @@ fn Cutter.add_line(edit self, words: [Str]) {
     return
   }
 
-  stands_alone = @start_line(words)
+  ahead = words + below
+  stands_alone = @start_line(words, is_afterthought(ahead))
   for at, word in words {
     invariant @words() == (old self).words() + words[..at]
     invariant @is_safe() and if at == 0 { @can_take(words[0]) } else { @sentence.size > 0 }
 
-    @add_word(word)
+    @add_word(word, is_afterthought(ahead[at..]))
   }
 
-  if stands_alone and not has_negation(@sentence) { @end_sentence() }
+  if stands_alone and not has_negation(@sentence) and not wraps_before_not(words, below) {
+    @end_sentence()
+  }
 }
 
 // Ends the sentence if this line starts another, and returns whether the line stands alone.
-fn Cutter.start_line(edit self, words: [Str]) -> Bool {
+fn Cutter.start_line(edit self, words: [Str], is_denial: Bool) -> Bool {
   proved require words.size > 0 and @is_safe() and @can_take_any_word()
   claim @is_safe() and @can_take(words[0])
   claim @words() == (old self).words()
 
-  if @ends_before(words[0]) or (@is_after_blank and not @runs_on(words[0])) { @end_sentence() }
+  is_over = @ends_before(words[0]) or (@is_after_blank and not @runs_on(words[0]))
+  if is_over and not is_denial { @end_sentence() }
   may_start_item = @is_in_list or @is_after_blank or (@sentence.last()?.ends_with(":") else true)
   is_item = may_start_item and words.size > 1 and is_list_marker(words[0])
   is_title = is_heading(words) and not has_negation(@sentence)
@@ -168,16 +179,15 @@ fn Cutter.runs_on(self, next: Str) -> Bool {
   last = @sentence.last() else return false
   if is_heading(@sentence) { return is_negation(last) or is_lower_case(next) }
   has_negation(@sentence)
-    or is_afterthought(next)
     or (not ends_sentence(last) and (is_lower_case(next) or is_negation(next)))
 }
 
-fn Cutter.add_word(edit self, word: Str) {
+fn Cutter.add_word(edit self, word: Str, is_denial: Bool) {
   proved require @is_safe() and @can_take(word)
   claim @is_safe() and not @sentence.is_empty()
   claim @words() == (old self).words() + [word]
 
-  if @ends_before(word) { @end_sentence() }
+  if @ends_before(word) and not is_denial { @end_sentence() }
   @sentence.push(word)
 }
 
@@ -185,7 +195,6 @@ fn Cutter.ends_before(self, next: Str) -> Bool {
   last = @sentence.last() else return false
   if not ends_sentence(last) or (@sentence.size == 1 and is_list_marker(last)) { return false }
   if last.equals_no_case_ascii("no.") and next[0].is_digit() { return false }
-  if is_afterthought(next) { return false }
 
   // These are the dots of an ellipsis that's typed with spaces.
   if next == "." or (@sentence is [.., before, "."] and before.ends_with(".")) { return false }
@@ -194,18 +203,34 @@ fn Cutter.ends_before(self, next: Str) -> Bool {
   not (is_capitalized(@sentence[0]) and is_lower_case(next))
 }
 
-// This is the last word of "What a good plan. Not!"
-fn is_afterthought(word: Str) -> Bool {
-  bare = unicode.trim_where(word, char => char is '(' | ')' | '.' | '!')
-  bare != word and bare.equals_no_case_ascii("not")
+// These words begin with a "not" that denies what came before, as in "What a good plan. Not!"
+fn is_afterthought(words: [Str]) -> Bool {
+  has_dash = words.size > 1 and unpunctuated(words[0]).is_empty()
+  rest = if has_dash { words[1..] } else { words }
+  word = rest.first() else return false
+  bare = unpunctuated(word)
+  bare.equals_no_case_ascii("not")
+    and (rest.size == 1 or not word.ends_with(bare) or word[0] is '(' | '.' | '!')
+}
+
+fn unpunctuated(word: Str) -> Str { unicode.trim_where(word, unicode.is_punctuation_or_symbol) }
+
+// What looks like a subject or a greeting may be only the first line of a sentence.
+fn wraps_before_not(words: [Str], below: [Str]) -> Bool {
+  if words.last()?.ends_with(",") == true { return false }
+  next = below.first() else return false
+  is_afterthought(below) or (is_lower_case(next) and below.any(word => is_negation(word)))
 }
 
 fn has_negation(words: [Text]) -> Bool { words.any(word => is_negation(word)) }
 
 // This sees through any punctuation, as in "*not*" and "do—not".
 fn is_negation(word: Str) -> Bool {
+  var folded = fold(word)
+  for mark in ["´", "`", "ʼ", "′"] { folded = folded.replace(mark, "'") }
+
   unicode
-    .split_where(fold(word), char => char is not 'a'..='z' | '\'')
+    .split_where(folded, char => char is not 'a'..='z' | '\'')
     .any(part => part.contains("n't") or negations.has(part.replace("'", "")))
 }
 
