@@ -1,4 +1,5 @@
-import ./helpers { corpus_of, passage_of }
+import ./helpers { corpus_of, for_lanes, passage_of, review_of }
+import ./tally { voices }
 
 test "wording is shared once two respondents use it" {
   found = corpus_of(["Ada: Build it. I cycle.", "Ben: BUILD IT!", "Cy: Do not build it."])
@@ -34,4 +35,14 @@ test "an address after the sender's name doesn't hide a signature, and a postscr
     "No Lanes Group: Build it? No.",
   ])
   expect found.responses.map(response => response.sentences.size) == [1, 2, 2, 2]
+}
+
+test "a not in a list's lead-in stops the labels on its items" {
+  found = corpus_of([
+    "Ada: I want:\n- cycle lanes\n- more trees",
+    "Ben: I want:\n- cycle lanes\n- more trees",
+    "Cy: I do not want:\n- cycle lanes\n- more trees",
+  ])
+  decided = review_of([("- cycle lanes", for_lanes)])
+  expect voices(found, decided, for_lanes).keys() == [:named("ada"), :named("ben")]
 }
