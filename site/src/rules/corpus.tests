@@ -46,3 +46,56 @@ test "a not in a list's lead-in stops the labels on its items" {
   decided = review_of([("- cycle lanes", for_lanes)])
   expect voices(found, decided, for_lanes).keys() == [:named("ada"), :named("ben")]
 }
+
+// The underscore is where a "not" can go.
+table LeadIn | text: Str {
+  colon      | "We do _ want:"
+  dash       | "We do _ want:-"
+  bare       | "We do _ want"
+  stop       | "We do _ want the following."
+  wrapped    | "Hear us. We do _\nwant:"
+  negative   | "We do _ see no need for:"
+}
+
+table Marker | text: Str {
+  hyphen     | "- "
+  tight      | "-"
+  star       | "* "
+  bullet     | "•\t"
+  dot        | "· "
+  from_word  | "\u{f0b7} "
+  number     | "1. "
+  bracketed  | "(2) "
+  letter     | "a) "
+  lettered   | "b. "
+  roman      | "(iii) "
+}
+
+table Item  | text: Str {
+  phrase    | "cycle lanes"
+  sentence  | "More trees."
+  explained | "A crossing. It is not safe\nthere. Children use it."
+  nested    | "Less of these:\n- vans\n- noise"
+}
+
+type Items = List<Item> where 1 <= it.size <= 5
+
+test "a not in the lead-in makes a whole list its writer's own, and nothing after it" (
+  lead_in: LeadIn,
+  marker: Marker,
+  items: Items,
+  is_spaced: Bool,
+) {
+  gap = if is_spaced { "\n\n" } else { "\n" }
+  list = items.map(item => "{gap}{marker.text}{item.text}").join("")
+  form = "Dear Sir,\n{lead_in.text}{list.trim_suffix(".")}.\n\nPlease reply."
+  (copied, denied) = (form.replace("_", ""), form.replace("_", "not"))
+
+  found = corpus_of(["Ada: {copied}", "Ben: {copied}", "Cy: {denied}"])
+  expect found.responses[2].sentences.filter(it => found.is_shared(it.passage)).map(it => it.text)
+    == ["Dear Sir,", "Please reply."]
+
+  // A campaign whose own lead-in has a "not" is shared like any other.
+  rival = corpus_of(["Cy: {denied}", "Di: {denied}"])
+  expect not found.has_own_words(found.responses[0]) and not rival.has_own_words(rival.responses[0])
+}
