@@ -10,7 +10,7 @@
 
 ## Rules that must always hold
 
-- A label reaches only sentences with the same words in the same order. It reaches all of those, including later arrivals, unless they've been set apart.
+- A label reaches only sentences with the same words in the same order. It reaches all of those, including later arrivals, unless they've been set apart, or only one is listed under a "not".
 - A line break or a page break alone never cuts a "not" off from the rest of its sentence, apart from the cases under Other rules.
 - Every letter that's added is put up for review, with all its words but a signature.
 - A respondent counts once for each issue and stance.
@@ -23,6 +23,7 @@
 - A passage is a sentence, a greeting, a sign-off, a subject line or a list's item. The cutting knows English. It doesn't cut at a wrapped line, an ellipsis or a common abbreviation, or before a lone "Not!", however that's punctuated. A subject or a greeting with no comma runs on into a lower-case line that leads to a "not".
 - A blank line is taken for a page break, and doesn't cut, if the sentence is unfinished and either has a "not" in it or goes on with one or in lower case. Words such as "no", "never", "hardly" and "don't" count as a "not". So a title, or a CSV's cell, that has a "not" and no full stop is read as one passage with the sentence after it.
 - An unfinished sentence with a "not" still ends before a list's item, a greeting or a sign-off. A subject line with one runs on into the next line, but ends at a blank one unless the "not" is its last word or it goes on in lower case.
+- A sentence in a list is a copy only of those with as many "not"s in their lead-in. That's the sentence before the first item, or any line that ends with a colon. The list lasts until a sign-off, or a paragraph that isn't an item.
 - A last sentence that's just the sender's name is a signature, and needs no review.
 - Shared sentences need review too before a letter is read, but only once for all their copies.
 - Each letter with no sender, or with one such as "Anonymous" or "Anonymous, n/a", is from a respondent of its own.

@@ -4,8 +4,9 @@ import ./sentences { Cut, Gap, cut }
 import ./wording { wording_of }
 
 // What a label is attached to. Sentences with the same words are one passage, except that one
-// which has been set apart belongs only to its letter.
-pub data Passage { wording: Text, only_in: Int? = none }
+// which has been set apart belongs only to its letter, and that an item under "I do not want:"
+// isn't the one under "I want:".
+pub data Passage { wording: Text, only_in: Int? = none, nots_above: Int = 0 }
 
 pub type Sentence { pub readonly text: Text, pub readonly gap: Gap, pub readonly passage: Passage }
   claim @passage.wording == wording_of(@text)
@@ -54,6 +55,7 @@ spec fn body_of(letter: Letter) -> [Cut] {
 
 spec fn is_passage_of(passage: Passage, piece: Cut, received: Inbox, id: Int) -> Bool {
   passage.wording == wording_of(piece.text)
+    and passage.nots_above == piece.nots_above
     and passage.only_in == if received.is_set_apart(id, passage.wording) { some(id) } else { none }
 }
 
@@ -140,7 +142,8 @@ fn sentence_of(received: Inbox, id: Int, piece: Cut) -> Sentence {
 
   words = wording_of(piece.text)
   only_in = if received.is_set_apart(id, words) { id } else { none }
-  Sentence { text: piece.text, gap: piece.gap, passage: Passage { wording: words, only_in } }
+  passage = Passage { wording: words, only_in, nots_above: piece.nots_above }
+  Sentence { text: piece.text, gap: piece.gap, passage }
 }
 
 // A sender may have an address after the name, as in "Ada Obi, 4 Elm Row".

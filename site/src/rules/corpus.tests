@@ -53,7 +53,7 @@ table LeadIn | text: Str {
   dash       | "We do _ want:-"
   bare       | "We do _ want"
   stop       | "We do _ want the following."
-  wrapped    | "Hear us. We do _\nwant:"
+  wrapped    | "We do _\nwant:"
   negative   | "We do _ see no need for:"
 }
 
@@ -88,14 +88,25 @@ test "a not in the lead-in makes a whole list its writer's own, and nothing afte
 ) {
   gap = if is_spaced { "\n\n" } else { "\n" }
   list = items.map(item => "{gap}{marker.text}{item.text}").join("")
-  form = "Dear Sir,\n{lead_in.text}{list.trim_suffix(".")}.\n\nPlease reply."
+  form = "Dear Sir,\nHear us. {lead_in.text}{list.trim_suffix(".")}.\n\nPlease reply."
   (copied, denied) = (form.replace("_", ""), form.replace("_", "not"))
 
   found = corpus_of(["Ada: {copied}", "Ben: {copied}", "Cy: {denied}"])
   expect found.responses[2].sentences.filter(it => found.is_shared(it.passage)).map(it => it.text)
-    == ["Dear Sir,", "Please reply."]
+    == ["Dear Sir,", "Hear us.", "Please reply."]
 
   // A campaign whose own lead-in has a "not" is shared like any other.
   rival = corpus_of(["Cy: {denied}", "Di: {denied}"])
   expect not found.has_own_words(found.responses[0]) and not rival.has_own_words(rival.responses[0])
+}
+
+test "a list needs no markers after a colon, outlasts a page break, and ends at a sign-off" {
+  found = corpus_of(["Cy: I don't want:\nLanes.\nTrees on\n\nthe road. Benches.\nRegards,"])
+  expect found.responses[0].sentences.map(it => it.passage.nots_above) == [0, 1, 1, 0]
+}
+
+test "a not in an item or in passing leaves the sentences after it shared" {
+  opening = each("I want:\n- Lanes. I am not safe.\n- Trees.", "I don't drive: I ride.", "No.\n")
+  found = corpus_of(["Ada: Build it.", "Ben: {opening} Build it."])
+  expect found.is_shared(passage_of("Build it."))
 }

@@ -130,7 +130,7 @@ spec fn changes_only(passage: Passage, before: Review, after: Review) -> Bool {
 }
 
 // Labelling a sentence labels every copy of it, unless one was set apart. It neither labels nor
-// reviews a sentence whose words are different.
+// reviews a sentence whose words are different, or whose list has another "not" in its lead-in.
 pub proof fn labels_follow_words(
   before: Review,
   labelled: Sentence,
@@ -144,11 +144,12 @@ pub proof fn labels_follow_words(
 
   spec after = with_label(before, labelled.passage, label)
   spec are_joined = labelled.passage.only_in is none and other.passage.only_in is none
-  claim if are_joined and words_of(other.text) == words_of(labelled.text) {
+  spec are_alike = words_of(other.text) == words_of(labelled.text) and other.passage.nots_above == labelled.passage.nots_above
+  claim if are_joined and are_alike {
     after.has_label(other.passage, label)
   }
 
-  claim if words_of(other.text) != words_of(labelled.text) {
+  claim if not are_alike {
     after.verdicts.get(other.passage) == before.verdicts.get(other.passage)
   }
 

@@ -3,12 +3,15 @@
 // When in doubt this doesn't cut. Two sentences that stay joined match fewer letters, and so get
 // read, whereas a fragment such as "support the plan" could pick up a label that's wrong for it.
 import unicode
+import ./lead_ins { LeadIn }
 import ./tidying { tidied }
 import ./wording { fold, wording_of }
 
 // What separates a sentence from the one before it.
 pub type Gap = space | line | paragraph
-pub data Cut { text: Text, gap: Gap }
+
+// In a list, `nots_above` is how many words such as "not" led into it.
+pub data Cut { text: Text, gap: Gap, nots_above: Int = 0 }
 
 const abbreviations = [
   "mr", "mrs", "ms", "dr", "cllr", "prof", "st", "rd", "ave", "approx", "vs", "e.g", "i.e", "a.m",
@@ -36,10 +39,10 @@ const most_greeting_words = 8
 pub fn cut(letter: Str) -> List<Cut> {
   spec pieces = pieces_of(words_by_line(tidied(letter)))
   claim result.size == pieces.size
-  claim every at, sentence in result { sentence.text == pieces[at].words.join(" ") }
+  claim every at, sentence in result { sentence.text == pieces[at].words.join(" ") and sentence.nots_above == pieces[at].nots_above }
 
   pieces_of(words_by_line(tidied(letter)))
-    .map(piece => Cut { text: piece.words.join(" "), gap: piece.gap })
+    .map(piece => Cut { text: piece.words.join(" "), gap: piece.gap, nots_above: piece.nots_above })
 }
 
 fn words_by_line(letter: Str) -> List<List<Str>> {
@@ -49,7 +52,7 @@ fn words_by_line(letter: Str) -> List<List<Str>> {
   letter.lines().map(line => unicode.words(line))
 }
 
-type Piece { words: List<Text>, gap: Gap } where words.size > 0
+type Piece { words: List<Text>, gap: Gap, nots_above: Int } where words.size > 0
 
 fn pieces_of(lines: [List<Str>]) -> List<Piece> {
   // No word is lost, repeated or moved.
@@ -101,6 +104,8 @@ type Cutter {
   done: List<Piece> = [],
   sentence: List<Text> = [],
   gap: Gap = :paragraph,
+  nots_above: Int = 0,
+  lead_in: LeadIn = LeadIn(),
   is_in_list: Bool = false,
   is_after_blank: Bool = true,
 }
@@ -137,6 +142,7 @@ fn Cutter.add_line(edit self, words: [Str], below: [Str]) {
     return
   }
 
+  @lead_in.follow(words, @sentence, @is_after_blank)
   ahead = words + below
   stands_alone = @start_line(words, is_afterthought(ahead))
   for at, word in words {
@@ -188,6 +194,7 @@ fn Cutter.add_word(edit self, word: Str, is_denial: Bool) {
   claim @words() == (old self).words() + [word]
 
   if @ends_before(word) and not is_denial { @end_sentence() }
+  if @sentence.is_empty() { @nots_above = @lead_in.nots }
   @sentence.push(word)
 }
 
@@ -225,7 +232,7 @@ fn wraps_before_not(words: [Str], below: [Str]) -> Bool {
 fn has_negation(words: [Text]) -> Bool { words.any(word => is_negation(word)) }
 
 // This sees through any punctuation, as in "*not*" and "do—not".
-fn is_negation(word: Str) -> Bool {
+pub fn is_negation(word: Str) -> Bool {
   var folded = fold(word)
   for mark in ["´", "`", "ʼ", "′"] { folded = folded.replace(mark, "'") }
 
@@ -239,7 +246,7 @@ fn Cutter.end_sentence(edit self) {
   claim if (old self).is_safe() { @is_safe() }
 
   if @sentence.is_empty() { return }
-  @done.push(Piece { words: replace(edit @sentence, []), gap: @gap })
+  @done.push(Piece { words: replace(edit @sentence, []), gap: @gap, nots_above: @nots_above })
   @gap = :space
 }
 
@@ -255,7 +262,7 @@ pub fn ends_sentence(word: Str) -> Bool {
   not is_initial and not abbreviations.has(fold(bare.trim_prefix("(")))
 }
 
-fn is_list_marker(word: Str) -> Bool {
+pub fn is_list_marker(word: Str) -> Bool {
   if word is "-" | "*" | "•" | "–" { return true }
   number = word.strip_suffix(".") else word.strip_suffix(")") else return false
   number.size <= 2 and number.parse_digits(10) is not none
@@ -271,7 +278,7 @@ fn is_greeting(words: [Str]) -> Bool {
     and (is_capitalized(opening) or opening != line)
 }
 
-fn is_sign_off(words: [Str]) -> Bool {
+pub fn is_sign_off(words: [Str]) -> Bool {
   if words.size > 2 { return false }
   line = words.join(" ")
   (is_capitalized(line) or line.ends_with(",")) and sign_offs.has(wording_of(line.trim_suffix(",")))
@@ -279,6 +286,6 @@ fn is_sign_off(words: [Str]) -> Bool {
 
 fn is_heading(words: [Str]) -> Bool { headings.any(word => word.equals_no_case_ascii(words[0])) }
 
-fn is_lower_case(word: Str) -> Bool { word.bytes.first() is some('a'..='z') }
+pub fn is_lower_case(word: Str) -> Bool { word.bytes.first() is some('a'..='z') }
 
 fn is_capitalized(word: Str) -> Bool { word.char_list().first() is some(c) and unicode.is_upper(c) }

@@ -40,6 +40,9 @@ view Reach(passage: Passage) {
       <h2><Icon name={icons.pen_line}/>"This writer's own words"</h2>
       <p>"A label here counts for them alone."</p>
     }
+    if passage.nots_above > 0 {
+      <p>"It's listed under a “not”, so it's kept apart from any copies that aren't."</p>
+    }
   </header>
 }
 

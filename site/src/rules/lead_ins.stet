@@ -1,0 +1,36 @@
+// Follows a letter's lists, so that a "not" in "I do not want:" counts for every item below it.
+//
+// This sees a list more readily than the cutter does. If it's wrong, a sentence matches fewer
+// letters, and so gets read.
+import ./sentences { is_list_marker, is_lower_case, is_negation, is_sign_off }
+
+// The last is the bullet that Word pastes.
+const bullets = ["-", "–", "—", "•", "·", "▪", "◦", "●", "\u{f0b7}"]
+const longest_marker = "(viii)".size
+
+pub type LeadIn { pub readonly nots: Int = 0, has_items: Bool = false }
+
+pub fn LeadIn.new() -> LeadIn { LeadIn {} }
+
+// A list begins at its first item, or after a line that ends with a colon, and may have others
+// inside it. It ends at a sign-off, or at a paragraph that isn't an item.
+pub fn LeadIn.follow(edit self, line: [Str], sentence_before: [Text], is_after_blank: Bool) {
+  is_item = may_mark_item(line[0])
+  is_after_colon = sentence_before.last()?.trim_suffix("-").ends_with(":") == true
+  if is_sign_off(line) {
+    self = LeadIn()
+  } else if is_after_colon or (is_item and not @has_items) {
+    @nots += sentence_before.count(word => is_negation(word))
+  } else if is_after_blank and not is_item and not is_lower_case(line[0]) {
+    self = LeadIn()
+  }
+
+  if is_item { @has_items = true }
+}
+
+fn may_mark_item(word: Str) -> Bool {
+  is_list_marker(word)
+    or bullets.any(bullet => word.starts_with(bullet))
+    or (word.ends_with(")") and word.size <= longest_marker)
+    or word.bytes is ['a'..='z', '.']
+}
