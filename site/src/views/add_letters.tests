@@ -45,3 +45,16 @@ test "files are read once each, and those that can't be are named" {
   tab.press_in("Add 2 letters", "enter")
   expect tab.texts(css(".entry .name")) == ["Ben", "Cy"]
 }
+
+test "a spreadsheet's columns that won't be read are named before it's added" {
+  tab = open_tab("/")
+  tab.click("Paste letters")
+  form = "Name,Age,Comments,Anything else?\nAda,40,Build it.,But not outside my house."
+  tab.add_file("form.csv", "text/csv", form.bytes)
+  tab.type(css("dialog input[type=file]"), "form.csv")
+  expect becomes_true(5s, () => tab.is_visible("Add 1 letter"))
+  expect tab.texts(css("dialog .alert")) == [
+    "These columns of form.csv will be left out: “age”, “anything else?”. "
+      + "To keep one, head it Text, Comments or Message, or else Name, Address or Email."
+  ]
+}
