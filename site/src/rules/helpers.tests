@@ -14,13 +14,13 @@ pub fn inbox_of(letters: [Str]) -> Inbox {
   received
 }
 
-pub table LineEnd | text: Str {
-  unix | "\n"
-  windows | "\r\n"
-  old_mac | "\r"
-  vertical_tab | "\u{b}"
-  next_line | "\u{85}"
-  line_separator | "\u{2028}"
+pub table LineEnd     | text: Str {
+  unix                | "\n"
+  windows             | "\r\n"
+  old_mac             | "\r"
+  vertical_tab        | "\u{b}"
+  next_line           | "\u{85}"
+  line_separator      | "\u{2028}"
   paragraph_separator | "\u{2029}"
 }
 

@@ -144,10 +144,9 @@ pub proof fn labels_follow_words(
 
   spec after = with_label(before, labelled.passage, label)
   spec are_joined = labelled.passage.only_in is none and other.passage.only_in is none
-  spec are_alike = words_of(other.text) == words_of(labelled.text) and other.passage.nots_above == labelled.passage.nots_above
-  claim if are_joined and are_alike {
-    after.has_label(other.passage, label)
-  }
+  spec are_alike = words_of(other.text) == words_of(labelled.text)
+    and other.passage.nots_above == labelled.passage.nots_above
+  claim if are_joined and are_alike { after.has_label(other.passage, label) }
 
   claim if not are_alike {
     after.verdicts.get(other.passage) == before.verdicts.get(other.passage)

@@ -39,7 +39,9 @@ const most_greeting_words = 8
 pub fn cut(letter: Str) -> List<Cut> {
   spec pieces = pieces_of(words_by_line(tidied(letter)))
   claim result.size == pieces.size
-  claim every at, sentence in result { sentence.text == pieces[at].words.join(" ") and sentence.nots_above == pieces[at].nots_above }
+  claim every at, sentence in result {
+    sentence.text == pieces[at].words.join(" ") and sentence.nots_above == pieces[at].nots_above
+  }
 
   pieces_of(words_by_line(tidied(letter)))
     .map(piece => Cut { text: piece.words.join(" "), gap: piece.gap, nots_above: piece.nots_above })

@@ -11,17 +11,36 @@ const sender_columns = ["name", "full name", "from", "sender", "respondent", "ad
 // The headings are in lower case.
 type Sheet { headings: List<Text>, rows: List<List<Text>> }
 
-pub fn from_csv(text: Str) -> List<Letter> {
+// The officer has to be told of the columns that are left out, since they may hold a writer's
+// words.
+pub data Imported { letters: List<Letter>, left_out: List<Text> = [] }
+
+pub fn from_csv(text: Str) -> Imported {
   // Every row is a letter, unless it has neither a sender nor any text.
   claim if sheet_of(text) returns sheet {
     succeeds
-      and result == sheet.rows
+      and result.letters == sheet.rows
         .map(row => letter_in(row, sheet.headings))
         .filter(letter => letter != Letter { sender: "", text: "" })
   }
 
+  // Whatever is in a cell gets into its row's letter, or else its column is named.
+  claim if sheet_of(text) returns sheet {
+    succeeds and every row in sheet.rows {
+      every at in 0..min(row.size, sheet.headings.size) {
+        has_cell(letter_in(row, sheet.headings), row[at]) or result.left_out.has(sheet.headings[at])
+      }
+    }
+  }
+
   sheet = sheet_of(text)
-  sheet.rows.map(row => letter_in(row, sheet.headings)).filter(letter => not letter.is_empty())
+  letters = sheet.rows.map(row => letter_in(row, sheet.headings))
+  Imported { letters: letters.filter(letter => not letter.is_empty()) }
+}
+
+spec fn has_cell(letter: Letter, cell: Text) -> Bool {
+  words = unicode.trim(cell)
+  words.is_empty() or letter.text.contains(words) or letter.sender.contains(words)
 }
 
 fn sheet_of(text: Str) -> Sheet {

@@ -1,6 +1,6 @@
 test "a spreadsheet's columns are found by name" {
   text = "Date;Email; NAME;Comments\r\n1 May;a@example.org;Ada;\"Yes.\nTruly; yes.\"\r\n;;;\r\n2 May;;;No.\r\n"
-  expect from_csv(text) == [
+  expect from_csv(text).letters == [
     Letter { sender: "Ada, a@example.org", text: "Yes.\nTruly; yes." },
     Letter { sender: "", text: "No." },
   ]
@@ -12,12 +12,13 @@ expect from_csv("Name,Text\nAda,\"Yes") fails csv.ParseError { .. }
 test "every column of text is kept, and every column that names the sender" {
   text = "Body,Message,Comments,Comment,Response,Letter,Text,Age,"
     + "Email,Address,Respondent,Sender,From,Full name,Name\n7,6,5,4,3,2,1,40,g,f,e,d,c,b,a"
-  expect from_csv(text)
+  expect from_csv(text).letters
     == [Letter { sender: "a, b, c, d, e, f, g", text: "1\n\n2\n\n3\n\n4\n\n5\n\n6\n\n7" }]
 }
 
 test "a no-break space in its heading doesn't hide a column" {
-  expect from_csv("Text,Comments\u{a0}\nYes.,But not yet.")[0].text == "Yes.\n\nBut not yet."
+  expect from_csv("Text,Comments\u{a0}\nYes.,But not yet.").letters[0].text
+    == "Yes.\n\nBut not yet."
 }
 
 table Cell | text: Str {
@@ -41,7 +42,7 @@ test "letters come out of a spreadsheet as they went in" (
     expected.push(Letter { sender: name.text, text: "{first.text}\n\n{second.text}".trim() })
   }
 
-  expect from_csv("\u{feff}{writer.take_text()}") == expected
+  expect from_csv("\u{feff}{writer.take_text()}").letters == expected
 }
 
 test "a table that can't be read whole is refused, and not read in part" {

@@ -55,6 +55,6 @@ test "a spreadsheet's columns that won't be read are named before it's added" {
   expect becomes_true(5s, () => tab.is_visible("Add 1 letter"))
   expect tab.texts(css("dialog .alert")) == [
     "These columns of form.csv will be left out: “age”, “anything else?”. "
-      + "To keep one, head it Text, Comments or Message, or else Name, Address or Email."
+      + "To keep one, head it Text, Comments or Message, or else Name, Address or Email.",
   ]
 }

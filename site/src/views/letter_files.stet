@@ -16,7 +16,7 @@ pub view LetterFiles(edit opened: List<Opened>) {
     name = Files.name(file)
     text = await Files.read_text(file) else return refuse(name, "isn't plain text in UTF-8")
     letters = (if name.lower_ascii().ends_with(".csv") {
-      from_csv(text)
+      from_csv(text).letters
     } else {
       from_paste(text)
     }) catch problem {
