@@ -29,7 +29,7 @@
 - Each letter with no sender, or with one such as "Anonymous" or "Anonymous, n/a", is from a respondent of its own.
 - Any pasted line that starts with "From:" begins a letter, even in the middle of another. Headers directly above it go with it, if the email has a subject or follows a blank line.
 - A pasted letter loses the Date, Sent, To and Cc lines above its text, unless they end as a sentence does.
-- A CSV's text comes from its columns Text, Letter, Response, Comment, Comments, Message and Body. Its sender comes from Name, Full name, From, Sender, Respondent, Address and Email. Other columns are ignored.
+- A CSV's text comes from its columns Text, Letter, Response, Comment, Comments, Message and Body. Its sender comes from Name, Full name, From, Sender, Respondent, Address and Email. Other columns are left out, and the preview names those that aren't empty.
 - A passage takes one stance on an issue. A respondent can take both in different passages, and is then counted on both sides.
 - A passage that loses its last label, even by the removal of an issue, has to be reviewed again.
 - A sentence that's set apart starts with no labels, and counts as its writer's own.

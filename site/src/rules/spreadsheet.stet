@@ -35,7 +35,27 @@ pub fn from_csv(text: Str) -> Imported {
 
   sheet = sheet_of(text)
   letters = sheet.rows.map(row => letter_in(row, sheet.headings))
-  Imported { letters: letters.filter(letter => not letter.is_empty()) }
+  Imported {
+    letters: letters.filter(letter => not letter.is_empty()),
+    left_out: left_out_of(sheet),
+  }
+}
+
+fn left_out_of(sheet: Sheet) -> List<Text> {
+  claim every at, heading in sheet.headings {
+    text_columns.has(heading)
+      or sender_columns.has(heading)
+      or result.has(heading)
+      or every row in sheet.rows { at >= row.size or unicode.trim(row[at]).is_empty() }
+  }
+
+  var names = List<Text>()
+  for at, heading in sheet.headings {
+    if text_columns.has(heading) or sender_columns.has(heading) { continue }
+    if sheet.rows.any(row => not unicode.trim(row[at]).is_empty()) { names.push(heading) }
+  }
+
+  names
 }
 
 spec fn has_cell(letter: Letter, cell: Text) -> Bool {

@@ -21,6 +21,10 @@ test "a no-break space in its heading doesn't hide a column" {
     == "Yes.\n\nBut not yet."
 }
 
+test "just the columns that have something in them, and aren't read, are named" {
+  expect from_csv("Name,Age,Notes,Text,\nAda,,,Yes.,\nBen,40, ,No.,Never.").left_out == ["age", ""]
+}
+
 table Cell | text: Str {
   empty    | ""
   plain    | "No."

@@ -16,7 +16,7 @@ pub view AddLetters(edit is_open: Bool) {
   var opened = List<Opened>()
   var uses_signatures = false
 
-  live found = intake.from_paste(@pasted) + @opened.flat_map(file => file.letters)
+  live found = intake.from_paste(@pasted) + @opened.flat_map(file => file.found.letters)
   live written = @found.filter(letter => not letter.text.is_empty())
   live signed = @written.map(intake.named_by_signature)
   live batch = if @uses_signatures { @signed } else { @written }

@@ -3,11 +3,10 @@ import csv
 import icons { Icon }
 import uploads
 import widgets/toasts
-import ../rules/inbox { Letter }
 import ../rules/intake { from_paste }
-import ../rules/spreadsheet { NoTextColumn, from_csv }
+import ../rules/spreadsheet { Imported, NoTextColumn, from_csv }
 
-pub data Opened { name: Text, letters: List<Letter> }
+pub data Opened { name: Text, found: Imported }
 
 pub view LetterFiles(edit opened: List<Opened>) {
   action open(file: File) {
@@ -15,10 +14,10 @@ pub view LetterFiles(edit opened: List<Opened>) {
 
     name = Files.name(file)
     text = await Files.read_text(file) else return refuse(name, "isn't plain text in UTF-8")
-    letters = (if name.lower_ascii().ends_with(".csv") {
-      from_csv(text).letters
+    found = (if name.lower_ascii().ends_with(".csv") {
+      from_csv(text)
     } else {
-      from_paste(text)
+      Imported { letters: from_paste(text) }
     }) catch problem {
       return match problem {
         NoTextColumn(_) => refuse(name, "needs a column headed Text")
@@ -26,7 +25,7 @@ pub view LetterFiles(edit opened: List<Opened>) {
       }
     }
 
-    if not @opened.has(Opened { name, letters }) { @opened.push(Opened { name, letters }) }
+    if not @opened.has(Opened { name, found }) { @opened.push(Opened { name, found }) }
   }
 
   <uploads.DropZone class="row files" on.files={for file in value { open(file) }}>
@@ -47,6 +46,15 @@ pub view LetterFiles(edit opened: List<Opened>) {
       </button>
     }
   </uploads.DropZone>
+  for i, file in @opened key i {
+    if file.found.left_out.is_empty() { continue }
+    columns =
+      file.found.left_out.map(it => if it.is_empty() { "one with no heading" } else { "“{it}”" })
+    <p class="alert warning" role="status">
+      "These columns of {file.name} will be left out: {columns.join(", ")}. "
+      "To keep one, head it Text, Comments or Message, or else Name, Address or Email."
+    </p>
+  }
 }
 
 fn refuse(name: Str, reason: Str) { toasts.show("{name} {reason}.", kind: :error, duration: 0s) }
