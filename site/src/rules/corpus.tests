@@ -20,6 +20,11 @@ test "each unnamed letter is from a respondent of its own" {
   expect found.responses[2].name == "Unnamed (letter 3)"
 }
 
+test "people whose names were redacted aren't one respondent" {
+  found = corpus_of(["[Redacted]: Build it.", "[Redacted]: Build it."])
+  expect found.writer_count(passage_of("Build it.")) == 2
+}
+
 test "only the sender's own name, at the end, is taken for a signature" {
   found =
     corpus_of(["Ada Obi, 4 Elm Row: Build it.\nAda Obi", "Ben Roe: Build it.\nAda Obi", "Cy: Cy"])

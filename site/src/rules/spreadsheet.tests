@@ -25,6 +25,11 @@ test "just the columns that have something in them, and aren't read, are named" 
   expect from_csv("Name,Age,Notes,Text,\nAda,,,Yes.,\nBen,40, ,No.,Never.").left_out == ["age", ""]
 }
 
+test "two people at one address stay apart when their names take two columns" {
+  text = "First name,Last name,Address,Text\nAda,Obi,4 Elm Row,Yes.\nBen,Obi,4 Elm Row,Yes."
+  expect from_csv(text).letters.map(it => it.sender) == ["Ada Obi, 4 Elm Row", "Ben Obi, 4 Elm Row"]
+}
+
 table Cell | text: Str {
   empty    | ""
   plain    | "No."
