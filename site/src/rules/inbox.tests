@@ -15,6 +15,40 @@ test "a sender that names nobody is a respondent of its own" {
   expect respondent_of(sender, 7) == :unnamed(7)
 }
 
+table Placeholder | text: Str {
+  blank           | ""
+  anonymous       | "Anonymous"
+  redacted        | "NAME REDACTED"
+  withheld        | "withheld"
+  supplied        | "Name and address supplied"
+  not_given       | "Not given"
+  no_name         | "No name provided"
+  none_given      | "None"
+  not_applicable  | "N/A"
+  initials        | "n.a."
+  resident        | "A concerned local resident"
+}
+
+table Setting | before: Str | after: Str {
+  plain       | ""          | ""
+  round       | "("         | ")"
+  square      | "["         | "]"
+  quoted      | "“"         | "”"
+  dashes      | "--"        | "--"
+  asked       | ""          | "?"
+  no_email    | ""          | " <>"
+}
+
+test "placeholders name nobody, however they're set out, and a name among them still counts" (
+  cells: List<(Placeholder, Setting)>,
+) {
+  sender = cells.map(((cell, setting)) => "{setting.before}{cell.text}{setting.after}").join(", ")
+  expect respondent_of(sender, 1) != respondent_of(sender, 2)
+  for name in ["Ada", "A. Obi", "李", "Na Kim", "17"] {
+    expect respondent_of("{name}, {sender}", 1) == respondent_of("{name}, {sender}", 2)
+  }
+}
+
 test "a sender is one respondent, however it's typed" {
   sender = each("ÉVA  O’NEIL, 4 Elm Row.", "E\u{301}va\u{a0}O'Neil, 4 elm row")
   expect respondent_of(sender, 1) == respondent_of("Éva O'Neil, 4 Elm Row", 2)

@@ -30,6 +30,15 @@ test "two people at one address stay apart when their names take two columns" {
   expect from_csv(text).letters.map(it => it.sender) == ["Ada Obi, 4 Elm Row", "Ben Obi, 4 Elm Row"]
 }
 
+test "a sender has the whole name and the email, however a form asks for them" {
+  first = each("Name", "First name", "Forename", "Given name")
+  last = each("Last name", "Surname", "Family name")
+  email = each("Email", "E-mail", "Email address", "E-mail address")
+  text = "{email},{last},{first},Text\na@example.org,Obi,Ada,Yes."
+  expect from_csv(text)
+    == Imported { letters: [Letter { sender: "Ada Obi, a@example.org", text: "Yes." }] }
+}
+
 table Cell | text: Str {
   empty    | ""
   plain    | "No."
