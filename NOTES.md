@@ -26,10 +26,10 @@
 - A sentence in a list is a copy only of those with as many "not"s in their lead-in. That's the sentence before the first item, or any line that ends with a colon. The list lasts until a sign-off, or a paragraph that isn't an item.
 - A last sentence that's just the sender's name is a signature, and needs no review.
 - Shared sentences need review too before a letter is read, but only once for all their copies.
-- Each letter with no sender, or with one such as "Anonymous" or "Anonymous, n/a", is from a respondent of its own.
+- Each letter with no sender, or with one such as "Anonymous, n/a", "[Redacted]", "Not given" or "A local resident", is from a respondent of its own.
 - Any pasted line that starts with "From:" begins a letter, even in the middle of another. Headers directly above it go with it, if the email has a subject or follows a blank line.
 - A pasted letter loses the Date, Sent, To and Cc lines above its text, unless they end as a sentence does.
-- A CSV's text comes from its columns Text, Letter, Response, Comment, Comments, Message and Body. Its sender comes from Name, Full name, From, Sender, Respondent, Address and Email. Other columns are left out, and the preview names those that aren't empty.
+- A CSV's text comes from its columns Text, Letter, Response, Comment, Comments, Message and Body. Its sender comes from Name, First name, Forename, Given name, Last name, Surname, Family name, Full name, From, Sender, Respondent, Address, Email and Email address. Other columns are left out, and the preview names those that aren't empty.
 - A passage takes one stance on an issue. A respondent can take both in different passages, and is then counted on both sides.
 - A passage that loses its last label, even by the removal of an issue, has to be reviewed again.
 - A sentence that's set apart starts with no labels, and counts as its writer's own.

@@ -1,5 +1,6 @@
 // The letters as they were received, and who sent them.
 import json { Json }
+import unicode
 import ./wording { wording_of }
 
 // The sender is empty if nobody is named.
@@ -10,15 +11,31 @@ pub fn Letter.is_empty(self) -> Bool { @sender.is_empty() and @text.is_empty() }
 // Letters with the same sender are from one respondent. Each unnamed letter is from its own.
 pub type Respondent = named(Text) | unnamed(letter_id: Int)
 
-const non_names = ["", "anonymous", "anon", "unknown", "name withheld", "a resident", "n/a", "-"]
+// A sender that has no other words names nobody, as in "[Name withheld], n/a".
+const placeholder_words = [
+  "anonymous", "anon", "unknown", "withheld", "redacted", "name", "and", "address", "supplied",
+  "given", "provided", "no", "not", "none", "n", "a", "na", "concerned", "local", "resident",
+]
 
 pub fn respondent_of(sender: Str, letter_id: Int) -> Respondent {
   // Two letters are never from one respondent unless their senders have the same words.
   claim result == :unnamed(letter_id) or result == :named(wording_of(sender))
 
-  // A CSV's sender may come from several columns, as in "Anonymous, n/a".
-  is_unnamed = sender.split(',').all(part => non_names.has(wording_of(part)))
-  if is_unnamed { :unnamed(letter_id) } else { :named(wording_of(sender)) }
+  words = wording_of(sender)
+  if names_nobody(words) { :unnamed(letter_id) } else { :named(words) }
+}
+
+fn names_nobody(sender: Str) -> Bool {
+  unicode
+    .split_where(sender, char => not unicode.is_letter(char) and not unicode.is_digit(char))
+    .all(word => word.is_empty() or placeholder_words.has(word))
+}
+
+// Someone who's named in one letter is the same respondent in any other with that sender's words.
+pub proof fn writing_again_adds_nobody(first: Str, second: Str, first_id: Int, second_id: Int) {
+  require respondent_of(first, first_id) returns _ and respondent_of(second, second_id) returns _
+  require respondent_of(first, first_id) is :named(_) and wording_of(first) == wording_of(second)
+  claim respondent_of(second, second_id) == respondent_of(first, first_id)
 }
 
 // Wording that the officer has set apart from its copies, in one letter or else in all of them.

@@ -6,7 +6,20 @@ import ./inbox { Letter }
 pub data NoTextColumn {}
 
 const text_columns = ["text", "letter", "response", "comment", "comments", "message", "body"]
-const sender_columns = ["name", "full name", "from", "sender", "respondent", "address", "email"]
+
+// These are parts of one name, so no comma goes between them.
+const name_columns = [
+  "first name", "forename", "given name", "name", "last name", "surname", "family name",
+]
+
+const sender_columns = [
+  "full name", "from", "sender", "respondent", "address", "email", "e-mail", "email address",
+  "e-mail address",
+]
+
+fn is_about_sender(heading: Text) -> Bool {
+  name_columns.has(heading) or sender_columns.has(heading)
+}
 
 // The headings are in lower case.
 type Sheet { headings: List<Text>, rows: List<List<Text>> }
@@ -44,14 +57,14 @@ pub fn from_csv(text: Str) -> Imported {
 fn left_out_of(sheet: Sheet) -> List<Text> {
   claim every at, heading in sheet.headings {
     text_columns.has(heading)
-      or sender_columns.has(heading)
+      or is_about_sender(heading)
       or result.has(heading)
       or every row in sheet.rows { at >= row.size or unicode.trim(row[at]).is_empty() }
   }
 
   var names = List<Text>()
   for at, heading in sheet.headings {
-    if text_columns.has(heading) or sender_columns.has(heading) { continue }
+    if text_columns.has(heading) or is_about_sender(heading) { continue }
     if sheet.rows.any(row => not unicode.trim(row[at]).is_empty()) { names.push(heading) }
   }
 
@@ -76,11 +89,13 @@ fn sheet_of(text: Str) -> Sheet {
 fn letter_in(row: [Text], headings: [Text]) -> Letter {
   claim every at in 0..min(row.size, headings.size) {
     (if text_columns.has(headings[at]) { result.text.contains(unicode.trim(row[at])) })
-      and if sender_columns.has(headings[at]) { result.sender.contains(unicode.trim(row[at])) }
+      and if is_about_sender(headings[at]) { result.sender.contains(unicode.trim(row[at])) }
   }
 
+  name = joined_cells(row, headings, name_columns, " ")
+  rest = joined_cells(row, headings, sender_columns, ", ")
   Letter {
-    sender: joined_cells(row, headings, sender_columns, ", "),
+    sender: if name.is_empty() or rest.is_empty() { name + rest } else { "{name}, {rest}" },
     text: joined_cells(row, headings, text_columns, "\n\n"),
   }
 }
