@@ -1,5 +1,5 @@
-import test_tabs { open_tab }
-import ./steps { add_more, open_post, statuses, tags }
+import test_tabs { BrowserTab, open_tab }
+import ./steps { add_first, add_more, open_post, statuses, tags }
 
 with test_tabs
 
@@ -31,13 +31,34 @@ test "two tabs work on one consultation, and neither can undo the other's work" 
   expect statuses(first).size == 7
 }
 
+// Leaves the tab as if it had slept while another made this change.
+fn miss(tab: BrowserTab, slot: Str, change: fn()) {
+  before = tab.stored(:unsent, slot)
+  change()
+  after = tab.stored(:unsent, slot)
+  tab.store(:unsent, slot, before)
+  tab.store(:unsent, slot, after, is_heard: false)
+}
+
 test "a tab that missed another's change doesn't overwrite it" {
   tab = open_post()
-  before = tab.stored(:unsent, "review")
-  tab.click("Supports: Lanes")
-  after = tab.stored(:unsent, "review")
-  tab.store(:unsent, "review", before)
-  tab.store(:unsent, "review", after, is_heard: false)
+  miss(tab, "review", () => tab.click("Supports: Lanes"))
   tab.click("Objects: Trees")
   expect tags(tab) == ["Supports: Lanes", "Objects: Trees"]
+}
+
+test "a tab that missed a label doesn't erase it as raising no issue" {
+  set_time_limit(120s)
+  tab = open_post()
+  miss(tab, "review", () => tab.click("Supports: Lanes"))
+  tab.click("Raises no issue")
+  expect tags(tab) == ["Supports: Lanes"]
+}
+
+test "a tab that missed the first letters doesn't put the sample in their place" {
+  set_time_limit(120s)
+  tab = open_tab("/")
+  miss(tab, "letters", () => add_first(tab, "From: Ada\nNo."))
+  tab.click("Try 120 sample letters")
+  expect statuses(tab) == ["1 own to read"]
 }

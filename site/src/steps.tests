@@ -18,10 +18,14 @@ pub const post = """
 
 pub fn open_with(letters: Str) -> BrowserTab {
   tab = open_tab("/")
+  add_first(tab, letters)
+  tab
+}
+
+pub fn add_first(tab: BrowserTab, letters: Str) {
   tab.click("Paste letters")
   tab.type("Letters to add", letters)
   tab.click(css("dialog .primary"))
-  tab
 }
 
 pub fn add_more(tab: BrowserTab, letters: Str) {
