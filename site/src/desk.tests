@@ -1,4 +1,4 @@
-import test_tabs { BrowserTab, open_tab }
+import test_tabs { BrowserTab, becomes_true, open_tab }
 import ./steps { add_first, add_more, open_post, statuses, tags }
 
 with test_tabs
@@ -47,18 +47,27 @@ test "a tab that missed another's change doesn't overwrite it" {
   expect tags(tab) == ["Supports: Lanes", "Objects: Trees"]
 }
 
-test "a tab that missed a label doesn't erase it as raising no issue" {
+test "a tab that missed a label keeps it, whichever button is pressed" {
   set_time_limit(120s)
   tab = open_post()
   miss(tab, "review", () => tab.click("Supports: Lanes"))
-  tab.click("Raises no issue")
+  tab.click(each("Raises no issue", "Supports: Lanes"))
   expect tags(tab) == ["Supports: Lanes"]
 }
 
-test "a tab that missed the first letters doesn't put the sample in their place" {
+type Start = sample | backup | paste
+
+test "a tab that missed the first letters keeps them, however it begins" {
   set_time_limit(120s)
   tab = open_tab("/")
   miss(tab, "letters", () => add_first(tab, "From: Ada\nNo."))
-  tab.click("Try 120 sample letters")
-  expect statuses(tab) == ["1 own to read"]
+  start = each(Start.sample, Start.backup, Start.paste)
+  match start {
+    :sample => tab.click("Try 120 sample letters")
+    :backup => steps.open_backup(tab, "empty.json", `{"received":{},"decided":{}}`)
+    :paste => add_first(tab, "From: Ben\nYes.")
+  }
+
+  expected: List<Text> = List.filled(if start == :paste { 2 } else { 1 }, "1 own to read")
+  expect becomes_true(5s, () => statuses(tab) == expected)
 }

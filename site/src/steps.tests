@@ -34,6 +34,11 @@ pub fn add_more(tab: BrowserTab, letters: Str) {
   tab.click(css("dialog .primary"))
 }
 
+pub fn open_backup(tab: BrowserTab, name: Str, contents: [u8]) {
+  tab.add_file(name, "application/json", contents)
+  tab.type(css("input[type=file]"), name)
+}
+
 pub fn open_entry(tab: BrowserTab, name: Str) { tab.click(css(".entry .name", text: name)) }
 
 pub fn statuses(tab: BrowserTab) -> List<Text> { tab.texts(css(".entry .badge")) }

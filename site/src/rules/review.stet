@@ -104,7 +104,11 @@ pub fn Review.mark_reviewed(edit self, passage: Passage) {
 }
 
 pub fn Review.reopen(edit self, passage: Passage) {
-  claim not @is_reviewed(passage)
+  claim every label: Label {
+    @has_label(passage, label) == (old self).has_label(passage, label)
+  }
+
+  claim if @verdicts.get(passage) is some(stances) { not stances.is_empty() }
   claim changes_only(passage, old self, self)
 
   @verdicts.swap_remove(passage)

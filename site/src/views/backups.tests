@@ -1,12 +1,7 @@
-import test_tabs { BrowserTab, becomes_true, css }
-import ../steps { add_more, open_post, open_report, statuses }
+import test_tabs { becomes_true, css }
+import ../steps { add_more, open_backup, open_post, open_report, statuses }
 
 with test_tabs
-
-fn open_backup(tab: BrowserTab, name: Str, contents: [u8]) {
-  tab.add_file(name, "application/json", contents)
-  tab.type(css("input[type=file]"), name)
-}
 
 test "a backup brings everything back after starting over, and no other file does" {
   set_time_limit(120s)
