@@ -12,7 +12,7 @@ import ./rules/review { Label, Review }
 const most_undo_steps = 100
 
 // Versions share their letters, until those change.
-data Version { received: Frozen<Inbox>, decided: Review }
+pub data Version { received: Frozen<Inbox>, decided: Review }
 Version is Json { is_saved = true }
 
 var history = History<Version>.new(max_steps: most_undo_steps)
@@ -81,25 +81,27 @@ pub fn toggle_label(passage: Passage, label: Label) {
 
 // This does nothing to a passage that has labels, so a stray key can't erase them.
 pub fn toggle_no_issue(passage: Passage) {
-  if not @decided.labels_of(passage).is_empty() { return }
-  change_review(it => if it.is_reviewed(passage) {
-    it.reopen(passage)
+  if @decided.is_reviewed(passage) {
+    change_review(it => it.reopen(passage))
   } else {
-    it.mark_reviewed(passage)
-  })
+    change_review(it => it.mark_reviewed(passage))
+  }
 }
 
-pub fn replace_all(new_inbox: Inbox, new_review: Review) {
-  commit(Version { received: Frozen.of(new_inbox), decided: new_review })
+pub fn start_over() {
+  commit(Version { received: Frozen.of(Inbox()), decided: Review() })
+}
+
+// This never replaces any letters, and returns false if another tab has added some.
+pub fn begin_with(version: Version) -> Bool {
+  if not current().received.letters.is_empty() { return false }
+  commit(version)
+  true
 }
 
 pub fn backup() -> Text { json.encode(current()) }
 
-// Returns false if the text isn't a backup.
-pub fn restore(text: Str) -> Bool {
-  commit(json.try_decode<Version>(text) else return false)
-  true
-}
+pub fn read_backup(text: Str) -> Version? { json.try_decode<Version>(text) }
 
 pub fn undo_step() {
   var version = current()

@@ -103,6 +103,7 @@ pub fn Review.mark_reviewed(edit self, passage: Passage) {
   if not @verdicts.has(passage) { @verdicts[passage] = Map() }
 }
 
+// Takes back "raises no issue". A passage that has labels keeps them.
 pub fn Review.reopen(edit self, passage: Passage) {
   claim every label: Label {
     @has_label(passage, label) == (old self).has_label(passage, label)
@@ -111,7 +112,7 @@ pub fn Review.reopen(edit self, passage: Passage) {
   claim if @verdicts.get(passage) is some(stances) { not stances.is_empty() }
   claim changes_only(passage, old self, self)
 
-  @verdicts.swap_remove(passage)
+  if @verdicts.get(passage)?.is_empty() == true { @verdicts.swap_remove(passage) }
 }
 
 // Forgets the passages that no letter has, so that a removed letter's words don't stay behind.

@@ -7,8 +7,6 @@ import widgets/menus
 import widgets/toasts
 import ../cursor
 import ../desk
-import ../rules/inbox { Inbox }
-import ../rules/review { Review }
 
 pub view ConsultationMenu() {
   <menus.Menu class="ghost icon" aria-label="More">
@@ -45,11 +43,22 @@ pub view StorageWarning() {
 
 fn download_backup() { Files.download(File([desk.backup()], "consultation.json")) }
 
+// Opens the sample or a backup, and returns whether it could.
+pub fn begin_with(version: desk.Version) -> ignorable Bool {
+  has_begun = desk.begin_with(version)
+  if not has_begun {
+    toasts.show("That wasn't opened, since another tab has added letters.", kind: :warning)
+  }
+
+  cursor.resume()
+  has_begun
+}
+
 action restore(file: File) {
   skip if running
 
-  if await Files.read_text(file) is some(text) and desk.restore(text) {
-    cursor.resume()
+  if await Files.read_text(file) is some(text) and desk.read_backup(text) is some(version) {
+    begin_with(version)
   } else {
     toasts.show("That file isn't a backup from this page.", kind: :error)
   }
@@ -66,6 +75,6 @@ action start_over() {
     accept: "Remove everything",
     is_destructive: true,
   ) {
-    desk.replace_all(Inbox(), Review())
+    desk.start_over()
   }
 }

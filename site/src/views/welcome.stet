@@ -1,15 +1,14 @@
 // The first screen, which shows until there are letters.
 import widgets/toasts
-import ../cursor
 import ../desk
 import ../rules/corpus { Corpus }
 import ../sample/sample { sample_inbox, sample_review }
-import ./backups { OpenBackup }
+import ./backups { OpenBackup, begin_with }
 
 fn open_sample() {
   received = sample_inbox()
-  desk.replace_all(received, sample_review(Corpus(received)))
-  cursor.resume()
+  decided = sample_review(Corpus(received))
+  if not begin_with(desk.Version { received: Frozen.of(received), decided }) { return }
   toasts.show("These letters are invented. To use your own, choose Start over in the ⋯ menu.")
 }
 
