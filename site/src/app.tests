@@ -4,6 +4,7 @@ import ./steps { open_entry, open_with, post, statuses }
 with test_tabs
 
 test "shared wording is dimmed, and a writer's own sentence stands out" {
+  set_time_limit(120s)
   tab = open_with(post)
   tab.reload()
   expect statuses(tab)

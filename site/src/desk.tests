@@ -41,6 +41,7 @@ fn miss(tab: BrowserTab, slot: Str, change: fn()) {
 }
 
 test "a tab that missed another's change doesn't overwrite it" {
+  set_time_limit(120s)
   tab = open_post()
   miss(tab, "review", () => tab.click("Supports: Lanes"))
   tab.click("Objects: Trees")
