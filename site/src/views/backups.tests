@@ -52,3 +52,14 @@ test "damaged saved work is announced" {
   tab.reload()
   expect tab.is_visible("Some of the work saved in this browser can't be read.")
 }
+
+test "labels outlast damaged letters, and return as those are pasted again" {
+  set_time_limit(120s)
+  tab = open_post()
+  tab.click("Supports: Lanes")
+  tab.store(:unsent, "letters", "nonsense")
+  tab.reload()
+  steps.add_first(tab, "From: Di\nThe lanes would ruin my shop.")
+  add_more(tab, "From: Ada\nI support the new cycle lanes.")
+  expect steps.tags(tab) == ["Supports: Lanes"]
+}
