@@ -63,3 +63,21 @@ test "labels outlast damaged letters, and return as those are pasted again" {
   add_more(tab, "From: Ada\nI support the new cycle lanes.")
   expect steps.tags(tab) == ["Supports: Lanes"]
 }
+
+test "adding to a damaged save takes nothing from the part that can be read" {
+  set_time_limit(120s)
+  tab = open_post()
+  tab.click("Supports: Lanes")
+  before = statuses(tab)
+  slot = each("letters", "review")
+  undamaged = tab.stored(:unsent, slot)
+  tab.store(:unsent, slot, "nonsense")
+  tab.reload()
+  if slot == "letters" { steps.add_first(tab, "No.") } else { add_more(tab, "No.") }
+  add_more(tab, "Yes.")
+  steps.add_issue(tab, "Buses")
+  tab.click("Objects: Buses")
+
+  tab.store(:unsent, slot, undamaged)
+  expect statuses(tab)[..before.size] == before
+}
