@@ -55,7 +55,12 @@ pub fn original_of(sentence: Sentence) -> Sentence? {
   if @letters.is_shared(sentence.passage) { none } else { adapted_from(sentence, @originals) }
 }
 
-pub fn add_letters(added: [Letter]) { change_inbox(it => it.add_all(added)) }
+// This forgets no labels, so that they return if damaged letters are pasted again in batches.
+pub fn add_letters(added: [Letter]) {
+  var next = current()
+  next.received.edit_value(it => it.add_all(added))
+  commit(next)
+}
 
 pub fn correct_letter(id: Int, letter: Letter) { change_inbox(it => it.correct(id, letter)) }
 
