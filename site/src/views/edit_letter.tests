@@ -35,3 +35,13 @@ test "removing a letter erases its words, and can leave shared wording as someon
   tab.click("Undo")
   expect statuses(tab) == ["1 shared left", "1 shared left"]
 }
+
+test "a correction outlasts a stray Escape" {
+  set_time_limit(120s)
+  tab = open_with("From: Ada\nSee the attached scan.")
+  tab.click("Edit letter")
+  tab.type("Text", "I typed all this out.")
+  tab.press("escape")
+  tab.click("Keep editing")
+  expect tab.value("Text") == "I typed all this out."
+}
