@@ -36,12 +36,22 @@ test "removing a letter erases its words, and can leave shared wording as someon
   expect statuses(tab) == ["1 shared left", "1 shared left"]
 }
 
-test "a correction outlasts a stray Escape" {
+test "a correction outlasts a stray Escape, in any field, until it's given up" {
   set_time_limit(120s)
   tab = open_with("From: Ada\nSee the attached scan.")
   tab.click("Edit letter")
-  tab.type("Text", "I typed all this out.")
+  field = each("From", "Text")
+  saved = tab.value(field)
+  tab.type(field, "I typed all this out.")
   tab.press("escape")
   tab.click("Keep editing")
-  expect tab.value("Text") == "I typed all this out."
+  for _ in 0..4 { tab.press("escape") }
+  expect tab.value(field) == "I typed all this out."
+
+  tab.press("escape")
+  tab.click("Discard")
+  tab.click("Edit letter")
+  expect tab.value(field) == saved
+  tab.press("escape")
+  expect tab.count(css("dialog")) == 0
 }
