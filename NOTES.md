@@ -34,5 +34,6 @@
 - A passage that loses its last label, even by the removal of an issue, has to be reviewed again.
 - A sentence that's set apart starts with no labels, and counts as its writer's own.
 - Labels on wording that no letter has any longer are forgotten whenever a letter is corrected or removed, or a sentence is set apart or shared again.
+- Escape asks before it discards changes to a letter, and Cancel doesn't.
 - Undo goes back 100 steps. A reload or a change in another tab clears it.
 - A backup is opened from the first screen, so start over to reach it.

@@ -16,7 +16,22 @@ pub view EditLetter(id: Int, letter: Letter, on.close) {
     on.close()
   }
 
-  <dialog.AlertDialog class="letter-dialog" aria-label="Letter {id}" on.close={on.close()}>
+  action ask_to_close() {
+    skip if running
+
+    is_unchanged = @sender == letter.sender and @text == letter.text
+    if is_unchanged
+        or await dialog.confirm(
+          "Discard your changes?",
+          accept: "Discard",
+          decline: "Keep editing",
+          is_destructive: true,
+        ) {
+      await on.close()
+    }
+  }
+
+  <dialog.AlertDialog class="letter-dialog" aria-label="Letter {id}" on.close={ask_to_close()}>
     <form
       on.submit={
         desk.correct_letter(id, @corrected)
