@@ -145,13 +145,15 @@ fn Cutter.add_line(edit self, words: [Str], below: [Str]) {
   }
 
   @lead_in.follow(words, @sentence, @is_after_blank)
+
+  // Whether a "not" stands alone depends on what follows it, even on the next line.
   ahead = words + below
-  stands_alone = @start_line(words, is_afterthought(ahead))
+  stands_alone = @start_line(words, ahead)
   for at, word in words {
     invariant @words() == (old self).words() + words[..at]
     invariant @is_safe() and if at == 0 { @can_take(words[0]) } else { @sentence.size > 0 }
 
-    @add_word(word, is_afterthought(ahead[at..]))
+    @add_word(word, ahead[at..])
   }
 
   if stands_alone and not has_negation(@sentence) and not wraps_before_not(words, below) {
@@ -160,13 +162,13 @@ fn Cutter.add_line(edit self, words: [Str], below: [Str]) {
 }
 
 // Ends the sentence if this line starts another, and returns whether the line stands alone.
-fn Cutter.start_line(edit self, words: [Str], is_denial: Bool) -> Bool {
+fn Cutter.start_line(edit self, words: [Str], ahead: [Str]) -> Bool {
   proved require words.size > 0 and @is_safe() and @can_take_any_word()
   claim @is_safe() and @can_take(words[0])
   claim @words() == (old self).words()
 
   is_over = @ends_before(words[0]) or (@is_after_blank and not @runs_on(words[0]))
-  if is_over and not is_denial { @end_sentence() }
+  if is_over and not is_afterthought(ahead) { @end_sentence() }
   may_start_item = @is_in_list or @is_after_blank or (@sentence.last()?.ends_with(":") else true)
   is_item = may_start_item and words.size > 1 and is_list_marker(words[0])
   is_title = is_heading(words) and not has_negation(@sentence)
@@ -190,12 +192,12 @@ fn Cutter.runs_on(self, next: Str) -> Bool {
     or (not ends_sentence(last) and (is_lower_case(next) or is_negation(next)))
 }
 
-fn Cutter.add_word(edit self, word: Str, is_denial: Bool) {
+fn Cutter.add_word(edit self, word: Str, ahead: [Str]) {
   proved require @is_safe() and @can_take(word)
   claim @is_safe() and not @sentence.is_empty()
   claim @words() == (old self).words() + [word]
 
-  if @ends_before(word) and not is_denial { @end_sentence() }
+  if @ends_before(word) and not is_afterthought(ahead) { @end_sentence() }
   if @sentence.is_empty() { @nots_above = @lead_in.nots }
   @sentence.push(word)
 }
