@@ -2,11 +2,15 @@
 
 ## Open questions
 
-- **Is punctuation part of "the same words"?** Here commas, question marks and quotation marks are, since "No, changes are needed" reverses "No changes are needed". So a copy that drops a comma has to be labelled by itself, and is reported as an original remark.
-- **Should a "not" stop the labels on the sentences around it?** Here it stops only its own sentence's. If a writer puts "I do not want:" above a campaign's list, that line waits to be read, but the items keep their labels until the officer sets them apart. The same goes for "Please do NOT! Remove the parking."
-- **Is a blank line a page break or a new paragraph?** The text doesn't say, so the page guesses, by the rules below. Where there's a "not" it prefers to join. A campaign's sentence that's joined by mistake has to be labelled by itself, and is reported as an original remark.
+- **Is punctuation part of "the same words"?** Here commas, question marks and quotation marks are, since "No, changes are needed" reverses "No changes are needed". So a copy that drops a comma, or renumbers a list's item, has to be labelled by itself, and is reported as an original remark.
+- **Should a "not" stop the labels on the sentences around it?** Here it stops its own sentence's, and those of a list that it leads into. So after "Please do NOT! Remove the parking." or "I oppose:" in place of "I want:", the new words wait to be read, but the campaign's keep their labels until the officer sets them apart. The alternative is to hold back every label that's next to a writer's own words, at the cost of much more reading.
+- **Is a blank line a page break or a new paragraph?** The text doesn't say, so the page guesses, by the rules below. Where there's a "not" it prefers to join. A campaign's sentence that's joined by mistake has to be labelled by itself, and is reported as an original remark. So does one that ends in "Mill St." or "option B." and has an addition after it.
 - **How many writers make wording "campaign text"?** Here it's two respondents. So a letter that a couple both send is campaign text, and so is an "I object." that two strangers write, until the officer sets it apart.
-- **Who is one respondent?** Here it's the whole sender line, compared as a sentence is. Namesakes count as one until an address is added, and someone who gives their name in two ways counts as two.
+- **Who is one respondent?** Here it's the whole sender line, compared as a sentence is. Namesakes count as one until an address is added, and someone who gives their name in two ways counts as two. Everyone who gives just "Anonymous, Mill Street" counts as one.
+- **Can a letter have a "From:" line or a row of dashes inside it?** Here either begins another letter, which the preview shows. So a quoted email, or a postscript under "---", counts as one more respondent, and a sentence that wraps before "from:" becomes a sender. The alternative is to have the officer choose one kind of divider for each paste.
+- **Should a name that's taken from a signature be reviewed?** Here it isn't. So if that box is ticked, "Keep The Parking!" under "Thanks" becomes the sender, and the letter can be marked read without it. The alternative adds a sentence to review in each such letter.
+- **Should removing a letter erase all its words?** Wording that was set apart everywhere, or in a letter that's since been corrected, stays in the saved work and backups. If it were erased, a later copy would take the shared label.
+- **What should happen when a save has failed, or can't be read?** Here the page warns, and lets work go on. Once there's room, a tab whose save failed overwrites the letters that another has added since. A damaged save can't be downloaded, and the labels on its letters are forgotten at the next correction or removal. The alternative is to refuse changes until the officer has taken a backup.
 
 ## Rules that must always hold
 
@@ -23,7 +27,7 @@
 - A passage is a sentence, a greeting, a sign-off, a subject line or a list's item. The cutting knows English. It doesn't cut at a wrapped line, an ellipsis or a common abbreviation, or before a lone "Not!", however that's punctuated. A subject or a greeting with no comma runs on into a lower-case line that leads to a "not".
 - A blank line is taken for a page break, and doesn't cut, if the sentence is unfinished and either has a "not" in it or goes on with one or in lower case. Words such as "no", "never", "hardly" and "don't" count as a "not". So a title, or a CSV's cell, that has a "not" and no full stop is read as one passage with the sentence after it.
 - An unfinished sentence with a "not" still ends before a list's item, a greeting or a sign-off. A subject line with one runs on into the next line, but ends at a blank one unless the "not" is its last word or it goes on in lower case.
-- A sentence in a list is a copy only of those with as many "not"s in their lead-in. That's the sentence before the first item, or any line that ends with a colon. The list lasts until a sign-off, or a paragraph that isn't an item.
+- A sentence in a list is a copy only of those with as many "not"s in their lead-in. That's the sentence before the first item, and any that ends a line with a colon. The list lasts until a sign-off, or a paragraph that isn't an item.
 - A last sentence that's just the sender's name is a signature, and needs no review.
 - Shared sentences need review too before a letter is read, but only once for all their copies.
 - Each letter with no sender, or with one such as "Anonymous, n/a", "[Redacted]", "Not given" or "A local resident", is from a respondent of its own.
