@@ -154,8 +154,13 @@ table Token | text: Str {
 
 test "cutting loses no word, and repeats none" (tokens: List<Token>, rest: Text) {
   letter = tokens.map(token => token.text).join("") + rest
-  expect texts(letter).join(" ") == unicode.words(letter).join(" ")
+  var seen = letter
+  for mark in ["\u{ad}", "\u{200b}", "\u{200e}", "\u{2060}"] { seen = seen.replace(mark, "") }
+
+  expect texts(letter).join(" ") == unicode.words(seen).join(" ")
 }
+
+expect texts("\u{ad}").is_empty()
 
 table Invisible | text: Str {
   nothing       | ""
