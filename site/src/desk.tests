@@ -1,5 +1,5 @@
-import test_tabs { BrowserTab, becomes_true, open_tab }
-import ./steps { add_first, add_more, open_post, statuses, tags }
+import test_tabs { BrowserTab, becomes_true, css, open_tab }
+import ./steps { add_first, add_more, open_post, open_with, statuses, tags }
 
 with test_tabs
 
@@ -71,4 +71,39 @@ test "a tab that missed the first letters keeps them, however it begins" {
 
   expected: List<Text> = List.filled(if start == :paste { 2 } else { 1 }, "1 own to read")
   expect becomes_true(5s, () => statuses(tab) == expected)
+}
+
+fn offered_backup(tab: BrowserTab) -> Version {
+  tab.click("Download a backup now")
+  file = tab.downloads().last() else panic("nothing was downloaded")
+  json.decode<Version>(file.text())
+}
+
+fn says_overtaken(tab: BrowserTab) -> Bool {
+  tab.has_text(css(".alert"), "Another tab has saved other work")
+}
+
+test "a tab whose save failed doesn't erase a letter that another has saved since" {
+  set_time_limit(120s)
+  first = open_with("From: Ada\nNo.")
+  first.set_storage_full(true)
+  add_more(first, "From: Ben\nYes.")
+  first.set_storage_full(false)
+  add_more(open_tab("/"), "From: Cy\nMaybe.")
+  first.click("Raises no issue")
+  expect open_tab("/").texts(css(".entry .name")) == ["Ada", "Cy"]
+  expect says_overtaken(first)
+  expect offered_backup(first).received.letters.values().map(it => it.sender) == ["Ada", "Ben"]
+}
+
+test "a label that one tab saves outlasts a label that another couldn't" {
+  set_time_limit(120s)
+  first = open_post()
+  first.set_storage_full(true)
+  first.click("Supports: Lanes")
+  first.set_storage_full(false)
+  open_tab("/").click("Objects: Lanes")
+  first.click("Supports: Trees")
+  expect tags(open_tab("/")) == ["Objects: Lanes"]
+  expect says_overtaken(first) and tags(first) == ["Supports: Lanes", "Supports: Trees"]
 }
