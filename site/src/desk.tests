@@ -107,3 +107,66 @@ test "a label that one tab saves outlasts a label that another couldn't" {
   expect tags(open_tab("/")) == ["Objects: Lanes"]
   expect says_overtaken(first) and tags(first) == ["Supports: Lanes", "Supports: Trees"]
 }
+
+// One of these changes the saved letters, and the other the saved review.
+type Work = letter | issue
+
+fn do_work(tab: BrowserTab, work: Work, name: Str) {
+  match work {
+    :letter => add_more(tab, "From: {name}\nYes.")
+    :issue => steps.add_issue(tab, name)
+  }
+}
+
+test "a tab with unsaved work stores nothing once another has saved, and else catches up" {
+  set_time_limit(240s)
+  first = open_with("From: Ada\nNo.")
+  second = open_tab("/")
+  first.set_storage_full(true)
+  do_work(first, each(Work.letter, Work.issue), "Mine")
+  first.set_storage_full(false)
+  if each(some(Work.letter), some(Work.issue), none) is some(work) {
+    do_work(second, work, "Theirs")
+  } else {
+    first.click("Raises no issue")
+    expect steps.stored(second).contains("Mine") and statuses(second).has("Read")
+    expect not first.is_visible("Download a backup now")
+    return
+  }
+
+  theirs = steps.stored(second)
+  first.click("Raises no issue")
+  first.click("Edit letter")
+  for button in ["Remove letter", "Undo", "Redo", "Undo"] {
+    first.click(button)
+    expect steps.stored(second) == theirs
+  }
+
+  own = json.encode(offered_backup(first))
+  expect says_overtaken(first) and own.contains("Mine") and not own.contains("Theirs")
+  first.hide()
+  test_tabs.wait(10m)
+  first.reload()
+  expect steps.stored(second) == theirs and not says_overtaken(first)
+}
+
+test "a letter that another tab corrected isn't replaced from an open dialog without asking" {
+  set_time_limit(120s)
+  first = open_with("From: Ada\nSee the scan.")
+  second = open_tab("/")
+  first.click("Edit letter")
+  first.type("From", "Ada Obi")
+  second.click("Edit letter")
+  second.type("Text", "I object.")
+  second.click("Save")
+  theirs = steps.stored(second)
+
+  button = each("Save", "Remove letter")
+  first.click(button)
+  expect steps.stored(second) == theirs
+  first.click("Keep editing")
+  expect steps.stored(second) == theirs and first.value("From") == "Ada Obi"
+  first.click(button)
+  first.click("Overwrite it")
+  expect not steps.stored(second).contains("I object.")
+}

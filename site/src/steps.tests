@@ -39,6 +39,11 @@ pub fn open_backup(tab: BrowserTab, name: Str, contents: [u8]) {
   tab.type(css("input[type=file]"), name)
 }
 
+// Returns all that the page has stored, under any key.
+pub fn stored(tab: BrowserTab) -> Text {
+  tab.stored_keys(:unsent).map(key => "{key}: {tab.stored(:unsent, key) else ""}").join("\n")
+}
+
 pub fn open_entry(tab: BrowserTab, name: Str) { tab.click(css(".entry .name", text: name)) }
 
 pub fn statuses(tab: BrowserTab) -> List<Text> { tab.texts(css(".entry .badge")) }
