@@ -10,6 +10,8 @@ import ./rules/progress { statuses_of }
 import ./rules/review { Label, Review }
 
 const most_undo_steps = 100
+const letters_key = "letters"
+const review_key = "review"
 
 // Versions share their letters, until those change.
 pub data Version { received: Frozen<Inbox>, decided: Review }
@@ -20,7 +22,7 @@ var history = History<Version>.new(max_steps: most_undo_steps)
 // These are saved apart, so that a label doesn't have every letter written out and cut up again.
 // Another tab's change clears the history, since Undo would otherwise erase that tab's work.
 live inbox_slot = storage.slot(
-  "letters",
+  letters_key,
   Frozen.of(Inbox()),
   area: :unsent,
   shows_notice: false,
@@ -28,15 +30,26 @@ live inbox_slot = storage.slot(
 )
 
 live review_slot = storage.slot(
-  "review",
+  review_key,
   Review(),
   area: :unsent,
   shows_notice: false,
   on.outside_change: @history.clear(),
 )
 
-pub live received = @inbox_slot.value
-pub live decided = @review_slot.value
+// The two slots' texts, exactly as the browser has them.
+data Stored { letters: Text?, review: Text? }
+
+// Work that only this tab has, and what was stored when its save failed. It's kept whole, so that
+// its backup never mixes this tab's letters with another's labels.
+data Unsaved { version: Version, over: Stored, is_overtaken: Bool = false }
+
+var unsaved: Unsaved? = none
+
+live other_tabs = storage.watch("", on.outside_change: look_for_other_work())
+
+pub live received = @unsaved?.version.received else @inbox_slot.value
+pub live decided = @unsaved?.version.decided else @review_slot.value
 pub live letters = Corpus(@received.value)
 pub live shared = @letters.shared_sentences()
 pub live campaigns = campaigns_of(@letters)
@@ -45,7 +58,8 @@ pub live statuses = statuses_of(@letters, @decided)
 pub live read_count = @statuses.count((_, status) => status == :read)
 pub live can_undo = @history.can_undo()
 pub live can_redo = @history.can_redo()
-pub live has_save_failed = @inbox_slot.has_failed or @review_slot.has_failed
+pub live has_save_failed = @unsaved is not none
+pub live is_overtaken = @unsaved?.is_overtaken == true
 pub live is_save_unreadable = @inbox_slot.is_unreadable or @review_slot.is_unreadable
 
 pub fn is_read(id: Int) -> Bool { @statuses.get(id) == :read }
@@ -61,6 +75,8 @@ pub fn add_letters(added: [Letter]) {
   next.received.edit_value(it => it.add_all(added))
   commit(next)
 }
+
+pub fn latest_letter(id: Int) -> Letter? { current().received.letters.get(id) }
 
 pub fn correct_letter(id: Int, letter: Letter) { change_inbox(it => it.correct(id, letter)) }
 
@@ -146,6 +162,25 @@ fn commit(next: Version) {
 }
 
 fn save(version: Version) {
-  if version.received != @received or @inbox_slot.has_failed { @inbox_slot.set(version.received) }
+  look_for_other_work()
+  if @unsaved is some(work) and work.is_overtaken {
+    @unsaved = Unsaved { ..work, version }
+    return
+  }
+
+  if version.received != @inbox_slot.value or @inbox_slot.has_failed {
+    @inbox_slot.set(version.received)
+  }
+
   @review_slot.set(version.decided)
+  has_failed = @inbox_slot.has_failed or @review_slot.has_failed
+  @unsaved = if has_failed { Unsaved { version, over: stored() } } else { none }
+}
+
+fn look_for_other_work() {
+  if edit @unsaved is some(work) { work.is_overtaken = work.over != stored() }
+}
+
+fn stored() -> Stored {
+  Stored { letters: Storage.get(:unsent, letters_key), review: Storage.get(:unsent, review_key) }
 }

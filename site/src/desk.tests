@@ -80,7 +80,7 @@ fn offered_backup(tab: BrowserTab) -> Version {
 }
 
 fn says_overtaken(tab: BrowserTab) -> Bool {
-  tab.has_text(css(".alert"), "Another tab has saved other work")
+  tab.count(css(".alert"), showing: "Another tab has saved other work") == 1
 }
 
 test "a tab whose save failed doesn't erase a letter that another has saved since" {

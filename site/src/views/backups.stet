@@ -31,7 +31,12 @@ pub view OpenBackup() {
 pub view StorageWarning() {
   if desk.has_save_failed {
     <p class="alert danger screen-only" role="alert">
-      "This browser couldn't save your latest work. "
+      if desk.is_overtaken {
+        "Another tab has saved other work, so this tab's can't be saved. "
+        "Reloading shows the saved work, and loses this tab's. "
+      } else {
+        "This browser couldn't save your latest work. "
+      }
       <button class="link" on.click={download_backup()}>"Download a backup now"</button>
     </p>
   } else if desk.is_save_unreadable {

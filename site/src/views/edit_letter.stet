@@ -6,14 +6,26 @@ import ../desk
 import ../rules/inbox { Letter }
 
 pub view EditLetter(id: Int, letter: Letter, on.close) {
+  var opened = letter
   var sender = letter.sender
   var text = letter.text
   live corrected = Letter { sender: unicode.trim(@sender), text: unicode.trim(@text) }
 
-  fn remove() {
+  action save() {
+    skip if running
+
+    if not await may_change(id, @opened) { return }
+    desk.correct_letter(id, @corrected)
+    await on.close()
+  }
+
+  action remove() {
+    skip if running
+
+    if not await may_change(id, @opened) { return }
     desk.remove_letter(id)
     toasts.show("Removed letter {id}. Undo brings it back.")
-    on.close()
+    await on.close()
   }
 
   action ask_to_close() {
@@ -32,12 +44,7 @@ pub view EditLetter(id: Int, letter: Letter, on.close) {
   }
 
   <dialog.AlertDialog class="letter-dialog" aria-label="Letter {id}" on.close={ask_to_close()}>
-    <form
-      on.submit={
-        desk.correct_letter(id, @corrected)
-        on.close()
-      }
-    >
+    <form on.submit={save()}>
       <h2>"Letter {id}"</h2>
       <label>
         "From"
@@ -58,4 +65,15 @@ pub view EditLetter(id: Int, letter: Letter, on.close) {
       </footer>
     </form>
   </dialog.AlertDialog>
+}
+
+fn may_change(id: Int, opened: Letter) -> Bool {
+  desk.latest_letter(id) == opened
+    or await dialog.confirm(
+      "Another tab has changed this letter",
+      detail: "Its change isn't shown here, and will be lost if you go on.",
+      accept: "Overwrite it",
+      decline: "Keep editing",
+      is_destructive: true,
+    )
 }
