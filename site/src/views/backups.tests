@@ -1,4 +1,4 @@
-import test_tabs { becomes_true, css }
+import test_tabs { BrowserTab, becomes_true, css }
 import ../steps { add_more, open_backup, open_post, open_report, statuses }
 
 with test_tabs
@@ -80,4 +80,33 @@ test "adding to a damaged save takes nothing from the part that can be read" {
 
   tab.store(:unsent, slot, undamaged)
   expect statuses(tab)[..before.size] == before
+}
+
+fn discard_damage(tab: BrowserTab) {
+  tab.click("Discard the unreadable part…")
+  tab.click("Discard")
+}
+
+test "damaged letters outlast a paste, and can be downloaded before they're discarded" {
+  set_time_limit(120s)
+  tab = steps.open_with("From: Ada\nI object.\nFrom: Ben\nI like them.")
+  steps.add_issue(tab, "Lanes")
+  tab.click("Objects: Lanes")
+  letters = "{tab.stored(:unsent, "letters") else panic("the letters should be saved")}x"
+  labels = tab.stored(:unsent, "review") else panic("the label should be saved")
+  tab.store(:unsent, "letters", letters)
+  tab.reload()
+  steps.add_first(tab, "From: Ada\nI object.")
+  expect tab.stored(:unsent, "letters") == letters
+  expect not tab.is_visible("Added 1 letter.")
+
+  tab.press("escape")
+  tab.click("Download it all as stored")
+  expect tab.downloads()[0].text().contains(letters) and tab.downloads()[0].text().contains(labels)
+  discard_damage(tab)
+  tab.click("Paste letters")
+  tab.click("Add 1 letter")
+  expect tab.is_visible("Added 1 letter.")
+  tab.reload()
+  expect statuses(tab) == ["Read"] and steps.tags(tab) == ["Objects: Lanes"]
 }
