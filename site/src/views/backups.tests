@@ -110,3 +110,81 @@ test "damaged letters outlast a paste, and can be downloaded before they're disc
   tab.reload()
   expect statuses(tab) == ["Read"] and steps.tags(tab) == ["Objects: Lanes"]
 }
+
+// Puts this text in a slot, whether or not the tab is awake to hear of it.
+fn damage(tab: BrowserTab, slot: Str) -> Text {
+  (text, is_heard) = each((`{"cut short`, true), ("", false))
+  tab.store(:unsent, slot, text, is_heard: is_heard)
+  steps.stored(tab)
+}
+
+test "no way of beginning changes what's stored while some of it can't be read" {
+  set_time_limit(240s)
+  tab = test_tabs.open_tab("/")
+  damaged = damage(tab, each("letters", "review"))
+  tab.click("Try 120 sample letters")
+  expect steps.stored(tab) == damaged
+  backup = `{"received":{"letters":[[1,{"sender":"Ada","text":"No."}]],"next_id":2},"decided":{}}`
+  open_backup(tab, "backup.json", backup)
+  test_tabs.wait(1s)
+  steps.add_first(tab, "Yes.")
+  expect steps.stored(tab) == damaged and statuses(tab).is_empty()
+}
+
+test "no change to the letters or the review is stored while the labels can't be read" {
+  set_time_limit(240s)
+  tab = open_post()
+  damaged = damage(tab, "review")
+  for button in [
+    "Undo", "Raises no issue", "Set this copy apart", "Read it separately in every letter", "More",
+    "Start over, or open a backup…", "Remove everything", "Discard the unreadable part…", "Cancel",
+    "Edit letter", "Remove letter",
+  ] {
+    if tab.is_enabled(button) { tab.click(button) }
+    expect steps.stored(tab) == damaged
+  }
+
+  tab.type("Text", "I typed all this out.")
+  tab.click("Save")
+  expect tab.value("Text") == "I typed all this out."
+  tab.click("Cancel")
+  steps.add_issue(tab, "Buses")
+  add_more(tab, "Yes.")
+  tab.reload()
+  expect steps.stored(tab) == damaged
+
+  discard_damage(tab)
+  tab.click("Raises no issue")
+  tab.reload()
+  expect tab.is_visible("1 of 5 letters read") and tab.stored_keys(:unsent) == ["letters", "review"]
+}
+
+test "a yes discards only the damage that it was asked about" {
+  set_time_limit(120s)
+  tab = steps.open_with("From: Ada\nNo.")
+  tab.store(:unsent, "review", "nonsense")
+  tab.click("Discard the unreadable part…")
+  (slot, text) = each(("letters", "nonsense"), ("review", `{"next_issue":7}`))
+  tab.store(:unsent, slot, text, is_heard: false)
+  since = steps.stored(tab)
+  tab.click("Discard")
+  expect steps.stored(tab) == since
+}
+
+test "labels that outlast their letters are replaced only on a yes, as by the mended download" {
+  set_time_limit(120s)
+  tab = open_post()
+  tab.click("Supports: Lanes")
+  tab.store(:unsent, "letters", "{tab.stored(:unsent, "letters") else ""}§")
+  tab.click("Download it all as stored")
+  discard_damage(tab)
+  kept = steps.stored(tab)
+  tab.click("Try 120 sample letters")
+  tab.click("Cancel")
+  expect steps.stored(tab) == kept
+
+  open_backup(tab, "mended.json", tab.downloads()[0].text().replace("§", ""))
+  expect becomes_true(5s, () => tab.is_visible("Replace them"))
+  tab.click("Replace them")
+  expect tab.is_visible("1 of 5 letters read")
+}
