@@ -10,7 +10,7 @@
 - **Can a letter have a "From:" line or a row of dashes inside it?** Here either begins another letter, which the preview shows. So a quoted email, or a postscript under "---", counts as one more respondent, and a sentence that wraps before "from:" becomes a sender. The alternative is to have the officer choose one kind of divider for each paste.
 - **Should a name that's taken from a signature be reviewed?** Here it isn't. So if that box is ticked, "Keep The Parking!" under "Thanks" becomes the sender, and the letter can be marked read without it. The alternative adds a sentence to review in each such letter.
 - **Should removing a letter erase all its words?** Wording that was set apart everywhere, or in a letter that's since been corrected, stays in the saved work and backups. If it were erased, a later copy would take the shared label.
-- **What should happen when a save can't be read?** Here the page warns, and lets work go on. A damaged save can't be downloaded, and the labels on its letters are forgotten at the next correction or removal. The alternative is to refuse changes until the officer has taken a backup.
+- **How long should labels wait for letters that were discarded as unreadable?** Here they go with any other wording that no letter has, at the next correction, removal or change to what's set apart. The question before the discard says so. To keep them for longer would keep residents' words that the officer can't see or erase.
 
 ## Rules that must always hold
 
@@ -42,4 +42,4 @@
 - Escape asks before it discards changes to a letter, and Cancel doesn't.
 - Saving or removing a letter asks first if another tab has changed it since its dialog opened.
 - Undo goes back 100 steps. A reload or a change in another tab clears it.
-- A backup is opened from the first screen, so start over to reach it.
+- A backup is opened from the first screen, so start over to reach it. It and the sample ask first if they'd replace labels whose letters were discarded.

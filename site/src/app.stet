@@ -16,6 +16,12 @@ import ./views/welcome { Welcome }
 
 const config = site.Config { base: "./" }
 
+// What's stored changes only after both these checks, or when the officer has said yes.
+claim never uses Storage.set except [desk.write, desk.discard_unreadable]
+claim before desk.write(_) { desk.is_all_readable() returned true }
+claim before desk.write(_) { desk.finds_other_work() returned false }
+claim before desk.discard_unreadable(_) { dialog.confirm returned true }
+
 view Page() {
   var is_adding = false
   live has_letters = not desk.letters.responses.is_empty()

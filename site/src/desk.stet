@@ -1,7 +1,9 @@
 // The consultation, which is saved in the browser. Every change to it goes through this file.
+// All are refused while any saved work can't be read, and those that return a Bool say so by false.
 import json { Json }
 import storage
 import extra/undo { History }
+import widgets/toasts
 import ./rules/alterations { adapted_from, originals_of }
 import ./rules/campaigns { campaigns_of }
 import ./rules/corpus { Corpus, Passage, Sentence }
@@ -38,7 +40,7 @@ live review_slot = storage.slot(
 )
 
 // The two slots' texts, exactly as the browser has them.
-data Stored { letters: Text?, review: Text? }
+pub data Stored { letters: Text?, review: Text? }
 
 // Work that only this tab has, and what was stored when its save failed. It's kept whole, so that
 // its backup never mixes this tab's letters with another's labels.
@@ -46,7 +48,7 @@ data Unsaved { version: Version, over: Stored, is_overtaken: Bool = false }
 
 var unsaved: Unsaved? = none
 
-live other_tabs = storage.watch("", on.outside_change: look_for_other_work())
+live other_tabs = storage.watch("", on.outside_change: finds_other_work())
 
 pub live received = @unsaved?.version.received else @inbox_slot.value
 pub live decided = @unsaved?.version.decided else @review_slot.value
@@ -70,7 +72,7 @@ pub fn original_of(sentence: Sentence) -> Sentence? {
 }
 
 // This forgets no labels, so that they return if damaged letters are pasted again in batches.
-pub fn add_letters(added: [Letter]) {
+pub fn add_letters(added: [Letter]) -> Bool {
   var next = current()
   next.received.edit_value(it => it.add_all(added))
   commit(next)
@@ -78,11 +80,15 @@ pub fn add_letters(added: [Letter]) {
 
 pub fn latest_letter(id: Int) -> Letter? { current().received.letters.get(id) }
 
-pub fn correct_letter(id: Int, letter: Letter) { change_inbox(it => it.correct(id, letter)) }
+pub fn correct_letter(id: Int, letter: Letter) -> Bool {
+  change_inbox(it => it.correct(id, letter))
+}
 
-pub fn remove_letter(id: Int) { change_inbox(it => it.remove(id)) }
+pub fn remove_letter(id: Int) -> Bool { change_inbox(it => it.remove(id)) }
 
-pub fn set_apart(exception: Exception) { change_inbox(it => it.set_apart(exception)) }
+pub fn set_apart(exception: Exception) -> ignorable Bool {
+  change_inbox(it => it.set_apart(exception))
+}
 
 pub fn rejoin(exception: Exception) { change_inbox(it => it.rejoin(exception)) }
 
@@ -113,16 +119,39 @@ pub fn start_over() {
   commit(Version { received: Frozen.of(Inbox()), decided: Review() })
 }
 
-// This never replaces any letters, and returns false if another tab has added some.
+// This never replaces any letters, so it's also refused if another tab has added some.
 pub fn begin_with(version: Version) -> Bool {
-  if not current().received.letters.is_empty() { return false }
-  commit(version)
-  true
+  if current().received.letters.is_empty() { return commit(version) }
+  toasts.show("That wasn't opened, since another tab has added letters.", kind: :warning)
+  false
+}
+
+// That's so once unreadable letters have been discarded.
+pub fn has_only_labels() -> Bool {
+  version = current()
+  not @is_save_unreadable and version.received.letters.is_empty() and version.decided.has_begun()
 }
 
 pub fn backup() -> Text { json.encode(current()) }
 
 pub fn read_backup(text: Str) -> Version? { json.try_decode<Version>(text) }
+
+// This is laid out as a backup is, so that it opens as one once it has been mended.
+pub fn backup_as_stored() -> Text {
+  texts = stored()
+  `{"received":` + (texts.letters else `{}`) + `,"decided":` + (texts.review else `{}`) + `}`
+}
+
+// This does nothing if what's stored has changed since the officer was asked.
+pub fn discard_unreadable(asked_about: Stored) {
+  if is_all_readable() or stored() != asked_about { return }
+
+  // A slot's own `set` would keep the discarded words under another key.
+  if @inbox_slot.is_unreadable { _ = Storage.set(:unsent, letters_key, none) }
+  if @review_slot.is_unreadable { _ = Storage.set(:unsent, review_key, none) }
+  read_again()
+  @history.clear()
+}
 
 pub fn undo_step() {
   var version = current()
@@ -140,7 +169,7 @@ fn change_review(change: fn(edit Review)) {
   commit(next)
 }
 
-fn change_inbox(change: fn(edit Inbox)) {
+fn change_inbox(change: fn(edit Inbox)) -> ignorable Bool {
   var next = current()
   next.received.edit_value(change)
   next.decided.forget_unused(Corpus(next.received.value))
@@ -148,26 +177,41 @@ fn change_inbox(change: fn(edit Inbox)) {
 }
 
 // A tab that was asleep may not have heard of another tab's changes yet.
-fn current() -> Version {
+fn read_again() {
   @inbox_slot.read_again()
   @review_slot.read_again()
+}
+
+fn current() -> Version {
+  read_again()
   Version { received: @received, decided: @decided }
 }
 
-fn commit(next: Version) {
+fn commit(next: Version) -> ignorable Bool {
   before = current()
-  if next == before { return }
+  if next == before { return true }
+  if not save(next) { return false }
   @history.record(before)
-  save(next)
+  true
 }
 
-fn save(version: Version) {
-  look_for_other_work()
-  if @unsaved is some(work) and work.is_overtaken {
-    @unsaved = Unsaved { ..work, version }
-    return
+// Returns true if the tab now has this version, even if it couldn't be stored.
+fn save(version: Version) -> ignorable Bool {
+  if not is_all_readable() {
+    toasts.show("Nothing can be changed while some saved work can't be read.")
+    return false
   }
 
+  if not finds_other_work() {
+    write(version)
+  } else if edit @unsaved is some(work) {
+    work.version = version
+  }
+
+  true
+}
+
+fn write(version: Version) {
   if version.received != @inbox_slot.value or @inbox_slot.has_failed {
     @inbox_slot.set(version.received)
   }
@@ -177,10 +221,16 @@ fn save(version: Version) {
   @unsaved = if has_failed { Unsaved { version, over: stored() } } else { none }
 }
 
-fn look_for_other_work() {
-  if edit @unsaved is some(work) { work.is_overtaken = work.over != stored() }
+fn is_all_readable() -> Bool {
+  read_again()
+  not @is_save_unreadable
 }
 
-fn stored() -> Stored {
+fn finds_other_work() -> ignorable Bool {
+  if edit @unsaved is some(work) { work.is_overtaken = work.over != stored() }
+  @is_overtaken
+}
+
+pub fn stored() -> Stored {
   Stored { letters: Storage.get(:unsent, letters_key), review: Storage.get(:unsent, review_key) }
 }

@@ -37,6 +37,8 @@ pub fn Review.new() -> Review {
   Review {}
 }
 
+pub fn Review.has_begun(self) -> Bool { not @verdicts.is_empty() }
+
 pub fn Review.is_reviewed(self, passage: Passage) -> Bool { @verdicts.has(passage) }
 
 pub fn Review.has_label(self, passage: Passage, label: Label) -> Bool {

@@ -24,7 +24,7 @@ pub view AddLetters(edit is_open: Bool) {
   fn add() {
     if @batch.is_empty() { return }
     first_id = desk.received.next_id
-    desk.add_letters(@batch)
+    if not desk.add_letters(@batch) { return }
     cursor.open_letter(first_id)
     toasts.show("Added {@batch.size.with_noun("letter", "letters")}.")
     (@pasted, @opened, @is_open) = ("", [], false)

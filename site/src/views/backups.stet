@@ -39,22 +39,56 @@ pub view StorageWarning() {
       }
       <button class="link" on.click={download_backup()}>"Download a backup now"</button>
     </p>
-  } else if desk.is_save_unreadable {
-    <p class="alert danger screen-only" role="alert">
-      "Some of the work saved in this browser can't be read."
-    </p>
+  }
+
+  if desk.is_save_unreadable {
+    <div class="alert danger screen-only" role="alert">
+      <div class="row">
+        <b>"Some of the work saved in this browser can't be read."</b>
+        <span>"Nothing can be changed until you discard that part."</span>
+        <button class="small" on.click={download_as_stored()}>"Download it all as stored"</button>
+        <button class="small" on.click={ask_to_discard()}>"Discard the unreadable part…"</button>
+      </div>
+    </div>
   }
 }
 
 fn download_backup() { Files.download(File([desk.backup()], "consultation.json")) }
 
+fn download_as_stored() {
+  Files.download(File([desk.backup_as_stored()], "damaged-consultation.json"))
+}
+
+action ask_to_discard() {
+  skip if running
+
+  asked_about = desk.stored()
+  detail = "This can't be undone, so download it first. What can be read is kept. "
+    + "Any labels on lost letters return as you paste those again, "
+    + "until you next correct or remove a letter, or change what's set apart."
+  if await dialog.confirm(
+    "Discard the work that can't be read?",
+    detail: detail,
+    accept: "Discard",
+    is_destructive: true,
+  ) {
+    desk.discard_unreadable(asked_about)
+  }
+}
+
 // Opens the sample or a backup, and returns whether it could.
 pub fn begin_with(version: desk.Version) -> ignorable Bool {
-  has_begun = desk.begin_with(version)
-  if not has_begun {
-    toasts.show("That wasn't opened, since another tab has added letters.", kind: :warning)
+  if desk.has_only_labels()
+      and not await dialog.confirm(
+        "Replace the saved labels?",
+        detail: "They're waiting for their letters to be pasted again.",
+        accept: "Replace them",
+        is_destructive: true,
+      ) {
+    return false
   }
 
+  has_begun = desk.begin_with(version)
   cursor.resume()
   has_begun
 }
@@ -63,7 +97,7 @@ action restore(file: File) {
   skip if running
 
   if await Files.read_text(file) is some(text) and desk.read_backup(text) is some(version) {
-    begin_with(version)
+    await begin_with(version)
   } else {
     toasts.show("That file isn't a backup from this page.", kind: :error)
   }

@@ -59,6 +59,7 @@ test "labels outlast damaged letters, and return as those are pasted again" {
   tab.click("Supports: Lanes")
   tab.store(:unsent, "letters", "nonsense")
   tab.reload()
+  discard_damage(tab)
   steps.add_first(tab, "From: Di\nThe lanes would ruin my shop.")
   add_more(tab, "From: Ada\nI support the new cycle lanes.")
   expect steps.tags(tab) == ["Supports: Lanes"]
@@ -73,6 +74,7 @@ test "adding to a damaged save takes nothing from the part that can be read" {
   undamaged = tab.stored(:unsent, slot)
   tab.store(:unsent, slot, "nonsense")
   tab.reload()
+  discard_damage(tab)
   if slot == "letters" { steps.add_first(tab, "No.") } else { add_more(tab, "No.") }
   add_more(tab, "Yes.")
   steps.add_issue(tab, "Buses")

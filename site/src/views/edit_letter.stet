@@ -14,16 +14,14 @@ pub view EditLetter(id: Int, letter: Letter, on.close) {
   action save() {
     skip if running
 
-    if not await may_change(id, @opened) { return }
-    desk.correct_letter(id, @corrected)
+    if not await may_change(id, @opened) or not desk.correct_letter(id, @corrected) { return }
     await on.close()
   }
 
   action remove() {
     skip if running
 
-    if not await may_change(id, @opened) { return }
-    desk.remove_letter(id)
+    if not await may_change(id, @opened) or not desk.remove_letter(id) { return }
     toasts.show("Removed letter {id}. Undo brings it back.")
     await on.close()
   }

@@ -43,6 +43,6 @@ pub view SettingApart(passage: Passage) {
 }
 
 fn read_separately(everywhere: Exception) {
-  desk.set_apart(everywhere)
+  if not desk.set_apart(everywhere) { return }
   toasts.show("That sentence now waits to be read in each letter.")
 }

@@ -5,10 +5,12 @@ import ../rules/corpus { Corpus }
 import ../sample/sample { sample_inbox, sample_review }
 import ./backups { OpenBackup, begin_with }
 
-fn open_sample() {
+action open_sample() {
+  skip if running
+
   received = sample_inbox()
   decided = sample_review(Corpus(received))
-  if not begin_with(desk.Version { received: Frozen.of(received), decided }) { return }
+  if not await begin_with(desk.Version { received: Frozen.of(received), decided }) { return }
   toasts.show("These letters are invented. To use your own, choose Start over in the ⋯ menu.")
 }
 
