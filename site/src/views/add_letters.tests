@@ -1,4 +1,4 @@
-import test_tabs { becomes_true, css, open_tab }
+import test_tabs { BrowserTab, becomes_true, css, open_tab }
 import ../steps { open_with }
 
 with test_tabs
@@ -57,4 +57,42 @@ test "a spreadsheet's columns that won't be read are named before it's added" {
     "These columns of form.csv will be left out: “age”, “anything else?”. "
       + "To keep one, head it Text, Comments or Message, or else Name, Address or Email.",
   ]
+}
+
+fn choices(tab: BrowserTab) -> List<Text> { tab.texts(css(".dividers label")) }
+
+test "divided by From lines, a postscript under dashes stays with its writer" {
+  set_time_limit(120s)
+  tab = open_tab("/")
+  tab.click("Paste letters")
+  tab.paste(
+    "Letters to add",
+    "From: Ada\nI object to the lanes.\n---\nP.S. They will ruin my shop.\nFrom: Ben\nI like them.",
+  )
+  expect tab.texts(css(".preview b")) == ["Ada", "Unnamed", "Ben"]
+  expect choices(tab) == [
+    "From lines: 2 letters",
+    "Rows of dashes: 2 letters",
+    "Both: 3 letters",
+    "Nothing: 1 letter",
+  ]
+  tab.click("From lines: 2 letters")
+  tab.click("Add 2 letters")
+  expect tab.texts(css(".entry .name")) == ["Ada", "Ben"]
+  expect tab.texts(css(".sentence")) == ["I object to the lanes.", "P.S. They will ruin my shop."]
+}
+
+test "divided by dashes or by nothing, a quoted From line stays in its letter" {
+  set_time_limit(120s)
+  tab = open_tab("/")
+  tab.click("Paste letters")
+  text = "I object.\nFrom: City Council\nWe propose new lanes."
+  tab.paste("Letters to add", "From: Ada\n{text}\n---\nFrom: Ben\nI like them.")
+  tab.click("Nothing: 1 letter")
+  expect tab.texts(css(".preview b")) == ["Ada"]
+  tab.click("Rows of dashes: 2 letters")
+  tab.click("Add 2 letters")
+  expect tab.texts(css(".entry .name")) == ["Ada", "Ben"]
+  tab.click("Edit letter")
+  expect tab.value("Text") == text
 }
