@@ -6,9 +6,17 @@ import ./tidying { tidied }
 
 const delivery_headers = ["date", "sent", "to", "cc"]
 
+// What divides one letter from the next.
+pub table Dividers | title: Str       | has_from_lines: Bool | has_dashes: Bool {
+  from_lines       | "From lines"     | true                 | false
+  dashes           | "Rows of dashes" | false                | true
+  both             | "Both"           | true                 | true
+  nothing          | "Nothing"        | false                | false
+}
+
 // A line of dashes ends a letter, and a line that starts with "From:" begins one and names its
 // sender. A sender with no text is kept, so that the officer can be told.
-pub fn from_paste(pasted: Str) -> List<Letter> {
+pub fn from_paste(pasted: Str, _dividers: Dividers = :both) -> List<Letter> {
   // Every line is looked at, and only a draft with neither a sender nor any text is dropped.
   claim result == drafts_of(trimmed_lines(pasted))
     .map(letter_from)

@@ -117,3 +117,46 @@ test "each email keeps its own subject and text, whatever the order of its heade
 
   expect from_paste(pasted) == expected
 }
+
+// These are kept only if they don't divide.
+table Lookalike | text: Str                                 | kept: Str                                 | is_dashes: Bool {
+  dashes        | "---"                                     | ""                                        | true
+  double        | "====="                                   | ""                                        | true
+  quoted        | "From: City Council"                      | "From: City Council"                      | false
+  wrapped       | "from: my door."                          | "from: my door."                          | false
+  email         | "\nDate: 3 May\nFrom: Cy\nSubject: Lanes" | "\nDate: 3 May\nFrom: Cy\nSubject: Lanes" | false
+}
+
+data Quoting { envelope: Envelope, first: Line, rest: List<(Lookalike, Line)> }
+
+test "only what was chosen divides letters, and any other line stays where it was" (
+  post: List<Quoting>,
+  dividers: Dividers,
+) {
+  var pasted = "", expected = List<Letter>()
+  for posted in post {
+    if dividers == :from_lines and posted.envelope == :unnamed and pasted != "" { continue }
+    var text: Text = posted.first.text
+    pasted.add("{posted.envelope.opening}{text}\n")
+    for (inner, line) in posted.rest {
+      if dividers == :both or dividers == (if inner.is_dashes { :dashes } else { :from_lines }) {
+        continue
+      }
+
+      pasted.add("{inner.text}\n{line.text}\n")
+      text.add("\n{inner.kept}\n{line.text}")
+    }
+
+    expected.push(Letter { sender: posted.envelope.sender, text })
+    if dividers == :nothing { break }
+  }
+
+  expect from_paste(pasted, dividers) == expected
+}
+
+test "only the first From line above the text names the sender, if From lines don't divide" {
+  dividers = each(Dividers.dashes, Dividers.nothing)
+  expect from_paste("Subject: Lanes\nFrom: Ada\nFrom: Ben\nNo.", dividers)
+    == [Letter { sender: "Ada", text: "Subject: Lanes\nFrom: Ben\nNo." }]
+  expect from_paste("No.\nFrom: Ben", dividers) == [Letter { sender: "", text: "No.\nFrom: Ben" }]
+}
