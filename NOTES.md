@@ -7,7 +7,7 @@
 - **Is a blank line a page break or a new paragraph?** The text doesn't say, so the page guesses, by the rules below. Where there's a "not" it prefers to join. A campaign's sentence that's joined by mistake has to be labelled by itself, and is reported as an original remark. So does one that ends in "Mill St." or "option B." and has an addition after it.
 - **How many writers make wording "campaign text"?** Here it's two respondents. So a letter that a couple both send is campaign text, and so is an "I object." that two strangers write, until the officer sets it apart.
 - **Who is one respondent?** Here it's the whole sender line, compared as a sentence is. Namesakes count as one until an address is added, and someone who gives their name in two ways counts as two. Everyone who gives just "Anonymous, Mill Street" counts as one.
-- **Can a letter have a "From:" line or a row of dashes inside it?** Here either begins another letter, which the preview shows. So a quoted email, or a postscript under "---", counts as one more respondent, and a sentence that wraps before "from:" becomes a sender. The alternative is to have the officer choose one kind of divider for each paste.
+- **Should a From line with no text below it stay in the letter before?** Where From lines divide, it's still taken for a sender and left out, even if it's a writer's last line that wrapped before "from:". The preview quotes it, and dividing by dashes or by nothing keeps it.
 - **Should a name that's taken from a signature be reviewed?** Here it isn't. So if that box is ticked, "Keep The Parking!" under "Thanks" becomes the sender, and the letter can be marked read without it. The alternative adds a sentence to review in each such letter.
 - **Should removing a letter erase all its words?** Wording that was set apart everywhere, or in a letter that's since been corrected, stays in the saved work and backups. If it were erased, a later copy would take the shared label.
 - **How long should labels wait for letters that were discarded as unreadable?** Here they go with any other wording that no letter has, at the next correction, removal or change to what's set apart. The question before the discard says so. To keep them for longer would keep residents' words that the officer can't see or erase.
@@ -32,7 +32,8 @@
 - A last sentence that's just the sender's name is a signature, and needs no review.
 - Shared sentences need review too before a letter is read, but only once for all their copies.
 - Each letter with no sender, or with one such as "Anonymous, n/a", "[Redacted]", "Not given" or "A local resident", is from a respondent of its own.
-- Any pasted line that starts with "From:" begins a letter, even in the middle of another. Headers directly above it go with it, if the email has a subject or follows a blank line.
+- Where From lines divide, any line that starts with "From:" begins a letter, even in the middle of another. Headers directly above it go with it, if the email has a subject or follows a blank line.
+- A row of dashes is three or more of "-" or "=". One choice of dividers covers the paste and all its text files, which are never joined, and goes back to both once they're added.
 - A pasted letter loses the Date, Sent, To and Cc lines above its text, unless they end as a sentence does.
 - A CSV's text comes from its columns Text, Letter, Response, Comment, Comments, Message and Body. Its sender comes from Name, First name, Forename, Given name, Last name, Surname, Family name, Full name, From, Sender, Respondent, Address, Email and Email address. Other columns are left out, and the preview names those that aren't empty.
 - A passage takes one stance on an issue. A respondent can take both in different passages, and is then counted on both sides.

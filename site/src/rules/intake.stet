@@ -14,22 +14,34 @@ pub table Dividers | title: Str       | has_from_lines: Bool | has_dashes: Bool 
   nothing          | "Nothing"        | false                | false
 }
 
-// A line of dashes ends a letter, and a line that starts with "From:" begins one and names its
-// sender. A sender with no text is kept, so that the officer can be told.
-pub fn from_paste(pasted: Str, _dividers: Dividers = :both) -> List<Letter> {
+// The first "From:" line above a letter's text names its sender, whether or not such lines divide.
+// A sender with no text is kept, so that the officer can be told.
+pub fn from_paste(pasted: Str, dividers: Dividers = :both) -> List<Letter> {
   // Every line is looked at, and only a draft with neither a sender nor any text is dropped.
-  claim result == drafts_of(trimmed_lines(pasted))
+  claim result == drafts_of(lines_of(pasted, dividers), dividers)
     .map(letter_from)
     .filter(letter => letter != Letter { sender: "", text: "" })
 
-  drafts_of(trimmed_lines(pasted)).map(letter_from).filter(letter => not letter.is_empty())
+  drafts_of(lines_of(pasted, dividers), dividers)
+    .map(letter_from)
+    .filter(letter => not letter.is_empty())
 }
 
-fn trimmed_lines(pasted: Str) -> List<Text> {
+// A row of dashes that doesn't divide reads as a blank line.
+fn lines_of(pasted: Str, dividers: Dividers) -> List<Text> {
   claim result.size == tidied(pasted).lines().size
-  claim every at, line in tidied(pasted).lines() { result[at] == unicode.trim(line) }
+  claim every at, line in tidied(pasted).lines() {
+    if dividers is :from_lines | :nothing and is_divider(unicode.trim(line)) {
+      result[at] == ""
+    } else {
+      result[at] == unicode.trim(line)
+    }
+  }
 
-  tidied(pasted).lines().map(line => Text(unicode.trim(line)))
+  tidied(pasted).lines().map(line => {
+    trimmed = unicode.trim(line)
+    Text(if is_divider(trimmed) and not dividers.has_dashes { "" } else { trimmed })
+  })
 }
 
 type Draft { sender: Text? = none, lines: List<Text> = [], has_body: Bool = false }
@@ -47,22 +59,41 @@ spec fn may_be_left_out(line: Text) -> Bool {
 
 spec fn written(lines: [Text]) -> [Text] { lines.filter(line => not may_be_left_out(line)) }
 
-fn drafts_of(lines: [Text]) -> List<Draft> {
+spec fn after_from(line: Text) -> [Text] {
+  if header(line, "from") is some(words) { [words] } else { [] }
+}
+
+spec fn Draft.after_each_from(self) -> [Text] {
+  (if @sender is some(name) { [name] } else { [] }) + @lines.flat_map(after_from)
+}
+
+fn drafts_of(lines: [Text], dividers: Dividers) -> List<Draft> {
   // No line of a writer's is lost, repeated or moved.
   claim written(result.flat_map(it => it.lines)) == written(lines)
+
+  // Nor are the words after any "From:", which are either a sender or part of a letter's text.
+  claim result.flat_map(it => it.after_each_from()) == lines.flat_map(after_from)
+
+  // Unless From lines were chosen, nothing but a row of dashes makes another letter.
+  claim if dividers is :dashes | :nothing { result.size == 1 + lines.count(it => is_divider(it)) }
 
   var drafts = List<Draft>(), draft = Draft {}
   for at, line in lines {
     invariant written(drafts.flat_map(it => it.lines)) + written(draft.lines)
       == written(lines[..at])
+    invariant drafts.flat_map(it => it.after_each_from()) + draft.after_each_from()
+      == lines[..at].flat_map(after_from)
+    invariant draft.has_begun() or draft.lines.flat_map(after_from).is_empty()
+    invariant dividers.has_from_lines or drafts.size == lines[..at].count(it => is_divider(it))
 
     if is_divider(line) {
       drafts.push(replace(edit draft, Draft {}))
-    } else if header(line, "from") is some(sender) {
+    } else if header(line, "from") is some(sender)
+        and (dividers.has_from_lines or not draft.has_begun()) {
       if draft.has_begun() { drafts.push(replace(edit draft, Draft {})) }
       draft.sender = sender
     } else {
-      if draft.has_begun() and begins_email(lines, at) {
+      if dividers.has_from_lines and draft.has_begun() and begins_email(lines, at) {
         drafts.push(replace(edit draft, Draft {}))
       }
 

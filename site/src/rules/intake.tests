@@ -136,6 +136,7 @@ test "only what was chosen divides letters, and any other line stays where it wa
   var pasted = "", expected = List<Letter>()
   for posted in post {
     if dividers == :from_lines and posted.envelope == :unnamed and pasted != "" { continue }
+    if dividers == :dashes { pasted.add("---\n") }
     var text: Text = posted.first.text
     pasted.add("{posted.envelope.opening}{text}\n")
     for (inner, line) in posted.rest {

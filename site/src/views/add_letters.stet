@@ -4,7 +4,7 @@ import widgets/toasts
 import ../cursor
 import ../desk
 import ../rules/inbox { Letter, respondent_of }
-import ../rules/intake
+import ../rules/intake { Dividers }
 import ./letter_files { LetterFiles, Opened }
 
 const example =
@@ -14,9 +14,12 @@ const example =
 pub view AddLetters(edit is_open: Bool) {
   var pasted = ""
   var opened = List<Opened>()
+  var dividers = Dividers.both
   var uses_signatures = false
 
-  live found = intake.from_paste(@pasted) + @opened.flat_map(file => file.found.letters)
+  live found_by = Map.of(Dividers.all, it => (it, letters_in(@pasted, @opened, it)))
+  live found = @found_by[@dividers]
+  live bare_senders = @found.filter(letter => letter.text.is_empty()).map(it => "“{it.sender}”")
   live written = @found.filter(letter => not letter.text.is_empty())
   live signed = @written.map(intake.named_by_signature)
   live batch = if @uses_signatures { @signed } else { @written }
@@ -27,7 +30,7 @@ pub view AddLetters(edit is_open: Bool) {
     if not desk.add_letters(@batch) { return }
     cursor.open_letter(first_id)
     toasts.show("Added {@batch.size.with_noun("letter", "letters")}.")
-    (@pasted, @opened, @is_open) = ("", [], false)
+    (@pasted, @opened, @dividers, @is_open) = ("", [], :both, false)
   }
 
   if @is_open {
@@ -50,16 +53,23 @@ pub view AddLetters(edit is_open: Bool) {
           ></textarea>
         </label>
         <LetterFiles opened={edit @opened}/>
+        if not @pasted.is_blank() or @opened.any(file => file.found is :plain(_)) {
+          <ChooseDividers chosen={edit @dividers} found_by={@found_by}/>
+        }
         if @signed != @written {
           <label>
             <input type="checkbox" checked={edit @uses_signatures}/>
             "Take missing names from signatures"
           </label>
         }
-        if @found.size > @written.size {
-          <p class="alert warning">
-            "{(@found.size - @written.size).with_noun("sender has", "senders have")} no text, and will be left out."
-          </p>
+        // These are shown, since one may be a writer's last line, wrapped before a "from:".
+        if not @bare_senders.is_empty() {
+          <div class="alert warning">
+            <p>
+              "{@bare_senders.size.with_noun("sender has", "senders have")} no text, and will be left out."
+            </p>
+            <p>{@bare_senders.join(", ")}</p>
+          </div>
         }
         if not @batch.is_empty() { <Preview batch={@batch}/> }
         <footer>
@@ -71,6 +81,28 @@ pub view AddLetters(edit is_open: Bool) {
       </form>
     </dialog.Dialog>
   }
+}
+
+fn letters_in(pasted: Str, opened: [Opened], dividers: Dividers) -> List<Letter> {
+  intake.from_paste(pasted, dividers) + opened.flat_map(file => file.letters(dividers))
+}
+
+view ChooseDividers(edit chosen: Dividers, found_by: Map<Dividers, List<Letter>>) {
+  <fieldset class="dividers">
+    <legend>"Divide the text by"</legend>
+    for choice in Dividers.all {
+      count = found_by[choice].count(letter => not letter.text.is_empty())
+      <label>
+        <input
+          type="radio"
+          name="dividers"
+          checked={choice == @chosen}
+          on.change={@chosen = choice}
+        />
+        "{choice.title}: {count.with_noun("letter", "letters")}"
+      </label>
+    }
+  </fieldset>
 }
 
 view Preview(batch: [Letter]) {

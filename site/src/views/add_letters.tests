@@ -8,7 +8,7 @@ test "a paste outlasts Escape, and is cleared once it's added" {
   tab.click("Paste letters")
   expect tab.is_disabled("Add 0 letters")
   tab.type("Letters to add", "From: Ada\nFrom: Ben\nNo.")
-  expect tab.is_visible("1 sender has no text, and will be left out.")
+  expect tab.is_visible("1 sender has no text, and will be left out.") and tab.is_visible("“Ada”")
   tab.press("escape")
   tab.click("Paste letters")
   tab.click("Add 1 letter")
@@ -95,4 +95,27 @@ test "divided by dashes or by nothing, a quoted From line stays in its letter" {
   expect tab.texts(css(".entry .name")) == ["Ada", "Ben"]
   tab.click("Edit letter")
   expect tab.value("Text") == text
+}
+
+test "the choice divides text files that are already open, leaves a CSV alone, and isn't kept" {
+  set_time_limit(120s)
+  tab = open_tab("/")
+  tab.click("Paste letters")
+  tab.add_file("post.txt", "text/plain", "From: Ada\nYes.\n---\nPS Soon.\nFrom: Cy".bytes)
+  tab.add_file("form.csv", "text/csv", "Name,Text\nBen,\"No.\n---\nFrom: me\"".bytes)
+  tab.drop_files(css(".drop-zone"), ["post.txt", "form.csv"])
+  expect becomes_true(5s, () => tab.is_visible("Leave out form.csv"))
+  expect choices(tab) == [
+    "From lines: 2 letters",
+    "Rows of dashes: 3 letters",
+    "Both: 3 letters",
+    "Nothing: 2 letters",
+  ]
+  tab.click("Nothing: 2 letters")
+  tab.click("Add 2 letters")
+  expect tab.texts(css(".entry .name")) == ["Ada", "Ben"]
+  expect tab.texts(css(".sentence")) == ["Yes.", "PS Soon.", "From: Cy"]
+  tab.click("Add letters")
+  tab.paste("Letters to add", "No.")
+  expect tab.is_checked("Both: 1 letter")
 }

@@ -3,10 +3,21 @@ import csv
 import icons { Icon }
 import uploads
 import widgets/toasts
-import ../rules/intake { from_paste }
+import ../rules/inbox { Letter }
+import ../rules/intake { Dividers, from_paste }
 import ../rules/spreadsheet { Imported, NoTextColumn, from_csv }
 
-pub data Opened { name: Text, found: Imported }
+// Plain text is kept whole, since the officer may yet change how it's divided.
+pub type Contents = plain(Text) | sheet(Imported)
+
+pub data Opened { name: Text, found: Contents }
+
+pub fn Opened.letters(self, dividers: Dividers) -> List<Letter> {
+  match @found {
+    :plain(text) => from_paste(text, dividers)
+    :sheet(imported) => imported.letters
+  }
+}
 
 pub view LetterFiles(edit opened: List<Opened>) {
   action open(file: File) {
@@ -15,9 +26,9 @@ pub view LetterFiles(edit opened: List<Opened>) {
     name = Files.name(file)
     text = await Files.read_text(file) else return refuse(name, "isn't plain text in UTF-8")
     found = (if name.lower_ascii().ends_with(".csv") {
-      from_csv(text)
+      Contents.sheet(from_csv(text))
     } else {
-      Imported { letters: from_paste(text) }
+      Contents.plain(text)
     }) catch problem {
       return match problem {
         NoTextColumn(_) => refuse(name, "needs a column headed Text")
@@ -47,9 +58,10 @@ pub view LetterFiles(edit opened: List<Opened>) {
     }
   </uploads.DropZone>
   for i, file in @opened key i {
-    if file.found.left_out.is_empty() { continue }
+    :sheet(sheet) = file.found else continue
+    if sheet.left_out.is_empty() { continue }
     columns =
-      file.found.left_out.map(it => if it.is_empty() { "one with no heading" } else { "“{it}”" })
+      sheet.left_out.map(it => if it.is_empty() { "one with no heading" } else { "“{it}”" })
     <p class="alert warning" role="status">
       "These columns of {file.name} will be left out: {columns.join(", ")}. "
       "To keep one, head it Text, Comments or Message, or else Name, Address or Email."
