@@ -1,5 +1,5 @@
 import test_tabs { BrowserTab, becomes_true, css, open_tab }
-import ../steps { open_with }
+import ../steps { add_more, open_with, statuses }
 
 with test_tabs
 
@@ -118,4 +118,26 @@ test "the choice divides text files that are already open, leaves a CSV alone, a
   tab.click("Add letters")
   tab.paste("Letters to add", "No.")
   expect tab.is_checked("Both: 1 letter")
+}
+
+fn open_with_guessed_name() -> BrowserTab {
+  tab = open_tab("/")
+  tab.click("Paste letters")
+  tab.paste("Letters to add", "My shop needs the bays.\nThanks\nKeep The Parking!")
+  tab.click("Take missing names from signatures")
+  tab.click("Add 1 letter")
+  for key in ["x", "j", "x"] { tab.press(key) }
+  tab
+}
+
+test "a slogan that was guessed to be a name waits to be read, and a known name doesn't" {
+  set_time_limit(120s)
+  tab = open_with_guessed_name()
+  expect statuses(tab) == ["1 own to read"]
+  tab.reload()
+  expect statuses(tab) == ["1 own to read"]
+  expect tab.texts(css(".sentence.waiting")) == ["Keep The Parking!"]
+  add_more(tab, "From: Ada Obi\nI object.\nThanks\nAda Obi")
+  tab.press("x")
+  expect statuses(tab) == ["1 own to read", "Read"]
 }
