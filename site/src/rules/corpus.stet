@@ -1,5 +1,6 @@
 // The letters cut into sentences, with an index of who wrote each one.
 import ./inbox { Inbox, Letter, Respondent, respondent_of }
+import ./intake { named_by_signature }
 import ./sentences { Cut, Gap, cut }
 import ./wording { wording_of }
 
@@ -51,6 +52,12 @@ spec fn body_of(letter: Letter) -> [Cut] {
   written = cut(letter.text)
   last = written.size - 1
   if last > 0 and is_name_of(letter.sender, written[last].text) { written[..last] } else { written }
+}
+
+// Guessing who sent a letter changes nothing about what has to be reviewed.
+pub proof fn a_guess_lets_nothing_off(letter: Letter) {
+  require named_by_signature(letter) returns _
+  claim body_of(named_by_signature(letter)) == body_of(letter)
 }
 
 spec fn is_passage_of(passage: Passage, piece: Cut, received: Inbox, id: Int) -> Bool {

@@ -141,3 +141,13 @@ test "a slogan that was guessed to be a name waits to be read, and a known name 
   tab.press("x")
   expect statuses(tab) == ["1 own to read", "Read"]
 }
+
+test "no correction lets off a line that was guessed to be a name" {
+  set_time_limit(120s)
+  tab = open_with_guessed_name()
+  tab.click("Edit letter")
+  (field, added) = each(("From", ""), ("From", ", 4 Elm Row"), ("Text", "!"))
+  tab.type(field, tab.value(field) + added)
+  tab.click("Save")
+  expect tab.count(css("dialog")) == 0 and statuses(tab) == ["1 own to read"]
+}
