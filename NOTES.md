@@ -8,7 +8,7 @@
 - **How many writers make wording "campaign text"?** Here it's two respondents. So a letter that a couple both send is campaign text, and so is an "I object." that two strangers write, until the officer sets it apart.
 - **Who is one respondent?** Here it's the whole sender line, compared as a sentence is. Namesakes count as one until an address is added, and someone who gives their name in two ways counts as two. Everyone who gives just "Anonymous, Mill Street" counts as one.
 - **Should a From line with no text below it stay in the letter before?** Where From lines divide, it's still taken for a sender and left out, even if it's a writer's last line that wrapped before "from:". The preview quotes it, and dividing by dashes or by nothing keeps it.
-- **Should a name that's taken from a signature be reviewed?** Here it isn't. So if that box is ticked, "Keep The Parking!" under "Thanks" becomes the sender, and the letter can be marked read without it. The alternative adds a sentence to review in each such letter.
+- **Should names that an earlier build guessed be reviewed?** Its saved letters and backups don't record which senders were guessed, so here their signatures still need no review. The alternative would reopen every older letter that's signed with its sender's name.
 - **Should removing a letter erase all its words?** Wording that was set apart everywhere, or in a letter that's since been corrected, stays in the saved work and backups. If it were erased, a later copy would take the shared label.
 - **How long should labels wait for letters that were discarded as unreadable?** Here they go with any other wording that no letter has, at the next correction, removal or change to what's set apart. The question before the discard says so. To keep them for longer would keep residents' words that the officer can't see or erase.
 
@@ -16,9 +16,11 @@
 
 - A label reaches only sentences with the same words in the same order. It reaches all of those, including later arrivals, unless they've been set apart, or only one is listed under a "not".
 - A line break or a page break alone never cuts a "not" off from the rest of its sentence, apart from the cases under Other rules.
+- However a paste is divided, none of a writer's words is lost.
 - Every letter that's added is put up for review, with all its words but a signature.
 - A respondent counts once for each issue and stance.
 - A letter is read only while all its sentences are reviewed. That's worked out, and never stored.
+- A guess about a name never lets a letter be marked read with that line unreviewed.
 - No label or count depends on the guesses about campaigns and changed words.
 - No saved letter or label is overwritten unless the officer chose that.
 - Letters aren't sent anywhere.
@@ -29,7 +31,7 @@
 - A blank line is taken for a page break, and doesn't cut, if the sentence is unfinished and either has a "not" in it or goes on with one or in lower case. Words such as "no", "never", "hardly" and "don't" count as a "not". So a title, or a CSV's cell, that has a "not" and no full stop is read as one passage with the sentence after it.
 - An unfinished sentence with a "not" still ends before a list's item, a greeting or a sign-off. A subject line with one runs on into the next line, but ends at a blank one unless the "not" is its last word or it goes on in lower case.
 - A sentence in a list is a copy only of those with as many "not"s in their lead-in. That's the sentence before the first item, and any that ends a line with a colon. The list lasts until a sign-off, or a paragraph that isn't an item.
-- A last sentence that's just the sender's name is a signature, and needs no review.
+- A last sentence that's just the sender's name is a signature, and needs no review, unless the sender was guessed. Then it's a sentence like any other, even after a correction, so its letter counts as having own words.
 - Shared sentences need review too before a letter is read, but only once for all their copies.
 - Each letter with no sender, or with one such as "Anonymous, n/a", "[Redacted]", "Not given" or "A local resident", is from a respondent of its own.
 - Where From lines divide, any line that starts with "From:" begins a letter, even in the middle of another. Headers directly above it go with it, if the email has a subject or follows a blank line.

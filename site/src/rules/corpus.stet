@@ -47,17 +47,23 @@ spec fn is_listed(
 }
 
 // These are the sentences that have to be reviewed. Only the sender's name is let off, at the end
-// of a letter that says something else.
+// of a letter that says something else, and only if it wasn't guessed from there.
 spec fn body_of(letter: Letter) -> [Cut] {
   written = cut(letter.text)
   last = written.size - 1
-  if last > 0 and is_name_of(letter.sender, written[last].text) { written[..last] } else { written }
+  if last > 0 and not letter.was_sender_guessed and is_name_of(letter.sender, written[last].text) {
+    written[..last]
+  } else {
+    written
+  }
 }
 
-// Guessing who sent a letter changes nothing about what has to be reviewed.
+// Once a letter's sender has been guessed, all its sentences have to be reviewed.
 pub proof fn a_guess_lets_nothing_off(letter: Letter) {
   require named_by_signature(letter) returns _
-  claim body_of(named_by_signature(letter)) == body_of(letter)
+
+  spec named = named_by_signature(letter)
+  claim named == letter or body_of(named) == cut(letter.text)
 }
 
 spec fn is_passage_of(passage: Passage, piece: Cut, received: Inbox, id: Int) -> Bool {
@@ -131,7 +137,9 @@ fn prepare(received: Inbox, id: Int, letter: Letter) -> Response {
   claim result.id == id and is_faithful(result, received, letter)
 
   var cuts = cut(letter.text)
-  is_signed = cuts.size > 1 and is_name_of(letter.sender, cuts[cuts.size - 1].text)
+  is_signed = cuts.size > 1
+    and not letter.was_sender_guessed
+    and is_name_of(letter.sender, cuts[cuts.size - 1].text)
   signature = if is_signed { cuts.pop()?.text } else { none }
   respondent = respondent_of(letter.sender, id)
   name = if respondent is :unnamed(_) { "Unnamed (letter {id})" } else { letter.sender }

@@ -3,8 +3,9 @@ import json { Json }
 import unicode
 import ./wording { wording_of }
 
-// The sender is empty if nobody is named.
-pub data Letter { sender: Text, text: Text }
+// The sender is empty if nobody is named. It was guessed if it first came from the text's last
+// line.
+pub data Letter { sender: Text, text: Text, was_sender_guessed: Bool = false }
 
 pub fn Letter.is_empty(self) -> Bool { @sender.is_empty() and @text.is_empty() }
 
@@ -68,15 +69,22 @@ pub fn Inbox.add_all(edit self, batch: [Letter]) {
   for letter in batch { @add(letter) }
 }
 
+// A correction doesn't vouch for a guessed sender, since it may have been about something else.
 pub fn Inbox.correct(edit self, id: Int, letter: Letter) {
   claim @letters.keys() == old @letters.keys()
   claim every other, was in old @letters {
-    @letters.get(other) == if other == id { letter } else { was }
+    @letters.get(other)
+      == if other == id {
+        Letter { ..letter, was_sender_guessed: was.was_sender_guessed }
+      } else {
+        was
+      }
   }
 
   claim identical(@exceptions, old @exceptions)
 
-  if @letters.has(id) { @letters[id] = letter }
+  was_sender_guessed = @letters.get(id)?.was_sender_guessed else return
+  @letters[id] = Letter { ..letter, was_sender_guessed }
 }
 
 pub fn Inbox.remove(edit self, id: Int) {
@@ -113,13 +121,12 @@ pub table Repeat | note: Str {
 // Says, for each letter that's about to be added, whether it repeats something.
 pub fn Inbox.repeats_among(self, batch: [Letter]) -> List<Repeat?> {
   var known = Set.of(@letters.map((id, letter) => respondent_of(letter.sender, id)))
-  earlier = Set.of(@letters.values())
+  earlier = Set.of(@letters.map((_, letter) => (letter.sender, letter.text)))
   var repeats = List<Repeat?>()
   for i, letter in batch {
     is_new = known.add(respondent_of(letter.sender, @next_id + i))
-    repeats.push(
-      if not is_new { :sender } else if earlier.has(letter) { :unnamed_text } else { none }
-    )
+    is_copy = earlier.has((letter.sender, letter.text))
+    repeats.push(if not is_new { :sender } else if is_copy { :unnamed_text } else { none })
   }
 
   repeats

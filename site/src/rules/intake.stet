@@ -171,5 +171,6 @@ pub fn named_by_signature(letter: Letter) -> Letter {
   claim result.text == letter.text and (letter.sender.is_empty() or result.sender == letter.sender)
 
   if not letter.sender.is_empty() { return letter }
-  Letter { ..letter, sender: signed_name(letter.text) else "" }
+  sender = signed_name(letter.text) else return letter
+  Letter { ..letter, sender, was_sender_guessed: true }
 }

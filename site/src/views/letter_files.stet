@@ -60,8 +60,7 @@ pub view LetterFiles(edit opened: List<Opened>) {
   for i, file in @opened key i {
     :sheet(sheet) = file.found else continue
     if sheet.left_out.is_empty() { continue }
-    columns =
-      sheet.left_out.map(it => if it.is_empty() { "one with no heading" } else { "“{it}”" })
+    columns = sheet.left_out.map(it => if it.is_empty() { "one with no heading" } else { "“{it}”" })
     <p class="alert warning" role="status">
       "These columns of {file.name} will be left out: {columns.join(", ")}. "
       "To keep one, head it Text, Comments or Message, or else Name, Address or Email."
