@@ -25,6 +25,15 @@ test "people whose names were redacted aren't one respondent" {
   expect found.writer_count(passage_of("Build it.")) == 2
 }
 
+test "anonymous neighbours are each a respondent, unless they give one email address" {
+  (senders, count) = each(
+    (["Anonymous, Mill Street", "Name withheld, MB1"], 4),
+    (["Anonymous, ada@example.org", "Obi, Ada"], 2),
+  )
+  letters = (senders[..] + senders).map(sender => "{sender}: Build it.")
+  expect corpus_of(letters.map(text => text[..])).writer_count(passage_of("Build it.")) == count
+}
+
 test "only the sender's own name, at the end, is taken for a signature" {
   found =
     corpus_of(["Ada Obi, 4 Elm Row: Build it.\nAda Obi", "Ben Roe: Build it.\nAda Obi", "Cy: Cy"])
