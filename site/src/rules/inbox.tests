@@ -49,6 +49,31 @@ test "placeholders name nobody, however they're set out, and a name among them s
   }
 }
 
+table Address | text: Str                                     | is_email: Bool {
+  street      | "Mill Street"                                 | false
+  postcode    | "MB1 2AB"                                     | false
+  at_sign     | "Flat 2 @ St. Anne's"                         | false
+  handle      | "@mill.street"                                | false
+  shop        | "Cuts@Mill."                                  | false
+  site        | "example.org"                                 | false
+  email       | "ada@example.org"                             | true
+  bracketed   | "Mill Street<Ada.Obi+lanes@mail.example.org>" | true
+  aside       | "(email: ada@example.org)."                   | true
+  accented    | "josé@example.org"                            | true
+}
+
+test "after a placeholder only an email address makes one respondent, and after a name any does" (
+  placeholder: Placeholder,
+  setting: Setting,
+  addresses: List<Address>,
+  is_spaced: Bool,
+) {
+  rest = addresses.map(it => if is_spaced { ", {it.text}" } else { ",{it.text}" }).join("")
+  sender = "{setting.before}{placeholder.text}{setting.after}{rest}"
+  expect (respondent_of(sender, 1) == respondent_of(sender, 2)) == addresses.any(it => it.is_email)
+  expect respondent_of("Obi{rest}", 1) == respondent_of("Obi{rest}", 2)
+}
+
 test "a sender is one respondent, however it's typed" {
   sender = each("ÉVA  O’NEIL, 4 Elm Row.", "E\u{301}va\u{a0}O'Neil, 4 elm row")
   expect respondent_of(sender, 1) == respondent_of("Éva O'Neil, 4 Elm Row", 2)
