@@ -6,7 +6,7 @@
 - **Should a "not" stop the labels on the sentences around it?** Here it stops its own sentence's, and those of a list that it leads into. So after "Please do NOT! Remove the parking." or "I oppose:" in place of "I want:", the new words wait to be read, but the campaign's keep their labels until the officer sets them apart. The alternative is to hold back every label that's next to a writer's own words, at the cost of much more reading.
 - **Is a blank line a page break or a new paragraph?** The text doesn't say, so the page guesses, by the rules below. Where there's a "not" it prefers to join. A campaign's sentence that's joined by mistake has to be labelled by itself, and is reported as an original remark. So does one that ends in "Mill St." or "option B." and has an addition after it.
 - **How many writers make wording "campaign text"?** Here it's two respondents. So a letter that a couple both send is campaign text, and so is an "I object." that two strangers write, until the officer sets it apart.
-- **Who is one respondent?** Here it's the whole sender line, compared as a sentence is. Namesakes count as one until an address is added, and someone who gives their name in two ways counts as two. Everyone who gives just "Anonymous, Mill Street" counts as one.
+- **Does a CSV's row with an address and a blank name name nobody?** Here its sender is just the address, such as "Mill Street", which can't be told from a name. So two such rows are one respondent, unless their name cells say "Anonymous".
 - **Should a From line with no text below it stay in the letter before?** Where From lines divide, it's still taken for a sender and left out, even if it's a writer's last line that wrapped before "from:". The preview quotes it, and dividing by dashes or by nothing keeps it.
 - **Should names that an earlier build guessed be reviewed?** Its saved letters and backups don't record which senders were guessed, so here their signatures still need no review. The alternative would reopen every older letter that's signed with its sender's name.
 - **Should removing a letter erase all its words?** Wording that was set apart everywhere, or in a letter that's since been corrected, stays in the saved work and backups. If it were erased, a later copy would take the shared label.
@@ -33,7 +33,7 @@
 - A sentence in a list is a copy only of those with as many "not"s in their lead-in. That's the sentence before the first item, and any that ends a line with a colon. The list lasts until a sign-off, or a paragraph that isn't an item.
 - A last sentence that's just the sender's name is a signature, and needs no review, unless the sender was guessed. Then it's a sentence like any other, even after a correction, so its letter counts as having own words.
 - Shared sentences need review too before a letter is read, but only once for all their copies.
-- Each letter with no sender, or with one such as "Anonymous, n/a", "[Redacted]", "Not given" or "A local resident", is from a respondent of its own.
+- Each letter with no sender, or with one such as "Anonymous, n/a", "[Redacted]", "Not given" or "A local resident", is from a respondent of its own, and is listed as "Unnamed". Any address that it gave is shown when it's edited.
 - Where From lines divide, any line that starts with "From:" begins a letter, even in the middle of another. Headers directly above it go with it, if the email has a subject or follows a blank line.
 - A row of dashes is three or more of "-" or "=". One choice of dividers covers the paste and all its text files, which are never joined, and goes back to both once they're added.
 - A pasted letter loses the Date, Sent, To and Cc lines above its text, unless they end as a sentence does.

@@ -26,9 +26,22 @@ pub fn respondent_of(sender: Str, letter_id: Int) -> Respondent {
   if names_nobody(words) { :unnamed(letter_id) } else { :named(words) }
 }
 
+// Neighbours share a street or a postcode, but not an email address.
 fn names_nobody(sender: Str) -> Bool {
+  is_placeholder(if has_email_address(sender) { sender } else { sender.cut(',').0 })
+}
+
+// This is looser than `email.Email`, since it needn't be an address that can be sent to.
+fn has_email_address(sender: Str) -> Bool {
+  unicode.split_where(sender, char => char is ' ' | ',').any(word => {
+    bare = unicode.trim_where(word, unicode.is_punctuation_or_symbol)
+    bare.cut('@').1 is some(domain) and domain.has('.')
+  })
+}
+
+fn is_placeholder(words: Str) -> Bool {
   unicode
-    .split_where(sender, char => not unicode.is_letter(char) and not unicode.is_digit(char))
+    .split_where(words, char => not unicode.is_letter(char) and not unicode.is_digit(char))
     .all(word => word.is_empty() or placeholder_words.has(word))
 }
 
