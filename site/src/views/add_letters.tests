@@ -151,3 +151,39 @@ test "no correction lets off a line that was guessed to be a name" {
   tab.click("Save")
   expect tab.count(css("dialog")) == 0 and statuses(tab) == ["1 own to read"]
 }
+
+test "a CSV's No leaves the next cell its label, after a reload, a correction and a backup too" {
+  set_time_limit(120s)
+  tab = open_tab("/")
+  tab.click("Paste letters")
+  form = "Name,Response,Comments\nAda,No,Please keep the parking.\nBen,Yes,Please keep the parking."
+  tab.add_file("form.csv", "text/csv", form.bytes)
+  tab.type(css("dialog input[type=file]"), "form.csv")
+  expect becomes_true(5s, () => tab.is_visible("Add 2 letters"))
+  tab.click("Add 2 letters")
+  tab.reload()
+  expect tab.texts(css(".sentence")) == ["No", "Please keep the parking."]
+  tab.click("Edit letter")
+  tab.type("Text", "No, never")
+  tab.click("Save")
+  steps.add_issue(tab, "Parking")
+  steps.label(tab, "Ben", "Please keep the parking.", "Supports: Parking")
+
+  for button in [
+    "More",
+    "Download a backup",
+    "More",
+    "Start over, or open a backup…",
+    "Remove everything",
+  ] {
+    tab.click(button)
+  }
+
+  steps.open_backup(tab, "consultation.json", tab.downloads()[0].body)
+  expect becomes_true(5s, () => tab.is_visible("0 of 2 letters read"))
+  expect tab.texts(css(".sentence")) == ["No, never", "Please keep the parking."]
+  tab.click("Report")
+  expect tab.texts(css(".camp h3")) == ["0 objectors", "2 supporters"]
+  expect tab.texts(css(".breakdown"))
+    == ["2 by campaign text only · 0 in own words only · 0 by both"]
+}
