@@ -1,3 +1,6 @@
+import ./corpus { Corpus, Passage }
+import ./inbox { Inbox }
+
 test "a spreadsheet's columns are found by name" {
   text = "Date;Email; NAME;Comments\r\n1 May;a@example.org;Ada;\"Yes.\nTruly; yes.\"\r\n;;;\r\n2 May;;;No.\r\n"
   expect from_csv(text).letters == [
@@ -67,4 +70,36 @@ test "a table that can't be read whole is refused, and not read in part" {
   expect from_csv(
     each("Text,Text\nYes.,No.", "Text,TEXT\nYes.,No.", "Name,Text\nAda,Yes.\nBen,No, never.")
   ) fails csv.ParseError { .. }
+}
+
+// Each of these could run into the one before it or after it.
+table Answer   | text: Str {
+  blank        | ""
+  no           | "No"
+  unfinished   | "I live on Mill St."
+  trailing     | "Well..."
+  lower        | "please keep the parking."
+  afterthought | "Not!"
+  subject      | "Subject: Why not"
+  broken       | "Café: do not\r\n\r\nRemove it"
+  denied       | "I do not want:\n- lanes"
+  item         | "1. More trees."
+}
+
+fn passages_in(cells: [Str]) -> List<Passage> {
+  var writer = csv.Writer.for_programs(',')
+  writer.write_row(["Name", "Text", "Response", "Comments"][..=cells.size].map(it => Text(it)))
+  writer.write_row((["Ada"][..] + cells).map(it => Text(it)))
+  var received = Inbox()
+  received.add_all(from_csv(writer.take_text()).letters)
+  Corpus(received).responses[0].sentences.map(it => it.passage)
+}
+
+test "a cell has the same passages as it would alone, whatever is beside it" (row: [Answer; 3]) {
+  expect passages_in(row.map(it => it.text)) == row.flat_map(it => passages_in([it.text]))
+}
+
+test "a cell that ends with a colon still leads into the next, and no further" {
+  expect passages_in(["I do not want:", "- lanes\n- trees", "Thanks."]).map(it => it.nots_above)
+    == [0, 1, 1, 0]
 }
