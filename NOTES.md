@@ -28,9 +28,10 @@
 ## Other rules
 
 - A passage is a sentence, a greeting, a sign-off, a subject line or a list's item. The cutting knows English. It doesn't cut at a wrapped line, an ellipsis or a common abbreviation, or before a lone "Not!", however that's punctuated. A subject or a greeting with no comma runs on into a lower-case line that leads to a "not".
-- A blank line is taken for a page break, and doesn't cut, if the sentence is unfinished and either has a "not" in it or goes on with one or in lower case. Words such as "no", "never", "hardly" and "don't" count as a "not". So a title, or a CSV's cell, that has a "not" and no full stop is read as one passage with the sentence after it.
+- A blank line is taken for a page break, and doesn't cut, if the sentence is unfinished and either has a "not" in it or goes on with one or in lower case. Words such as "no", "never", "hardly" and "don't" count as a "not". So a title that has a "not" and no full stop is read as one passage with the sentence after it.
 - An unfinished sentence with a "not" still ends before a list's item, a greeting or a sign-off. A subject line with one runs on into the next line, but ends at a blank one unless the "not" is its last word or it goes on in lower case.
 - A sentence in a list is a copy only of those with as many "not"s in their lead-in. That's the sentence before the first item, and any that ends a line with a colon. The list lasts until a sign-off, or a paragraph that isn't an item.
+- The end of a CSV's cell ends any list too, except that a cell which ends with a colon leads into the whole of the next. A correction shows each cell in a field of its own. Letters that an earlier build saved are one cell.
 - A last sentence that's just the sender's name is a signature, and needs no review, unless the sender was guessed. Then it's a sentence like any other, even after a correction, so its letter counts as having own words.
 - Shared sentences need review too before a letter is read, but only once for all their copies.
 - Each letter with no sender, or with one such as "Anonymous, n/a", "[Redacted]", "Not given" or "A local resident", is from a respondent of its own, and is listed as "Unnamed". Any address that it gave is shown when it's edited.

@@ -60,6 +60,7 @@
 .letter-dialog { width: min(44rem, 100vw - 2rem); max-width: none; }
 .letter-dialog form { grid-template-columns: minmax(0, 1fr); }
 .letter-dialog textarea { height: 13rem; field-sizing: fixed; }
+.letter-dialog textarea.cell { height: 7rem; }
 
 @media (width < 48rem) {
   .top-bar { column-gap: 0.5rem; }

@@ -1,7 +1,7 @@
 // The letters cut into sentences, with an index of who wrote each one.
 import ./inbox { Inbox, Letter, Respondent, respondent_of }
 import ./intake { named_by_signature }
-import ./sentences { Cut, Gap, cut }
+import ./sentences { Cut, Gap, cut_cells }
 import ./wording { wording_of }
 
 // What a label is attached to. Sentences with the same words are one passage, except that one
@@ -49,7 +49,7 @@ spec fn is_listed(
 // These are the sentences that have to be reviewed. Only the sender's name is let off, at the end
 // of a letter that says something else, and only if it wasn't guessed from there.
 spec fn body_of(letter: Letter) -> [Cut] {
-  written = cut(letter.text)
+  written = cut_cells(letter.cells())
   last = written.size - 1
   if last > 0 and not letter.was_sender_guessed and is_name_of(letter.sender, written[last].text) {
     written[..last]
@@ -63,7 +63,7 @@ pub proof fn a_guess_lets_nothing_off(letter: Letter) {
   require named_by_signature(letter) returns _
 
   spec named = named_by_signature(letter)
-  claim named == letter or body_of(named) == cut(letter.text)
+  claim named == letter or body_of(named) == cut_cells(letter.cells())
 }
 
 spec fn is_passage_of(passage: Passage, piece: Cut, received: Inbox, id: Int) -> Bool {
@@ -136,7 +136,7 @@ fn prepare(received: Inbox, id: Int, letter: Letter) -> Response {
 
   claim result.id == id and is_faithful(result, received, letter)
 
-  var cuts = cut(letter.text)
+  var cuts = cut_cells(letter.cells())
   is_signed = cuts.size > 1
     and not letter.was_sender_guessed
     and is_name_of(letter.sender, cuts[cuts.size - 1].text)

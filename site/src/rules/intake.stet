@@ -20,7 +20,7 @@ pub fn from_paste(pasted: Str, dividers: Dividers = :both) -> List<Letter> {
   // Every line is looked at, and only a draft with neither a sender nor any text is dropped.
   claim result == drafts_of(lines_of(pasted, dividers), dividers)
     .map(letter_from)
-    .filter(letter => letter != Letter { sender: "", text: "" })
+    .filter(letter => letter.sender != "" or letter.text != "")
 
   drafts_of(lines_of(pasted, dividers), dividers)
     .map(letter_from)

@@ -2,7 +2,7 @@
 //
 // This sees a list more readily than the cutter does. If it's wrong, a sentence matches fewer
 // letters, and so gets read.
-import ./sentences { is_list_marker, is_lower_case, is_negation, is_sign_off }
+import ./sentences { Cut, is_list_marker, is_lower_case, is_negation, is_sign_off }
 
 // The last is the bullet that Word pastes.
 const bullets = ["-", "–", "—", "•", "·", "▪", "◦", "●", "\u{f0b7}"]
@@ -16,7 +16,7 @@ pub fn LeadIn.new() -> LeadIn { LeadIn {} }
 // inside it. It ends at a sign-off, or at a paragraph that isn't an item.
 pub fn LeadIn.follow(edit self, line: [Str], sentence_before: [Text], is_after_blank: Bool) {
   is_item = may_mark_item(line[0])
-  is_after_colon = sentence_before.last()?.trim_suffix("-").ends_with(":") == true
+  is_after_colon = sentence_before.last() is some(word) and ends_with_colon(word)
   if is_sign_off(line) {
     self = LeadIn()
   } else if is_after_colon or (is_item and not @has_items) {
@@ -27,6 +27,14 @@ pub fn LeadIn.follow(edit self, line: [Str], sentence_before: [Text], is_after_b
 
   if is_item { @has_items = true }
 }
+
+// Returns the "not"s with which a sentence that ends a CSV's cell leads into the next cell.
+pub fn nots_handed_on(last: Cut) -> Int {
+  if not ends_with_colon(last.text) { return 0 }
+  last.nots_above + last.text.words().list().count(word => is_negation(word))
+}
+
+fn ends_with_colon(text: Str) -> Bool { text.trim_suffix("-").ends_with(":") }
 
 fn may_mark_item(word: Str) -> Bool {
   is_list_marker(word)

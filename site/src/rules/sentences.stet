@@ -3,7 +3,7 @@
 // When in doubt this doesn't cut. Two sentences that stay joined match fewer letters, and so get
 // read, whereas a fragment such as "support the plan" could pick up a label that's wrong for it.
 import unicode
-import ./lead_ins { LeadIn }
+import ./lead_ins { LeadIn, nots_handed_on }
 import ./tidying { tidied }
 import ./wording { fold, wording_of }
 
@@ -35,6 +35,22 @@ const negations = [
 ]
 
 const most_greeting_words = 8
+
+pub fn cut_cells(cells: [Text]) -> List<Cut> {
+  // The end of a cell always ends a sentence.
+  claim result.map(it => it.text) == cells.flat_map(cell => cut(cell).map(it => it.text))
+  claim if cells is [only] { result == cut(only) }
+
+  var cuts = List<Cut>()
+  for at, cell in cells {
+    invariant if at == 1 { cuts == cut(cells[0]) }
+
+    nots = if cuts.last() is some(last) { nots_handed_on(last) } else { 0 }
+    cuts.append(cut(cell).map(it => Cut { ..it, nots_above: it.nots_above + nots }))
+  }
+
+  cuts
+}
 
 pub fn cut(letter: Str) -> List<Cut> {
   spec pieces = pieces_of(words_by_line(tidied(letter)))

@@ -34,7 +34,7 @@ pub fn from_csv(text: Str) -> Imported {
     succeeds
       and result.letters == sheet.rows
         .map(row => letter_in(row, sheet.headings))
-        .filter(letter => letter != Letter { sender: "", text: "" })
+        .filter(letter => letter.sender != "" or letter.text != "")
   }
 
   // Whatever is in a cell gets into its row's letter, or else its column is named.
@@ -94,10 +94,10 @@ fn letter_in(row: [Text], headings: [Text]) -> Letter {
 
   name = joined_cells(row, headings, name_columns, " ")
   rest = joined_cells(row, headings, sender_columns, ", ")
-  Letter {
-    sender: if name.is_empty() or rest.is_empty() { name + rest } else { "{name}, {rest}" },
-    text: joined_cells(row, headings, text_columns, "\n\n"),
-  }
+  sender = if name.is_empty() or rest.is_empty() { name + rest } else { "{name}, {rest}" }
+  written = cells(row, headings, text_columns)
+  proof joining_keeps_each(written, "\n\n")
+  Letter.of_cells(sender, written)
 }
 
 fn joined_cells(row: [Text], headings: [Text], columns: [Str], separator: Str) -> Text {

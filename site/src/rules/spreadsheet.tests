@@ -15,8 +15,13 @@ expect from_csv("Name,Text\nAda,\"Yes") fails csv.ParseError { .. }
 test "every column of text is kept, and every column that names the sender" {
   text = "Body,Message,Comments,Comment,Response,Letter,Text,Age,"
     + "Email,Address,Respondent,Sender,From,Full name,Name\n7,6,5,4,3,2,1,40,g,f,e,d,c,b,a"
-  expect from_csv(text).letters
-    == [Letter { sender: "a, b, c, d, e, f, g", text: "1\n\n2\n\n3\n\n4\n\n5\n\n6\n\n7" }]
+  expect from_csv(text).letters == [
+    Letter {
+      sender: "a, b, c, d, e, f, g",
+      text: "1\n\n2\n\n3\n\n4\n\n5\n\n6\n\n7",
+      cell_sizes: List.filled(6, 3),
+    },
+  ]
 }
 
 test "a no-break space in its heading doesn't hide a column" {
@@ -60,7 +65,9 @@ test "letters come out of a spreadsheet as they went in" (
   for (name, first, second) in rows {
     writer.write_row([second.text, name.text, "40", first.text])
     if (name, first, second) == (:empty, :empty, :empty) { continue }
-    expected.push(Letter { sender: name.text, text: "{first.text}\n\n{second.text}".trim() })
+    var letter = Letter { sender: name.text, text: "{first.text}\n\n{second.text}".trim() }
+    if first != :empty and second != :empty { letter.cell_sizes = ["{first.text}\n\n".size] }
+    expected.push(letter)
   }
 
   expect from_csv("\u{feff}{writer.take_text()}").letters == expected

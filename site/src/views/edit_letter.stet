@@ -8,8 +8,9 @@ import ../rules/inbox { Letter }
 pub view EditLetter(id: Int, letter: Letter, on.close) {
   var opened = letter
   var sender = letter.sender
-  var text = letter.text
-  live corrected = Letter { sender: unicode.trim(@sender), text: unicode.trim(@text) }
+  var cells = trimmed(letter.cells())
+  live corrected =
+    Letter.of_cells(unicode.trim(@sender), trimmed(@cells).filter(cell => not cell.is_empty()))
 
   action save() {
     skip if running
@@ -29,7 +30,7 @@ pub view EditLetter(id: Int, letter: Letter, on.close) {
   action ask_to_close() {
     skip if running
 
-    is_unchanged = @sender == letter.sender and @text == letter.text
+    is_unchanged = @sender == letter.sender and @cells == trimmed(letter.cells())
     if is_unchanged
         or await dialog.confirm(
           "Discard your changes?",
@@ -51,11 +52,20 @@ pub view EditLetter(id: Int, letter: Letter, on.close) {
           "Letters with the same sender count once. Add an address to tell namesakes apart."
         </small>
       </label>
-      <label>
-        "Text"
-        <textarea aria-label="Text" value={edit @text}></textarea>
-        <small>"A sentence whose words you change leaves its labels behind."</small>
-      </label>
+      for i in 0..@cells.size {
+        title = if i == 0 { "Text" } else { "Text, cell {i + 1}" }
+        <label>
+          {title}
+          <textarea
+            class.cell={@cells.size > 1}
+            aria-label={title}
+            value={edit @cells[i]}
+          ></textarea>
+          if i == @cells.size - 1 {
+            <small>"A sentence whose words you change leaves its labels behind."</small>
+          }
+        </label>
+      }
       <footer>
         <button type="button" class="danger" on.click={remove()}>"Remove letter"</button>
         <button type="button" class="end" on.click={on.close()}>"Cancel"</button>
@@ -64,6 +74,8 @@ pub view EditLetter(id: Int, letter: Letter, on.close) {
     </form>
   </dialog.AlertDialog>
 }
+
+fn trimmed(cells: [Text]) -> List<Text> { cells.map(cell => Text(unicode.trim(cell))) }
 
 fn may_change(id: Int, opened: Letter) -> Bool {
   desk.latest_letter(id) == opened
