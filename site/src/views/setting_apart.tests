@@ -1,4 +1,4 @@
-import test_tabs { css }
+import test_tabs { BrowserTab, css }
 import ../steps { add_issue, add_more, label, open_entry, open_report, open_with, statuses, tags }
 
 with test_tabs
@@ -28,4 +28,29 @@ test "wording can be read separately in every letter, including later ones" {
   expect statuses(tab) == ["Read", "1 own to read", "1 own to read", "1 own to read"]
   tab.click("Share it again, and drop each letter's labels")
   expect statuses(tab) == List.filled(4, "1 shared left")
+}
+
+fn backup(tab: BrowserTab) -> Text {
+  tab.click("More")
+  tab.click("Download a backup")
+  tab.downloads().last()?.text() else panic("nothing was downloaded")
+}
+
+test "wording that was set apart goes with its last letter, and comes back with Undo" {
+  set_time_limit(120s)
+  private = "Our son Tom has epilepsy."
+  tab = open_with("From: Ada\n{private}\nFrom: Ben\n{private}\nFrom: Cy\nI like trees.")
+  tab.click("Read it separately in every letter")
+  for button in ["Edit letter", "Remove letter", "Edit letter", "Remove letter"] {
+    tab.click(button)
+  }
+
+  for kept in [backup(tab), steps.stored(tab)] {
+    expect kept.contains("I like trees.") and not kept.contains("epilepsy")
+  }
+
+  for _ in 0..2 { tab.click("Undo") }
+  open_entry(tab, "Ada")
+  expect statuses(tab) == List.filled(3, "1 own to read")
+  expect tab.is_visible("Read separately in every letter")
 }
