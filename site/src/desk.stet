@@ -7,6 +7,7 @@ import widgets/toasts
 import ./rules/alterations { adapted_from, originals_of }
 import ./rules/campaigns { campaigns_of }
 import ./rules/corpus { Corpus, Passage, Sentence }
+import ./rules/erasing { forget_unused }
 import ./rules/inbox { Exception, Inbox, Letter }
 import ./rules/progress { statuses_of }
 import ./rules/review { Label, Review }
@@ -172,7 +173,7 @@ fn change_review(change: fn(edit Review)) {
 fn change_inbox(change: fn(edit Inbox)) -> ignorable Bool {
   var next = current()
   next.received.edit_value(change)
-  next.decided.forget_unused(Corpus(next.received.value))
+  next.received.edit_value(it => forget_unused(edit it, edit next.decided))
   commit(next)
 }
 

@@ -1,6 +1,8 @@
 // Follows whole consultations from the paste to the spreadsheets, beside a plain model that shares
 // no code with the rules.
+import json
 import ./corpus { Passage }
+import ./erasing { forget_unused }
 import ./helpers { against_lanes, for_lanes, passage_of, review_of }
 import ./inbox { Exception, Inbox }
 import ./intake { from_paste }
@@ -84,6 +86,8 @@ fn Model.apply(edit self, step: Step, id: Int, point: Point) {
       @apart.retain(it => it != Place { point, letter: if is_everywhere { none } else { id } })
   }
 
+  letters = @letters.values()
+  @apart.retain(it => letters.any(sent => sent.points.has(it.point)))
   for unused in @verdicts.keys().filter(it => @writers(it).is_empty()) {
     @verdicts.swap_remove(unused)
   }
@@ -143,7 +147,7 @@ fn apply(step: Step, id: Int, at: Int, edit received: Inbox, edit decided: Revie
     :rejoin(is_everywhere) => received.rejoin(exception(passage, id, is_everywhere))
   }
 
-  decided.forget_unused(Corpus(received))
+  forget_unused(edit received, edit decided)
 }
 
 fn exception(passage: Passage, id: Int, is_everywhere: Bool) -> Exception {
@@ -163,6 +167,12 @@ test "a consultation agrees with a plain model" (post: [Sent; 3], steps: List<(S
     at = Int(sentence) % model.letters[id].points.size
     apply(step, id, at, edit received, edit decided)
     model.apply(step, id, model.letters[id].points[at])
+
+    saved = json.encode(received) + json.encode(decided)
+    for (point, word) in [(Point.keep, "please"), (Point.hardly, "hardly")] {
+      expect saved.lower_ascii().contains(word)
+        == model.letters.any((_, sent) => sent.points.has(point))
+    }
 
     letters = Corpus(received)
     findings = findings_of(letters, decided)
