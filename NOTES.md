@@ -9,7 +9,7 @@
 - **Does a CSV's row with an address and a blank name name nobody?** Here its sender is just the address, such as "Mill Street", which can't be told from a name. So two such rows are one respondent, unless their name cells say "Anonymous".
 - **Should a From line with no text below it stay in the letter before?** Where From lines divide, it's still taken for a sender and left out, even if it's a writer's last line that wrapped before "from:". The preview quotes it, and dividing by dashes or by nothing keeps it.
 - **Should names that an earlier build guessed be reviewed?** Its saved letters and backups don't record which senders were guessed, so here their signatures still need no review. The alternative would reopen every older letter that's signed with its sender's name.
-- **Should removing a letter erase all its words?** Wording that was set apart everywhere, or in a letter that's since been corrected, stays in the saved work and backups. If it were erased, a later copy would take the shared label.
+- **May the copy that an earlier build made of a damaged save be erased?** When it overwrote one, the browser kept that text under "letters.unread" or "review.unread". It's in no backup, but removing a letter doesn't reach it. Here it's left, since it may be the only copy of some letters.
 - **How long should labels wait for letters that were discarded as unreadable?** Here they go with any other wording that no letter has, at the next correction, removal or change to what's set apart. The question before the discard says so. To keep them for longer would keep residents' words that the officer can't see or erase.
 
 ## Rules that must always hold
@@ -42,7 +42,7 @@
 - A passage takes one stance on an issue. A respondent can take both in different passages, and is then counted on both sides.
 - A passage that loses its last label, even by the removal of an issue, has to be reviewed again.
 - A sentence that's set apart starts with no labels, and counts as its writer's own.
-- Labels on wording that no letter has any longer are forgotten whenever a letter is corrected or removed, or a sentence is set apart or shared again.
+- Wording that no letter has any longer is forgotten, with its labels, whenever a letter is corrected or removed, or a sentence is set apart or shared again.
 - Escape asks before it discards changes to a letter, and Cancel doesn't.
 - Saving or removing a letter asks first if another tab has changed it since its dialog opened.
 - Undo goes back 100 steps. A reload or a change in another tab clears it.

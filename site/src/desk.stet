@@ -74,7 +74,7 @@ pub fn original_of(sentence: Sentence) -> Sentence? {
 
 // This forgets no labels, so that they return if damaged letters are pasted again in batches.
 pub fn add_letters(added: [Letter]) -> Bool {
-  var next = current()
+  var next = without_leftovers()
   next.received.edit_value(it => it.add_all(added))
   commit(next)
 }
@@ -133,7 +133,7 @@ pub fn has_only_labels() -> Bool {
   not @is_save_unreadable and version.received.letters.is_empty() and version.decided.has_begun()
 }
 
-pub fn backup() -> Text { json.encode(current()) }
+pub fn backup() -> Text { json.encode(without_leftovers()) }
 
 pub fn read_backup(text: Str) -> Version? { json.try_decode<Version>(text) }
 
@@ -186,6 +186,14 @@ fn read_again() {
 fn current() -> Version {
   read_again()
   Version { received: @received, decided: @decided }
+}
+
+// Work that an earlier build saved may have set apart wording whose letters have gone.
+fn without_leftovers() -> Version {
+  var version = current()
+  wordings = @letters.wordings()
+  version.received.edit_value(it => it.keep_apart_only(wordings))
+  version
 }
 
 fn commit(next: Version) -> ignorable Bool {

@@ -202,6 +202,16 @@ pub fn Corpus.has_own_words(self, response: Response) -> Bool {
   response.sentences.any(sentence => not @is_shared(sentence.passage))
 }
 
+pub fn Corpus.wordings(self) -> Set<Text> {
+  claim every wording: Text {
+    result.has(wording) == any response in @responses {
+      any sentence in response.sentences { sentence.passage.wording == wording }
+    }
+  }
+
+  Set.of(@responses.flat_map(response => response.sentences.map(it => it.passage.wording)))
+}
+
 // Returns the first copy of each shared passage.
 pub fn Corpus.shared_sentences(self) -> List<Sentence> {
   var seen = Set<Passage>(), found = List<Sentence>()

@@ -23,5 +23,7 @@ pub fn forget_unused(edit received: Inbox, edit decided: Review) {
       })
   }
 
-  decided.forget_unused(Corpus(received))
+  letters = Corpus(received)
+  decided.forget_unused(letters)
+  received.keep_apart_only(letters.wordings())
 }

@@ -150,6 +150,15 @@ pub fn Inbox.set_apart(edit self, exception: Exception) { @exceptions.add(except
 
 pub fn Inbox.rejoin(edit self, exception: Exception) { @exceptions.swap_remove(exception) }
 
+pub fn Inbox.keep_apart_only(edit self, wordings: Set<Text>) {
+  claim every exception: Exception {
+    @exceptions.has(exception)
+      == ((old @exceptions).has(exception) and wordings.has(exception.wording))
+  }
+
+  @exceptions.retain(exception => wordings.has(exception.wording))
+}
+
 pub fn Inbox.is_set_apart(self, id: Int, wording: Str) -> Bool {
   claim result
     == (@exceptions.has(Exception { wording, letter_id: id })

@@ -54,3 +54,16 @@ test "wording that was set apart goes with its last letter, and comes back with 
   expect statuses(tab) == List.filled(3, "1 own to read")
   expect tab.is_visible("Read separately in every letter")
 }
+
+test "an earlier build's work opens, and its leftover wording reaches no backup or later copy" {
+  set_time_limit(120s)
+  tab = test_tabs.open_tab("/")
+  letters = `{"letters":[[3,{"sender":"Cy Lee","text":"I like trees.\nThanks\nCy Lee"}]],`
+    + `"next_id":4,"exceptions":[{"wording":"tom has epilepsy"}]}`
+  tab.store(:unsent, "letters", letters)
+  tab.reload()
+  expect statuses(tab) == ["2 own to read"] and not backup(tab).contains("epilepsy")
+  add_more(tab, "From: Di\nTom has epilepsy.\nFrom: Eve\nTom has epilepsy.")
+  expect statuses(tab) == ["2 own to read", "1 shared left", "1 shared left"]
+  expect tab.stored_keys(:unsent) == ["letters", "review"]
+}
