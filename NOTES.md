@@ -2,10 +2,6 @@
 
 ## Open questions
 
-- **Is punctuation part of "the same words"?** Here commas, question marks and quotation marks are, since "No, changes are needed" reverses "No changes are needed". So a copy that drops a comma, or renumbers a list's item, has to be labelled by itself, and is reported as an original remark.
-- **Should a "not" stop the labels on the sentences around it?** Here it stops its own sentence's, and those of a list that it leads into. So after "Please do NOT! Remove the parking." or "I oppose:" in place of "I want:", the new words wait to be read, but the campaign's keep their labels until the officer sets them apart. The alternative is to hold back every label that's next to a writer's own words, at the cost of much more reading.
-- **Is a blank line a page break or a new paragraph?** The text doesn't say, so the page guesses, by the rules below. Where there's a "not" it prefers to join. A campaign's sentence that's joined by mistake has to be labelled by itself, and is reported as an original remark. So does one that ends in "Mill St." or "option B." and has an addition after it.
-- **How many writers make wording "campaign text"?** Here it's two respondents. So a letter that a couple both send is campaign text, and so is an "I object." that two strangers write, until the officer sets it apart.
 - **Does a CSV's row with an address and a blank name name nobody?** Here its sender is just the address, such as "Mill Street", which can't be told from a name. So two such rows are one respondent, unless their name cells say "Anonymous".
 - **Should a From line with no text below it stay in the letter before?** Where From lines divide, it's still taken for a sender and left out, even if it's a writer's last line that wrapped before "from:". The preview quotes it, and dividing by dashes or by nothing keeps it.
 - **Should names that an earlier build guessed be reviewed?** Its saved letters and backups don't record which senders were guessed, so here their signatures still need no review. The alternative would reopen every older letter that's signed with its sender's name.
