@@ -17,31 +17,39 @@ pub table Dividers | title: Str       | has_from_lines: Bool | has_dashes: Bool 
 // The first "From:" line above a letter's text names its sender, whether or not such lines divide.
 // A sender with no text is kept, so that the officer can be told.
 pub fn from_paste(pasted: Str, dividers: Dividers = :both) -> List<Letter> {
+  divided(trimmed_lines(pasted), dividers)
+}
+
+// The preview needs every choice at each keystroke, so this tidies the text only once.
+pub fn each_division(pasted: Str) -> Map<Dividers, List<Letter>> {
+  claim every dividers, letters in result { letters == from_paste(pasted, dividers) }
+
+  lines = trimmed_lines(pasted)
+  Map.of(Dividers.all, dividers => (dividers, divided(lines, dividers)))
+}
+
+fn trimmed_lines(pasted: Str) -> List<Text> {
+  claim result.size == tidied(pasted).lines().size
+  claim every at, line in tidied(pasted).lines() { result[at] == unicode.trim(line) }
+
+  tidied(pasted).lines().map(line => Text(unicode.trim(line)))
+}
+
+fn divided(lines: [Text], dividers: Dividers) -> List<Letter> {
   // Every line is looked at, and only a draft with neither a sender nor any text is dropped.
-  claim result == drafts_of(lines_of(pasted, dividers), dividers)
+  claim result == drafts_of(blanked(lines, dividers), dividers)
     .map(letter_from)
     .filter(letter => letter.sender != "" or letter.text != "")
 
-  drafts_of(lines_of(pasted, dividers), dividers)
-    .map(letter_from)
-    .filter(letter => not letter.is_empty())
+  drafts_of(blanked(lines, dividers), dividers).map(letter_from).filter(it => not it.is_empty())
 }
 
 // A row of dashes that doesn't divide reads as a blank line.
-fn lines_of(pasted: Str, dividers: Dividers) -> List<Text> {
-  claim result.size == tidied(pasted).lines().size
-  claim every at, line in tidied(pasted).lines() {
-    if dividers is :from_lines | :nothing and is_divider(unicode.trim(line)) {
-      result[at] == ""
-    } else {
-      result[at] == unicode.trim(line)
-    }
-  }
+fn blanked(lines: [Text], dividers: Dividers) -> List<Text> {
+  claim result.size == lines.size
+  claim every at, line in lines { result[at] == line or (is_divider(line) and result[at] == "") }
 
-  tidied(pasted).lines().map(line => {
-    trimmed = unicode.trim(line)
-    Text(if is_divider(trimmed) and not dividers.has_dashes { "" } else { trimmed })
-  })
+  lines.map(line => Text(if is_divider(line) and not dividers.has_dashes { "" } else { line }))
 }
 
 type Draft { sender: Text? = none, lines: List<Text> = [], has_body: Bool = false }

@@ -17,7 +17,7 @@ pub view AddLetters(edit is_open: Bool) {
   var dividers = Dividers.both
   var uses_signatures = false
 
-  live found_by = Map.of(Dividers.all, it => (it, letters_in(@pasted, @opened, it)))
+  live found_by = letters_in(@pasted, @opened)
   live found = @found_by[@dividers]
   live bare_senders = @found.filter(letter => letter.text.is_empty()).map(it => "“{it.sender}”")
   live written = @found.filter(letter => not letter.text.is_empty())
@@ -83,8 +83,9 @@ pub view AddLetters(edit is_open: Bool) {
   }
 }
 
-fn letters_in(pasted: Str, opened: [Opened], dividers: Dividers) -> List<Letter> {
-  intake.from_paste(pasted, dividers) + opened.flat_map(file => file.letters(dividers))
+fn letters_in(pasted: Str, opened: [Opened]) -> Map<Dividers, List<Letter>> {
+  divisions = intake.each_division(pasted)
+  Map.of(Dividers.all, it => (it, divisions[it] + opened.flat_map(file => file.letters(it))))
 }
 
 view ChooseDividers(edit chosen: Dividers, found_by: Map<Dividers, List<Letter>>) {

@@ -4,17 +4,17 @@ import icons { Icon }
 import uploads
 import widgets/toasts
 import ../rules/inbox { Letter }
-import ../rules/intake { Dividers, from_paste }
+import ../rules/intake { Dividers, each_division }
 import ../rules/spreadsheet { Imported, NoTextColumn, from_csv }
 
-// Plain text is kept whole, since the officer may yet change how it's divided.
-pub type Contents = plain(Text) | sheet(Imported)
+// Plain text is divided in every way, since the officer has yet to choose.
+pub type Contents = plain(Map<Dividers, List<Letter>>) | sheet(Imported)
 
 pub data Opened { name: Text, found: Contents }
 
 pub fn Opened.letters(self, dividers: Dividers) -> List<Letter> {
   match @found {
-    :plain(text) => from_paste(text, dividers)
+    :plain(divisions) => divisions[dividers]
     :sheet(imported) => imported.letters
   }
 }
@@ -28,7 +28,7 @@ pub view LetterFiles(edit opened: List<Opened>) {
     found = (if name.lower_ascii().ends_with(".csv") {
       Contents.sheet(from_csv(text))
     } else {
-      Contents.plain(text)
+      Contents.plain(each_division(text))
     }) catch problem {
       return match problem {
         NoTextColumn(_) => refuse(name, "needs a column headed Text")
