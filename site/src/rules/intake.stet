@@ -47,7 +47,9 @@ fn divided(lines: [Text], dividers: Dividers) -> List<Letter> {
 // A row of dashes that doesn't divide reads as a blank line.
 fn blanked(lines: [Text], dividers: Dividers) -> List<Text> {
   claim result.size == lines.size
-  claim every at, line in lines { result[at] == line or (is_divider(line) and result[at] == "") }
+  claim every at, line in lines {
+    result[at] == line or (is_divider(line) and result[at] == "")
+  }
 
   lines.map(line => Text(if is_divider(line) and not dividers.has_dashes { "" } else { line }))
 }

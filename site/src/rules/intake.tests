@@ -161,3 +161,8 @@ test "only the first From line above the text names the sender, if From lines do
     == [Letter { sender: "Ada", text: "Subject: Lanes\nFrom: Ben\nNo." }]
   expect from_paste("No.\nFrom: Ben", dividers) == [Letter { sender: "", text: "No.\nFrom: Ben" }]
 }
+
+test "a letter's last words aren't dropped as a sender with no text" {
+  text = "I can see the bays\nfrom: my door."
+  expect from_paste("From: Ben\n{text}") == [Letter { sender: "Ben", text }]
+}
