@@ -3,7 +3,7 @@
 ## Open questions
 
 - **Does a CSV's row with an address and a blank name name nobody?** Here its sender is just the address, such as "Mill Street", which can't be told from a name. So two such rows are one respondent, unless their name cells say "Anonymous".
-- **Should a From line with no text below it stay in the letter before?** Where From lines divide, it's still taken for a sender and left out, even if it's a writer's last line that wrapped before "from:". The preview quotes it, and dividing by dashes or by nothing keeps it.
+- **Is a From line with no text below it a sender, or the last line of the letter before?** Here it stays in that letter if it ends as a sentence does. Otherwise, where From lines divide, it's a sender who wrote nothing, and is left out. The preview quotes it, and dividing by dashes or by nothing keeps it.
 - **Should names that an earlier build guessed be reviewed?** Its saved letters and backups don't record which senders were guessed, so here their signatures still need no review. The alternative would reopen every older letter that's signed with its sender's name.
 - **May the copy that an earlier build made of a damaged save be erased?** When it overwrote one, the browser kept that text under "letters.unread" or "review.unread". It's in no backup, but removing a letter doesn't reach it. Here it's left, since it may be the only copy of some letters.
 - **How long should labels wait for letters that were discarded as unreadable?** Here they go with any other wording that no letter has, at the next correction, removal or change to what's set apart. The question before the discard says so. To keep them for longer would keep residents' words that the officer can't see or erase.

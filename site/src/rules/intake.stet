@@ -99,7 +99,8 @@ fn drafts_of(lines: [Text], dividers: Dividers) -> List<Draft> {
     if is_divider(line) {
       drafts.push(replace(edit draft, Draft {}))
     } else if header(line, "from") is some(sender)
-        and (dividers.has_from_lines or not draft.has_begun()) {
+        and (dividers.has_from_lines or not draft.has_begun())
+        and not (draft.has_body and is_closing_sentence(lines, at)) {
       if draft.has_begun() { drafts.push(replace(edit draft, Draft {})) }
       draft.sender = sender
     } else {
@@ -117,10 +118,17 @@ fn drafts_of(lines: [Text], dividers: Dividers) -> List<Draft> {
 
 fn Draft.has_begun(self) -> Bool { @has_body or @sender is not none }
 
+// If this line were taken for a sender, it would have no text, and so would be left out.
+fn is_closing_sentence(lines: [Text], at: Int) -> Bool {
+  if not ends_as_sentence(lines[at]) { return false }
+  next = at + 1 + (lines[at + 1..].find_where(line => not line.is_empty()) else return true)
+  is_divider(lines[next]) or header(lines[next], "from") is not none or begins_email(lines, next)
+}
+
 // Some mail programs put other headers above "From:", and then the email begins at the first. With
 // no subject or blank line to go by, a date there may just be the end of the letter before.
 fn begins_email(lines: [Text], at: Int) -> Bool {
-  if at == 0 or is_header(lines[at - 1]) { return false }
+  if at == 0 or is_header(lines[at - 1]) or header(lines[at], "from") is not none { return false }
   rest = lines[at..]
   headers = rest[..(rest.find_where(line => not is_header(line)) else rest.size)]
   headers.any(line => header(line, "from") is not none)

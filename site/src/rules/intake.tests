@@ -169,7 +169,8 @@ test "a letter's last words aren't dropped as a sender with no text" {
 
 test "a closing sentence that starts with From: stays, whatever divides or follows it" {
   text = "I object.{each("\n", "\n\n")}{each("from: my door.", "From: here?\nFROM: THERE!")}"
-  next = each("", "---\nYes.", "From: Cy Lee Jr.\nYes.", "\nSubject: Lanes\nFrom: Cy\nYes.")
+  next =
+    each("", "---\nFrom: Cy\nYes.", "From: Cy Lee Jr.\nYes.", "\nSubject: Lanes\nFrom: Cy\nYes.")
   for dividers, letters in each_division("From: Ben\n{text}\n{next}") {
     expect letters[0].text.starts_with(text) and letters.all(it => not it.text.is_empty())
     if dividers == :both { expect letters[0].text == text }

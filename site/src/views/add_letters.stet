@@ -64,7 +64,7 @@ pub view AddLetters(edit is_open: Bool) {
         }
         // These are shown, since one may be a writer's last line, wrapped before a "from:".
         if not @bare_senders.is_empty() {
-          <div class="alert warning">
+          <div class="alert warning bare-senders">
             <p>
               "{@bare_senders.size.with_noun("sender has", "senders have")} no text, and will be left out."
             </p>
