@@ -17,6 +17,12 @@ pub table Dividers | title: Str       | has_from_lines: Bool | has_dashes: Bool 
 // The first "From:" line above a letter's text names its sender, whether or not such lines divide.
 // A sender with no text is kept, so that the officer can be told.
 pub fn from_paste(pasted: Str, dividers: Dividers = :both) -> List<Letter> {
+  // Every line is looked at, and only a draft with neither a sender nor any text is dropped.
+  claim result
+    == drafts_of(blanked(trimmed_lines(pasted), dividers), dividers)
+      .map(letter_from)
+      .filter(letter => letter.sender != "" or letter.text != "")
+
   divided(trimmed_lines(pasted), dividers)
 }
 
@@ -36,11 +42,6 @@ fn trimmed_lines(pasted: Str) -> List<Text> {
 }
 
 fn divided(lines: [Text], dividers: Dividers) -> List<Letter> {
-  // Every line is looked at, and only a draft with neither a sender nor any text is dropped.
-  claim result == drafts_of(blanked(lines, dividers), dividers)
-    .map(letter_from)
-    .filter(letter => letter.sender != "" or letter.text != "")
-
   drafts_of(blanked(lines, dividers), dividers).map(letter_from).filter(it => not it.is_empty())
 }
 
