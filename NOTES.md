@@ -41,5 +41,6 @@
 - Wording that no letter has any longer is forgotten, with its labels, whenever a letter is corrected or removed, or a sentence is set apart or shared again.
 - Escape asks before it discards changes to a letter, and Cancel doesn't.
 - Saving or removing a letter asks first if another tab has changed it since its dialog opened.
+- What's set apart is saved with the letters. If those are discarded as unreadable, it has to be set apart again.
 - Undo goes back 100 steps. A reload or a change in another tab clears it.
 - A backup is opened from the first screen, so start over to reach it. It and the sample ask first if they'd replace labels whose letters were discarded.
