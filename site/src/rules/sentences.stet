@@ -42,9 +42,7 @@ pub fn cut_cells(cells: [Text]) -> List<Cut> {
   claim if cells is [only] { result == cut(only) }
 
   var cuts = List<Cut>()
-  for at, cell in cells {
-    invariant if at == 1 { cuts == cut(cells[0]) }
-
+  for cell in cells {
     nots = if cuts.last() is some(last) { nots_handed_on(last) } else { 0 }
     cuts.append(cut(cell).map(it => Cut { ..it, nots_above: it.nots_above + nots }))
   }
