@@ -64,7 +64,7 @@ fn names_nobody(sender: Str) -> Bool {
 }
 
 // This is looser than `email.Email`, since it needn't be an address that can be sent to.
-fn has_email_address(sender: Str) -> Bool {
+pub fn has_email_address(sender: Str) -> Bool {
   unicode.split_where(sender, char => char is ' ' | ',').any(word => {
     bare = unicode.trim_where(word, unicode.is_punctuation_or_symbol)
     bare.cut('@').1 is some(domain) and domain.has('.')

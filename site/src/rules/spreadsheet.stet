@@ -1,145 +1,159 @@
 // Finds the letters in a CSV file, such as a web form exports.
 import csv
 import unicode
-import ./inbox { Letter }
+import ./inbox { Letter, has_email_address }
+import ./wording { wording_of }
 
-pub data NoTextColumn {}
+// What a column's cells are used for.
+pub table Role | title: Str {
+  name         | "Name"
+  address      | "Address or email"
+  text         | "Text"
+  left_out     | "Left out"
+}
 
+// The headings that are known, in the order that their cells are used.
 const text_columns = ["text", "letter", "response", "comment", "comments", "message", "body"]
 
-// These are parts of one name, so no comma goes between them.
 const name_columns = [
   "first name", "forename", "given name", "name", "last name", "surname", "family name",
 ]
 
-const sender_columns = [
-  "full name", "from", "sender", "respondent", "address", "email", "e-mail", "email address",
-  "e-mail address",
-]
+const whole_name_columns = ["full name", "from", "sender", "respondent"]
+const address_columns = ["address", "email", "e-mail", "email address", "e-mail address"]
 
-fn is_about_sender(heading: Text) -> Bool {
-  name_columns.has(heading) or sender_columns.has(heading)
+pub data Column { heading: Text, role: Role }
+pub data Sheet { columns: List<Column>, rows: List<List<Text>> }
+
+// Each column starts with the role that its heading suggests, which the officer may change.
+pub fn sheet_of(text: Str) -> Sheet {
+  separator = csv.guess_separator(text)
+  repaired = csv.repair(text, separator)
+  var reader = csv.named_reader(repaired, separator)
+  headings = reader.names.map(name => Text(unicode.trim(name)))
+
+  // This refuses two headings that differ only in case.
+  reader.rename_columns(name => unicode.trim(name).lower_ascii())
+  Sheet {
+    columns: headings.map(heading => Column { heading, role: usual_role(heading.lower_ascii()) }),
+    rows: reader.read_all(),
+  }
 }
 
-// The headings are in lower case.
-type Sheet { headings: List<Text>, rows: List<List<Text>> }
+fn usual_role(heading: Str) -> Role {
+  if text_columns.has(heading) { return :text }
+  if name_columns.has(heading) or whole_name_columns.has(heading) { return :name }
+  if address_columns.has(heading) { :address } else { :left_out }
+}
 
-// The officer has to be told of the columns that are left out, since they may hold a writer's
-// words.
-pub data Imported { letters: List<Letter>, left_out: List<Text> = [] }
+pub fn Sheet.has_text(self) -> Bool { @columns.any(column => column.role == :text) }
 
-pub fn from_csv(text: Str) -> Imported {
+pub fn Sheet.letters(self) -> List<Letter> {
   // Every row is a letter, unless it has neither a sender nor any text.
-  claim if sheet_of(text) returns sheet {
-    succeeds
-      and result.letters == sheet.rows
-        .map(row => letter_in(row, sheet.headings))
-        .filter(letter => letter.sender != "" or letter.text != "")
-  }
+  claim result == @rows
+    .map(row => letter_in(row, layout_of(@columns)))
+    .filter(letter => letter.sender != "" or letter.text != "")
 
-  // Whatever is in a cell gets into its row's letter, or else its column is named.
-  claim if sheet_of(text) returns sheet {
-    succeeds and every row in sheet.rows {
-      every at in 0..min(row.size, sheet.headings.size) {
-        has_cell(letter_in(row, sheet.headings), row[at]) or result.left_out.has(sheet.headings[at])
-      }
+  // Whatever is in a cell gets into its row's letter, as the officer chose.
+  claim every row in @rows {
+    every at in 0..min(row.size, @columns.size) {
+      has_cell(letter_in(row, layout_of(@columns)), @columns[at].role, row[at])
     }
   }
 
-  sheet = sheet_of(text)
-  letters = sheet.rows.map(row => letter_in(row, sheet.headings))
-  Imported {
-    letters: letters.filter(letter => not letter.is_empty()),
-    left_out: left_out_of(sheet),
+  layout = layout_of(@columns)
+  @rows.map(row => letter_in(row, layout)).filter(letter => not letter.is_empty())
+}
+
+spec fn has_cell(letter: Letter, role: Role, cell: Text) -> Bool {
+  match role {
+    :name | :address => letter.sender.contains(unicode.trim(cell))
+    :text => letter.text.contains(unicode.trim(cell))
+    :left_out => true
   }
 }
 
-fn left_out_of(sheet: Sheet) -> List<Text> {
-  claim every at, heading in sheet.headings {
-    text_columns.has(heading)
-      or is_about_sender(heading)
-      or result.has(heading)
-      or every row in sheet.rows { at >= row.size or unicode.trim(row[at]).is_empty() }
+// The officer has to be told of the columns that are left out, since they may hold a writer's
+// words.
+pub fn Sheet.left_out(self) -> List<Text> {
+  claim every at, column in @columns {
+    column.role != :left_out
+      or result.has(column.heading)
+      or every row in @rows { at >= row.size or unicode.trim(row[at]).is_empty() }
   }
 
   var names = List<Text>()
-  for at, heading in sheet.headings {
-    if text_columns.has(heading) or is_about_sender(heading) { continue }
-    if sheet.rows.any(row => not unicode.trim(row[at]).is_empty()) { names.push(heading) }
+  for at, column in @columns {
+    if column.role != :left_out { continue }
+    if @rows.any(row => not unicode.trim(row[at]).is_empty()) { names.push(column.heading) }
   }
 
   names
 }
 
-spec fn has_cell(letter: Letter, cell: Text) -> Bool {
-  words = unicode.trim(cell)
-  words.is_empty() or letter.text.contains(words) or letter.sender.contains(words)
+// The positions of the columns that make each part of a letter, in the order that they're used.
+data Layout {
+  name_parts: List<Int>,
+  whole_names: List<Int>,
+  added_names: List<Int>,
+  addresses: List<Int>,
+  texts: List<Int>,
 }
 
-fn sheet_of(text: Str) -> Sheet {
-  separator = csv.guess_separator(text)
-  repaired = csv.repair(text, separator)
-  var reader = csv.named_reader(repaired, separator)
-  reader.rename_columns(name => unicode.trim(name).lower_ascii())
-  if not text_columns.any(name => reader.names.has(name)) { fail NoTextColumn {} }
-  Sheet { rows: reader.read_all(), headings: reader.names }
-}
-
-// Where several columns fit, all are used, so that no text is lost and namesakes stay apart.
-fn letter_in(row: [Text], headings: [Text]) -> Letter {
-  claim every at in 0..min(row.size, headings.size) {
-    (if text_columns.has(headings[at]) { result.text.contains(unicode.trim(row[at])) })
-      and if is_about_sender(headings[at]) { result.sender.contains(unicode.trim(row[at])) }
-  }
-
-  name = joined_cells(row, headings, name_columns, " ")
-  rest = joined_cells(row, headings, sender_columns, ", ")
-  sender = if name.is_empty() or rest.is_empty() { name + rest } else { "{name}, {rest}" }
-  written = cells(row, headings, text_columns)
-  proof joining_keeps_each(written, "\n\n")
-  Letter.of_cells(sender, written)
-}
-
-fn joined_cells(row: [Text], headings: [Text], columns: [Str], separator: Str) -> Text {
-  claim every at in 0..min(row.size, headings.size) {
-    if columns.has(headings[at]) { result.contains(unicode.trim(row[at])) }
-  }
-
-  found = cells(row, headings, columns)
-  proof joining_keeps_each(found, separator)
-  found.join(separator)
-}
-
-spec fn is_kept(cell: Text, found: [Text]) -> Bool {
-  unicode.trim(cell).is_empty() or found.has(unicode.trim(cell))
-}
-
-fn cells(row: [Text], headings: [Text], columns: [Str]) -> List<Text> {
-  spec width = min(row.size, headings.size)
-  claim every at in 0..width {
-    if columns.has(headings[at]) { is_kept(row[at], result) }
-  }
-
-  var found = List<Text>()
-  for done, column in columns {
-    for at, heading in headings {
-      invariant every i in 0..width {
-        if columns[..done].has(headings[i]) or (i < at and headings[i] == column) {
-          is_kept(row[i], found)
-        }
-      }
-
-      if heading != column { continue }
-      cell = unicode.trim(row[at])
-      if not cell.is_empty() { found.push(cell) }
+fn layout_of(columns: [Column]) -> Layout {
+  claim every at, column in columns {
+    match column.role {
+      :name => result.name_parts.has(at) or result.whole_names.has(at) or result.added_names.has(at)
+      :address => result.addresses.has(at)
+      :text => result.texts.has(at)
+      :left_out => true
     }
   }
 
-  found
+  Layout {
+    name_parts: known(columns, :name, name_columns),
+    whole_names: known(columns, :name, whole_name_columns),
+    added_names: added(columns, :name),
+    addresses: known(columns, :address, address_columns) + added(columns, :address),
+    texts: known(columns, :text, text_columns) + added(columns, :text),
+  }
 }
 
-proof fn joining_keeps_each(parts: [Text], separator: Str) {
-  claim every part in parts { parts.join(separator).contains(part) }
+fn known(columns: [Column], role: Role, headings: [Str]) -> List<Int> {
+  headings.flat_map(heading => {
+    positions(columns, it => it.role == role and it.heading.lower_ascii() == heading)
+  })
+}
 
-  if parts.size > 1 { joining_keeps_each(parts[..parts.size - 1], separator) }
+fn added(columns: [Column], role: Role) -> List<Int> {
+  positions(columns, it => it.role == role and usual_role(it.heading.lower_ascii()) != role)
+}
+
+fn positions(columns: [Column], is_wanted: fn(Column) -> Bool) -> List<Int> {
+  List.filled_by(columns.size, at => at).filter(at => is_wanted(columns[at]))
+}
+
+// Where several columns fit, all are used, so that no text is lost and namesakes stay apart.
+fn letter_in(row: [Text], layout: Layout) -> Letter {
+  // No comma goes between the parts of one name.
+  parts = cells(row, layout.name_parts).join(" ")
+  usual_name = linked(parts, ", ", cells(row, layout.whole_names).join(", "))
+  name = linked(usual_name, " ", cells(row, layout.added_names).join(" "))
+  address = cells(row, layout.addresses).join(", ")
+
+  // An address by itself would pass for a name, and make neighbours one respondent.
+  is_nameless = name.is_empty()
+    and layout.name_parts.size + layout.whole_names.size + layout.added_names.size > 0
+    and not address.is_empty()
+    and not has_email_address(wording_of(address))
+  sender = linked(if is_nameless { "Anonymous" } else { name }, ", ", address)
+  Letter.of_cells(sender, cells(row, layout.texts))
+}
+
+fn linked(first: Str, separator: Str, second: Str) -> Text {
+  if first.is_empty() or second.is_empty() { first + second } else { first + separator + second }
+}
+
+fn cells(row: [Text], columns: [Int]) -> List<Text> {
+  columns.map(at => Text(unicode.trim(row[at]))).filter(cell => not cell.is_empty())
 }

@@ -1,21 +1,21 @@
 import ./corpus { Corpus, Passage }
-import ./inbox { Inbox }
+import ./inbox { Inbox, respondent_of }
 
 test "a spreadsheet's columns are found by name" {
   text = "Date;Email; NAME;Comments\r\n1 May;a@example.org;Ada;\"Yes.\nTruly; yes.\"\r\n;;;\r\n2 May;;;No.\r\n"
-  expect from_csv(text).letters == [
+  expect sheet_of(text).letters() == [
     Letter { sender: "Ada, a@example.org", text: "Yes.\nTruly; yes." },
     Letter { sender: "", text: "No." },
   ]
 }
 
-expect from_csv("Name,Age\nAda,40") fails NoTextColumn {}
-expect from_csv("Name,Text\nAda,\"Yes") fails csv.ParseError { .. }
+expect not sheet_of("Name,Age\nAda,40").has_text()
+expect sheet_of("Name,Text\nAda,\"Yes") fails csv.ParseError { .. }
 
 test "every column of text is kept, and every column that names the sender" {
   text = "Body,Message,Comments,Comment,Response,Letter,Text,Age,"
     + "Email,Address,Respondent,Sender,From,Full name,Name\n7,6,5,4,3,2,1,40,g,f,e,d,c,b,a"
-  expect from_csv(text).letters == [
+  expect sheet_of(text).letters() == [
     Letter {
       sender: "a, b, c, d, e, f, g",
       text: "1\n\n2\n\n3\n\n4\n\n5\n\n6\n\n7",
@@ -25,17 +25,19 @@ test "every column of text is kept, and every column that names the sender" {
 }
 
 test "a no-break space in its heading doesn't hide a column" {
-  expect from_csv("Text,Comments\u{a0}\nYes.,But not yet.").letters[0].text
+  expect sheet_of("Text,Comments\u{a0}\nYes.,But not yet.").letters()[0].text
     == "Yes.\n\nBut not yet."
 }
 
 test "just the columns that have something in them, and aren't read, are named" {
-  expect from_csv("Name,Age,Notes,Text,\nAda,,,Yes.,\nBen,40, ,No.,Never.").left_out == ["age", ""]
+  expect sheet_of("Name,Age,Notes,Text,\nAda,,,Yes.,\nBen,40, ,No.,Never.").left_out()
+    == ["Age", ""]
 }
 
 test "two people at one address stay apart when their names take two columns" {
   text = "First name,Last name,Address,Text\nAda,Obi,4 Elm Row,Yes.\nBen,Obi,4 Elm Row,Yes."
-  expect from_csv(text).letters.map(it => it.sender) == ["Ada Obi, 4 Elm Row", "Ben Obi, 4 Elm Row"]
+  expect sheet_of(text).letters().map(it => it.sender)
+    == ["Ada Obi, 4 Elm Row", "Ben Obi, 4 Elm Row"]
 }
 
 test "a sender has the whole name and the email, however a form asks for them" {
@@ -43,8 +45,8 @@ test "a sender has the whole name and the email, however a form asks for them" {
   last = each("Last name", "Surname", "Family name")
   email = each("Email", "E-mail", "Email address", "E-mail address")
   text = "{email},{last},{first},Text\na@example.org,Obi,Ada,Yes."
-  expect from_csv(text)
-    == Imported { letters: [Letter { sender: "Ada Obi, a@example.org", text: "Yes." }] }
+  expect sheet_of(text).letters() == [Letter { sender: "Ada Obi, a@example.org", text: "Yes." }]
+  expect sheet_of(text).left_out().is_empty()
 }
 
 table Cell | text: Str {
@@ -70,11 +72,11 @@ test "letters come out of a spreadsheet as they went in" (
     expected.push(letter)
   }
 
-  expect from_csv("\u{feff}{writer.take_text()}").letters == expected
+  expect sheet_of("\u{feff}{writer.take_text()}").letters() == expected
 }
 
 test "a table that can't be read whole is refused, and not read in part" {
-  expect from_csv(
+  expect sheet_of(
     each("Text,Text\nYes.,No.", "Text,TEXT\nYes.,No.", "Name,Text\nAda,Yes.\nBen,No, never.")
   ) fails csv.ParseError { .. }
 }
@@ -98,7 +100,7 @@ fn passages_in(cells: [Str]) -> List<Passage> {
   writer.write_row(["Name", "Text", "Response", "Comments"][..=cells.size].map(it => Text(it)))
   writer.write_row((["Ada"][..] + cells).map(it => Text(it)))
   var received = Inbox()
-  received.add_all(from_csv(writer.take_text()).letters)
+  received.add_all(sheet_of(writer.take_text()).letters())
   Corpus(received).responses[0].sentences.map(it => it.passage)
 }
 
@@ -109,4 +111,44 @@ test "a cell has the same passages as it would alone, whatever is beside it" (ro
 test "a cell that ends with a colon still leads into the next, and no further" {
   expect passages_in(["I do not want:", "- lanes\n- trees", "Thanks."]).map(it => it.nots_above)
     == [0, 1, 1, 0]
+}
+
+fn chosen(text: Str, roles: [Role]) -> Sheet {
+  var sheet = sheet_of(text)
+  for at, role in roles { sheet.columns[at].role = role }
+  sheet
+}
+
+test "columns that are added follow the known ones, in the file's order" {
+  text = "Why?,Postcode,Your surname,Comments,Email,Town,First name,More?,Text,Body\n"
+    + "3,MB1,Obi,2,a@example.org,Millbrook,Ada,4,1,Gone"
+  sheet = chosen(text, [
+    :text, :address, :name, :text, :address, :address, :name, :text, :text, :left_out,
+  ])
+  expect sheet.letters()
+    == [Letter.of_cells("Ada Obi, a@example.org, MB1, Millbrook", ["1", "2", "3", "4"])]
+  expect sheet.left_out() == ["Body"]
+}
+
+test "whatever is chosen, each cell is used once, and just as chosen" (roles: [Role; 6]) {
+  sheet = chosen("Name,From,Email,Text,,Ref\n0,1,2,3,4,5", roles)
+  letter = sheet.letters().first() else Letter { sender: "", text: "" }
+  for at, role in roles {
+    expect letter.sender.count("{at}") == if role is :name | :address { 1 } else { 0 }
+    expect letter.text.count("{at}") == if role == :text { 1 } else { 0 }
+    expect sheet.left_out().has(sheet.columns[at].heading) == (role == :left_out)
+  }
+}
+
+test "a row whose name columns are all blank names nobody, unless it has an email address" {
+  (text, sender, is_named) = each(
+    ("Name,Surname,Address,Text\n, ,Mill Street,No.", "Anonymous, Mill Street", false),
+    ("From,Address,Email,Text\n,Mill Street,n/a,No.", "Anonymous, Mill Street, n/a", false),
+    ("Name,Address,Text\n,,No.", "", false),
+    ("Name,Surname,Address,Text\n,Obi,Mill Street,No.", "Obi, Mill Street", true),
+    ("Name,Address,Email,Text\n,Mill Street,a@example.org,No.", "Mill Street, a@example.org", true),
+    ("Address,Text\n4 Elm Row,No.", "4 Elm Row", true),
+  )
+  expect sheet_of(text).letters().map(it => it.sender) == [sender]
+  expect (respondent_of(sender, 1) is :named(_)) == is_named
 }

@@ -17,15 +17,19 @@ pub view AddLetters(edit is_open: Bool) {
   var dividers = Dividers.both
   var uses_signatures = false
 
-  live found_by = letters_in(@pasted, @opened)
+  live in_files = Map.of(Dividers.all, it => (it, @opened.flat_map(file => file.letters(it))))
+  live found_by = letters_in(@pasted, @in_files)
   live found = @found_by[@dividers]
   live bare_senders = @found.filter(letter => letter.text.is_empty()).map(it => "“{it.sender}”")
   live written = @found.filter(letter => not letter.text.is_empty())
   live signed = @written.map(intake.named_by_signature)
   live batch = if @uses_signatures { @signed } else { @written }
 
+  // Adding closes every file, and so would drop one that's waiting for its columns to be chosen.
+  live can_add = not @batch.is_empty() and not @opened.any(file => file.is_waiting())
+
   fn add() {
-    if @batch.is_empty() { return }
+    if not @can_add { return }
     first_id = desk.received.next_id
     if not desk.add_letters(@batch) { return }
     cursor.open_letter(first_id)
@@ -74,7 +78,7 @@ pub view AddLetters(edit is_open: Bool) {
         if not @batch.is_empty() { <Preview batch={@batch}/> }
         <footer>
           <button type="button" on.click={@is_open = false}>"Close"</button>
-          <button class="primary" disabled={@batch.is_empty()}>
+          <button class="primary" disabled={not @can_add}>
             "Add {@batch.size.with_noun("letter", "letters")}"
           </button>
         </footer>
@@ -83,9 +87,9 @@ pub view AddLetters(edit is_open: Bool) {
   }
 }
 
-fn letters_in(pasted: Str, opened: [Opened]) -> Map<Dividers, List<Letter>> {
+fn letters_in(pasted: Str, in_files: Map<Dividers, List<Letter>>) -> Map<Dividers, List<Letter>> {
   divisions = intake.each_division(pasted)
-  Map.of(Dividers.all, it => (it, divisions[it] + opened.flat_map(file => file.letters(it))))
+  Map.of(Dividers.all, it => (it, divisions[it] + in_files[it]))
 }
 
 view ChooseDividers(edit chosen: Dividers, found_by: Map<Dividers, List<Letter>>) {

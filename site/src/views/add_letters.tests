@@ -31,6 +31,7 @@ test "the preview warns of repeats, and can take names from signatures" {
 }
 
 test "files are read once each, and those that can't be are named" {
+  set_time_limit(120s)
   tab = open_tab("/")
   tab.click("Paste letters")
   tab.add_file("post.txt", "text/plain", "From: Ada\nYes.".bytes)
@@ -39,8 +40,9 @@ test "files are read once each, and those that can't be are named" {
   tab.add_file("scan.jpg", "image/jpeg", [0xff, 0xd8])
   tab.drop_files(css(".drop-zone"), ["post.txt", "form.CSV", "ages.csv", "scan.jpg", "post.txt"])
   expect becomes_true(5s, () => tab.is_visible("scan.jpg isn't plain text in UTF-8."))
-  expect tab.is_visible("ages.csv needs a column headed Text.")
-  expect tab.texts(css(".preview b")) == ["Ada", "Ben", "Cy"]
+  expect tab.is_visible("Choose which columns of ages.csv are text, or leave the file out.")
+  expect tab.texts(css(".preview b")) == ["Ada", "Ben", "Cy"] and tab.is_disabled("Add 3 letters")
+  tab.click("Leave out ages.csv")
   tab.click("Leave out post.txt")
   tab.press_in("Add 2 letters", "enter")
   expect tab.texts(css(".entry .name")) == ["Ben", "Cy"]
@@ -53,10 +55,41 @@ test "a spreadsheet's columns that won't be read are named before it's added" {
   tab.add_file("form.csv", "text/csv", form.bytes)
   tab.type(css("dialog input[type=file]"), "form.csv")
   expect becomes_true(5s, () => tab.is_visible("Add 1 letter"))
-  expect tab.texts(css("dialog .alert")) == [
-    "These columns of form.csv will be left out: “age”, “anything else?”. "
-      + "To keep one, head it Text, Comments or Message, or else Name, Address or Email.",
-  ]
+  expect tab.texts(css("dialog .alert"))
+    == ["These columns of form.csv will be left out: “Age”, “Anything else?”."]
+}
+
+test "a form with no known columns waits, and the preview follows what's chosen" {
+  set_time_limit(120s)
+  tab = open_tab("/")
+  tab.click("Paste letters")
+  form = """
+    Your name,Postcode,Ref,Your views,Anything else?
+    John Smith,MB1 2AB,17,I object.,My son was hurt there.
+    John Smith,MB9 7ZZ,18,I object.,
+    ,MB1 2AB,19,I like it.,
+    ,MB1 2AB,20,Plant trees.,
+    """
+  tab.add_file("form.csv", "text/csv", form.bytes)
+  tab.type(css("dialog input[type=file]"), "form.csv")
+  expect becomes_true(5s, () => tab.is_visible("Leave out form.csv"))
+  expect tab.is_disabled("Add 0 letters")
+  tab.type("Use Your views of form.csv as", "Text")
+  expect tab.texts(css(".preview b")) == List.filled(4, "Unnamed")
+  tab.type("Use Your name of form.csv as", "Name")
+  tab.type("Use Postcode of form.csv as", "Address or email")
+  tab.type("Use Anything else? of form.csv as", "Text")
+
+  // Opening the file again neither adds it twice nor loses what was chosen.
+  tab.type(css("dialog input[type=file]"), "form.csv")
+  test_tabs.wait(1s)
+  expect tab.texts(css("dialog .alert")) == ["These columns of form.csv will be left out: “Ref”."]
+  expect tab.texts(css(".preview b"))
+    == ["John Smith, MB1 2AB", "John Smith, MB9 7ZZ", "Unnamed", "Unnamed"]
+  tab.click("Add 4 letters")
+  expect tab.texts(css(".sentence")) == ["I object.", "My son was hurt there."]
+  tab.click("Report")
+  expect tab.texts(css(".stats dd"))[..2] == ["4", "4"]
 }
 
 fn choices(tab: BrowserTab) -> List<Text> { tab.texts(css(".dividers label")) }

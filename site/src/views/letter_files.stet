@@ -5,17 +5,19 @@ import uploads
 import widgets/toasts
 import ../rules/inbox { Letter }
 import ../rules/intake { Dividers, each_division }
-import ../rules/spreadsheet { Imported, NoTextColumn, from_csv }
+import ../rules/spreadsheet { Role, Sheet, sheet_of }
 
 // Plain text is divided in every way, since the officer has yet to choose.
-pub type Contents = plain(Map<Dividers, List<Letter>>) | sheet(Imported)
+pub type Contents = plain(Map<Dividers, List<Letter>>) | sheet(Sheet)
 
-pub data Opened { name: Text, found: Contents }
+pub data Opened { name: Text, text: Text, found: Contents }
+
+pub fn Opened.is_waiting(self) -> Bool { @found is :sheet(sheet) and not sheet.has_text() }
 
 pub fn Opened.letters(self, dividers: Dividers) -> List<Letter> {
   match @found {
     :plain(divisions) => divisions[dividers]
-    :sheet(imported) => imported.letters
+    :sheet(sheet) => if sheet.has_text() { sheet.letters() } else { [] }
   }
 }
 
@@ -25,27 +27,27 @@ pub view LetterFiles(edit opened: List<Opened>) {
 
     name = Files.name(file)
     text = await Files.read_text(file) else return refuse(name, "isn't plain text in UTF-8")
+    if @opened.any(it => it.name == name and it.text == text) { return }
     found = (if name.lower_ascii().ends_with(".csv") {
-      Contents.sheet(from_csv(text))
+      Contents.sheet(sheet_of(text))
     } else {
       Contents.plain(each_division(text))
-    }) catch problem {
-      return match problem {
-        NoTextColumn(_) => refuse(name, "needs a column headed Text")
-        csv.ParseError(error) => refuse(name, "can't be read at line {error.line}")
-      }
+    }) catch csv.ParseError(error) {
+      return refuse(name, "can't be read at line {error.line}")
     }
 
-    if not @opened.has(Opened { name, found }) { @opened.push(Opened { name, found }) }
+    @opened.push(Opened { name, text, found })
+  }
+
+  fn choose(file: Int, column: Int, role: Role) {
+    if edit @opened[file].found is :sheet(sheet) { sheet.columns[column].role = role }
   }
 
   <uploads.DropZone class="row files" on.files={for file in value { open(file) }}>
     <uploads.FileButton accept=".txt,.csv" on.files={for file in value { open(file) }}>
       "Choose files"
     </uploads.FileButton>
-    <small class="muted">
-      "Or drop them here: plain text, or a CSV with Name and Text columns."
-    </small>
+    <small class="muted">"Or drop them here: plain text, or a CSV with a row of headings."</small>
     for i, file in @opened key i {
       <button
         type="button"
@@ -59,11 +61,39 @@ pub view LetterFiles(edit opened: List<Opened>) {
   </uploads.DropZone>
   for i, file in @opened key i {
     :sheet(sheet) = file.found else continue
-    if sheet.left_out.is_empty() { continue }
-    columns = sheet.left_out.map(it => if it.is_empty() { "one with no heading" } else { "“{it}”" })
+    <ChooseColumns name={file.name} sheet={sheet} on.choose={choose(i, value.0, value.1)}/>
+  }
+}
+
+view ChooseColumns(name: Str, sheet: Sheet, on.choose: (Int, Role)) {
+  live left_out =
+    sheet.left_out().map(it => if it.is_empty() { "one with no heading" } else { "“{it}”" })
+
+  <fieldset class="roles">
+    <legend>"The columns of {name}"</legend>
+    for at, column in sheet.columns key at {
+      heading = if column.heading.is_empty() { "Column {at + 1}" } else { column.heading }
+      <label>
+        <span>{heading}</span>
+        <select
+          aria-label="Use {heading} of {name} as"
+          value={column.role}
+          on.change={on.choose((at, value))}
+        >
+          for role in Role.all { <option value={role.name}>{role.title}</option> }
+        </select>
+      </label>
+    }
+  </fieldset>
+  if not sheet.has_text() {
     <p class="alert warning" role="status">
-      "These columns of {file.name} will be left out: {columns.join(", ")}. "
-      "To keep one, head it Text, Comments or Message, or else Name, Address or Email."
+      "Choose which columns of {name} are text, or leave the file out."
+    </p>
+  }
+
+  if not @left_out.is_empty() {
+    <p class="alert warning" role="status">
+      "These columns of {name} will be left out: {@left_out.join(", ")}."
     </p>
   }
 }
