@@ -9,7 +9,12 @@ import ./wording { wording_of }
 // isn't the one under "I want:".
 pub data Passage { wording: Text, only_in: Int? = none, nots_above: Int = 0 }
 
-pub type Sentence { pub readonly text: Text, pub readonly gap: Gap, pub readonly passage: Passage }
+pub type Sentence {
+  pub readonly text: Text,
+  pub readonly gap: Gap,
+  pub readonly passage: Passage,
+  pub readonly is_details: Bool,
+}
   claim @passage.wording == wording_of(@text)
 
 pub fn Sentence.in_own_paragraph(self) -> Sentence { Sentence { ..self, gap: :paragraph } }
@@ -19,6 +24,8 @@ pub data Response {
   key id: Int,
   name: Text,
   respondent: Respondent,
+  // These are all shown, but only the `sentences`, which leave out contact details, are reviewed.
+  written: List<Sentence>,
   sentences: List<Sentence>,
   signature: Text?,
 }
@@ -46,8 +53,8 @@ spec fn is_listed(
   writers.get(passage) is some(listed) and listed.has(who)
 }
 
-// These are the sentences that have to be reviewed. Only the sender's name is let off, at the end
-// of a letter that says something else, and only if it wasn't guessed from there.
+// These are the sentences that have to be reviewed or marked. Only the sender's name is let off, at
+// the end of a letter that says something else, and only if it wasn't guessed from there.
 spec fn body_of(letter: Letter) -> [Cut] {
   written = cut_cells(letter.cells())
   last = written.size - 1
@@ -78,11 +85,18 @@ pub spec fn letter_has(received: Inbox, id: Int, letter: Letter, passage: Passag
   any piece in body_of(letter) { is_passage_of(passage, piece, received, id) }
 }
 
+// The letter has the passage, and it hasn't been marked there as contact details.
+pub spec fn letter_says(received: Inbox, id: Int, letter: Letter, passage: Passage) -> Bool {
+  letter_has(received, id, letter, passage) and not received.is_details(id, passage.wording)
+}
+
 // The response is from its letter's sender, and has just that letter's passages.
 pub spec fn is_faithful(response: Response, received: Inbox, letter: Letter) -> Bool {
   response.respondent == respondent_of(letter.sender, response.id) and every passage: Passage {
     letter_has(received, response.id, letter, passage)
-      == any sentence in response.sentences { sentence.passage == passage }
+        == (any sentence in response.written { sentence.passage == passage })
+      and letter_says(received, response.id, letter, passage)
+        == any sentence in response.sentences { sentence.passage == passage }
   }
 }
 
@@ -129,8 +143,8 @@ fn index_writers(responses: [Response]) -> Map<Passage, Set<Respondent>> {
 
 fn prepare(received: Inbox, id: Int, letter: Letter) -> Response {
   spec body = body_of(letter)
-  claim result.sentences.size == body.size
-  claim every at, sentence in result.sentences {
+  claim result.written.size == body.size
+  claim every at, sentence in result.written {
     sentence.text == body[at].text and is_passage_of(sentence.passage, body[at], received, id)
   }
 
@@ -143,11 +157,13 @@ fn prepare(received: Inbox, id: Int, letter: Letter) -> Response {
   signature = if is_signed { cuts.pop()?.text } else { none }
   respondent = respondent_of(letter.sender, id)
   name = if respondent is :unnamed(_) { "Unnamed (letter {id})" } else { letter.sender }
+  written = cuts.map(piece => sentence_of(received, id, piece))
   Response {
     id,
     name,
     respondent,
-    sentences: cuts.map(piece => sentence_of(received, id, piece)),
+    sentences: written.filter(sentence => not sentence.is_details),
+    written,
     signature,
   }
 }
@@ -158,7 +174,7 @@ fn sentence_of(received: Inbox, id: Int, piece: Cut) -> Sentence {
   words = wording_of(piece.text)
   only_in = if received.is_set_apart(id, words) { id } else { none }
   passage = Passage { wording: words, only_in, nots_above: piece.nots_above }
-  Sentence { text: piece.text, gap: piece.gap, passage }
+  Sentence { text: piece.text, gap: piece.gap, passage, is_details: received.is_details(id, words) }
 }
 
 // A sender may have an address after the name, as in "Ada Obi, 4 Elm Row".
@@ -202,14 +218,25 @@ pub fn Corpus.has_own_words(self, response: Response) -> Bool {
   response.sentences.any(sentence => not @is_shared(sentence.passage))
 }
 
-pub fn Corpus.wordings(self) -> Set<Text> {
-  claim every wording: Text {
-    result.has(wording) == any response in @responses {
-      any sentence in response.sentences { sentence.passage.wording == wording }
+// This and `wordings` cover contact details, so that unmarking finds a passage as it was.
+pub fn Corpus.passages(self) -> Set<Passage> {
+  claim every passage: Passage {
+    result.has(passage) == any response in @responses {
+      any sentence in response.written { sentence.passage == passage }
     }
   }
 
-  Set.of(@responses.flat_map(response => response.sentences.map(it => it.passage.wording)))
+  Set.of(@responses.flat_map(response => response.written.map(it => it.passage)))
+}
+
+pub fn Corpus.wordings(self) -> Set<Text> {
+  claim every wording: Text {
+    result.has(wording) == any response in @responses {
+      any sentence in response.written { sentence.passage.wording == wording }
+    }
+  }
+
+  Set.of(@responses.flat_map(response => response.written.map(it => it.passage.wording)))
 }
 
 // Returns the first copy of each shared passage.

@@ -1,6 +1,6 @@
 // A resident may ask to have a letter erased, so nothing may hold on to its words once it has gone.
 import ./corpus { Corpus, Passage, letter_has }
-import ./inbox { Exception, Inbox }
+import ./inbox { Exception, Inbox, Words }
 import ./review { Review }
 
 spec fn is_in_a_letter(received: Inbox, passage: Passage) -> Bool {
@@ -23,7 +23,24 @@ pub fn forget_unused(edit received: Inbox, edit decided: Review) {
       })
   }
 
+  // No mark is made, and one stays only while its own letter has those words.
+  claim every words, mark in received.marks {
+    (old received).marks.get(words) == mark and any passage: Passage {
+      passage.wording == words.wording
+        and letter_has(old received, words.letter_id, received.letters[words.letter_id], passage)
+    }
+  }
+
   letters = Corpus(received)
-  decided.forget_unused(letters)
+  decided.forget_unused(letters.passages())
   received.keep_apart_only(letters.wordings())
+  received.keep_marks_only(words_in(letters))
+}
+
+// This leaves out a letter that a correction has left with nothing but contact details. That loses
+// its marks, and so has something to review again.
+fn words_in(letters: Corpus) -> Set<Words> {
+  Set.of(letters.responses.filter(it => not it.sentences.is_empty()).flat_map(response => {
+    response.written.map(it => Words { letter_id: response.id, wording: it.passage.wording })
+  }))
 }

@@ -87,12 +87,22 @@ pub proof fn writing_again_adds_nobody(first: Str, second: Str, first_id: Int, s
 // Wording that the officer has set apart from its copies, in one letter or else in all of them.
 pub data Exception { wording: Text, letter_id: Int? }
 
+// Some wording, wherever one letter has it.
+pub data Words { letter_id: Int, wording: Text }
+
+// Whether the officer marked some words as contact details, or else unmarked them or left them
+// unticked.
+pub type Mark = details | not_details
+
 pub type Inbox {
   pub readonly letters: Map<Int, Letter> = Map(),
   pub readonly next_id: Int = 1,
   pub readonly exceptions: Set<Exception> = Set(),
+  pub readonly marks: Map<Words, Mark> = Map(),
 }
   claim every id, _ in @letters { id < @next_id }
+  // No mark outlasts its letter, or lies in wait for one that's yet to come.
+  claim every words, _ in @marks { @letters.has(words.letter_id) }
 
 pub Inbox is Json
 
@@ -102,7 +112,7 @@ pub fn Inbox.add(edit self, letter: Letter) {
   claim @letters.size == old @letters.size + 1
   claim @letters.keys() == old @letters.keys() + [old @next_id]
   claim @letters.values() == old @letters.values() + [letter]
-  claim identical(@exceptions, old @exceptions)
+  claim identical(@exceptions, old @exceptions) and identical(@marks, old @marks)
 
   @letters[@next_id] = letter
   @next_id += 1
@@ -110,6 +120,7 @@ pub fn Inbox.add(edit self, letter: Letter) {
 
 pub fn Inbox.add_all(edit self, batch: [Letter]) {
   claim @letters.values() == old @letters.values() + batch
+  claim identical(@marks, old @marks)
 
   for letter in batch { @add(letter) }
 }
@@ -126,7 +137,7 @@ pub fn Inbox.correct(edit self, id: Int, letter: Letter) {
       }
   }
 
-  claim identical(@exceptions, old @exceptions)
+  claim identical(@exceptions, old @exceptions) and identical(@marks, old @marks)
 
   was_sender_guessed = @letters.get(id)?.was_sender_guessed else return
   @letters[id] = Letter { ..letter, was_sender_guessed }
@@ -142,7 +153,12 @@ pub fn Inbox.remove(edit self, id: Int) {
     @exceptions.has(exception) == ((old @exceptions).has(exception) and exception.letter_id != id)
   }
 
+  claim every words: Words {
+    words.letter_id == id or @marks.get(words) == (old @marks).get(words)
+  }
+
   @letters.retain((other, _) => other != id)
+  @marks.retain((words, _) => words.letter_id != id)
   @exceptions.retain(exception => exception.letter_id != id)
 }
 
@@ -165,6 +181,29 @@ pub fn Inbox.is_set_apart(self, id: Int, wording: Str) -> Bool {
       or @exceptions.has(Exception { wording, letter_id: none }))
 
   @exceptions.any(it => it.wording == wording and (it.letter_id else id) == id)
+}
+
+pub fn Inbox.is_details(self, id: Int, wording: Str) -> Bool {
+  @marks.get(Words { letter_id: id, wording }) == :details
+}
+
+pub fn Inbox.mark(edit self, words: Words, mark: Mark) {
+  claim if @letters.has(words.letter_id) { @marks.get(words) == mark }
+  claim every other: Words {
+    other == words or @marks.get(other) == (old @marks).get(other)
+  }
+
+  claim identical(self, Inbox { ..old self, marks: @marks })
+
+  if @letters.has(words.letter_id) { @marks[words] = mark }
+}
+
+pub fn Inbox.keep_marks_only(edit self, kept: Set<Words>) {
+  claim every words: Words {
+    @marks.get(words) == if kept.has(words) { (old @marks).get(words) } else { none }
+  }
+
+  @marks.retain((words, _) => kept.has(words))
 }
 
 pub table Repeat | note: Str {

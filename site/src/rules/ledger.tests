@@ -2,9 +2,10 @@
 // no code with the rules.
 import json
 import ./corpus { Passage }
+import ./details
 import ./erasing { forget_unused }
 import ./helpers { against_lanes, for_lanes, passage_of, review_of }
-import ./inbox { Exception, Inbox }
+import ./inbox { Exception, Inbox, Words }
 import ./intake { from_paste }
 import ./progress { Status, statuses_of }
 import ./report { findings_of }
@@ -31,6 +32,8 @@ type Step =
   | no_issue
   | set_apart(is_everywhere: Bool)
   | rejoin(is_everywhere: Bool)
+  | mark
+  | unmark
 
 fn Sent.pasted(self) -> Text {
   text = @points.map(point => if @is_retyped { point.retyped } else { point.text }).join(" ")
@@ -44,6 +47,7 @@ data Model {
   letters: Map<Int, Sent> = Map(),
   added: Int = 0,
   apart: List<Place> = [],
+  marked: List<(Int, Point)> = [],
   verdicts: Map<Place, Map<Int, Stance>> = Map(),
 }
 
@@ -53,10 +57,14 @@ fn Model.place(self, id: Int, point: Point) -> Place {
   if @apart.has(here) or @apart.has(anywhere) { here } else { anywhere }
 }
 
+fn Model.said(self, id: Int) -> List<Point> {
+  @letters[id].points.filter(point => not @marked.has((id, point)))
+}
+
 fn Model.writers(self, place: Place) -> Set<Text> {
   var names = Set<Text>()
   for id, sent in @letters {
-    if not sent.points.has(place.point) or @place(id, place.point) != place { continue }
+    if not @said(id).has(place.point) or @place(id, place.point) != place { continue }
     names.add(
       if sent.sender == :anonymous { "Unnamed (letter {id})" } else { "{sent.sender.name}" }
     )
@@ -84,17 +92,25 @@ fn Model.apply(edit self, step: Step, id: Int, point: Point) {
       @apart.push(Place { point, letter: if is_everywhere { none } else { id } })
     :rejoin(is_everywhere) =>
       @apart.retain(it => it != Place { point, letter: if is_everywhere { none } else { id } })
+    :mark => {
+      is_labelled = (@verdicts.get(place)?.size else 0) > 0
+      if not is_labelled and @said(id).any(other => other != point) { @marked.push((id, point)) }
+    }
+    :unmark => @marked.retain(it => it != (id, point))
   }
+
+  @marked = @marked.filter(((letter, words)) => {
+    @letters.get(letter)?.points.has(words) == true and not @said(letter).is_empty()
+  })
 
   letters = @letters.values()
   @apart.retain(it => letters.any(sent => sent.points.has(it.point)))
-  for unused in @verdicts.keys().filter(it => @writers(it).is_empty()) {
-    @verdicts.swap_remove(unused)
-  }
+  used = @letters.keys().flat_map(letter => @letters[letter].points.map(it => @place(letter, it)))
+  for unused in @verdicts.keys().filter(it => not used.has(it)) { @verdicts.swap_remove(unused) }
 }
 
 fn Model.status(self, id: Int) -> Status {
-  left = @letters[id].points.map(point => @place(id, point)).filter(it => not @verdicts.has(it))
+  left = @said(id).map(point => @place(id, point)).filter(it => not @verdicts.has(it))
   own = left.count(it => @writers(it).size == 1)
   if own > 0 { :own_left(own) } else if left.size > 0 { :shared_left(left.size) } else { :read }
 }
@@ -133,7 +149,8 @@ fn Model.rows(self) -> (List<Text>, List<Text>) {
 
 fn apply(step: Step, id: Int, at: Int, edit received: Inbox, edit decided: Review) {
   response = Corpus(received).responses.first_where(it => it.id == id) else panic("it's missing")
-  passage = response.sentences[at].passage
+  passage = response.written[at].passage
+  words = Words { letter_id: id, wording: passage.wording }
   match step {
     :add(sent) => received.add_all(from_paste(sent.pasted()))
     :correct(sent) => received.correct(id, from_paste(sent.pasted())[0])
@@ -145,6 +162,9 @@ fn apply(step: Step, id: Int, at: Int, edit received: Inbox, edit decided: Revie
     :no_issue => decided.mark_reviewed(passage)
     :set_apart(is_everywhere) => received.set_apart(exception(passage, id, is_everywhere))
     :rejoin(is_everywhere) => received.rejoin(exception(passage, id, is_everywhere))
+    :mark =>
+      details.confirm(edit received, Corpus(received), decided, Map.of_pairs([(words, :details)]))
+    :unmark => received.mark(words, :not_details)
   }
 
   forget_unused(edit received, edit decided)

@@ -1,6 +1,6 @@
 // How far each letter has been read. This is worked out from the review each time and never stored,
 // so no later change can leave a letter marked read by mistake.
-import ./corpus { Corpus, Passage, Response, letter_has }
+import ./corpus { Corpus, Passage, Response, letter_says }
 import ./inbox { Inbox }
 import ./review { Review }
 
@@ -41,10 +41,11 @@ pub fn statuses_of(letters: Corpus, decided: Review) -> Map<Int, Status> {
   Map.of(letters.responses, it => (it.id, status_of(it, letters, decided)))
 }
 
-// A letter that was received is read exactly when all that it says has been reviewed.
+// A letter that was received is read exactly when all that it says has been reviewed, apart from
+// the very words that were marked in it as contact details.
 pub proof fn read_means_all_reviewed(received: Inbox, decided: Review, id: Int) {
   require received.letters.has(id)
   claim (statuses_of(Corpus(received), decided).get(id) == :read) == every passage: Passage {
-    if letter_has(received, id, received.letters[id], passage) { decided.is_reviewed(passage) }
+    if letter_says(received, id, received.letters[id], passage) { decided.is_reviewed(passage) }
   }
 }

@@ -85,8 +85,8 @@ fn side_of(letters: Corpus, decided: Review, quotes: Map<Passage, Quote>, label:
 fn quotes_of(letters: Corpus) -> Map<Passage, Quote> {
   var quotes = Map<Passage, Quote>()
   for response in letters.responses {
-    for position, sentence in response.sentences {
-      if quotes.has(sentence.passage) { continue }
+    for position, sentence in response.written {
+      if sentence.is_details or quotes.has(sentence.passage) { continue }
       quotes[sentence.passage] = Quote {
         passage: sentence.passage,
         text: sentence.text,

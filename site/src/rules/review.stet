@@ -4,8 +4,7 @@
 // reaches every copy, including those that arrive later, and nothing else.
 import json { Json }
 import unicode
-import ./corpus { Corpus, Passage, Sentence, wrote }
-import ./inbox { Respondent }
+import ./corpus { Passage, Sentence }
 import ./wording { only_the_same_words_match, wording_of, words_of }
 
 pub table Stance | verb: Str {
@@ -40,6 +39,12 @@ pub fn Review.new() -> Review {
 pub fn Review.has_begun(self) -> Bool { not @verdicts.is_empty() }
 
 pub fn Review.is_reviewed(self, passage: Passage) -> Bool { @verdicts.has(passage) }
+
+pub fn Review.is_labelled(self, passage: Passage) -> Bool {
+  claim result == any label: Label { @has_label(passage, label) }
+
+  @verdicts.get(passage) is some(stances) and not stances.is_empty()
+}
 
 pub fn Review.has_label(self, passage: Passage, label: Label) -> Bool {
   @verdicts.get(passage) is some(stances) and stances.get(label.issue) == label.stance
@@ -118,16 +123,16 @@ pub fn Review.reopen(edit self, passage: Passage) {
 }
 
 // Forgets the passages that no letter has, so that a removed letter's words don't stay behind.
-pub fn Review.forget_unused(edit self, letters: Corpus) {
+pub fn Review.forget_unused(edit self, used: Set<Passage>) {
   claim every passage: Passage {
-    if any who: Respondent { wrote(letters.responses, passage, who) } {
+    if used.has(passage) {
       @verdicts.get(passage) == (old @verdicts).get(passage)
     } else {
       not @is_reviewed(passage)
     }
   }
 
-  @verdicts.retain((passage, _) => letters.writer_count(passage) > 0)
+  @verdicts.retain((passage, _) => used.has(passage))
 }
 
 spec fn changes_only(passage: Passage, before: Review, after: Review) -> Bool {

@@ -1,5 +1,5 @@
 // Counts the respondents who take a stance on an issue.
-import ./corpus { Corpus, Passage, letter_has, wrote }
+import ./corpus { Corpus, Passage, letter_says, wrote }
 import ./inbox { Inbox, Respondent, respondent_of }
 import ./review { Label, Review }
 
@@ -46,13 +46,13 @@ pub proof fn counts_follow_letters(
   spec letters = Corpus(received)
   claim voices(letters, decided, label).has(who) == any id, letter in received.letters {
     respondent_of(letter.sender, id) == who and any passage: Passage {
-      letter_has(received, id, letter, passage) and decided.has_label(passage, label)
+      letter_says(received, id, letter, passage) and decided.has_label(passage, label)
     }
   }
 
   prove every passage: Passage {
     wrote(letters.responses, passage, who) == any id, letter in received.letters {
-      respondent_of(letter.sender, id) == who and letter_has(received, id, letter, passage)
+      respondent_of(letter.sender, id) == who and letter_says(received, id, letter, passage)
     }
   }
 }
