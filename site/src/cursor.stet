@@ -30,12 +30,15 @@ pub live letter = desk.letters.responses.get(@letter_at)
 pub live campaign = desk.campaigns.get(@campaign_at)
 
 pub live sentences: List<Sentence> = match @tab {
-  :letters => @letter?.sentences else []
+  :letters => @letter?.written else []
   :campaigns => @campaign?.sentences else []
   :report => []
 }
 
 pub live sentence = @sentences.get(@position)
+
+// A label on contact details would reach other letters' copies of those words, so they take none.
+pub live passage_to_label = if @sentence?.is_details == false { @sentence?.passage } else { none }
 
 task start { resume() }
 
@@ -113,4 +116,4 @@ fn next_where<T>(items: [T], from: Int, is_wanted: fn(T) -> Bool) -> Int? {
   none
 }
 
-fn is_waiting(it: Sentence) -> Bool { not desk.decided.is_reviewed(it.passage) }
+pub fn is_waiting(it: Sentence) -> Bool { not it.is_details and not desk.decided.is_reviewed(it.passage) }

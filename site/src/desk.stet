@@ -7,8 +7,9 @@ import widgets/toasts
 import ./rules/alterations { adapted_from, originals_of }
 import ./rules/campaigns { campaigns_of }
 import ./rules/corpus { Corpus, Passage, Sentence }
+import ./rules/details
 import ./rules/erasing { forget_unused }
-import ./rules/inbox { Exception, Inbox, Letter }
+import ./rules/inbox { Exception, Inbox, Letter, Mark, Words }
 import ./rules/progress { statuses_of }
 import ./rules/review { Label, Review }
 
@@ -69,7 +70,8 @@ pub fn is_read(id: Int) -> Bool { @statuses.get(id) == :read }
 
 // Returns the shared sentence that a writer changed to make this one their own.
 pub fn original_of(sentence: Sentence) -> Sentence? {
-  if @letters.is_shared(sentence.passage) { none } else { adapted_from(sentence, @originals) }
+  if sentence.is_details or @letters.is_shared(sentence.passage) { return none }
+  adapted_from(sentence, @originals)
 }
 
 // This forgets no labels, so that they return if damaged letters are pasted again in batches.
@@ -92,6 +94,21 @@ pub fn set_apart(exception: Exception) -> ignorable Bool {
 }
 
 pub fn rejoin(exception: Exception) { change_inbox(it => it.rejoin(exception)) }
+
+pub fn confirm_details(chosen: Map<Words, Mark>) -> ignorable Bool {
+  var next = current()
+  letters_now = @letters
+  next.received.edit_value(it => details.confirm(edit it, letters_now, next.decided, chosen))
+  commit(next)
+}
+
+// If another tab has corrected these words away, this mustn't store them again.
+pub fn unmark(words: Words) {
+  var next = current()
+  if not next.received.is_details(words.letter_id, words.wording) { return }
+  next.received.edit_value(it => it.mark(words, :not_details))
+  commit(next)
+}
 
 pub fn add_issue(name: Str) { change_review(it => it.add_issue(name)) }
 

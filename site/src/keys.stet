@@ -53,7 +53,7 @@ pub fn press(event: KeyEvent) {
     :redo => desk.redo_step()
     :step(by) => cursor.select(cursor.position + by)
     :next_waiting => cursor.go_to_next_waiting()
-    :no_issue => desk.toggle_no_issue(cursor.sentence?.passage else return)
-    :toggle(label) => desk.toggle_label(cursor.sentence?.passage else return, label)
+    :no_issue => desk.toggle_no_issue(cursor.passage_to_label else return)
+    :toggle(label) => desk.toggle_label(cursor.passage_to_label else return, label)
   }
 }

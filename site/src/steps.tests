@@ -39,6 +39,12 @@ pub fn open_backup(tab: BrowserTab, name: Str, contents: [u8]) {
   tab.type(css("input[type=file]"), name)
 }
 
+pub fn backup(tab: BrowserTab) -> Text {
+  tab.click("More")
+  tab.click("Download a backup")
+  tab.downloads().last()?.text() else panic("nothing was downloaded")
+}
+
 // Returns all that the page has stored, under any key.
 pub fn stored(tab: BrowserTab) -> Text {
   tab.stored_keys(:unsent).map(key => "{key}: {tab.stored(:unsent, key) else ""}").join("\n")

@@ -5,7 +5,9 @@ import extra/prose_diff
 import ../cursor
 import ../desk
 import ../keys { most_numbered_issues }
-import ../rules/corpus { Passage, Sentence }
+import ../rules/corpus { Passage, Response, Sentence }
+import ../rules/details { refusal }
+import ../rules/inbox { Words }
 import ../rules/review { Label, Stance }
 import ./edit_issues { EditIssues }
 import ./labels { StanceIcon }
@@ -15,12 +17,22 @@ pub view Inspector() {
   sentence = cursor.sentence else return
   passage = sentence.passage
 
+  if sentence.is_details and cursor.letter is some(letter) {
+    <aside class="inspector" aria-label="The selected contact details">
+      <Marked letter={letter} wording={passage.wording}/>
+    </aside>
+    return
+  }
+
   <aside class="inspector" aria-label="Label the selected sentence">
     <Reach passage={passage}/>
     <StanceGrid passage={passage}/>
     <NewIssue/>
     <Finish passage={passage}/>
     <Alteration sentence={sentence}/>
+    if cursor.tab == :letters and cursor.letter is some(letter) {
+      <Marking letter={letter} wording={passage.wording}/>
+    }
     <SettingApart passage={passage}/>
     <p class="hints">
       <kbd>"1"</kbd> " then " <kbd>"S"</kbd> ", " <kbd>"O"</kbd> " or " <kbd>"C"</kbd> " labels. "
@@ -109,9 +121,47 @@ view Finish(passage: Passage) {
     >
       "Raises no issue" <kbd>"X"</kbd>
     </button>
-    <button class="primary" aria-label="Next to review" on.click={cursor.go_to_next_waiting()}>
-      "Next to review" <kbd>"N"</kbd>
+    <NextButton/>
+  </div>
+}
+
+view NextButton() {
+  <button class="primary" aria-label="Next to review" on.click={cursor.go_to_next_waiting()}>
+    "Next to review" <kbd>"N"</kbd>
+  </button>
+}
+
+view Marking(letter: Response, wording: Str) {
+  live refused = refusal(desk.received.value, desk.decided, letter, wording)
+
+  // The button is about to go, so the focus returns to the sentence and the keys go on working.
+  fn mark() {
+    desk.confirm_details(Map.of_pairs([(Words { letter_id: letter.id, wording }, :details)]))
+    cursor.select(cursor.position)
+  }
+
+  <section class="note">
+    <h3>"Just a name or an address?"</h3>
+    if @refused is some(why) { <p>{why.reason}</p> }
+    <button class="link" disabled={@refused is not none} on.click={mark()}>
+      "Mark as contact details"
     </button>
+  </section>
+}
+
+view Marked(letter: Response, wording: Str) {
+  fn unmark() {
+    desk.unmark(Words { letter_id: letter.id, wording })
+    cursor.select(cursor.position)
+  }
+
+  <header class="reach">
+    <h2><Icon name={icons.contact}/>"Contact details"</h2>
+    <p>"These words need no review in this letter, and take no label."</p>
+  </header>
+  <div class="finish">
+    <button on.click={unmark()}>"Unmark"</button>
+    <NextButton/>
   </div>
 }
 

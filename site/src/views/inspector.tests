@@ -88,3 +88,48 @@ test "the highlight and the buttons show what's been decided" {
   tab.click("Raises no issue")
   expect tab.count(css(".sentence.waiting")) == 0 and tab.name_of(pressed) == "Raises no issue"
 }
+
+test "contact details stay in view, take no label, and are shared again once they're unmarked" {
+  set_time_limit(120s)
+  slogan = "Traders For Parking"
+  tab = open_with("From: Ada\nI object.\n\n{slogan}\nFrom: Ben\nI object.\n\n{slogan}")
+  add_issue(tab, "Parking")
+  steps.label(tab, "Ada", slogan, "Mark as contact details")
+  for key in ["x", "1", "o"] { tab.press(key) }
+  expect statuses(tab) == ["1 shared left", "1 own to read"]
+  tab.press("k")
+  expect tab.is_disabled("Mark as contact details")
+  expect tab.is_visible("A letter's only remaining sentence can't be marked.")
+
+  steps.label(tab, "Ben", slogan, "Supports: Parking")
+  expect tab.is_disabled("Mark as contact details")
+  expect tab.is_visible("A passage that has a label can't be marked.")
+  tab.reload()
+  expect tab.texts(css(".sentence.details")) == [slogan] and tags(tab) == []
+  tab.click("Report")
+  expect tab.texts(css(".breakdown"))
+    == ["0 by campaign text only · 1 in own words only · 0 by both"]
+  expect tab.texts(css(".remarks .link")) == ["Ben"]
+
+  tab.click("Letters")
+  steps.label(tab, "Ada", slogan, "Unmark")
+  tab.click("Report")
+  expect tab.texts(css(".breakdown"))
+    == ["2 by campaign text only · 0 in own words only · 0 by both"]
+  tab.click("Undo")
+  expect tab.is_visible("1 supporter")
+}
+
+test "going on, and a quote's link, both step over an address at the top of a letter" {
+  set_time_limit(120s)
+  tab = open_with("From: Ada\n4 Elm Row\n\nI object. Truly.")
+  add_issue(tab, "Lanes")
+  tab.click("Mark as contact details")
+  for key in ["n", "1", "o", "n", "n"] { tab.press(key) }
+  expect selected(tab) == "Truly." and tab.is_visible("Letter 1 · 2 own sentences · 0 shared")
+  tab.click("Report")
+  tab.click(css(".remarks .link"))
+  expect selected(tab) == "I object."
+  tab.type("Search letters", "elm row")
+  expect statuses(tab) == ["1 own to read"]
+}

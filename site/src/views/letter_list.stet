@@ -20,7 +20,7 @@ fn passes(letter: Response, filter: Filter) -> Bool {
 
 fn mentions(letter: Response, query: Str) -> Bool {
   text_search.contains(letter.name, query)
-    or letter.sentences.any(it => text_search.contains(it.text, query))
+    or letter.written.any(it => text_search.contains(it.text, query))
 }
 
 pub view LetterList() {

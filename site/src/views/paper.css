@@ -23,7 +23,8 @@ header :global(h1) { font: 600 1.6rem / 1.2 var(--font-letter); }
 
 .text { font: 1.17rem / 1.8 var(--font-letter); }
 .paragraph-break { display: block; height: 0.9em; }
-.signature { color: var(--dimmed); font-style: italic; }
+.signature, .details { color: var(--dimmed); font-style: italic; }
+.text .badge { font-family: var(--font-sans); vertical-align: 0.15em; }
 
 .own, .shared { padding: 0.12em 0.1em; border-radius: 3px; box-decoration-break: clone; }
 .own.waiting { background: var(--highlight); }

@@ -19,7 +19,11 @@ pub view Paper(children: view(), signature: Text? = none) {
             }
           }
           <Words sentence={sentence} at={i}/>
-          <Tags passage={sentence.passage}/>
+          if sentence.is_details {
+            " " <span class="badge">"Contact details"</span>
+          } else {
+            <Tags passage={sentence.passage}/>
+          }
         }
         if signature is some(name) { <p class="signature">{name}</p> }
       </div>
@@ -47,9 +51,10 @@ view Words(sentence: Sentence, at: Int) {
     on.keydown.enter={cursor.select(at)}
     on.keydown.space.prevent={cursor.select(at)}
     class="sentence"
-    class.shared={@is_shared}
-    class.own={not @is_shared}
-    class.waiting={not desk.decided.is_reviewed(sentence.passage)}
+    class.details={sentence.is_details}
+    class.shared={@is_shared and not sentence.is_details}
+    class.own={not @is_shared and not sentence.is_details}
+    class.waiting={cursor.is_waiting(sentence)}
   >
     if @original is some(original) {
       for i, run in runs_of(sentence.text, original.text) key i {

@@ -1,5 +1,7 @@
-import test_tabs { BrowserTab, css }
-import ../steps { add_issue, add_more, label, open_entry, open_report, open_with, statuses, tags }
+import test_tabs { css }
+import ../steps {
+  add_issue, add_more, backup, label, open_entry, open_report, open_with, statuses, tags,
+}
 
 with test_tabs
 
@@ -28,12 +30,6 @@ test "wording can be read separately in every letter, including later ones" {
   expect statuses(tab) == ["Read", "1 own to read", "1 own to read", "1 own to read"]
   tab.click("Share it again, and drop each letter's labels")
   expect statuses(tab) == List.filled(4, "1 shared left")
-}
-
-fn backup(tab: BrowserTab) -> Text {
-  tab.click("More")
-  tab.click("Download a backup")
-  tab.downloads().last()?.text() else panic("nothing was downloaded")
 }
 
 test "wording that was set apart goes with its last letter, and comes back with Undo" {
