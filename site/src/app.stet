@@ -10,6 +10,7 @@ import ./keys
 import ./views/add_letters { AddLetters }
 import ./views/backups { ConsultationMenu, StorageWarning }
 import ./views/campaigns_tab { CampaignsTab }
+import ./views/confirm_details { ConfirmDetails }
 import ./views/letters_tab { LettersTab }
 import ./views/report_tab { ReportTab }
 import ./views/welcome { Welcome }
@@ -24,6 +25,7 @@ claim before desk.discard_unreadable(_) { dialog.confirm returned true }
 
 view Page() {
   var is_adding = false
+  var is_confirming = false
   live has_letters = not desk.letters.responses.is_empty()
 
   <div class="app" on.keydown={keys.press(event)}>
@@ -46,6 +48,9 @@ view Page() {
           <button aria-label="Add letters" on.click={@is_adding = true}>
             <Icon name={icons.plus}/><span class="wide-only">"Add letters"</span>
           </button>
+          <button aria-label="Confirm contact details" on.click={@is_confirming = true}>
+            <Icon name={icons.contact}/><span class="wide-only">"Contact details"</span>
+          </button>
           <ConsultationMenu/>
         }
       </div>
@@ -55,6 +60,7 @@ view Page() {
       if @has_letters { <OpenTab/> } else { <Welcome on.paste={@is_adding = true}/> }
     </main>
     <AddLetters is_open={edit @is_adding}/>
+    if @is_confirming { <ConfirmDetails on.close={@is_confirming = false}/> }
     <dialog.ConfirmDialog/>
     <toasts.ToastList/>
     <tooltips.Tooltips/>

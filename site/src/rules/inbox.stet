@@ -63,6 +63,13 @@ fn names_nobody(sender: Str) -> Bool {
   is_placeholder(if has_email_address(sender) { sender } else { sender.cut(',').0 })
 }
 
+// Returns the words before any comma or "<", as they're compared, if they name someone.
+pub fn name_in(sender: Str) -> Text? {
+  words = wording_of(sender.cut(',').0.cut('<').0)
+  name = unicode.trim_where(words, char => char is '"' | '\'' | ' ')
+  if is_placeholder(name) { none } else { name }
+}
+
 // This is looser than `email.Email`, since it needn't be an address that can be sent to.
 pub fn has_email_address(sender: Str) -> Bool {
   unicode.split_where(sender, char => char is ' ' | ',').any(word => {
