@@ -23,6 +23,7 @@ pub fn Sentence.in_own_paragraph(self) -> Sentence { Sentence { ..self, gap: :pa
 pub data Response {
   key id: Int,
   name: Text,
+  is_named: Bool,
   respondent: Respondent,
   // These are all shown, but only the `sentences`, which leave out contact details, are reviewed.
   written: List<Sentence>,
@@ -90,9 +91,9 @@ pub spec fn letter_says(received: Inbox, id: Int, letter: Letter, passage: Passa
   letter_has(received, id, letter, passage) and not received.is_details(id, passage.wording)
 }
 
-// The response is from its letter's sender, and has just that letter's passages.
+// The response is from its letter's respondent, and has just that letter's passages.
 pub spec fn is_faithful(response: Response, received: Inbox, letter: Letter) -> Bool {
-  response.respondent == respondent_of(letter.sender, response.id) and every passage: Passage {
+  response.respondent == received.respondent(response.id) and every passage: Passage {
     letter_has(received, response.id, letter, passage)
         == (any sentence in response.written { sentence.passage == passage })
       and letter_says(received, response.id, letter, passage)
@@ -142,6 +143,8 @@ fn index_writers(responses: [Response]) -> Map<Passage, Set<Respondent>> {
 }
 
 fn prepare(received: Inbox, id: Int, letter: Letter) -> Response {
+  require received.letters.has(id)
+
   spec body = body_of(letter)
   claim result.written.size == body.size
   claim every at, sentence in result.written {
@@ -155,13 +158,13 @@ fn prepare(received: Inbox, id: Int, letter: Letter) -> Response {
     and not letter.was_sender_guessed
     and is_name_of(letter.sender, cuts[cuts.size - 1].text)
   signature = if is_signed { cuts.pop()?.text } else { none }
-  respondent = respondent_of(letter.sender, id)
-  name = if respondent is :unnamed(_) { "Unnamed (letter {id})" } else { letter.sender }
+  is_named = respondent_of(letter.sender, id) is :named(_)
   written = cuts.map(piece => sentence_of(received, id, piece))
   Response {
     id,
-    name,
-    respondent,
+    name: if is_named { letter.sender } else { "Unnamed (letter {id})" },
+    is_named,
+    respondent: received.respondent(id),
     sentences: written.filter(sentence => not sentence.is_details),
     written,
     signature,

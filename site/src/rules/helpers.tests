@@ -8,7 +8,7 @@ pub fn inbox_of(letters: [Str]) -> Inbox {
   var received = Inbox()
   for letter in letters {
     (sender, text) = letter.cut(':')
-    received.add(Letter { sender, text: text else panic("a letter needs a colon") })
+    received.add_all([Letter { sender, text: text else panic("a letter needs a colon") }])
   }
 
   received

@@ -41,8 +41,10 @@ pub fn Letter.cells(self) -> List<Text> {
 
 pub fn Letter.is_empty(self) -> Bool { @sender.is_empty() and @text.is_empty() }
 
-// Letters with the same sender are from one respondent. Each unnamed letter is from its own.
-pub type Respondent = named(Text) | unnamed(letter_id: Int)
+// Letters with the same sender are from one respondent, and each unnamed letter is from its own,
+// until the officer joins or parts them. That puts them in a group, which is only a number, so that
+// it keeps nothing of a letter that's removed.
+pub type Respondent = named(Text) | unnamed(letter_id: Int) | group(Int)
 
 // A sender that has no other words names nobody, as in "[Name withheld], n/a".
 const placeholder_words = [
@@ -50,6 +52,7 @@ const placeholder_words = [
   "given", "provided", "no", "not", "none", "n", "a", "na", "concerned", "local", "resident",
 ]
 
+// Returns who a letter is from, going only by its sender.
 pub fn respondent_of(sender: Str, letter_id: Int) -> Respondent {
   // Two letters are never from one respondent unless their senders have the same words.
   claim result == :unnamed(letter_id) or result == :named(wording_of(sender))
@@ -106,16 +109,56 @@ pub type Inbox {
   pub readonly next_id: Int = 1,
   pub readonly exceptions: Set<Exception> = Set(),
   pub readonly marks: Map<Words, Mark> = Map(),
+  // This has the group of each letter that's in one, by its id.
+  pub readonly groups: Map<Int, Int> = Map(),
+  next_group: Int = 1,
 }
   claim every id, _ in @letters { id < @next_id }
   // No mark outlasts its letter, or lies in wait for one that's yet to come.
   claim every words, _ in @marks { @letters.has(words.letter_id) }
+  claim every id, group in @groups { @letters.has(id) and group < @next_group }
 
 pub Inbox is Json
 
 pub fn Inbox.new() -> Inbox { Inbox {} }
 
-pub fn Inbox.add(edit self, letter: Letter) {
+// Every letter has just the one respondent that this gives.
+pub fn Inbox.respondent(self, id: Int) -> Respondent {
+  require @letters.has(id)
+
+  if @groups.get(id) is some(group) {
+    :group(group)
+  } else {
+    respondent_of(@letters[id].sender, id)
+  }
+}
+
+// Returns the id of the earliest letter from each sender, apart from one that's being corrected.
+fn Inbox.earliest_letters(self, except: Int? = none) -> Map<Respondent, Int> {
+  var earliest = Map<Respondent, Int>()
+  for id, letter in @letters {
+    if id != except {
+      _ = earliest.get_or_insert(respondent_of(letter.sender, id), id)
+    }
+  }
+
+  earliest
+}
+
+// Puts a letter with the earliest other that has its sender. If that's in no group, or there's
+// none, the sender alone says who it's from.
+fn Inbox.place(edit self, id: Int, earliest: Map<Respondent, Int>) {
+  require @letters.has(id)
+
+  if earliest.get(respondent_of(@letters[id].sender, id)) is some(other)
+      and @groups.get(other) is some(group) {
+    @groups[id] = copy group
+  } else {
+    @groups.swap_remove(id)
+  }
+}
+
+fn Inbox.add(edit self, letter: Letter) {
   claim @letters.size == old @letters.size + 1
   claim @letters.keys() == old @letters.keys() + [old @next_id]
   claim @letters.values() == old @letters.values() + [letter]
@@ -129,7 +172,11 @@ pub fn Inbox.add_all(edit self, batch: [Letter]) {
   claim @letters.values() == old @letters.values() + batch
   claim identical(@marks, old @marks)
 
-  for letter in batch { @add(letter) }
+  earliest = @earliest_letters()
+  for letter in batch {
+    @add(letter)
+    @place(@next_id - 1, earliest)
+  }
 }
 
 // A correction doesn't vouch for a guessed sender, since it may have been about something else.
@@ -146,8 +193,11 @@ pub fn Inbox.correct(edit self, id: Int, letter: Letter) {
 
   claim identical(@exceptions, old @exceptions) and identical(@marks, old @marks)
 
-  was_sender_guessed = @letters.get(id)?.was_sender_guessed else return
-  @letters[id] = Letter { ..letter, was_sender_guessed }
+  was = copy (@letters.get(id) else return)
+  @letters[id] = Letter { ..letter, was_sender_guessed: was.was_sender_guessed }
+  if wording_of(letter.sender) != wording_of(was.sender) {
+    @place(id, @earliest_letters(except: id))
+  }
 }
 
 pub fn Inbox.remove(edit self, id: Int) {
@@ -166,7 +216,30 @@ pub fn Inbox.remove(edit self, id: Int) {
 
   @letters.retain((other, _) => other != id)
   @marks.retain((words, _) => words.letter_id != id)
+  @groups.swap_remove(id)
   @exceptions.retain(exception => exception.letter_id != id)
+}
+
+// Makes one respondent of those who sent these letters.
+pub fn Inbox.join(edit self, ids: [Int]) {
+  joined = Set.of(ids.filter(id => @letters.has(id)).map(id => @respondent(id)))
+  if joined.size > 1 {
+    @regroup(@letters.keys().filter(id => joined.has(@respondent(id))))
+  }
+}
+
+// Gives a letter a respondent of its own.
+pub fn Inbox.part(edit self, id: Int) {
+  if not @letters.has(id) { return }
+  who = @respondent(id)
+  if @letters.any((other, _) => other != id and @respondent(other) == who) { @regroup([id]) }
+}
+
+fn Inbox.regroup(edit self, ids: [Int]) {
+  proved require every id in ids { @letters.has(id) }
+
+  @next_group += 1
+  for id in ids { @groups[id] = @next_group - 1 }
 }
 
 pub fn Inbox.set_apart(edit self, exception: Exception) { @exceptions.add(exception) }

@@ -50,7 +50,7 @@ test "what's labelled or marked isn't offered, and what was left unticked stays 
 
 test "confirming a guessed name counts as reviewing it" {
   var received = Inbox()
-  received.add(named_by_signature(Letter { sender: "", text: "No.\nRegards,\nAda Obi" }))
+  received.add_all([named_by_signature(Letter { sender: "", text: "No.\nRegards,\nAda Obi" })])
   decided = review_of([("No.", for_lanes), ("Regards,", for_lanes)])
   letters = Corpus(received)
   expect offered(received, decided) == ["+Ada Obi"] and statuses_of(letters, decided)[1] != :read

@@ -1,6 +1,6 @@
 // Counts the respondents who take a stance on an issue.
 import ./corpus { Corpus, Passage, letter_says, wrote }
-import ./inbox { Inbox, Respondent, respondent_of }
+import ./inbox { Inbox, Respondent }
 import ./review { Label, Review }
 
 // Whose words a respondent used to make a point.
@@ -45,14 +45,14 @@ pub proof fn counts_follow_letters(
 
   spec letters = Corpus(received)
   claim voices(letters, decided, label).has(who) == any id, letter in received.letters {
-    respondent_of(letter.sender, id) == who and any passage: Passage {
+    received.respondent(id) == who and any passage: Passage {
       letter_says(received, id, letter, passage) and decided.has_label(passage, label)
     }
   }
 
   prove every passage: Passage {
     wrote(letters.responses, passage, who) == any id, letter in received.letters {
-      respondent_of(letter.sender, id) == who and letter_says(received, id, letter, passage)
+      received.respondent(id) == who and letter_says(received, id, letter, passage)
     }
   }
 }

@@ -46,17 +46,16 @@ const last_names = [
 const plain_copies = 104
 
 pub fn sample_inbox() -> Inbox {
-  var received = Inbox()
-  for letter in intake.from_paste(with_campaign_text(personal_letters)) {
-    received.add(signed(letter.sender, letter.text))
-  }
-
+  var letters = intake.from_paste(with_campaign_text(personal_letters))
+    .map(letter => signed(letter.sender, letter.text))
   for i in 0..plain_copies {
     paragraphs = if i % 5 < 3 { cycle_campaign } else { shops_campaign }
     name = "{first_names[i % first_names.size]} {last_names[i % last_names.size]}"
-    received.add(signed(name, paragraphs.join("\n\n")))
+    letters.push(signed(name, paragraphs.join("\n\n")))
   }
 
+  var received = Inbox()
+  received.add_all(letters)
   received
 }
 
