@@ -2,7 +2,7 @@
 import csv
 import fields
 import ./corpus { Corpus }
-import ./inbox { Respondent }
+import ./people { people_of }
 import ./report { Finding }
 
 // One respondent's stance on one issue. `letter_id` is that of their first letter.
@@ -10,6 +10,7 @@ pub data Entry {
   id: Int,
   name: Text,
   letter_id: Int,
+  letter_numbers: Text,
   issue: Text,
   stance: Text,
   source: Text,
@@ -19,21 +20,18 @@ pub data Entry {
 pub Entry is fields.Fields
 
 pub fn entries_of(letters: Corpus, findings: [Finding]) -> List<Entry> {
-  var first_letters = Map<Respondent, (Text, Int)>()
-  for response in reverse letters.responses {
-    first_letters[response.respondent] = (response.name, response.id)
-  }
-
+  people = people_of(letters)
   var entries = List<Entry>()
   for finding in findings {
     for side in finding.sides() {
       for who, source in side.counted {
-        (name, letter_id) = first_letters[who]
+        person = people[who]
         theirs = side.remarks.filter(quote => quote.respondent == who)
         entries.push(Entry {
           id: entries.size,
-          name,
-          letter_id,
+          name: person.name,
+          letter_id: person.letter_ids[0],
+          letter_numbers: person.letter_numbers(),
           issue: finding.name,
           stance: side.stance.verb,
           source: source.title,
@@ -47,13 +45,10 @@ pub fn entries_of(letters: Corpus, findings: [Finding]) -> List<Entry> {
 }
 
 pub fn entries_csv(entries: [Entry]) -> Text {
-  spreadsheet(["Respondent", "Issue", "Stance", "Wording", "Original remarks"], entries.map(it => [
-    it.name,
-    it.issue,
-    it.stance,
-    it.source,
-    it.remarks,
-  ]))
+  spreadsheet(
+    ["Respondent", "Issue", "Stance", "Wording", "Original remarks", "Letters"],
+    entries.map(it => [it.name, it.issue, it.stance, it.source, it.remarks, it.letter_numbers]),
+  )
 }
 
 pub fn totals_csv(findings: [Finding]) -> Text {

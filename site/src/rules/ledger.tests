@@ -34,6 +34,8 @@ type Step =
   | rejoin(is_everywhere: Bool)
   | mark
   | unmark
+  | join(other: u8)
+  | part
 
 fn Sent.pasted(self) -> Text {
   text = @points.map(point => if @is_retyped { point.retyped } else { point.text }).join(" ")
@@ -46,6 +48,9 @@ data Place { point: Point, letter: Int? }
 data Model {
   letters: Map<Int, Sent> = Map(),
   added: Int = 0,
+  // This has the number of each letter's respondent.
+  owners: Map<Int, Int> = Map(),
+  respondents: Int = 0,
   apart: List<Place> = [],
   marked: List<(Int, Point)> = [],
   verdicts: Map<Place, Map<Int, Stance>> = Map(),
@@ -61,16 +66,38 @@ fn Model.said(self, id: Int) -> List<Point> {
   @letters[id].points.filter(point => not @marked.has((id, point)))
 }
 
-fn Model.writers(self, place: Place) -> Set<Text> {
-  var names = Set<Text>()
-  for id, sent in @letters {
+fn Model.writers(self, place: Place) -> Set<Int> {
+  var found = Set<Int>()
+  for id, _ in @letters {
     if not @said(id).has(place.point) or @place(id, place.point) != place { continue }
-    names.add(
-      if sent.sender == :anonymous { "Unnamed (letter {id})" } else { "{sent.sender.name}" }
-    )
+    found.add(@owners[id])
   }
 
-  names
+  found
+}
+
+fn Model.part(edit self, id: Int) {
+  @respondents += 1
+  @owners[id] = @respondents
+}
+
+fn Model.put(edit self, id: Int, sent: Sent) {
+  is_same = @letters.get(id)?.sender == sent.sender
+  earliest = @letters.keys().first_where(other => @letters[other].sender == sent.sender)
+  @letters[id] = sent
+  if is_same { return }
+  if sent.sender != :anonymous and earliest is some(other) {
+    @owners[id] = copy @owners[other]
+  } else {
+    @part(id)
+  }
+}
+
+fn Model.name_and_letters(self, who: Int) -> Text {
+  ids = @letters.keys().filter(id => @owners[id] == who)
+  named = ids.map(id => @letters[id].sender).first_where(sender => sender != :anonymous)
+  name = if named is some(sender) { "{sender.name}" } else { "Unnamed (letter {ids[0]})" }
+  "{name},{ids.map(id => "{id}").join(", ")}"
 }
 
 fn Model.apply(edit self, step: Step, id: Int, point: Point) {
@@ -78,9 +105,9 @@ fn Model.apply(edit self, step: Step, id: Int, point: Point) {
   match step {
     :add(sent) => {
       @added += 1
-      @letters[@added] = sent
+      @put(copy @added, sent)
     }
-    :correct(sent) => @letters[id] = sent
+    :correct(sent) => @put(id, sent)
     :remove => @letters.retain((other, _) => other != id)
     :label(issue, stance) => @verdicts.get_or_insert(place, Map())[issue] = stance
     :unlabel(issue) => if @verdicts.get(place)?.has(issue) == true {
@@ -97,6 +124,13 @@ fn Model.apply(edit self, step: Step, id: Int, point: Point) {
       if not is_labelled and @said(id).any(other => other != point) { @marked.push((id, point)) }
     }
     :unmark => @marked.retain(it => it != (id, point))
+    :join(other) => {
+      (kept, gone) = (copy @owners[id], copy @owners[@letters.keys()[Int(other) % @letters.size]])
+      for _, edit who in @owners {
+        if who == gone { who = kept }
+      }
+    }
+    :part => @part(id)
   }
 
   @marked = @marked.filter(((letter, words)) => {
@@ -120,7 +154,7 @@ fn Model.rows(self) -> (List<Text>, List<Text>) {
   var totals = List<Text>(), names = List<Text>()
   for (issue, title) in [(1, "Lanes"), (2, "Trees")] {
     for stance in Stance.all {
-      var copiers = Set<Text>(), authors = Set<Text>()
+      var copiers = Set<Int>(), authors = Set<Int>()
       for place, stances in @verdicts {
         if stances.get(issue) != stance { continue }
         writers = @writers(place)
@@ -128,18 +162,18 @@ fn Model.rows(self) -> (List<Text>, List<Text>) {
       }
 
       everyone = Set.of(copiers.keys() + authors.keys())
-      both = copiers.count(name => authors.has(name))
+      both = copiers.count(who => authors.has(who))
       totals.push(
         "{title},{stance.verb},{everyone.size},{copiers.size - both},{authors.size - both},{both}"
       )
-      for name in everyone {
-        source = match (copiers.has(name), authors.has(name)) {
+      for who in everyone {
+        source = match (copiers.has(who), authors.has(who)) {
           (true, true) => "Campaign text and own words"
           (true, false) => "Campaign text only"
           else => "Own words only"
         }
 
-        names.push("{name},{title},{stance.verb},{source}")
+        names.push("{@name_and_letters(who)},{title},{stance.verb},{source}")
       }
     }
   }
@@ -165,6 +199,8 @@ fn apply(step: Step, id: Int, at: Int, edit received: Inbox, edit decided: Revie
     :mark =>
       details.confirm(edit received, Corpus(received), decided, Map.of_pairs([(words, :details)]))
     :unmark => received.mark(words, :not_details)
+    :join(other) => received.join([id, received.letters.keys()[Int(other) % received.letters.size]])
+    :part => received.part(id)
   }
 
   forget_unused(edit received, edit decided)
@@ -200,8 +236,9 @@ test "a consultation agrees with a plain model" (post: [Sent; 3], steps: List<(S
     expect statuses_of(letters, decided)
       == Map.of(model.letters.keys(), it => (it, model.status(it)))
     expect totals_csv(findings).lines()[1..].map(row => Text(row)) == totals
-    listed = entries_csv(entries_of(letters, findings))
-    expect listed.lines()[1..].map(row => Text(row.cut_last(',').0)).sorted() == names.sorted()
+    listed = csv.rows(entries_csv(entries_of(letters, findings)), ',')[1..]
+      .map(row => "{row[0]},{row[5]},{row[1]},{row[2]},{row[3]}")
+    expect listed.sorted() == names.sorted()
   }
 }
 
@@ -231,4 +268,14 @@ test "someone who writes twice has one row, with all their remarks and their fir
       .map(it => "{it.name} {it.letter_id}: {it.remarks}")
       .sorted()
     == ["Ada 2: I ride. Sam does too.", "Ben 1: I walk."]
+}
+
+test "someone who's joined goes by their earliest sender that names someone, in quotes too" {
+  var received = helpers.inbox_of(["Anon: I ride.", "A. Obi: I ride.", "Ada Obi: I ride."])
+  received.join([3, 1, 2])
+  letters = Corpus(received)
+  findings = findings_of(letters, review_of([("I ride.", for_lanes)]))
+  expect entries_csv(entries_of(letters, findings)).lines()[1..]
+    == [`A. Obi,Lanes,Supports,Own words only,I ride.,"1, 2, 3"`]
+  expect findings[0].support.remarks.map(quote => quote.name) == ["A. Obi"]
 }

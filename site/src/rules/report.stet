@@ -1,6 +1,7 @@
 // Gathers what the report shows: who takes each stance, and the words that they used.
 import ./corpus { Corpus, Passage }
 import ./inbox { Respondent }
+import ./people { people_of }
 import ./review { Label, Review, Stance }
 import ./tally { Source, Tally, voices }
 
@@ -83,6 +84,7 @@ fn side_of(letters: Corpus, decided: Review, quotes: Map<Passage, Quote>, label:
 }
 
 fn quotes_of(letters: Corpus) -> Map<Passage, Quote> {
+  people = people_of(letters)
   var quotes = Map<Passage, Quote>()
   for response in letters.responses {
     for position, sentence in response.written {
@@ -92,7 +94,7 @@ fn quotes_of(letters: Corpus) -> Map<Passage, Quote> {
         text: sentence.text,
         writers: letters.writer_count(sentence.passage),
         respondent: response.respondent,
-        name: response.name,
+        name: people[response.respondent].name,
         letter_id: response.id,
         position,
       }

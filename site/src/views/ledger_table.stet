@@ -6,6 +6,7 @@ import ../rules/ledger { Entry }
 pub view LedgerTable(entries: List<Entry>) {
   live columns = [
     column("name", "Respondent"),
+    column("letter_numbers", "Letters", sortable: false, cell_class: "wrap"),
     column("issue", "Issue", filter: true),
     column("stance", "Stance", filter: true),
     column("source", "Wording", filter: true),

@@ -9,7 +9,7 @@ test "the table and the spreadsheets name those who were counted" {
   expect tab.texts(css("tbody .link"))
     == ["Ada", "Ada", "Ben", "Ben", "Cy", "Cy", "Di", "Eve", "Flo"]
   expect tab.texts(css("tbody tr:nth-child(5) :is(th, td)"))
-    == ["Cy", "Lanes", "Objects", "Own words only"]
+    == ["Cy", "3", "Lanes", "Objects", "Own words only"]
 
   tab.click("Totals (CSV)")
   tab.click("Names (CSV)")
@@ -24,16 +24,17 @@ test "the table and the spreadsheets name those who were counted" {
     "Trees,Objects,0,0,0,0",
     "Trees,Comments,0,0,0,0",
   ]
-  expect names.text().lines()[1..] == [
-    "Ada,Lanes,Supports,Campaign text only,",
-    "Ben,Lanes,Supports,Campaign text and own words,My son rides to school.",
-    "Eve,Lanes,Supports,Campaign text only,",
-    "Flo,Lanes,Supports,Campaign text only,",
-    "Cy,Lanes,Objects,Own words only,I do not support the new cycle lanes.",
-    "Di,Lanes,Objects,Own words only,The lanes would ruin my shop.",
-    "Ada,Trees,Supports,Campaign text only,",
-    "Ben,Trees,Supports,Campaign text only,",
-    "Cy,Trees,Supports,Campaign text only,",
+  expect names.text().lines() == [
+    "Respondent,Issue,Stance,Wording,Original remarks,Letters",
+    "Ada,Lanes,Supports,Campaign text only,,\"1, 5\"",
+    "Ben,Lanes,Supports,Campaign text and own words,My son rides to school.,2",
+    "Eve,Lanes,Supports,Campaign text only,,6",
+    "Flo,Lanes,Supports,Campaign text only,,7",
+    "Cy,Lanes,Objects,Own words only,I do not support the new cycle lanes.,3",
+    "Di,Lanes,Objects,Own words only,The lanes would ruin my shop.,4",
+    "Ada,Trees,Supports,Campaign text only,,\"1, 5\"",
+    "Ben,Trees,Supports,Campaign text only,,2",
+    "Cy,Trees,Supports,Campaign text only,,3",
   ]
 
   tab.click(css("tbody .link", text: "Di"))
