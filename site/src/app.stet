@@ -13,6 +13,7 @@ import ./views/campaigns_tab { CampaignsTab }
 import ./views/confirm_details { ConfirmDetails }
 import ./views/letters_tab { LettersTab }
 import ./views/report_tab { ReportTab }
+import ./views/respondents_tab { RespondentsTab }
 import ./views/welcome { Welcome }
 
 const config = site.Config { base: "./" }
@@ -72,6 +73,7 @@ view OpenTab() {
     match cursor.tab {
       :letters => <LettersTab/>
       :campaigns => <CampaignsTab/>
+      :respondents => <RespondentsTab/>
       :report => <ReportTab/>
     }
   </tabs.Panel>

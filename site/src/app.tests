@@ -76,7 +76,7 @@ test "every screen fits a phone" {
   tab = open_tab("/")
   tab.resize(360, 740)
   expect not tab.overflows_horizontally(css("html"))
-  for button in ["Try 120 sample letters", "Shared wording", "Report"] {
+  for button in ["Try 120 sample letters", "Shared wording", "Respondents", "Report"] {
     tab.click(button)
     expect not tab.overflows_horizontally(css("html"))
   }

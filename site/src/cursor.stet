@@ -6,6 +6,7 @@ import ./rules/corpus { Sentence }
 pub table Tab | title: Str {
   letters     | "Letters"
   campaigns   | "Shared wording"
+  respondents | "Respondents"
   report      | "Report"
 }
 
@@ -32,7 +33,7 @@ pub live campaign = desk.campaigns.get(@campaign_at)
 pub live sentences: List<Sentence> = match @tab {
   :letters => @letter?.written else []
   :campaigns => @campaign?.sentences else []
-  :report => []
+  :respondents | :report => []
 }
 
 pub live sentence = @sentences.get(@position)

@@ -10,6 +10,7 @@ import ./rules/corpus { Corpus, Passage, Sentence }
 import ./rules/details
 import ./rules/erasing { forget_unused }
 import ./rules/inbox { Exception, Inbox, Letter, Mark, Words }
+import ./rules/people { people_of }
 import ./rules/progress { statuses_of }
 import ./rules/review { Label, Review }
 
@@ -55,6 +56,7 @@ live other_tabs = storage.watch("", on.outside_change: finds_other_work())
 pub live received = @unsaved?.version.received else @inbox_slot.value
 pub live decided = @unsaved?.version.decided else @review_slot.value
 pub live letters = Corpus(@received.value)
+pub live people = people_of(@letters)
 pub live shared = @letters.shared_sentences()
 pub live campaigns = campaigns_of(@letters)
 live originals = originals_of(@shared)
@@ -109,6 +111,10 @@ pub fn unmark(words: Words) {
   next.received.edit_value(it => it.mark(words, :not_details))
   commit(next)
 }
+
+pub fn join(ids: [Int]) -> Bool { change_respondents(ids, it => it.join(ids)) }
+
+pub fn part(id: Int) -> Bool { change_respondents([id], it => it.part(id)) }
 
 pub fn add_issue(name: Str) { change_review(it => it.add_issue(name)) }
 
@@ -191,6 +197,19 @@ fn change_inbox(change: fn(edit Inbox)) -> ignorable Bool {
   var next = current()
   next.received.edit_value(change)
   next.received.edit_value(it => forget_unused(edit it, edit next.decided))
+  commit(next)
+}
+
+// Unlike `change_inbox`, this forgets no labels, even those that are waiting for their letters.
+fn change_respondents(ids: [Int], change: fn(edit Inbox)) -> Bool {
+  seen = @received
+  var next = current()
+  if ids.any(id => next.received.letters.get(id) != seen.letters.get(id)) {
+    toasts.show("That wasn't done, since another tab has changed those letters.", kind: :warning)
+    return false
+  }
+
+  next.received.edit_value(change)
   commit(next)
 }
 

@@ -90,6 +90,9 @@ test "a form with no known columns waits, and the preview follows what's chosen"
   expect tab.texts(css(".sentence")) == ["I object.", "My son was hurt there."]
   tab.click("Report")
   expect tab.texts(css(".stats dd"))[..2] == ["4", "4"]
+  tab.click("Respondents")
+  expect tab.texts(css(".alike p"))
+    == ["John Smith, MB1 2AB (letter 1)", "John Smith, MB9 7ZZ (letter 2)"]
 }
 
 fn choices(tab: BrowserTab) -> List<Text> { tab.texts(css(".dividers label")) }

@@ -49,7 +49,8 @@ pub view EditLetter(id: Int, letter: Letter, on.close) {
         "From"
         <input aria-label="From" value={edit @sender}/>
         <small>
-          "Letters with the same sender count once. Add an address to tell namesakes apart."
+          "If you change these words, the letter goes with the earliest other from that sender, "
+          "or else to a new respondent."
         </small>
       </label>
       for i in 0..@cells.size {

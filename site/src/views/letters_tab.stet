@@ -25,15 +25,15 @@ view Heading(letter: Response) {
 
   live shared = letter.sentences.count(sentence => desk.letters.is_shared(sentence.passage))
   live own = letter.sentences.size - @shared
-  live sent = desk.letters.responses.count(other => other.respondent == letter.respondent)
 
   <hgroup>
     <h1>{letter.name}</h1>
     <p>
       "Letter {letter.id} · {@own.with_noun("own sentence", "own sentences")} · {@shared} shared"
     </p>
-    if @sent > 1 {
-      <p>"Sent {@sent} letters, and counts once for each issue and stance."</p>
+    if desk.people.get(letter.respondent) is some(person) and person.letter_ids.size > 1 {
+      <p>"Sent {person.letter_ids.size} letters, and counts once for each issue and stance."</p>
+      if person.name != letter.name { <p>"Counted as {person.name}."</p> }
     }
   </hgroup>
   <StatusBadge id={letter.id}/>
