@@ -19,8 +19,15 @@ test "shared wording is dimmed, and a writer's own sentence stands out" {
 }
 
 test "in the sample, one label finishes every plain copy of a campaign" {
+  set_time_limit(120s)
   tab = open_tab("/")
   tab.click("Try 120 sample letters")
+
+  // Five of the shops' copies are waiting only for their addresses.
+  expect tab.is_visible("40 of 120 letters read")
+  tab.click("Confirm contact details")
+  expect tab.is_visible("15 of 16 passages ticked")
+  tab.click("Confirm")
 
   // That's the 41 plain copies of the shops' letter, and Priya, Harold, Yusuf and Wendy.
   expect tab.is_visible("45 of 120 letters read")
@@ -29,6 +36,9 @@ test "in the sample, one label finishes every plain copy of a campaign" {
 
   // That adds the 63 plain copies of the cyclists' letter, and Tomasz, Aisha and Nadia.
   expect tab.is_visible("111 of 120 letters read")
+  tab.click("Respondents")
+  tab.click("Join the two with tomasz@example.org")
+  expect tab.is_visible("119 respondents") and tab.count(css(".alike")) == 0
 }
 
 test "all that a writer wrote is drawn, and has to be reviewed" {
@@ -73,6 +83,7 @@ test "hundreds of pasted letters are all saved and counted" {
 }
 
 test "every screen fits a phone" {
+  set_time_limit(120s)
   tab = open_tab("/")
   tab.resize(360, 740)
   expect not tab.overflows_horizontally(css("html"))
@@ -80,6 +91,10 @@ test "every screen fits a phone" {
     tab.click(button)
     expect not tab.overflows_horizontally(css("html"))
   }
+
+  tab.click("Confirm contact details")
+  expect not tab.overflows_horizontally(css("dialog[open]"))
+  expect not tab.overflows_horizontally(css(".offers"))
 }
 
 test "random use breaks nothing" {

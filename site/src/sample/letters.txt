@@ -6,7 +6,7 @@ I do not support the protected cycle lanes along the full length of Mill Street.
 [cycle 3] Could some of the benches have arms, so that people can push themselves up?
 
 [cycle 4]
-From: Tomasz Zieliński
+From: Tomasz Zieliński <tomasz@example.org>
 [cycle 1]
 
 [cycle 2] My son was knocked off his bike outside the library last March. He is fine now, but he hasn't ridden since.
@@ -56,6 +56,10 @@ The new street trees will give us shade and cleaner air.
 They will give us blocked gutters and cracked pavements, as they have on Station Road.
 
 Regards,
+Colin Pryce
+27 Station Road
+
+P.S. Nobody swept them last autumn.
 From: Hannah Lindqvist
 [cycle 1]
 
@@ -74,7 +78,7 @@ From: Yusuf Demir
 [shops 4]
 From: Anonymous
 Twenty is a crawl, and nobody will enforce it. Fix the potholes first.
-From: Tomasz Zieliński
+From: T. Zieliński, tomasz@example.org
 Dear Councillors,
 
 I wrote last week, and forgot one thing. The lanes need a proper kerb, because paint would not have stopped that van.

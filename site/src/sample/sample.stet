@@ -44,6 +44,7 @@ const last_names = [
 ]
 
 const plain_copies = 104
+const copies_per_address = 9
 
 pub fn sample_inbox() -> Inbox {
   var letters = intake.from_paste(with_campaign_text(personal_letters))
@@ -51,7 +52,9 @@ pub fn sample_inbox() -> Inbox {
   for i in 0..plain_copies {
     paragraphs = if i % 5 < 3 { cycle_campaign } else { shops_campaign }
     name = "{first_names[i % first_names.size]} {last_names[i % last_names.size]}"
-    letters.push(signed(name, paragraphs.join("\n\n")))
+    var letter = signed(name, paragraphs.join("\n\n"))
+    if i % copies_per_address == 0 { letter.text.add("\n{i + 2} Weir Lane\nMillbrook") }
+    letters.push(letter)
   }
 
   var received = Inbox()
