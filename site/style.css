@@ -63,7 +63,10 @@
 .letter-dialog textarea.cell { height: 7rem; }
 
 @media (width < 48rem) {
-  .top-bar { column-gap: 0.5rem; }
+  .top-bar { column-gap: 0.25rem; padding-inline: 0.75rem; }
+  .logo { font-size: 1.05rem; }
+  .tools { gap: 0.125rem; }
+  .tools > button { width: 2.25rem; padding-inline: 0; }
   .top-bar [role="tablist"] { order: 1; width: 100%; }
 }
 

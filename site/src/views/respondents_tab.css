@@ -10,6 +10,8 @@
 }
 h1 { font: 600 2.2rem / 1.2 var(--font-letter); }
 
+.tick { display: flex; align-items: center; gap: 0.6rem; }
+.tick input { flex: none; }
 .person, ul { overflow-wrap: anywhere; }
 ul { display: grid; gap: 0.3rem; margin: 0; padding: 0; list-style: none; }
 li { margin: 0; }
@@ -25,4 +27,9 @@ h2 { margin-bottom: 0.5rem; font-size: 1.05rem; }
 
 /* This stays in reach however far the list has been scrolled. */
 .chosen { position: sticky; top: 0; z-index: 3; display: flex; flex-wrap: wrap; align-items: center; gap: 0.5rem; padding-block: 0.5rem; background: var(--paper); }
-.chosen p { flex: 1 1 16rem; max-height: 4.5rem; overflow: auto; overflow-wrap: anywhere; }
+.chosen p { flex: 1 1 6rem; max-height: 4.5rem; margin: 0; overflow: auto; overflow-wrap: anywhere; }
+
+/* On a phone each row is a card, where senders need the whole width. */
+@media (width < 48rem) {
+  .respondents :global(td) { flex-basis: 100%; }
+}

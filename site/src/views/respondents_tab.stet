@@ -87,7 +87,7 @@ pub view RespondentsTab() {
       view cell(row, field) {
         person = @people.get(row.id) else return
         match field {
-          "name" => <label>
+          "name" => <label class="tick">
             <input
               type="checkbox"
               checked={@ticked.has(row.id)}
