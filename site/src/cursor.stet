@@ -117,4 +117,6 @@ fn next_where<T>(items: [T], from: Int, is_wanted: fn(T) -> Bool) -> Int? {
   none
 }
 
-pub fn is_waiting(it: Sentence) -> Bool { not it.is_details and not desk.decided.is_reviewed(it.passage) }
+pub fn is_waiting(it: Sentence) -> Bool {
+  not it.is_details and not desk.decided.is_reviewed(it.passage)
+}

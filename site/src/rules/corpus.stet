@@ -32,6 +32,9 @@ pub data Response {
 }
 
 pub type Corpus { pub readonly responses: List<Response>, writers: Map<Passage, Set<Respondent>> }
+  claim every one in @responses {
+    every other in @responses { one.id != other.id or one == other }
+  }
   // The index lists just the respondents who wrote each passage.
   claim every passage: Passage {
     every who: Respondent {

@@ -32,6 +32,13 @@ pub fn forget_unused(edit received: Inbox, edit decided: Review) {
   }
 
   letters = Corpus(received)
+  prove every response in letters.responses {
+    every sentence in response.written {
+      letter_has(received, response.id, received.letters[response.id], sentence.passage)
+        and is_in_a_letter(received, sentence.passage)
+    }
+  }
+
   decided.forget_unused(letters.passages())
   received.keep_apart_only(letters.wordings())
   received.keep_marks_only(words_in(letters))
@@ -40,6 +47,13 @@ pub fn forget_unused(edit received: Inbox, edit decided: Review) {
 // This leaves out a letter that a correction has left with nothing but contact details. That loses
 // its marks, and so has something to review again.
 fn words_in(letters: Corpus) -> Set<Words> {
+  claim every words in result {
+    any response in letters.responses {
+      response.id == words.letter_id
+        and any sentence in response.written { sentence.passage.wording == words.wording }
+    }
+  }
+
   Set.of(letters.responses.filter(it => not it.sentences.is_empty()).flat_map(response => {
     response.written.map(it => Words { letter_id: response.id, wording: it.passage.wording })
   }))

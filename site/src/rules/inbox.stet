@@ -133,8 +133,12 @@ pub fn Inbox.respondent(self, id: Int) -> Respondent {
   }
 }
 
+spec fn Inbox.sent_as(self, id: Int) -> Respondent { respondent_of(@letters[id].sender, id) }
+
 // Returns the id of the earliest letter from each sender, apart from one that's being corrected.
 fn Inbox.earliest_letters(self, except: Int? = none) -> Map<Respondent, Int> {
+  claim every who, id in result { id != except and @letters.has(id) and @sent_as(id) == who }
+
   var earliest = Map<Respondent, Int>()
   for id, letter in @letters {
     if id != except {
@@ -171,9 +175,30 @@ fn Inbox.add(edit self, letter: Letter) {
 pub fn Inbox.add_all(edit self, batch: [Letter]) {
   claim @letters.values() == old @letters.values() + batch
   claim identical(@marks, old @marks)
+  claim every id, _ in old @letters {
+    @letters.has(id) and @respondent(id) == (old self).respondent(id)
+  }
+
+  // Nobody is joined unasked: a new letter enters a group only beside one with the same sender.
+  claim every id, group in @groups {
+    if respondent_of(@letters[id].sender, id) returns sender {
+      any other, theirs in old @groups {
+        theirs == group and (other == id or (old self).sent_as(other) == sender)
+      }
+    }
+  }
 
   earliest = @earliest_letters()
   for letter in batch {
+    invariant every id, was in old @letters {
+      @letters.get(id) == was and @groups.get(id) == (old @groups).get(id)
+    }
+
+    invariant every id, group in @groups {
+      (old @groups).get(id) == group
+        or (earliest.get(@sent_as(id)) is some(other) and (old @groups).get(other) == group)
+    }
+
     @add(letter)
     @place(@next_id - 1, earliest)
   }
@@ -192,6 +217,9 @@ pub fn Inbox.correct(edit self, id: Int, letter: Letter) {
   }
 
   claim identical(@exceptions, old @exceptions) and identical(@marks, old @marks)
+  claim every other, _ in @letters {
+    other == id or @respondent(other) == (old self).respondent(other)
+  }
 
   was = copy (@letters.get(id) else return)
   @letters[id] = Letter { ..letter, was_sender_guessed: was.was_sender_guessed }
@@ -214,15 +242,46 @@ pub fn Inbox.remove(edit self, id: Int) {
     words.letter_id == id or @marks.get(words) == (old @marks).get(words)
   }
 
+  claim every other, _ in @letters {
+    other == id or @respondent(other) == (old self).respondent(other)
+  }
+
   @letters.retain((other, _) => other != id)
   @marks.retain((words, _) => words.letter_id != id)
   @groups.swap_remove(id)
   @exceptions.retain(exception => exception.letter_id != id)
 }
 
+// Only who the letters are from has changed.
+pub spec fn is_regrouped(before: Inbox, after: Inbox) -> Bool {
+  identical(after.letters, before.letters)
+    and identical(after.exceptions, before.exceptions)
+    and identical(after.marks, before.marks)
+}
+
+fn Inbox.respondents_of(self, ids: [Int]) -> Set<Respondent> {
+  claim every who: Respondent {
+    result.has(who) == any id in ids { @letters.has(id) and @respondent(id) == who }
+  }
+
+  Set.of(ids.filter(id => @letters.has(id)).map(id => @respondent(id)))
+}
+
 // Makes one respondent of those who sent these letters.
 pub fn Inbox.join(edit self, ids: [Int]) {
-  joined = Set.of(ids.filter(id => @letters.has(id)).map(id => @respondent(id)))
+  claim is_regrouped(old self, self)
+
+  // Two letters are newly from one respondent exactly if both were with letters that she chose.
+  claim every first, _ in @letters {
+    every second, _ in @letters {
+      (@respondent(first) == @respondent(second))
+        == ((old self).respondent(first) == (old self).respondent(second)
+          or ((old self).respondents_of(ids).has((old self).respondent(first))
+            and (old self).respondents_of(ids).has((old self).respondent(second))))
+    }
+  }
+
+  joined = @respondents_of(ids)
   if joined.size > 1 {
     @regroup(@letters.keys().filter(id => joined.has(@respondent(id))))
   }
@@ -230,6 +289,15 @@ pub fn Inbox.join(edit self, ids: [Int]) {
 
 // Gives a letter a respondent of its own.
 pub fn Inbox.part(edit self, id: Int) {
+  claim is_regrouped(old self, self)
+  claim every other, _ in @letters {
+    other == id or @respondent(other) == (old self).respondent(other)
+  }
+
+  claim if @letters.has(id) {
+    every other, _ in @letters { other == id or @respondent(other) != @respondent(id) }
+  }
+
   if not @letters.has(id) { return }
   who = @respondent(id)
   if @letters.any((other, _) => other != id and @respondent(other) == who) { @regroup([id]) }
@@ -237,6 +305,10 @@ pub fn Inbox.part(edit self, id: Int) {
 
 fn Inbox.regroup(edit self, ids: [Int]) {
   proved require every id in ids { @letters.has(id) }
+  claim is_regrouped(old self, self)
+  claim every id: Int {
+    @groups.get(id) == if ids.has(id) { some(old @next_group) } else { (old @groups).get(id) }
+  }
 
   @next_group += 1
   for id in ids { @groups[id] = @next_group - 1 }

@@ -1,7 +1,7 @@
 // How far each letter has been read. This is worked out from the review each time and never stored,
 // so no later change can leave a letter marked read by mistake.
 import ./corpus { Corpus, Passage, Response, letter_says }
-import ./inbox { Inbox }
+import ./inbox { Inbox, is_regrouped }
 import ./review { Review }
 
 // The numbers count the sentences that are left. A writer's own come first.
@@ -48,4 +48,20 @@ pub proof fn read_means_all_reviewed(received: Inbox, decided: Review, id: Int) 
   claim (statuses_of(Corpus(received), decided).get(id) == :read) == every passage: Passage {
     if letter_says(received, id, received.letters[id], passage) { decided.is_reviewed(passage) }
   }
+}
+
+// Joining and parting leave each letter the passages that it had, and so its labels. It's read
+// afterwards exactly if it was before.
+pub proof fn regrouping_reads_nothing(before: Inbox, after: Inbox, decided: Review, id: Int) {
+  require is_regrouped(before, after) and before.letters.has(id)
+  claim every passage: Passage {
+    letter_says(after, id, after.letters[id], passage)
+      == letter_says(before, id, before.letters[id], passage)
+  }
+
+  claim (statuses_of(Corpus(after), decided).get(id) == :read)
+    == (statuses_of(Corpus(before), decided).get(id) == :read)
+
+  read_means_all_reviewed(before, decided, id)
+  read_means_all_reviewed(after, decided, id)
 }

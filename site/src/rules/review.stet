@@ -41,7 +41,7 @@ pub fn Review.has_begun(self) -> Bool { not @verdicts.is_empty() }
 pub fn Review.is_reviewed(self, passage: Passage) -> Bool { @verdicts.has(passage) }
 
 pub fn Review.is_labelled(self, passage: Passage) -> Bool {
-  claim result == any label: Label { @has_label(passage, label) }
+  claim every label: Label { result or not @has_label(passage, label) }
 
   @verdicts.get(passage) is some(stances) and not stances.is_empty()
 }

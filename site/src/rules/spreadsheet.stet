@@ -49,19 +49,22 @@ fn usual_role(heading: Str) -> Role {
 pub fn Sheet.has_text(self) -> Bool { @columns.any(column => column.role == :text) }
 
 pub fn Sheet.letters(self) -> List<Letter> {
+  spec laid_out = layout_of(@columns)
+
   // Every row is a letter, unless it has neither a sender nor any text.
-  claim result == @rows
-    .map(row => letter_in(row, layout_of(@columns)))
-    .filter(letter => letter.sender != "" or letter.text != "")
+  claim result
+    == @rows.map(row => letter_in(row, laid_out)).filter(it => it.sender != "" or it.text != "")
 
   // Whatever is in a cell gets into its row's letter, as the officer chose.
   claim every row in @rows {
     every at in 0..min(row.size, @columns.size) {
-      has_cell(letter_in(row, layout_of(@columns)), @columns[at].role, row[at])
+      has_cell(letter_in(row, laid_out), @columns[at].role, row[at])
     }
   }
 
   layout = layout_of(@columns)
+  prove identical(layout, laid_out)
+  prove @rows.map(row => letter_in(row, layout)) == @rows.map(row => letter_in(row, laid_out))
   @rows.map(row => letter_in(row, layout)).filter(letter => not letter.is_empty())
 }
 
@@ -120,26 +123,46 @@ fn layout_of(columns: [Column]) -> Layout {
 }
 
 fn known(columns: [Column], role: Role, headings: [Str]) -> List<Int> {
-  headings.flat_map(heading => {
-    positions(columns, it => it.role == role and it.heading.lower_ascii() == heading)
-  })
+  claim every at, column in columns {
+    if column.role == role and headings.has(column.heading.lower_ascii()) { result.has(at) }
+  }
+
+  var found = List<Int>()
+  for heading in headings {
+    for at, column in columns {
+      if column.role == role and column.heading.lower_ascii() == heading { found.push(at) }
+    }
+  }
+
+  found
 }
 
 fn added(columns: [Column], role: Role) -> List<Int> {
-  positions(columns, it => it.role == role and usual_role(it.heading.lower_ascii()) != role)
-}
+  claim every at, column in columns {
+    if column.role == role and usual_role(column.heading.lower_ascii()) != role { result.has(at) }
+  }
 
-fn positions(columns: [Column], is_wanted: fn(Column) -> Bool) -> List<Int> {
-  List.filled_by(columns.size, at => at).filter(at => is_wanted(columns[at]))
+  var found = List<Int>()
+  for at, column in columns {
+    if column.role == role and usual_role(column.heading.lower_ascii()) != role { found.push(at) }
+  }
+
+  found
 }
 
 // Where several columns fit, all are used, so that no text is lost and namesakes stay apart.
 fn letter_in(row: [Text], layout: Layout) -> Letter {
+  claim has_cells(result.sender, row, layout.name_parts)
+  claim has_cells(result.sender, row, layout.whole_names)
+  claim has_cells(result.sender, row, layout.added_names)
+  claim has_cells(result.sender, row, layout.addresses)
+  claim has_cells(result.text, row, layout.texts)
+
   // No comma goes between the parts of one name.
-  parts = cells(row, layout.name_parts).join(" ")
-  usual_name = linked(parts, ", ", cells(row, layout.whole_names).join(", "))
-  name = linked(usual_name, " ", cells(row, layout.added_names).join(" "))
-  address = cells(row, layout.addresses).join(", ")
+  parts = joined_cells(row, layout.name_parts, " ")
+  usual_name = linked(parts, ", ", joined_cells(row, layout.whole_names, ", "))
+  name = linked(usual_name, " ", joined_cells(row, layout.added_names, " "))
+  address = joined_cells(row, layout.addresses, ", ")
 
   // An address by itself would pass for a name, and make neighbours one respondent.
   is_nameless = name.is_empty()
@@ -147,13 +170,45 @@ fn letter_in(row: [Text], layout: Layout) -> Letter {
     and not address.is_empty()
     and not has_email_address(wording_of(address))
   sender = linked(if is_nameless { "Anonymous" } else { name }, ", ", address)
-  Letter.of_cells(sender, cells(row, layout.texts))
+  written = cells(row, layout.texts)
+  proof joining_keeps_each(written, "\n\n")
+  Letter.of_cells(sender, written)
+}
+
+spec fn has_cells(text: Str, row: [Text], columns: [Int]) -> Bool {
+  every at in 0..row.size {
+    if columns.has(at) { text.contains(unicode.trim(row[at])) }
+  }
 }
 
 fn linked(first: Str, separator: Str, second: Str) -> Text {
+  claim every part: Text {
+    if first.contains(part) or second.contains(part) { result.contains(part) }
+  }
+
   if first.is_empty() or second.is_empty() { first + second } else { first + separator + second }
 }
 
+fn joined_cells(row: [Text], columns: [Int], separator: Str) -> Text {
+  claim has_cells(result, row, columns)
+
+  found = cells(row, columns)
+  proof joining_keeps_each(found, separator)
+  found.join(separator)
+}
+
 fn cells(row: [Text], columns: [Int]) -> List<Text> {
+  claim every at in 0..row.size {
+    if columns.has(at) {
+      unicode.trim(row[at]).is_empty() or result.has(unicode.trim(row[at]))
+    }
+  }
+
   columns.map(at => Text(unicode.trim(row[at]))).filter(cell => not cell.is_empty())
+}
+
+proof fn joining_keeps_each(parts: [Text], separator: Str) {
+  claim every part in parts { parts.join(separator).contains(part) }
+
+  if parts.size > 1 { joining_keeps_each(parts[..parts.size - 1], separator) }
 }

@@ -110,7 +110,7 @@ view NewIssue() {
 }
 
 view Finish(passage: Passage) {
-  live is_labelled = not desk.decided.labels_of(passage).is_empty()
+  live is_labelled = desk.decided.is_labelled(passage)
 
   <div class="finish">
     <button
