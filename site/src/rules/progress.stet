@@ -62,6 +62,7 @@ pub proof fn regrouping_reads_nothing(before: Inbox, after: Inbox, decided: Revi
   claim (statuses_of(Corpus(after), decided).get(id) == :read)
     == (statuses_of(Corpus(before), decided).get(id) == :read)
 
+  // Both before and after, being read depends only on those passages.
   read_means_all_reviewed(before, decided, id)
   read_means_all_reviewed(after, decided, id)
 }

@@ -63,7 +63,6 @@ pub fn Sheet.letters(self) -> List<Letter> {
   }
 
   layout = layout_of(@columns)
-  prove identical(layout, laid_out)
   prove @rows.map(row => letter_in(row, layout)) == @rows.map(row => letter_in(row, laid_out))
   @rows.map(row => letter_in(row, layout)).filter(letter => not letter.is_empty())
 }
