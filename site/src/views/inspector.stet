@@ -30,10 +30,10 @@ pub view Inspector() {
     <NewIssue/>
     <Finish passage={passage}/>
     <Alteration sentence={sentence}/>
+    <SettingApart passage={passage}/>
     if cursor.tab == :letters and cursor.letter is some(letter) {
       <Marking letter={letter} wording={passage.wording}/>
     }
-    <SettingApart passage={passage}/>
     <p class="hints">
       <kbd>"1"</kbd> " then " <kbd>"S"</kbd> ", " <kbd>"O"</kbd> " or " <kbd>"C"</kbd> " labels. "
       <kbd>"J"</kbd> " and " <kbd>"K"</kbd> " move."
