@@ -63,7 +63,7 @@
 .letter-dialog textarea.cell { height: 7rem; }
 
 @media (width < 48rem) {
-  .top-bar { column-gap: 0.25rem; padding-inline: 0.75rem; }
+  .top-bar { column-gap: 0.25rem; padding: 0.5rem 0.75rem 0; }
   .logo { font-size: 1.05rem; }
   .tools { gap: 0.125rem; }
   .tools > button { width: 2.25rem; padding-inline: 0; }

@@ -97,6 +97,17 @@ test "every screen fits a phone" {
   expect not tab.overflows_horizontally(css(".offers"))
 }
 
+test "a phone's larger buttons keep clear of the screen's top edge" {
+  set_time_limit(120s)
+  tab = test_tabs.open_blank_tab()
+  tab.add_touch_screen()
+  tab.resize(360, 740)
+  tab.visit("/")
+  steps.add_first(tab, "From: Ada\nNo.")
+  top = tab.bounding_box(css("html")).y
+  expect tab.bounding_boxes(css(".tools > button")).map(box => box.y - top) == List.filled(5, 12.0)
+}
+
 test "random use breaks nothing" {
   set_time_limit(120s)
   tab = steps.open_post()

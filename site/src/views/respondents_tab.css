@@ -32,4 +32,7 @@ h2 { margin-bottom: 0.5rem; font-size: 1.05rem; }
 /* On a phone each row is a card, where senders need the whole width. */
 @media (width < 48rem) {
   .respondents :global(td) { flex-basis: 100%; }
+
+  /* A card heads each of its cells, even one with nothing in it. */
+  .respondents :global(td):has(.details:empty) { display: none; }
 }

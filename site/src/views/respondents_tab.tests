@@ -166,3 +166,14 @@ test "many namesakes are pointed out together, and shown in the table to choose 
   tab.click("Show those with john smith")
   expect grouping(tab) == "2|3|4|5|6"
 }
+
+test "a phone's card has a part for contact details only if the respondent has some" {
+  set_time_limit(120s)
+  tab = open_with("From: Ada\nI object.\n\n4 Elm Row\nFrom: Ben\nYes.")
+  steps.select(tab, "4 Elm Row")
+  tab.click("Mark as contact details")
+  tab.click("Respondents")
+  expect tab.count(css("td:has(.details)")) == 2
+  tab.resize(360, 740)
+  expect tab.texts(css("td:has(.details)")) == ["4 Elm Row"]
+}
