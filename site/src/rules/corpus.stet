@@ -2,6 +2,7 @@
 import ./inbox { Inbox, Letter, Respondent, respondent_of }
 import ./intake { named_by_signature }
 import ./sentences { Cut, Gap, cut_cells }
+import ./splits { Splits, split_up }
 import ./wording { wording_of }
 
 // What a label is attached to. Sentences with the same words are one passage, except that one
@@ -14,6 +15,7 @@ pub type Sentence {
   pub readonly gap: Gap,
   pub readonly passage: Passage,
   pub readonly is_details: Bool,
+  pub readonly split_from: List<Text>,
 }
   claim @passage.wording == wording_of(@text)
 
@@ -57,10 +59,15 @@ spec fn is_listed(
   writers.get(passage) is some(listed) and listed.has(who)
 }
 
+// Returns all of a letter, cut into sentences and then split as the officer asked.
+pub fn cuts_of(letter: Letter, splits: Splits) -> List<Cut> {
+  cut_cells(letter.cells()).flat_map(passage => split_up(passage, splits))
+}
+
 // These are the sentences that have to be reviewed or marked. Only the sender's name is let off, at
 // the end of a letter that says something else, and only if it wasn't guessed from there.
-spec fn body_of(letter: Letter) -> [Cut] {
-  written = cut_cells(letter.cells())
+spec fn body_of(letter: Letter, splits: Splits) -> [Cut] {
+  written = cuts_of(letter, splits)
   last = written.size - 1
   if last > 0 and not letter.was_sender_guessed and is_name_of(letter.sender, written[last].text) {
     written[..last]
@@ -70,11 +77,11 @@ spec fn body_of(letter: Letter) -> [Cut] {
 }
 
 // Once a letter's sender has been guessed, all its sentences have to be reviewed.
-pub proof fn a_guess_lets_nothing_off(letter: Letter) {
+pub proof fn a_guess_lets_nothing_off(letter: Letter, splits: Splits) {
   require named_by_signature(letter) returns _
 
   spec named = named_by_signature(letter)
-  claim named == letter or body_of(named) == cut_cells(letter.cells())
+  claim named == letter or body_of(named, splits) == cuts_of(letter, splits)
 }
 
 spec fn is_passage_of(passage: Passage, piece: Cut, received: Inbox, id: Int) -> Bool {
@@ -86,7 +93,9 @@ spec fn is_passage_of(passage: Passage, piece: Cut, received: Inbox, id: Int) ->
 // This asks the letter as it was received, and not the response that was made from it.
 pub spec fn letter_has(received: Inbox, id: Int, letter: Letter, passage: Passage) -> Bool {
   opaque
-  any piece in body_of(letter) { is_passage_of(passage, piece, received, id) }
+  any piece in body_of(letter, received.splits_in(id)) {
+    is_passage_of(passage, piece, received, id)
+  }
 }
 
 // The letter has the passage, and it hasn't been marked there as contact details.
@@ -148,7 +157,7 @@ fn index_writers(responses: [Response]) -> Map<Passage, Set<Respondent>> {
 fn prepare(received: Inbox, id: Int, letter: Letter) -> Response {
   require received.letters.has(id)
 
-  spec body = body_of(letter)
+  spec body = body_of(letter, received.splits_in(id))
   claim result.written.size == body.size
   claim every at, sentence in result.written {
     sentence.text == body[at].text and is_passage_of(sentence.passage, body[at], received, id)
@@ -156,7 +165,7 @@ fn prepare(received: Inbox, id: Int, letter: Letter) -> Response {
 
   claim result.id == id and is_faithful(result, received, letter)
 
-  var cuts = cut_cells(letter.cells())
+  var cuts = cuts_of(letter, received.splits_in(id))
   is_signed = cuts.size > 1
     and not letter.was_sender_guessed
     and is_name_of(letter.sender, cuts[cuts.size - 1].text)
@@ -180,7 +189,13 @@ fn sentence_of(received: Inbox, id: Int, piece: Cut) -> Sentence {
   words = wording_of(piece.text)
   only_in = if received.is_set_apart(id, words) { id } else { none }
   passage = Passage { wording: words, only_in, nots_above: piece.nots_above }
-  Sentence { text: piece.text, gap: piece.gap, passage, is_details: received.is_details(id, words) }
+  Sentence {
+    text: piece.text,
+    gap: piece.gap,
+    passage,
+    is_details: received.is_details(id, words),
+    split_from: piece.split_from,
+  }
 }
 
 // A sender may have an address after the name, as in "Ada Obi, 4 Elm Row".

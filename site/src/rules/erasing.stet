@@ -1,7 +1,8 @@
 // A resident may ask to have a letter erased, so nothing may hold on to its words once it has gone.
-import ./corpus { Corpus, Passage, letter_has }
+import ./corpus { Corpus, Passage, Response, letter_has }
 import ./inbox { Exception, Inbox, Words }
 import ./review { Review }
+import ./wording { wording_of }
 
 spec fn is_in_a_letter(received: Inbox, passage: Passage) -> Bool {
   any id, letter in received.letters { letter_has(received, id, letter, passage) }
@@ -41,20 +42,18 @@ pub fn forget_unused(edit received: Inbox, edit decided: Review) {
 
   decided.forget_unused(letters.passages())
   received.keep_apart_only(letters.wordings())
-  received.keep_marks_only(words_in(letters))
+  received.keep_splits_only(words_in(letters.responses))
+
+  // A letter that a correction has left with nothing but contact details loses its marks, and so
+  // has something to review again.
+  received.keep_marks_only(words_in(letters.responses.filter(it => not it.sentences.is_empty())))
 }
 
-// This leaves out a letter that a correction has left with nothing but contact details. That loses
-// its marks, and so has something to review again.
-fn words_in(letters: Corpus) -> Set<Words> {
-  claim every words in result {
-    any response in letters.responses {
-      response.id == words.letter_id
-        and any sentence in response.written { sentence.passage.wording == words.wording }
-    }
-  }
-
-  Set.of(letters.responses.filter(it => not it.sentences.is_empty()).flat_map(response => {
-    response.written.map(it => Words { letter_id: response.id, wording: it.passage.wording })
+// This covers a passage that's in pieces, so that putting it together finds it as it was.
+fn words_in(responses: [Response]) -> Set<Words> {
+  Set.of(responses.flat_map(response => {
+    response.written
+      .flat_map(it => [it.passage.wording] + it.split_from.map(whole => wording_of(whole)))
+      .map(wording => Words { letter_id: response.id, wording })
   }))
 }

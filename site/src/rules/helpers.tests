@@ -26,6 +26,11 @@ pub table LineEnd     | text: Str {
 
 pub fn corpus_of(letters: [Str]) -> Corpus { Corpus(inbox_of(letters)) }
 
+// Returns each letter's passages, as in "One.|Two."
+pub fn passages_of(received: Inbox) -> List<Text> {
+  Corpus(received).responses.map(response => response.written.map(it => it.text).join("|"))
+}
+
 pub fn passage_of(sentence: Str) -> Passage { Passage { wording: wording_of(sentence) } }
 
 pub const for_lanes = Label { issue: 1, stance: :support }

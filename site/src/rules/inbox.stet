@@ -1,6 +1,7 @@
 // The letters as they were received, and who sent them.
 import json { Json }
 import unicode
+import ./splits { Split, Splits }
 import ./wording { wording_of }
 
 // The sender is empty if nobody is named. It was guessed if it first came from the text's last
@@ -112,11 +113,14 @@ pub type Inbox {
   // This has the group of each letter that's in one, by its id.
   pub readonly groups: Map<Int, Int> = Map(),
   next_group: Int = 1,
+  // This has the splits of each letter that has any, by its id.
+  pub readonly splits: Map<Int, Splits> = Map(),
 }
   claim every id, _ in @letters { id < @next_id }
   // No mark outlasts its letter, or lies in wait for one that's yet to come.
   claim every words, _ in @marks { @letters.has(words.letter_id) }
   claim every id, group in @groups { @letters.has(id) and group < @next_group }
+  claim every id, _ in @splits { @letters.has(id) }
 
 pub Inbox is Json
 
@@ -249,6 +253,7 @@ pub fn Inbox.remove(edit self, id: Int) {
   @letters.retain((other, _) => other != id)
   @marks.retain((words, _) => words.letter_id != id)
   @groups.swap_remove(id)
+  @splits.swap_remove(id)
   @exceptions.retain(exception => exception.letter_id != id)
 }
 
@@ -257,6 +262,7 @@ pub spec fn is_regrouped(before: Inbox, after: Inbox) -> Bool {
   identical(after.letters, before.letters)
     and identical(after.exceptions, before.exceptions)
     and identical(after.marks, before.marks)
+    and identical(after.splits, before.splits)
 }
 
 fn Inbox.respondents_of(self, ids: [Int]) -> Set<Respondent> {
@@ -356,6 +362,26 @@ pub fn Inbox.keep_marks_only(edit self, kept: Set<Words>) {
   }
 
   @marks.retain((words, _) => kept.has(words))
+}
+
+pub fn Inbox.splits_in(self, id: Int) -> Splits { @splits.get(id) else Map() }
+
+pub fn Inbox.split_of(self, words: Words) -> Split? {
+  splits = try @splits.get(words.letter_id)
+  splits.get(words.wording)
+}
+
+pub fn Inbox.set_split(edit self, words: Words, split: Split) {
+  if not @letters.has(words.letter_id) { return }
+  @splits.get_or_insert(words.letter_id, Map())[words.wording] = split
+}
+
+pub fn Inbox.keep_splits_only(edit self, kept: Set<Words>) {
+  for letter_id, edit splits in @splits {
+    splits.retain((wording, _) => kept.has(Words { letter_id, wording }))
+  }
+
+  @splits.retain((_, splits) => not splits.is_empty())
 }
 
 pub table Repeat | note: Str {

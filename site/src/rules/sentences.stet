@@ -10,8 +10,10 @@ import ./wording { fold, wording_of }
 // What separates a sentence from the one before it.
 pub type Gap = space | line | paragraph
 
-// In a list, `nots_above` is how many words such as "not" led into it.
-pub data Cut { text: Text, gap: Gap, nots_above: Int = 0 }
+// In a list, `nots_above` is how many words such as "not" led into it. If the officer has split
+// it from a longer passage, that's the last of `split_from`, after any that it was itself split
+// from.
+pub data Cut { text: Text, gap: Gap, nots_above: Int = 0, split_from: List<Text> = [] }
 
 const abbreviations = [
   "mr", "mrs", "ms", "dr", "cllr", "prof", "st", "rd", "ave", "approx", "vs", "e.g", "i.e", "a.m",

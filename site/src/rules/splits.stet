@@ -1,0 +1,37 @@
+// Divides the passages that the officer has split. A letter's text stays as it was received, so
+// this is done again each time that it's cut.
+import ./sentences { Cut }
+import ./wording { fold, wording_of }
+
+// These are words as they're compared, so a split doesn't move if a stop or a capital is corrected.
+pub type WordCount = Int where it > 0
+
+// A passage that was put together again is remembered, so that it's left whole in future.
+pub type Split = after(WordCount) | put_together
+
+// One letter's splits, each under the wording of its whole passage.
+pub type Splits = Map<Text, Split>
+
+pub fn split_up(passage: Cut, splits: Splits) -> List<Cut> {
+  // Most letters have none, and needn't have their wording worked out twice.
+  if splits.is_empty() { return [passage] }
+  some(:after(count)) = splits.get(wording_of(passage.text)) else return [passage]
+  (first, second) = halves(passage.text, count) else return [passage]
+  split_from = passage.split_from + [passage.text]
+  split_up(Cut { ..passage, text: first, split_from }, splits)
+    + split_up(Cut { ..passage, text: second, gap: :space, split_from }, splits)
+}
+
+// Returns a passage's first words, with any stray stops after them, and the rest if it has more.
+pub fn halves(text: Str, count: WordCount) -> (Str, Str)? {
+  var rest = text, seen = 0
+  while rest.cut(' ') is (word, some(after)) {
+    if not fold(word).is_empty() { seen += 1 }
+    rest = after
+    if seen == count and not fold(rest.cut(' ').0).is_empty() {
+      return (text[..text.size - rest.size - 1], rest)
+    }
+  }
+
+  none
+}
