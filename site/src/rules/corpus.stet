@@ -199,7 +199,7 @@ fn sentence_of(received: Inbox, id: Int, piece: Cut) -> Sentence {
 }
 
 // A sender may have an address after the name, as in "Ada Obi, 4 Elm Row".
-fn is_name_of(sender: Str, text: Str) -> Bool {
+pub fn is_name_of(sender: Str, text: Str) -> Bool {
   // Nothing passes for a signature but the words that the sender's line begins with.
   claim if result {
     any name: Text {

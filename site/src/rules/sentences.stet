@@ -240,7 +240,7 @@ fn is_afterthought(words: [Str]) -> Bool {
     and (rest.size == 1 or not word.ends_with(bare) or word[0] is '(' | '.' | '!')
 }
 
-fn unpunctuated(word: Str) -> Str { unicode.trim_where(word, unicode.is_punctuation_or_symbol) }
+pub fn unpunctuated(word: Str) -> Str { unicode.trim_where(word, unicode.is_punctuation_or_symbol) }
 
 // What looks like a subject or a greeting may be only the first line of a sentence.
 fn wraps_before_not(words: [Str], below: [Str]) -> Bool {
@@ -308,4 +308,6 @@ fn is_heading(words: [Str]) -> Bool { headings.any(word => word.equals_no_case_a
 
 pub fn is_lower_case(word: Str) -> Bool { word.bytes.first() is some('a'..='z') }
 
-fn is_capitalized(word: Str) -> Bool { word.char_list().first() is some(c) and unicode.is_upper(c) }
+pub fn is_capitalized(word: Str) -> Bool {
+  word.char_list().first() is some(c) and unicode.is_upper(c)
+}

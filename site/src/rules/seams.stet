@@ -1,0 +1,38 @@
+// Judges whether splitting a passage could cut a "not" off from the rest of its sentence.
+//
+// "Do not remove the parking." ends with the words of "Remove the parking.", and mustn't be given
+// their label. When in doubt the passage stays whole, and so gets read.
+import unicode
+import ./sentences { ends_sentence, is_capitalized, is_lower_case, is_negation, unpunctuated }
+import ./wording { fold }
+
+// Unlike "Mrs." and "e.g.", these can end a sentence. So can an initial.
+const closing_abbreviations = ["st", "rd", "ave", "a.m", "p.m"]
+
+// The shared wording is one of the two pieces, and `rest` is the other.
+pub fn may_cut_off_not(first: Str, second: Str, rest: Str) -> Bool {
+  if not has_not(first) and not has_not(second) { return false }
+  last = unicode.words(first).last_where(is_worded) else return true
+  next = unicode.words(second).first_where(is_worded) else return true
+  if is_negation(last) or denies_what_came_before(next) { return true }
+  if first.ends_with(last) and ends_before(last, next) { return false }
+
+  // Others wrote the shared wording as a whole sentence, so its own "not" needs only a capital.
+  has_not(rest) or not is_capitalized(next)
+}
+
+fn has_not(text: Str) -> Bool { unicode.words(text).any(word => is_negation(word)) }
+
+fn is_worded(word: Str) -> Bool { not unpunctuated(word).is_empty() }
+
+fn denies_what_came_before(word: Str) -> Bool {
+  bare = unpunctuated(word)
+  fold(bare) == "not" or (is_negation(word) and is_lower_case(bare))
+}
+
+fn ends_before(last: Str, next: Str) -> Bool {
+  if ends_sentence(last) { return true }
+  short = last.strip_suffix(".") else return false
+  is_capitalized(next)
+    and (short.size == 1 or closing_abbreviations.any(it => it.equals_no_case_ascii(short)))
+}
