@@ -10,14 +10,21 @@ import ./intake { from_paste }
 import ./progress { Status, statuses_of }
 import ./report { findings_of }
 import ./review { Label, Review, Stance }
+import ./splitting
 
 type Sender = ada | ben | anonymous
 
-table Point | text: Str                          | retyped: Str {
-  remove    | "Remove the parking."              | "REMOVE THE\nPARKING!!"
-  keep      | "Please don't remove the parking." | "Please don’t\n\nRemove the parking."
-  hardly    | "PS Hardly remove the parking."    | "Ps hardly  remove\n\nthe parking!"
+table Point | text: Str                           | retyped: Str {
+  remove    | "Remove the parking."               | "REMOVE THE\nPARKING!!"
+  keep      | "Please don't remove the parking."  | "Please don’t\n\nRemove the parking."
+  hardly    | "PS Hardly remove the parking."     | "Ps hardly  remove\n\nthe parking!"
+  ride      | "I ride daily."                     | "I RIDE DAILY!"
+  run_on    | "Remove the parking\nI ride daily." | "REMOVE THE PARKING! i ride\ndaily."
 }
+
+// These are what `run_on` is split into. `keep` and `hardly` end as the first does, but after a
+// not.
+const pieces: List<Point> = [:remove, :ride]
 
 type Points = List<Point> where 1 <= it.size <= 3
 data Sent { sender: Sender, points: Points, is_retyped: Bool }
@@ -36,6 +43,8 @@ type Step =
   | unmark
   | join(other: u8)
   | part
+  | split
+  | put_together
 
 fn Sent.pasted(self) -> Text {
   text = @points.map(point => if @is_retyped { point.retyped } else { point.text }).join(" ")
@@ -54,6 +63,22 @@ data Model {
   apart: List<Place> = [],
   marked: List<(Int, Point)> = [],
   verdicts: Map<Place, Map<Int, Stance>> = Map(),
+  // These are the letters whose `run_on` is in pieces, and those where it was put together again.
+  split: Set<Int> = Set(),
+  whole: Set<Int> = Set(),
+}
+
+fn Model.points(self, id: Int) -> List<Point> {
+  @letters[id].points.flat_map(it => if it == :run_on and @split.has(id) { pieces } else { [it] })
+}
+
+fn Model.can_split(self, id: Int, shared: Point) -> Bool {
+  @said(id).has(:run_on)
+    and not @whole.has(id)
+    and not @verdicts.has(@place(id, :run_on))
+    and not @marked.has((id, shared))
+    and @place(id, :run_on).letter is none
+    and @place(id, shared).letter is none
 }
 
 fn Model.place(self, id: Int, point: Point) -> Place {
@@ -63,7 +88,7 @@ fn Model.place(self, id: Int, point: Point) -> Place {
 }
 
 fn Model.said(self, id: Int) -> List<Point> {
-  @letters[id].points.filter(point => not @marked.has((id, point)))
+  @points(id).filter(point => not @marked.has((id, point)))
 }
 
 fn Model.writers(self, place: Place) -> Set<Int> {
@@ -131,15 +156,26 @@ fn Model.apply(edit self, step: Step, id: Int, point: Point) {
       }
     }
     :part => @part(id)
+    :split => if pieces.has(point) and @writers(place).size > 1 {
+      @split.extend(@letters.keys().filter(letter => @can_split(letter, point)))
+    }
+    :put_together => if @split.has(id) {
+      @split.swap_remove(id)
+      @whole.add(id)
+      left = @points(id)
+      @apart.retain(it => it.letter != id or not pieces.has(it.point) or left.has(it.point))
+    }
   }
 
+  running_on = @letters.keys().filter(letter => @letters[letter].points.has(:run_on))
+  @split.retain(letter => running_on.has(letter))
+  @whole.retain(letter => running_on.has(letter))
   @marked = @marked.filter(((letter, words)) => {
-    @letters.get(letter)?.points.has(words) == true and not @said(letter).is_empty()
+    @letters.has(letter) and @points(letter).has(words) and not @said(letter).is_empty()
   })
 
-  letters = @letters.values()
-  @apart.retain(it => letters.any(sent => sent.points.has(it.point)))
-  used = @letters.keys().flat_map(letter => @letters[letter].points.map(it => @place(letter, it)))
+  used = @letters.keys().flat_map(letter => @points(letter).map(it => @place(letter, it)))
+  @apart.retain(it => used.any(other => other.point == it.point))
   for unused in @verdicts.keys().filter(it => not used.has(it)) { @verdicts.swap_remove(unused) }
 }
 
@@ -201,6 +237,11 @@ fn apply(step: Step, id: Int, at: Int, edit received: Inbox, edit decided: Revie
     :unmark => received.mark(words, :not_details)
     :join(other) => received.join([id, received.letters.keys()[Int(other) % received.letters.size]])
     :part => received.part(id)
+    :split => splitting.split_off(edit received, Corpus(received), decided, passage)
+    :put_together => splitting.put_together(edit received, Words {
+      letter_id: id,
+      wording: passage_of(Point.run_on.text).wording,
+    })
   }
 
   forget_unused(edit received, edit decided)
@@ -210,9 +251,28 @@ fn exception(passage: Passage, id: Int, is_everywhere: Bool) -> Exception {
   Exception { wording: passage.wording, letter_id: if is_everywhere { none } else { id } }
 }
 
-// The numbers with each step pick a letter, and a sentence in it.
 test "a consultation agrees with a plain model" (post: [Sent; 3], steps: List<(Step, u8, u8)>) {
   set_time_limit(120s)
+  follow(post, steps)
+}
+
+// Left to chance, few consultations would have anything to split.
+test "so does one that's split early on" (
+  third: Sent,
+  early: [(Step, u8, u8); 2],
+  steps: List<(Step, u8, u8)>,
+) {
+  set_time_limit(120s)
+  post = [
+    Sent { sender: :ada, points: [:remove, :run_on], is_retyped: false },
+    Sent { sender: :ben, points: [:remove, :run_on, :keep], is_retyped: true },
+    third,
+  ]
+  follow(post, early[..] + [(Step.split, u8(0), u8(0))] + steps)
+}
+
+// The numbers with each step pick a letter, and a sentence in it.
+fn follow(post: [Sent], steps: [(Step, u8, u8)]) {
   var received = Inbox(), decided = review_of([]), model = Model {}
   received.add_all(from_paste(post.map(sent => sent.pasted()).join("")))
   for sent in post { model.apply(:add(sent), 0, :keep) }
@@ -220,15 +280,18 @@ test "a consultation agrees with a plain model" (post: [Sent; 3], steps: List<(S
   for (step, letter, sentence) in steps {
     if step is :remove and model.letters.size == 1 { continue }
     id = model.letters.keys()[Int(letter) % model.letters.size]
-    at = Int(sentence) % model.letters[id].points.size
+    at = Int(sentence) % model.points(id).size
     apply(step, id, at, edit received, edit decided)
-    model.apply(step, id, model.letters[id].points[at])
+    model.apply(step, id, model.points(id)[at])
 
     saved = json.encode(received) + json.encode(decided)
     for (point, word) in [(Point.keep, "please"), (Point.hardly, "hardly")] {
       expect saved.lower_ascii().contains(word)
         == model.letters.any((_, sent) => sent.points.has(point))
     }
+
+    expect saved.lower_ascii().contains("daily")
+      == model.letters.any((_, sent) => sent.points.has(:ride) or sent.points.has(:run_on))
 
     letters = Corpus(received)
     findings = findings_of(letters, decided)
