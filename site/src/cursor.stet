@@ -1,7 +1,7 @@
 // Where the officer is: the letter or campaign that's open, and the sentence that's selected.
 import widgets/toasts
 import ./desk
-import ./rules/corpus { Sentence }
+import ./rules/corpus { Passage, Sentence }
 
 pub table Tab | title: Str {
   letters     | "Letters"
@@ -72,6 +72,25 @@ pub fn select(at: Int) {
   if not (0 <= at < @sentences.size) { return }
   move_to(at)
   Window.focus("sentence-{at}")
+}
+
+// Selects a passage again once splitting has moved it down its letter, or to another campaign.
+pub fn follow(passage: Passage) {
+  if @tab == :campaigns and not @sentences.any(it => it.passage == passage) {
+    open_campaign(
+      desk.campaigns.find_where(other => other.sentences.any(it => it.passage == passage))
+        else return
+    )
+  }
+
+  is_there = @sentence?.passage == passage
+  select(
+    if is_there {
+      @position
+    } else {
+      next_where(@sentences, @position, it => it.passage == passage) else return
+    }
+  )
 }
 
 fn move_to(at: Int) {

@@ -13,6 +13,7 @@ import ./rules/inbox { Exception, Inbox, Letter, Mark, Words }
 import ./rules/people { people_of }
 import ./rules/progress { statuses_of }
 import ./rules/review { Label, Review }
+import ./rules/splitting { Candidate, candidates_for }
 
 const most_undo_steps = 100
 const letters_key = "letters"
@@ -110,6 +111,16 @@ pub fn unmark(words: Words) {
   if not next.received.is_details(words.letter_id, words.wording) { return }
   next.received.edit_value(it => it.mark(words, :not_details))
   commit(next)
+}
+
+// Returns the passages that were split or left whole, which another tab may have changed since the
+// offer was drawn.
+pub fn split_off(shared: Passage) -> List<Candidate>? {
+  var next = current()
+  letters_now = @letters
+  found = candidates_for(shared, next.received.value, letters_now, next.decided)
+  next.received.edit_value(it => splitting.split_off(edit it, letters_now, next.decided, shared))
+  if commit(next) { found } else { none }
 }
 
 pub fn join(ids: [Int]) -> Bool { change_respondents(ids, it => it.join(ids)) }

@@ -12,6 +12,7 @@ import ../rules/review { Label, Stance }
 import ./edit_issues { EditIssues }
 import ./labels { StanceIcon }
 import ./setting_apart { SettingApart }
+import ./splitting { SplitOffer }
 
 pub view Inspector() {
   sentence = cursor.sentence else return
@@ -30,6 +31,7 @@ pub view Inspector() {
     <NewIssue/>
     <Finish passage={passage}/>
     <Alteration sentence={sentence}/>
+    <SplitOffer passage={passage}/>
     <SettingApart passage={passage}/>
     if cursor.tab == :letters and cursor.letter is some(letter) {
       <Marking letter={letter} wording={passage.wording}/>

@@ -1,0 +1,41 @@
+// A campaign's sentence can be read as one passage with its neighbour, and so miss its label. These
+// buttons split it off.
+import widgets/toasts
+import ../cursor
+import ../desk
+import ../rules/corpus { Passage }
+import ../rules/splitting { Obstacle, candidates_for }
+
+pub view SplitOffer(passage: Passage) {
+  live found = candidates_for(passage, desk.received.value, desk.letters, desk.decided)
+  live ready = @found.count(it => it.obstacle is none)
+  live left = @found.size - @ready
+
+  if @found.is_empty() { return }
+  <section class="note longer">
+    <h3>"Part of a longer passage"</h3>
+    if @ready > 0 {
+      <p>"Labels here miss a passage that only begins or ends with these words."</p>
+      <button on.click={split_off(passage)}>"Split {passages(@ready)}"</button>
+    }
+    if @left > 0 {
+      <p>"{@left.with_noun("passage is", "passages are")} left whole:"</p>
+      <ul>
+        for obstacle in Obstacle.all {
+          count = @found.count(it => it.obstacle == obstacle)
+          if count > 0 { <li>"{count} {obstacle.reason}"</li> }
+        }
+      </ul>
+    }
+  </section>
+}
+
+fn passages(count: Int) -> Text { count.with_noun("passage", "passages") }
+
+fn split_off(passage: Passage) {
+  found = desk.split_off(passage) else return
+  left = found.count(it => it.obstacle is not none)
+  aside = if left > 0 { " {left.with_noun("was", "were")} left whole." } else { "" }
+  toasts.show("Split {passages(found.size - left)}.{aside}")
+  cursor.follow(passage)
+}
