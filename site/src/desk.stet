@@ -123,6 +123,10 @@ pub fn split_off(shared: Passage) -> List<Candidate>? {
   if commit(next) { found } else { none }
 }
 
+pub fn put_together(whole: Words) -> Bool {
+  change_inbox(it => splitting.put_together(edit it, whole))
+}
+
 pub fn join(ids: [Int]) -> Bool { change_respondents(ids, it => it.join(ids)) }
 
 pub fn part(id: Int) -> Bool { change_respondents([id], it => it.part(id)) }

@@ -65,7 +65,8 @@ action ask_to_discard() {
   asked_about = desk.stored()
   detail = "This can't be undone, so download it first. What can be read is kept. "
     + "Any labels on lost letters return as you paste those again, "
-    + "until you next correct or remove a letter, or change what's set apart."
+    + "until you next correct or remove a letter, change what's set apart, "
+    + "or put a split passage together."
   if await dialog.confirm(
     "Discard the work that can't be read?",
     detail: detail,

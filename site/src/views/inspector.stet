@@ -12,7 +12,7 @@ import ../rules/review { Label, Stance }
 import ./edit_issues { EditIssues }
 import ./labels { StanceIcon }
 import ./setting_apart { SettingApart }
-import ./splitting { SplitOffer }
+import ./splitting { PuttingTogether, SplitOffer }
 
 pub view Inspector() {
   sentence = cursor.sentence else return
@@ -21,6 +21,7 @@ pub view Inspector() {
   if sentence.is_details and cursor.letter is some(letter) {
     <aside class="inspector" aria-label="The selected contact details">
       <Marked letter={letter} wording={passage.wording}/>
+      <PuttingTogether piece={sentence} letter_id={letter.id}/>
     </aside>
     return
   }
@@ -32,6 +33,9 @@ pub view Inspector() {
     <Finish passage={passage}/>
     <Alteration sentence={sentence}/>
     <SplitOffer passage={passage}/>
+    if cursor.tab == :letters and cursor.letter is some(letter) {
+      <PuttingTogether piece={sentence} letter_id={letter.id}/>
+    }
     <SettingApart passage={passage}/>
     if cursor.tab == :letters and cursor.letter is some(letter) {
       <Marking letter={letter} wording={passage.wording}/>

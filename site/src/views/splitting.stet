@@ -1,10 +1,12 @@
 // A campaign's sentence can be read as one passage with its neighbour, and so miss its label. These
-// buttons split it off.
+// buttons split it off, and put the passage together again.
 import widgets/toasts
 import ../cursor
 import ../desk
-import ../rules/corpus { Passage }
+import ../rules/corpus { Passage, Sentence }
+import ../rules/inbox { Words }
 import ../rules/splitting { Obstacle, candidates_for }
+import ../rules/wording { wording_of }
 
 pub view SplitOffer(passage: Passage) {
   live found = candidates_for(passage, desk.received.value, desk.letters, desk.decided)
@@ -38,4 +40,22 @@ fn split_off(passage: Passage) {
   aside = if left > 0 { " {left.with_noun("was", "were")} left whole." } else { "" }
   toasts.show("Split {passages(found.size - left)}.{aside}")
   cursor.follow(passage)
+}
+
+pub view PuttingTogether(piece: Sentence, letter_id: Int) {
+  whole = piece.split_from.last() else return
+
+  <section class="note split-from">
+    <h3>"Split from a longer passage"</h3>
+    <p><q>{whole}</q></p>
+    <button class="link" on.click={put_together(Words { letter_id, wording: wording_of(whole) })}>
+      "Put it together again"
+    </button>
+  </section>
+}
+
+fn put_together(whole: Words) {
+  if not desk.put_together(whole) { return }
+  toasts.show("That passage is whole again, and will be left so.")
+  cursor.select(cursor.sentences.find_where(it => it.passage.wording == whole.wording) else return)
 }

@@ -1,4 +1,4 @@
-import test_tabs { BrowserTab, css, open_tab }
+import test_tabs { BrowserTab, becomes_true, css, open_tab }
 import ../steps { add_issue, label, open_entry, open_with, select, selected, statuses }
 
 with test_tabs
@@ -139,4 +139,123 @@ test "sixty of 400 letters are split in one step" {
   expect supporters(tab) == "400: 400 0 0"
   tab.click("Report")
   expect tab.texts(css(".stats dd")) == ["400", "400", "60", "340"]
+}
+
+// Returns the page with Cy's passage split, and his letter open.
+fn open_split() -> BrowserTab {
+  tab = open_campaign(lanes, "From: Cy\n{son}")
+  tab.click("Split 1 passage")
+  open_entry(tab, "Cy")
+  tab
+}
+
+fn sentences(tab: BrowserTab) -> List<Text> { tab.texts(css(".sentence")) }
+
+test "a passage that's put together is left whole, and a later one waits to be asked for" {
+  set_time_limit(240s)
+  tab = open_split()
+  tab.click("Put it together again")
+  expect selected(tab) == son and tab.count(css(".split-from")) == 0
+  expect supporters(tab) == "2: 2 0 0" and statuses(tab)[2] == "1 own to read"
+  open_entry(tab, "Ada")
+  expect offered(tab) == ["1 put together again"]
+  steps.add_more(tab, from_di)
+  open_entry(tab, "Ada")
+  expect supporters(tab) == "2: 2 0 0"
+  tab.click("Split 1 passage")
+  expect supporters(tab) == "3: 3 0 0"
+
+  other = open_tab("/", browser: "other")
+  steps.open_backup(other, "consultation.json", steps.backup(tab))
+  expect becomes_true(5s, () => other.is_visible("2 of 4 letters read"))
+  expect supporters(other) == "3: 3 0 0"
+  open_entry(other, "Cy")
+  expect sentences(other) == [son]
+  open_entry(other, "Ada")
+  expect offered(other) == ["1 put together again"]
+}
+
+test "either piece puts it together, even as contact details, in one step that's saved" {
+  set_time_limit(240s)
+  tab = open_split()
+  if each(true, false) { select(tab, lanes) } else { tab.click("Mark as contact details") }
+  expect tab.texts(css(".split-from q")) == [son]
+  before = steps.stored(tab)
+  tab.click("Put it together again")
+  tab.click("Undo")
+  expect steps.stored(tab) == before
+  tab.click("Redo")
+  tab.reload()
+  expect sentences(tab) == [son] and statuses(tab)[2] == "1 own to read"
+}
+
+test "a split outlasts other changes, and goes with its own letter until Undo" {
+  set_time_limit(240s)
+  tab = open_split()
+  open_entry(tab, "Ben")
+  for button in ["Edit letter", "Remove letter"] { tab.click(button) }
+  expect supporters(tab) == "2: 2 0 0"
+  open_entry(tab, "Cy")
+  tab.click("Edit letter")
+  expect tab.value("Text") == son
+  tab.type("Text", "{son}\n\nI hope this helps.")
+  tab.click("Save")
+  expect supporters(tab) == "2: 2 0 0" and statuses(tab) == ["Read", "2 own to read"]
+  label(tab, "Cy", "My son rides there.", "Comments: Lanes")
+  for button in ["Edit letter", "Remove letter"] { tab.click(button) }
+  for kept in [steps.backup(tab), steps.stored(tab)] {
+    expect kept.contains(lanes) and not kept.contains("rides")
+  }
+
+  tab.click("Undo")
+  open_entry(tab, "Cy")
+  expect sentences(tab) == [lanes, "My son rides there.", "I hope this helps."]
+}
+
+test "a tab that missed another's label or removal splits and stores nothing of that passage" {
+  set_time_limit(240s)
+  tab = open_campaign(lanes, "From: Cy\n{son}\n{from_di}")
+  (slot, buttons) = each(
+    ("review", ["Comments: Lanes", "Objects: Lanes"]),
+    ("letters", ["Edit letter", "Remove letter"]),
+  )
+  before = tab.stored(:unsent, slot)
+  other = open_tab("/")
+  open_entry(other, "Cy")
+  for button in buttons { other.click(button) }
+  after = tab.stored(:unsent, slot)
+  tab.store(:unsent, slot, before)
+  tab.store(:unsent, slot, after, is_heard: false)
+
+  tab.click("Split 2 passages")
+  expect tab.is_visible(
+    if slot == "review" { "Split 1 passage. 1 was left whole." } else { "Split 1 passage." }
+  )
+  expect tab.stored(:unsent, "letters")?.contains("st my son") == false
+  expect tab.stored(:unsent, "letters")?.contains("st my shop") == true
+}
+
+test "nothing is split or put together over unreadable work" {
+  set_time_limit(240s)
+  tab = open_split()
+  steps.add_more(tab, from_di)
+  open_entry(tab, "Cy")
+  select(tab, lanes)
+  tab.store(:unsent, "review", "nonsense")
+  damaged = steps.stored(tab)
+  for button in ["Split 1 passage", "Put it together again"] { tab.click(button) }
+  expect steps.stored(tab) == damaged
+}
+
+test "a passage is split and put together on a phone" {
+  set_time_limit(240s)
+  tab = open_campaign(lanes, "From: Cy\n{son}")
+  tab.resize(360, 740)
+  tab.click("Split 1 passage")
+  open_entry(tab, "Cy")
+  expect sentences(tab) == [lanes, "My son rides there."]
+  expect not tab.overflows_horizontally(css("html"))
+    and not tab.overflows_horizontally(css(".inspector"))
+  tab.click("Put it together again")
+  expect sentences(tab) == [son]
 }
