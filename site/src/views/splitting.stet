@@ -17,8 +17,11 @@ pub view SplitOffer(passage: Passage) {
   <section class="note longer">
     <h3>"Part of a longer passage"</h3>
     if @ready > 0 {
-      <p>"Labels here miss a passage that only begins or ends with these words."</p>
+      // Any lower, and the second half of a double click would land on "Set this copy apart".
       <button on.click={split_off(passage)}>"Split {passages(@ready)}"</button>
+      <p>
+        "Until it's split, a passage that only begins or ends with these words misses their labels."
+      </p>
     }
     if @left > 0 {
       <p>"{@left.with_noun("passage is", "passages are")} left whole:"</p>
