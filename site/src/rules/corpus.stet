@@ -2,7 +2,7 @@
 import ./inbox { Inbox, Letter, Respondent, respondent_of }
 import ./intake { named_by_signature }
 import ./sentences { Cut, Gap, cut_cells }
-import ./splits { Splits, split_up }
+import ./splits { Splits, spaced, split_up }
 import ./wording { wording_of }
 
 // What a label is attached to. Sentences with the same words are one passage, except that one
@@ -61,6 +61,9 @@ spec fn is_listed(
 
 // Returns all of a letter, cut into sentences and then split as the officer asked.
 pub fn cuts_of(letter: Letter, splits: Splits) -> List<Cut> {
+  claim spaced(result) == spaced(cut_cells(letter.cells()))
+  claim if splits.is_empty() { result == cut_cells(letter.cells()) }
+
   cut_cells(letter.cells()).flat_map(passage => split_up(passage, splits))
 }
 
@@ -98,6 +101,22 @@ pub spec fn letter_has(received: Inbox, id: Int, letter: Letter, passage: Passag
   }
 }
 
+// The letter has a passage with this wording, either whole or in pieces.
+pub spec fn letter_holds(received: Inbox, id: Int, letter: Letter, wording: Text) -> Bool {
+  opaque
+  any piece in body_of(letter, received.splits_in(id)) {
+    wording_of(piece.text) == wording
+      or any whole in piece.split_from { wording_of(whole) == wording }
+  }
+}
+
+pub spec fn Response.holds(self, wording: Text) -> Bool {
+  any sentence in @written {
+    sentence.passage.wording == wording
+      or any whole in sentence.split_from { wording_of(whole) == wording }
+  }
+}
+
 // The letter has the passage, and it hasn't been marked there as contact details.
 pub spec fn letter_says(received: Inbox, id: Int, letter: Letter, passage: Passage) -> Bool {
   letter_has(received, id, letter, passage) and not received.is_details(id, passage.wording)
@@ -122,6 +141,13 @@ pub fn Corpus.new(received: Inbox) -> Corpus {
 
   claim every response in result.responses {
     received.letters.get(response.id) is some(letter) and is_faithful(response, received, letter)
+  }
+
+  claim every response in result.responses {
+    every wording: Text {
+      response.holds(wording)
+        == letter_holds(received, response.id, received.letters[response.id], wording)
+    }
   }
 
   responses = received.letters.map((id, letter) => prepare(received, id, letter))
@@ -160,10 +186,15 @@ fn prepare(received: Inbox, id: Int, letter: Letter) -> Response {
   spec body = body_of(letter, received.splits_in(id))
   claim result.written.size == body.size
   claim every at, sentence in result.written {
-    sentence.text == body[at].text and is_passage_of(sentence.passage, body[at], received, id)
+    sentence.text == body[at].text
+      and sentence.split_from == body[at].split_from
+      and is_passage_of(sentence.passage, body[at], received, id)
   }
 
   claim result.id == id and is_faithful(result, received, letter)
+  claim every wording: Text {
+    result.holds(wording) == letter_holds(received, id, letter, wording)
+  }
 
   var cuts = cuts_of(letter, received.splits_in(id))
   is_signed = cuts.size > 1
@@ -184,6 +215,7 @@ fn prepare(received: Inbox, id: Int, letter: Letter) -> Response {
 }
 
 fn sentence_of(received: Inbox, id: Int, piece: Cut) -> Sentence {
+  claim result.split_from == piece.split_from
   claim (result.passage.only_in is none) == not received.is_set_apart(id, result.passage.wording)
 
   words = wording_of(piece.text)

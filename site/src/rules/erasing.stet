@@ -1,11 +1,16 @@
 // A resident may ask to have a letter erased, so nothing may hold on to its words once it has gone.
-import ./corpus { Corpus, Passage, Response, letter_has }
+import ./corpus { Corpus, Passage, Response, letter_has, letter_holds }
 import ./inbox { Exception, Inbox, Words }
 import ./review { Review }
 import ./wording { wording_of }
 
 spec fn is_in_a_letter(received: Inbox, passage: Passage) -> Bool {
   any id, letter in received.letters { letter_has(received, id, letter, passage) }
+}
+
+spec fn is_in_its_letter(received: Inbox, words: Words) -> Bool {
+  received.letters.get(words.letter_id) is some(letter)
+    and letter_holds(received, words.letter_id, letter, words.wording)
 }
 
 pub fn forget_unused(edit received: Inbox, edit decided: Review) {
@@ -26,10 +31,13 @@ pub fn forget_unused(edit received: Inbox, edit decided: Review) {
 
   // No mark is made, and one stays only while its own letter has those words.
   claim every words, mark in received.marks {
-    (old received).marks.get(words) == mark and any passage: Passage {
-      passage.wording == words.wording
-        and letter_has(old received, words.letter_id, received.letters[words.letter_id], passage)
-    }
+    (old received).marks.get(words) == mark and is_in_its_letter(old received, words)
+  }
+
+  // A split stays exactly while its own letter has that passage.
+  claim every words: Words {
+    received.split_of(words)
+      == if is_in_its_letter(old received, words) { (old received).split_of(words) } else { none }
   }
 
   letters = Corpus(received)
@@ -51,9 +59,20 @@ pub fn forget_unused(edit received: Inbox, edit decided: Review) {
 
 // This covers a passage that's in pieces, so that putting it together finds it as it was.
 fn words_in(responses: [Response]) -> Set<Words> {
+  claim every words: Words {
+    result.has(words) == any response in responses {
+      response.id == words.letter_id and response.holds(words.wording)
+    }
+  }
+
   Set.of(responses.flat_map(response => {
-    response.written
-      .flat_map(it => [it.passage.wording] + it.split_from.map(whole => wording_of(whole)))
-      .map(wording => Words { letter_id: response.id, wording })
+    wordings_in(response).map(wording => Words { letter_id: response.id, wording })
   }))
+}
+
+fn wordings_in(response: Response) -> List<Text> {
+  claim every wording: Text { result.has(wording) == response.holds(wording) }
+
+  wholes = response.written.flat_map(it => it.split_from)
+  response.written.map(it => it.passage.wording) + wholes.map(whole => wording_of(whole))
 }

@@ -120,6 +120,7 @@ pub type Inbox {
   // No mark outlasts its letter, or lies in wait for one that's yet to come.
   claim every words, _ in @marks { @letters.has(words.letter_id) }
   claim every id, group in @groups { @letters.has(id) and group < @next_group }
+  // Nor does a split.
   claim every id, _ in @splits { @letters.has(id) }
 
 pub Inbox is Json
@@ -171,6 +172,7 @@ fn Inbox.add(edit self, letter: Letter) {
   claim @letters.keys() == old @letters.keys() + [old @next_id]
   claim @letters.values() == old @letters.values() + [letter]
   claim identical(@exceptions, old @exceptions) and identical(@marks, old @marks)
+  claim identical(@splits, old @splits)
 
   @letters[@next_id] = letter
   @next_id += 1
@@ -178,7 +180,7 @@ fn Inbox.add(edit self, letter: Letter) {
 
 pub fn Inbox.add_all(edit self, batch: [Letter]) {
   claim @letters.values() == old @letters.values() + batch
-  claim identical(@marks, old @marks)
+  claim identical(@marks, old @marks) and identical(@splits, old @splits)
   claim every id, _ in old @letters {
     @letters.has(id) and @respondent(id) == (old self).respondent(id)
   }
@@ -221,6 +223,7 @@ pub fn Inbox.correct(edit self, id: Int, letter: Letter) {
   }
 
   claim identical(@exceptions, old @exceptions) and identical(@marks, old @marks)
+  claim identical(@splits, old @splits)
   claim every other, _ in @letters {
     other == id or @respondent(other) == (old self).respondent(other)
   }
@@ -244,6 +247,10 @@ pub fn Inbox.remove(edit self, id: Int) {
 
   claim every words: Words {
     words.letter_id == id or @marks.get(words) == (old @marks).get(words)
+  }
+
+  claim every words: Words {
+    @split_of(words) == if words.letter_id == id { none } else { (old self).split_of(words) }
   }
 
   claim every other, _ in @letters {
@@ -372,11 +379,22 @@ pub fn Inbox.split_of(self, words: Words) -> Split? {
 }
 
 pub fn Inbox.set_split(edit self, words: Words, split: Split) {
+  claim if @letters.has(words.letter_id) { @split_of(words) == split }
+  claim every other: Words {
+    other == words or @split_of(other) == (old self).split_of(other)
+  }
+
+  claim identical(self, Inbox { ..old self, splits: @splits })
+
   if not @letters.has(words.letter_id) { return }
   @splits.get_or_insert(words.letter_id, Map())[words.wording] = split
 }
 
 pub fn Inbox.keep_splits_only(edit self, kept: Set<Words>) {
+  claim every words: Words {
+    @split_of(words) == if kept.has(words) { (old self).split_of(words) } else { none }
+  }
+
   for letter_id, edit splits in @splits {
     splits.retain((wording, _) => kept.has(Words { letter_id, wording }))
   }

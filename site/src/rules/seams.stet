@@ -9,8 +9,19 @@ import ./wording { fold }
 // Unlike "Mrs." and "e.g.", these can end a sentence. So can an initial.
 const closing_abbreviations = ["st", "rd", "ave", "a.m", "p.m"]
 
+pub spec fn ends_with_stop(text: Str) -> Bool {
+  any last in unicode.words(text) {
+    text.ends_with(last) and (last.has('.') or last.has('!') or last.has('?'))
+  }
+}
+
 // The shared wording is one of the two pieces, and `rest` is the other.
 pub fn may_cut_off_not(first: Str, second: Str, rest: Str) -> Bool {
+  proved require rest == first or rest == second
+
+  // A line break or a space alone never comes between the shared wording and the rest's "not".
+  claim if has_not(rest) and not result { ends_with_stop(first) }
+
   if not has_not(first) and not has_not(second) { return false }
   last = unicode.words(first).last_where(is_worded) else return true
   next = unicode.words(second).first_where(is_worded) else return true
@@ -21,7 +32,7 @@ pub fn may_cut_off_not(first: Str, second: Str, rest: Str) -> Bool {
   has_not(rest) or not is_capitalized(next)
 }
 
-fn has_not(text: Str) -> Bool { unicode.words(text).any(word => is_negation(word)) }
+pub fn has_not(text: Str) -> Bool { unicode.words(text).any(word => is_negation(word)) }
 
 fn is_worded(word: Str) -> Bool { not unpunctuated(word).is_empty() }
 

@@ -12,7 +12,20 @@ pub type Split = after(WordCount) | put_together
 // One letter's splits, each under the wording of its whole passage.
 pub type Splits = Map<Text, Split>
 
+// These are the passages' texts, each with a space after it.
+pub spec fn spaced(passages: [Cut]) -> [u8] { passages.flat_map(it => it.text.bytes + [' ']) }
+
 pub fn split_up(passage: Cut, splits: Splits) -> List<Cut> {
+  // The pieces are all the passage's words, in order, and stay under the same "not"s.
+  claim spaced(result) == spaced([passage])
+  claim every piece in result { piece.nots_above == passage.nots_above }
+
+  // Nothing is split unasked.
+  claim if splits.is_empty() { result == [passage] }
+  claim if wording_of(passage.text) returns wording {
+    splits.get(wording) is some(:after(_)) or result == [passage]
+  }
+
   // Most letters have none, and needn't have their wording worked out twice.
   if splits.is_empty() { return [passage] }
   some(:after(count)) = splits.get(wording_of(passage.text)) else return [passage]
@@ -24,6 +37,8 @@ pub fn split_up(passage: Cut, splits: Splits) -> List<Cut> {
 
 // Returns a passage's first words, with any stray stops after them, and the rest if it has more.
 pub fn halves(text: Str, count: WordCount) -> (Str, Str)? {
+  claim if result is some((first, second)) { first.bytes + [' '] + second.bytes == text.bytes }
+
   var rest = text, seen = 0
   while rest.cut(' ') is (word, some(after)) {
     if not fold(word).is_empty() { seen += 1 }

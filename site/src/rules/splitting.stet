@@ -2,8 +2,8 @@
 import ./corpus { Corpus, Passage, Response, Sentence, cuts_of, is_name_of }
 import ./inbox { Exception, Inbox, Words }
 import ./review { Review }
-import ./seams { may_cut_off_not }
-import ./splits { WordCount, halves }
+import ./seams { ends_with_stop, has_not, may_cut_off_not }
+import ./splits { Split, WordCount, halves }
 import ./wording { wording_of }
 
 // Why a passage is left whole.
@@ -20,6 +20,36 @@ pub table Obstacle | reason: Str {
 // A longer passage, and where it would be split.
 pub data Candidate { words: Words, count: WordCount, obstacle: Obstacle? }
 
+// The officer has left every copy of the passage alone, and its "not"s stay where they belong.
+spec fn is_safe_in(
+  response: Response,
+  it: Candidate,
+  shared: Passage,
+  received: Inbox,
+  decided: Review,
+) -> Bool {
+  received.split_of(it.words) != :put_together and every whole in response.written {
+    if whole.passage.wording == it.words.wording {
+      not whole.is_details
+        and not decided.is_reviewed(whole.passage)
+        and whole.passage.only_in is none
+        and whole.passage.nots_above == shared.nots_above
+        and keeps_nots(whole.text, it.count, shared.wording)
+    }
+  }
+}
+
+// If the rest has a "not", the two pieces meet at a stop.
+spec fn keeps_nots(text: Str, count: WordCount, shared: Str) -> Bool {
+  halves(text, count) is some((first, second))
+    and (ends_with_stop(first)
+      or not has_not(if wording_of(first) == shared { second } else { first }))
+}
+
+spec fn adjoins(whole: Str, shared: Str) -> Bool {
+  whole.starts_with(shared.bytes + [' ']) or whole.ends_with([' '] + shared.bytes)
+}
+
 // Returns each longer passage that begins or ends with this one's words, if those are shared.
 pub fn candidates_for(
   shared: Passage,
@@ -27,30 +57,80 @@ pub fn candidates_for(
   letters: Corpus,
   decided: Review,
 ) -> List<Candidate> {
-  if not letters.is_shared(shared) { return [] }
-  (opening, ending) = ("{shared.wording} ", " {shared.wording}")
-  var found = List<(Words, WordCount)>(), obstacles = Map<Words, Obstacle>()
-  for response in letters.responses {
-    for whole in response.written {
-      wording = whole.passage.wording
-      first = if wording.starts_with(opening) {
-        some(shared.wording[..])
-      } else {
-        wording.strip_suffix(ending)
-      }
+  claim every words: Words {
+    (any it in result { it.words == words })
+      == (letters.is_shared(shared)
+        and adjoins(words.wording, shared.wording)
+        and any response in letters.responses {
+          response.id == words.letter_id
+            and any whole in response.written { whole.passage.wording == words.wording }
+        })
+  }
 
-      count = (first else continue).count(" ") + 1
-      words = Words { letter_id: response.id, wording }
-      found.push((words, count))
-      obstacle = earlier_choice(whole, words, received, decided)
-        else flaw_in_pieces(whole, count, shared, response, received)
-        else continue
-      _ = obstacles.get_or_insert(words, obstacle)
+  claim every it in result {
+    if it.obstacle is none {
+      every response in letters.responses {
+        response.id != it.words.letter_id or is_safe_in(response, it, shared, received, decided)
+      }
     }
   }
 
+  if not letters.is_shared(shared) { return [] }
+  letters.responses.flat_map(response => candidates_in(response, shared, received, decided))
+}
+
+fn candidates_in(
+  response: Response,
+  shared: Passage,
+  received: Inbox,
+  decided: Review,
+) -> List<Candidate> {
+  claim every it in result {
+    it.words.letter_id == response.id
+      and adjoins(it.words.wording, shared.wording)
+      and any whole in response.written { whole.passage.wording == it.words.wording }
+  }
+
+  claim every whole in response.written {
+    if adjoins(whole.passage.wording, shared.wording) {
+      any it in result { it.words.wording == whole.passage.wording }
+    }
+  }
+
+  claim every it in result {
+    it.obstacle is not none or is_safe_in(response, it, shared, received, decided)
+  }
+
+  found =
+    response.written.filter_map(whole => candidate_of(whole, response, shared, received, decided))
+
   // A split covers its words wherever the letter has them, so what stops one copy stops them all.
-  found.map(((words, count)) => Candidate { words, count, obstacle: obstacles.get(words) })
+  found.map(
+    it => found.first_where(other => other.words == it.words and other.obstacle is not none) else it
+  )
+}
+
+fn candidate_of(
+  whole: Sentence,
+  response: Response,
+  shared: Passage,
+  received: Inbox,
+  decided: Review,
+) -> Candidate? {
+  count = try words_before_seam(whole.passage.wording, shared.wording)
+  words = Words { letter_id: response.id, wording: whole.passage.wording }
+  obstacle = earlier_choice(whole, words, received, decided)
+    else flaw_in_pieces(whole, count, shared, response, received)
+  Candidate { words, count, obstacle }
+}
+
+// A passage that both begins and ends with the shared wording is split at its start.
+fn words_before_seam(whole: Str, shared: Str) -> WordCount? {
+  claim (result is not none) == adjoins(whole, shared)
+
+  if whole.strip_prefix(shared)?.starts_with(" ") == true { return shared.count(" ") + 1 }
+  rest = try whole.strip_suffix(shared)
+  if rest.ends_with(" ") { rest[..rest.size - 1].count(" ") + 1 } else { none }
 }
 
 fn earlier_choice(whole: Sentence, words: Words, received: Inbox, decided: Review) -> Obstacle? {
@@ -68,6 +148,10 @@ fn flaw_in_pieces(
   response: Response,
   received: Inbox,
 ) -> Obstacle? {
+  claim if result is none {
+    whole.passage.nots_above == shared.nots_above and keeps_nots(whole.text, count, shared.wording)
+  }
+
   (first, second) = halves(whole.text, count) else panic("a longer passage has more words")
   is_first = wording_of(first) == shared.wording
   would_sign = not is_first
@@ -87,6 +171,25 @@ fn is_treated_apart(wording: Str, id: Int, received: Inbox) -> Bool {
 }
 
 pub fn split_off(edit received: Inbox, letters: Corpus, decided: Review, shared: Passage) {
+  spec found = candidates_for(shared, old received, letters, decided)
+  claim identical(received.letters, old received.letters)
+  claim identical(received.exceptions, old received.exceptions)
+  claim identical(received.marks, old received.marks)
+  claim identical(received.groups, old received.groups)
+
+  // Just the passages that were offered are split.
+  claim every it in found {
+    if it.obstacle is none and received.letters.has(it.words.letter_id) {
+      received.split_of(it.words) is some(:after(_))
+    }
+  }
+
+  claim every words: Words {
+    received.split_of(words) == (old received).split_of(words) or any it in found {
+      it.words == words and it.obstacle is none and received.split_of(words) == :after(it.count)
+    }
+  }
+
   for candidate in candidates_for(shared, received, letters, decided) {
     if candidate.obstacle is none { received.set_split(candidate.words, :after(candidate.count)) }
   }
@@ -95,6 +198,15 @@ pub fn split_off(edit received: Inbox, letters: Corpus, decided: Review, shared:
 // The pieces' labels, marks and splits are left for `forget_unused`. That would keep their being
 // set apart, which lasts while any letter has their words.
 pub fn put_together(edit received: Inbox, whole: Words) {
+  claim identical(received.letters, old received.letters)
+  claim identical(received.marks, old received.marks)
+  claim identical(received.groups, old received.groups)
+  claim received.split_of(whole)
+    == if (old received).split_of(whole) is none { none } else { some(Split.put_together) }
+  claim every other: Words {
+    other == whole or received.split_of(other) == (old received).split_of(other)
+  }
+
   if received.split_of(whole) is not some(:after(_)) { return }
   id = whole.letter_id
   before = wordings_in(received, id)
