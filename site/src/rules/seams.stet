@@ -15,8 +15,9 @@ pub spec fn ends_with_stop(text: Str) -> Bool {
   }
 }
 
-// The shared wording is one of the two pieces, and `rest` is the other.
-pub fn may_cut_off_not(first: Str, second: Str, rest: Str) -> Bool {
+// The shared wording is one of the two pieces, and `rest` is the other. `is_finished` says whether
+// anyone ended that wording with a stop, which a lead-in such as "I do not want:" lacks.
+pub fn may_cut_off_not(first: Str, second: Str, rest: Str, is_finished: Bool) -> Bool {
   proved require rest == first or rest == second
 
   // A line break or a space alone never comes between the shared wording and the rest's "not".
@@ -26,10 +27,15 @@ pub fn may_cut_off_not(first: Str, second: Str, rest: Str) -> Bool {
   last = unicode.words(first).last_where(is_worded) else return true
   next = unicode.words(second).first_where(is_worded) else return true
   if is_negation(last) or denies_what_came_before(next) { return true }
-  if first.ends_with(last) and ends_before(last, next) { return false }
+  is_over = ends_sentence(last) or (is_closing(last) and is_capitalized(next))
+  if is_over and first.ends_with(last) { return false }
 
-  // Others wrote the shared wording as a whole sentence, so its own "not" needs only a capital.
-  has_not(rest) or not is_capitalized(next)
+  // A "not" in what others wrote as a whole sentence needs only a capital.
+  has_not(rest) or not is_finished or not is_capitalized(next)
+}
+
+pub fn has_final_stop(text: Str) -> Bool {
+  unicode.words(text).last() is some(last) and (ends_sentence(last) or is_closing(last))
 }
 
 pub fn has_not(text: Str) -> Bool { unicode.words(text).any(word => is_negation(word)) }
@@ -41,9 +47,8 @@ fn denies_what_came_before(word: Str) -> Bool {
   fold(bare) == "not" or (is_negation(word) and is_lower_case(bare))
 }
 
-fn ends_before(last: Str, next: Str) -> Bool {
-  if ends_sentence(last) { return true }
-  short = last.strip_suffix(".") else return false
-  is_capitalized(next)
-    and (short.size == 1 or closing_abbreviations.any(it => it.equals_no_case_ascii(short)))
+fn is_closing(word: Str) -> Bool {
+  short = word.strip_suffix(".") else return false
+  (short.size == 1 and is_capitalized(short))
+    or closing_abbreviations.any(it => it.equals_no_case_ascii(short))
 }

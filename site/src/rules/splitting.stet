@@ -2,7 +2,7 @@
 import ./corpus { Corpus, Passage, Response, Sentence, cuts_of, is_name_of }
 import ./inbox { Exception, Inbox, Words }
 import ./review { Review }
-import ./seams { ends_with_stop, has_not, may_cut_off_not }
+import ./seams { ends_with_stop, has_final_stop, has_not, may_cut_off_not }
 import ./splits { Split, WordCount, halves }
 import ./wording { wording_of }
 
@@ -76,12 +76,19 @@ pub fn candidates_for(
   }
 
   if not letters.is_shared(shared) { return [] }
-  letters.responses.flat_map(response => candidates_in(response, shared, received, decided))
+  is_finished = letters.responses.any(response => {
+    response.sentences.any(it => it.passage == shared and has_final_stop(it.text))
+  })
+
+  letters.responses.flat_map(
+    response => candidates_in(response, shared, is_finished, received, decided)
+  )
 }
 
 fn candidates_in(
   response: Response,
   shared: Passage,
+  is_finished: Bool,
   received: Inbox,
   decided: Review,
 ) -> List<Candidate> {
@@ -101,8 +108,9 @@ fn candidates_in(
     it.obstacle is not none or is_safe_in(response, it, shared, received, decided)
   }
 
-  found =
-    response.written.filter_map(whole => candidate_of(whole, response, shared, received, decided))
+  found = response.written.filter_map(
+    whole => candidate_of(whole, response, shared, is_finished, received, decided)
+  )
 
   // A split covers its words wherever the letter has them, so what stops one copy stops them all.
   found.map(
@@ -114,13 +122,14 @@ fn candidate_of(
   whole: Sentence,
   response: Response,
   shared: Passage,
+  is_finished: Bool,
   received: Inbox,
   decided: Review,
 ) -> Candidate? {
   count = try words_before_seam(whole.passage.wording, shared.wording)
   words = Words { letter_id: response.id, wording: whole.passage.wording }
   obstacle = earlier_choice(whole, words, received, decided)
-    else flaw_in_pieces(whole, count, shared, response, received)
+    else flaw_in_pieces(whole, count, shared, is_finished, response, received)
   Candidate { words, count, obstacle }
 }
 
@@ -145,6 +154,7 @@ fn flaw_in_pieces(
   whole: Sentence,
   count: WordCount,
   shared: Passage,
+  is_finished: Bool,
   response: Response,
   received: Inbox,
 ) -> Obstacle? {
@@ -160,8 +170,8 @@ fn flaw_in_pieces(
     and is_name_of(received.letters[response.id].sender, second)
   if whole.passage.nots_above != shared.nots_above { return :listed }
   if would_sign or is_treated_apart(shared.wording, response.id, received) { return :treated_apart }
-  if may_cut_off_not(first, second, if is_first { second } else { first }) { return :negation }
-  none
+  rest = if is_first { second } else { first }
+  if may_cut_off_not(first, second, rest, is_finished) { :negation } else { none }
 }
 
 fn is_treated_apart(wording: Str, id: Int, received: Inbox) -> Bool {

@@ -66,6 +66,9 @@ test "a not that may belong to the shared wording keeps its label away" {
     (lanes, "{lanes} but not that much."),
     ("No.", "No more parking."),
     ("I do not agree.", "I do not agree the lanes are safe."),
+    ("I do not want:", "I do not want:\nMore trees."),
+    ("We do not want", "We do not want\nMore trees."),
+    ("We do not want...", "We do not want... More trees."),
     ("Not at all.", "I support the plan\nNot at all."),
   )
   var received = campaign(wording, ["Cy: {text}"])
@@ -84,6 +87,7 @@ test "a not that stays in its own sentence stops no split" {
     ("Plant trees.", "Plant trees. my street has no shade."),
     ("Do not close Mill St.", "Do not close Mill St. My shop is there."),
     ("Do not close it.", "Do not close it\nMy shop is there"),
+    ("Do not close Mill St.", "Do not close Mill St\nMy shop is there"),
     ("Do not close it.", "My shop is there\nDo not close it"),
   )
   expect outcomes(wording, campaign(wording, ["Cy: {text}"]), review_of([])) == [none]
