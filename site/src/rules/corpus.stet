@@ -105,16 +105,19 @@ pub spec fn letter_has(received: Inbox, id: Int, letter: Letter, passage: Passag
 pub spec fn letter_holds(received: Inbox, id: Int, letter: Letter, wording: Text) -> Bool {
   opaque
   any piece in body_of(letter, received.splits_in(id)) {
-    wording_of(piece.text) == wording
-      or any whole in piece.split_from { wording_of(whole) == wording }
+    wording_of(piece.text) == wording or has_wording(piece.split_from, wording)
   }
 }
 
 pub spec fn Response.holds(self, wording: Text) -> Bool {
   any sentence in @written {
-    sentence.passage.wording == wording
-      or any whole in sentence.split_from { wording_of(whole) == wording }
+    sentence.passage.wording == wording or has_wording(sentence.split_from, wording)
   }
+}
+
+spec fn has_wording(texts: List<Text>, wording: Text) -> Bool {
+  opaque
+  any text in texts { wording_of(text) == wording }
 }
 
 // The letter has the passage, and it hasn't been marked there as contact details.

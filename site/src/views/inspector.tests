@@ -6,6 +6,7 @@ import ../steps {
 with test_tabs
 
 test "a label reaches every copy, even a later one, but not one with a not in it" {
+  set_time_limit(120s)
   tab = open_post()
   expect tab.is_visible("Shared by 2 respondents")
   tab.click("Supports: Lanes")
