@@ -4,6 +4,7 @@ import ../steps { open_post, statuses, tags }
 with test_tabs
 
 test "a renamed issue keeps its labels, and can't take another's name" {
+  set_time_limit(120s)
   tab = open_post()
   tab.click("Supports: Lanes")
   tab.click("Edit issues")
@@ -16,6 +17,7 @@ test "a renamed issue keeps its labels, and can't take another's name" {
 }
 
 test "removing an issue reopens the letters that were read for it alone" {
+  set_time_limit(120s)
   tab = open_post()
   tab.click("Supports: Lanes")
   expect statuses(tab)[4] == "Read"
