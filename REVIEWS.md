@@ -35,3 +35,48 @@ README.md gives the rule behind each of these. I tried them all, and each can ma
 - **A "not" in a neighbouring sentence stops nothing.** Both "Please do NOT! Remove the parking." and, once split, "I support the lanes on Mill St. NEVER!" count as the campaign's supporters. So does an item under "I oppose:", or under "I do not want these. They are:". Is it enough that the neighbour waits to be read?
 - **The sender's line alone decides who is one person.** Two John Smiths count once, and so do all who write as "Anonymous <forms@city.example>", as a web form might send them. Someone who writes twice as "Anonymous, Mill Street" counts twice. Is joining and parting by hand enough?
 - **A dropped comma makes an original remark.** "Well I agree." misses the label of "Well, I agree.", and counts as its writer's own. Should commas be ignored?
+
+## 2027-01-08, a second look, at ccd0990
+
+The code is the same as above, so those bugs still stand. I left splitting alone.
+
+**Tried,** on the released page in Chromium: lists and their lead-ins, hundreds of text files at once, emails' headers, invisible characters, CSV columns, petitions, setting apart, contact details, joining and parting, renaming issues, and starting over. The two CSV downloads and the print layout were right. With 4,000 letters the storage was full, the page said so, and its backup opened with all of them.
+
+In these, " / " is a line break, and " // " is a blank line.
+
+### Bugs, worst first
+
+**1. "I want:" after a list of "I do not want:" is read as a "not" too, so an opponent takes the campaign's labels and is marked read.**
+- Input: Ada and Ben each write "I do not want: / - Speed bumps. / I want: / - Cycle lanes." Cy writes "I do not want: / - Cycle lanes. / I want: / - Speed bumps." In Ada's letter, label the bumps as objecting to Bumps, the lanes as supporting Lanes, and both lead-ins as raising no issue.
+- Right: Lanes has two supporters, Bumps has two objectors, and Cy has 2 own to read. SPEC.md says that a "not" stops a label, and Cy's lanes are under one where Ada's aren't. The page gives this answer if all three have a blank line before "I want:".
+- Seen: three supporters of Lanes and three objectors to Bumps, the opposite of what Cy wrote on both. His letter is Read with no own words, and the report isn't provisional. It happens even with the blank line if the lead-ins are numbered, as "1. I do not want:" and "2. I want:".
+- The campaign needs only one list. If it's "I do not want: / - Speed bumps.", then "I do not want: / - More traffic. // but I do want: / - Speed bumps." counts as objecting to Bumps.
+
+**2. Pressing Add while files are still being read drops the rest of them, with no warning.**
+- Input: choose 400 text files, each with one letter of about 1.6 KB, and press **Add** two seconds later.
+- Right: all 400 are added, or Add waits, or the page names the files that it left out. README.md says that the preview names what will be left out.
+- Seen: "Added 239 letters.", and the other 161 never arrive, nor are they in the dialog when it's opened again. Only the rising numbers showed that it was still reading. With 1,000 files and five seconds, 530 were dropped. Reading 1,000 takes 20 s, or 38 s with no From lines, so there's plenty of time to press it.
+- Escape does the same: the dialog comes back with "Add 234 letters", and stays there.
+
+**3. An inserted "not" doesn't reach the later items of some ordinary lists.**
+- Input: Ada and Ben each write "I want: // A. More trees. // B. Cycle lanes.", and the last item is labelled as supporting Lanes. Cy writes the same, with "I do not want:".
+- Right: two supporters, as when the items are "1." and "2.". SPEC.md says that an inserted "not" stops a label, and README.md that it stops a list that it leads into.
+- Seen: three supporters, all by campaign text. Cy's lead-in waits to be read, but his lanes are labelled already. The same happens with "○" or "➢" for bullets, and with "I do not want: 1. More trees. 2. Cycle lanes." on one line.
+
+**4. Reading a list's item separately also erases the label on the rival campaign's opposite item.**
+- Input: Ada and Ben each write "I want: / - Cycle lanes.", labelled as supporting Lanes. Fifty others write "I do not want: / - Cycle lanes.", labelled as objecting. Select Ada's item, which is "Shared by 2 respondents", and press **Read it separately in every letter**.
+- Right: those two copies wait to be read, and there are still 50 objectors. README.md says that the fifty aren't copies of hers.
+- Seen: no objectors, and all 52 letters have own words to read. **Share it again** doesn't bring the label back, though Undo does.
+
+### For the owner to decide
+
+I tried each of these. All but the last two follow from rules in README.md.
+
+- **A CSV's questions are ignored.** With the columns "What do you want?" and "What do you not want?" both as text, "Cycle lanes." is one passage under either. Someone who doesn't want them counts as a supporter and is marked read, and the letter doesn't show the questions. Should answers match only within their column?
+- **A list's "not"s are only counted.** The item under "I do not want:" takes the label of the one under "I can't cross safely, so I want:". And a "Page 2" between blank lines ends a list, so the items after it lose their "not". Is it enough that the lead-in waits to be read?
+- **A "To:" line can take a writer's words with it, and nothing says so.** "To: whom it may concern, I do not / support the lanes." is stored as "support the lanes." All of "To: Highways. I object to the lanes on Mill St." is dropped. Should the preview show the dropped lines?
+- **"Mill St." doesn't end a remark.** So "P.S. I object to the lanes on Mill St." starts ticked as contact details, where "P.S. I object to the lanes." doesn't. Should a P.S. always start unticked?
+- **A group's slogan passes for its signature.** From "Keep Mill Street Open <info@example.org>", a closing "Keep Mill Street open!" can't be labelled, so the group isn't counted and its letter is Read. Should a signature that others share be reviewed?
+- **A stop inside a sentence is ignored.** "No! parking should stay." takes the label of "No parking should stay.", and is marked read. Should only a last stop be ignored?
+- **A CSV with two columns headed "Comments" is refused,** with only "can't be read at line 1". Forms often have one after each question. Should it open, or say why it can't?
+- **One long petition slows the whole page.** With 1,000 signers as "Name: / Ada Obi / Address: / 4 Elm Row" and no full stops, a reload took 5 s, and correcting another letter 11 s. With each name on its heading's line, both took under a second. Do petitions matter?
