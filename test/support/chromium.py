@@ -4,13 +4,14 @@ import contextlib, functools, http.server, json, os, pathlib, shutil, subprocess
 import threading, time
 
 HOLD_READS = """
-  window.reads = { allowed: 0, held: [] };
+  window.reads = { allowed: 0, held: [], running: 0 };
   for (const method of ["arrayBuffer", "bytes", "text"]) {
     const read = Blob.prototype[method];
     File.prototype[method] = async function () {
       while (reads.allowed == 0) await new Promise(resume => reads.held.push(resume));
       reads.allowed -= 1;
-      return read.call(this);
+      reads.running += 1;
+      return read.call(this).finally(() => reads.running -= 1);
     };
   }
 """
@@ -42,7 +43,7 @@ class Tab:
                 return reply["result"]
 
     def run(self, script):
-        result = self.call("Runtime.evaluate", expression=script, returnByValue=True)
+        result = self.call("Runtime.evaluate", expression=script, returnByValue=True, awaitPromise=True)
         assert "exceptionDetails" not in result, result
         return result["result"].get("value")
 
@@ -89,6 +90,15 @@ class Tab:
 
     def is_read_held(self):
         return self.run("reads.held.length > 0")
+
+    def finish_a_read(self):
+        if self.is_read_held():
+            self.allow_reads(1)
+            self.until(lambda: self.run("reads.running == 0"), "the read end")
+            self.settle()
+
+    def settle(self):
+        self.run("new Promise(done => requestAnimationFrame(() => setTimeout(done)))")
 
 
 class QuietHandler(http.server.SimpleHTTPRequestHandler):
