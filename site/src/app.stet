@@ -11,6 +11,7 @@ import ./views/add_letters { AddLetters }
 import ./views/backups { ConsultationMenu, StorageWarning }
 import ./views/campaigns_tab { CampaignsTab }
 import ./views/confirm_details { ConfirmDetails }
+import ./views/letter_files { ReadingNotice }
 import ./views/letters_tab { LettersTab }
 import ./views/report_tab { ReportTab }
 import ./views/respondents_tab { RespondentsTab }
@@ -57,6 +58,7 @@ view Page() {
       </div>
     </header>
     <StorageWarning/>
+    if not @is_adding { <ReadingNotice/> }
     <main>
       if @has_letters { <OpenTab/> } else { <Welcome on.paste={@is_adding = true}/> }
     </main>

@@ -5,7 +5,7 @@ import ../cursor
 import ../desk
 import ../rules/inbox { Letter, respondent_of }
 import ../rules/intake { Dividers }
-import ./letter_files { LetterFiles, Opened }
+import ./letter_files { LetterFiles }
 
 const example =
   "From: Ada Obi\nI support the cycle lanes.\n---\nFrom: Ben Roe\nPlease keep the parking."
@@ -13,10 +13,10 @@ const example =
 // This view is always drawn, so that what was pasted outlasts a stray Escape.
 pub view AddLetters(edit is_open: Bool) {
   var pasted = ""
-  var opened = List<Opened>()
   var dividers = Dividers.both
   var uses_signatures = false
 
+  live opened = letter_files.opened
   live in_files = Map.of(Dividers.all, it => (it, @opened.flat_map(file => file.letters(it))))
   live found_by = letters_in(@pasted, @in_files)
   live found = @found_by[@dividers]
@@ -25,8 +25,10 @@ pub view AddLetters(edit is_open: Bool) {
   live signed = @written.map(intake.named_by_signature)
   live batch = if @uses_signatures { @signed } else { @written }
 
-  // Adding closes every file, and so would drop one that's waiting for its columns to be chosen.
-  live can_add = not @batch.is_empty() and not @opened.any(file => file.is_waiting())
+  // Adding closes every file, so it waits until all are read and have their columns chosen.
+  live can_add = not @batch.is_empty()
+    and not letter_files.is_reading
+    and not @opened.any(file => file.is_waiting())
 
   fn add() {
     if not @can_add { return }
@@ -34,7 +36,8 @@ pub view AddLetters(edit is_open: Bool) {
     if not desk.add_letters(@batch) { return }
     cursor.open_letter(first_id)
     toasts.show("Added {@batch.size.with_noun("letter", "letters")}.")
-    (@pasted, @opened, @dividers, @is_open) = ("", [], :both, false)
+    letter_files.close_all()
+    (@pasted, @dividers, @is_open) = ("", :both, false)
   }
 
   if @is_open {
@@ -56,7 +59,7 @@ pub view AddLetters(edit is_open: Bool) {
             value={edit @pasted}
           ></textarea>
         </label>
-        <LetterFiles opened={edit @opened}/>
+        <LetterFiles dividers={@dividers}/>
         if not @pasted.is_blank() or @opened.any(file => file.found is :plain(_)) {
           <ChooseDividers chosen={edit @dividers} found_by={@found_by}/>
         }

@@ -48,6 +48,26 @@ test "files are read once each, and those that can't be are named" {
   expect tab.texts(css(".entry .name")) == ["Ben", "Cy"]
 }
 
+test "files with no letter in them are named, and so is one that's chosen again" {
+  set_time_limit(120s)
+  tab = open_tab("/")
+  tab.click("Paste letters")
+  tab.add_file("post.txt", "text/plain", "From: Ada\nYes.".bytes)
+  tab.add_file("blank.txt", "text/plain", "\n".bytes)
+  tab.add_file("form.csv", "text/csv", "Name,Text\n".bytes)
+  for name in ["post.txt", "blank.txt", "post.txt", "form.csv"] {
+    tab.type(css("dialog input[type=file]"), name)
+  }
+
+  expect becomes_true(5s, () => tab.is_visible("Leave out form.csv"))
+  expect tab.texts(css("dialog :is(.repeated, .alert)")) == [
+    "These files were chosen again, and the repeats will be left out: post.txt.",
+    "These files have no letter in them, and will be left out: blank.txt, form.csv.",
+  ]
+  tab.click("Add 1 letter")
+  expect tab.texts(css(".entry .name")) == ["Ada"]
+}
+
 test "a spreadsheet's columns that won't be read are named before it's added" {
   tab = open_tab("/")
   tab.click("Paste letters")
