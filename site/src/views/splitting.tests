@@ -91,6 +91,64 @@ test "nothing is offered for part of a word, the middle of a passage or a not" {
   expect offered(tab) == ["1 with a “not” that may belong to both pieces"]
 }
 
+fn camps(tab: BrowserTab) -> List<Text> {
+  tab.click("Report")
+  texts = tab.texts(css(".camp h3"))
+  tab.click("Letters")
+  texts
+}
+
+test "a doubter's sentence isn't split into two that others wrote" {
+  set_time_limit(240s)
+  (claimed, doubt) = ("Mill Street needs cycle lanes.", "I am not convinced.")
+  tab = open_campaign(
+    claimed,
+    "From: Di\n{doubt}\nFrom: Eve\n{doubt}\nFrom: Cy\nI am not convinced{each(" ", "\n")}{claimed}",
+  )
+  label(tab, "Di", doubt, "Objects: Lanes")
+  for name in ["Ada", "Di"] {
+    open_entry(tab, name)
+    expect offered(tab) == ["1 with a “not” that may belong to both pieces"]
+    expect tab.is_visible("1 passage is left whole:")
+  }
+
+  expect camps(tab) == ["2 objectors", "2 supporters"] and statuses(tab)[4] == "1 own to read"
+}
+
+test "objectors whose sentences end with a campaign's words are left whole" {
+  set_time_limit(240s)
+  others = [
+    "I oppose the plan to remove the parking.",
+    "I oppose any plan to\nremove the parking.",
+    "Do not let the Highways Dept. remove the parking.",
+    "Please don't (why would you?) remove the parking.",
+    "Remove the parking\nIt blocks the view",
+    "Remove the parking. it is ugly.",
+    "I do not park on Elm St. Remove the parking.",
+  ]
+  tab = open_campaign("Remove the parking.", others.map(text => "---\n{text}\n").join(""))
+  expect offered(tab) == [
+    "Split 3 passages",
+    "2 with a “not” that may belong to both pieces",
+    "2 with neither a stop nor a line break before a capital where the pieces meet",
+  ]
+  expect tab.is_visible("4 passages are left whole:")
+  tab.click("Split 3 passages")
+  expect supporters(tab) == "5: 5 0 0"
+}
+
+test "an earlier build's split stays, though it wouldn't be offered now" {
+  set_time_limit(120s)
+  tab = open_tab("/")
+  letters = `{"letters":[[1,{"sender":"Cy","text":"I say remove the parking."}]],"next_id":2,`
+    + `"splits":[[1,{"i say remove the parking":{"after":2}}]]}`
+  tab.store(:unsent, "letters", letters)
+  tab.reload()
+  steps.add_more(tab, "From: Di\nYes.")
+  for button in ["Edit letter", "Remove letter"] { tab.click(button) }
+  expect sentences(tab) == ["I say", "remove the parking."]
+}
+
 test "the wording stays selected, though a split moves it in its letter or among the campaigns" {
   set_time_limit(240s)
   rival = "Please keep every one of our bays. Our shops cannot do without them."
