@@ -15,6 +15,7 @@ pub type Sentence {
   pub readonly gap: Gap,
   pub readonly passage: Passage,
   pub readonly is_details: Bool,
+  pub readonly line_breaks: List<Int>,
   pub readonly split_from: List<Text>,
 }
   claim @passage.wording == wording_of(@text)
@@ -229,6 +230,7 @@ fn sentence_of(received: Inbox, id: Int, piece: Cut) -> Sentence {
     gap: piece.gap,
     passage,
     is_details: received.is_details(id, words),
+    line_breaks: piece.line_breaks,
     split_from: piece.split_from,
   }
 }

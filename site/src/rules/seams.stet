@@ -1,9 +1,12 @@
-// Judges whether splitting a passage could cut a "not" off from the rest of its sentence.
+// Judges whether splitting a passage could cut a sentence in two.
 //
-// "Do not remove the parking." ends with the words of "Remove the parking.", and mustn't be given
-// their label. When in doubt the passage stays whole, and so gets read.
+// "I oppose the plan to remove the parking." and "Do not remove the parking." end with the words of
+// "Remove the parking.", and mustn't be given their label. When in doubt the passage stays whole,
+// and so gets read.
 import unicode
-import ./sentences { ends_sentence, is_capitalized, is_lower_case, is_negation, unpunctuated }
+import ./sentences {
+  ends_sentence, is_capitalized, is_lower_case, is_negation, unpunctuated, unquoted,
+}
 import ./wording { fold }
 
 // Unlike "Mrs." and "e.g.", these can end a sentence. So can an initial.
@@ -13,6 +16,22 @@ pub spec fn ends_with_stop(text: Str) -> Bool {
   any last in unicode.words(text) {
     text.ends_with(last) and (last.has('.') or last.has('!') or last.has('?'))
   }
+}
+
+// Says whether the writer ended something between two pieces of a passage.
+pub table is_break(has_not: Bool, is_stop: Bool, is_new_line: Bool, is_capital: Bool) -> Bool {
+  _     | true | _    | true => true
+  false | true | _    | _    => true
+  false | _    | true | true => true
+  _     | _    | _    | _    => false
+}
+
+pub fn has_stop(text: Str) -> Bool {
+  claim if result { ends_with_stop(text) }
+
+  last = unicode.words(text).last() else return false
+  bare = unquoted(last)
+  text.ends_with(last) and (bare.ends_with(".") or bare.ends_with("!") or bare.ends_with("?"))
 }
 
 // The shared wording is one of the two pieces, and `rest` is the other. `is_finished` says whether

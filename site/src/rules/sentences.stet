@@ -10,10 +10,17 @@ import ./wording { fold, wording_of }
 // What separates a sentence from the one before it.
 pub type Gap = space | line | paragraph
 
-// In a list, `nots_above` is how many words such as "not" led into it. If the officer has split
-// it from a longer passage, that's the last of `split_from`, after any that it was itself split
-// from.
-pub data Cut { text: Text, gap: Gap, nots_above: Int = 0, split_from: List<Text> = [] }
+pub data Cut {
+  text: Text,
+  gap: Gap,
+  // In a list, this is how many words such as "not" led into it.
+  nots_above: Int = 0,
+  // The text is all on one line. This has how many of its words came before each line break.
+  line_breaks: List<Int> = [],
+  // If the officer has split it from a longer passage, that's the last of these, after any that it
+  // was itself split from.
+  split_from: List<Text> = [],
+}
 
 const abbreviations = [
   "mr", "mrs", "ms", "dr", "cllr", "prof", "st", "rd", "ave", "approx", "vs", "e.g", "i.e", "a.m",
@@ -59,8 +66,12 @@ pub fn cut(letter: Str) -> List<Cut> {
     sentence.text == pieces[at].words.join(" ") and sentence.nots_above == pieces[at].nots_above
   }
 
-  pieces_of(words_by_line(tidied(letter)))
-    .map(piece => Cut { text: piece.words.join(" "), gap: piece.gap, nots_above: piece.nots_above })
+  pieces_of(words_by_line(tidied(letter))).map(piece => Cut {
+    text: piece.words.join(" "),
+    gap: piece.gap,
+    nots_above: piece.nots_above,
+    line_breaks: piece.line_breaks,
+  })
 }
 
 fn words_by_line(letter: Str) -> List<List<Str>> {
@@ -70,7 +81,8 @@ fn words_by_line(letter: Str) -> List<List<Str>> {
   letter.lines().map(line => unicode.words(line))
 }
 
-type Piece { words: List<Text>, gap: Gap, nots_above: Int } where words.size > 0
+type Piece { words: List<Text>, gap: Gap, nots_above: Int, line_breaks: List<Int> }
+  where words.size > 0
 
 fn pieces_of(lines: [List<Str>]) -> List<Piece> {
   // No word is lost, repeated or moved.
@@ -123,6 +135,7 @@ type Cutter {
   sentence: List<Text> = [],
   gap: Gap = :paragraph,
   nots_above: Int = 0,
+  line_breaks: List<Int> = [],
   lead_in: LeadIn = LeadIn(),
   is_in_list: Bool = false,
   is_after_blank: Bool = true,
@@ -170,6 +183,7 @@ fn Cutter.add_line(edit self, words: [Str], below: [Str]) {
     invariant @is_safe() and if at == 0 { @can_take(words[0]) } else { @sentence.size > 0 }
 
     @add_word(word, ahead[at..])
+    if at == 0 and @sentence.size > 1 { @line_breaks.push(@sentence.size - 1) }
   }
 
   if stands_alone and not has_negation(@sentence) and not wraps_before_not(words, below) {
@@ -266,20 +280,33 @@ fn Cutter.end_sentence(edit self) {
   claim if (old self).is_safe() { @is_safe() }
 
   if @sentence.is_empty() { return }
-  @done.push(Piece { words: replace(edit @sentence, []), gap: @gap, nots_above: @nots_above })
+  @done.push(Piece {
+    words: replace(edit @sentence, []),
+    gap: @gap,
+    nots_above: @nots_above,
+    line_breaks: replace(edit @line_breaks, []),
+  })
+
   @gap = :space
 }
 
 pub fn ends_sentence(word: Str) -> Bool {
   claim if result { word.has('.') or word.has('!') or word.has('?') }
 
-  bare = unicode.trim_where(word, char => char is '"' | '\'' | ')' | '”' | '’')
+  bare = unquoted(word)
   if bare.ends_with("!") or bare.ends_with("?") { return true }
 
   // What follows an ellipsis often reverses what came before it.
   if not bare.ends_with(".") or bare.ends_with("..") or bare.ends_with("….") { return false }
   is_initial = bare.size == 2 and is_capitalized(bare)
   not is_initial and not abbreviations.has(fold(bare.trim_prefix("(")))
+}
+
+// A stop may have closing quotes or a bracket after it.
+pub fn unquoted(word: Str) -> Str {
+  claim every byte: u8 { word.has(byte) or not result.has(byte) }
+
+  unicode.trim_where(word, char => char is '"' | '\'' | ')' | '”' | '’')
 }
 
 pub fn is_list_marker(word: Str) -> Bool {

@@ -31,9 +31,15 @@ pub fn split_up(passage: Cut, splits: Splits) -> List<Cut> {
   some(:after(count)) = splits.get(wording_of(passage.text)) else return [passage]
   (first, second) = halves(passage.text, count) else return [passage]
   split_from = passage.split_from + [passage.text]
-  split_up(Cut { ..passage, text: first, split_from }, splits)
-    + split_up(Cut { ..passage, text: second, gap: :space, split_from }, splits)
+  seam = words_in(first)
+  early = passage.line_breaks.filter(at => at < seam)
+  late = passage.line_breaks.filter(at => at > seam).map(at => at - seam)
+  split_up(Cut { ..passage, text: first, line_breaks: early, split_from }, splits)
+    + split_up(Cut { ..passage, text: second, gap: :space, line_breaks: late, split_from }, splits)
 }
+
+// Unlike a WordCount, this counts stray stops, as a passage's line breaks do.
+pub fn words_in(text: Str) -> Int { text.count(" ") + 1 }
 
 // Returns a passage's first words, with any stray stops after them, and the rest if it has more.
 pub fn halves(text: Str, count: WordCount) -> (Str, Str)? {

@@ -2,8 +2,9 @@
 import ./corpus { Corpus, Passage, Response, Sentence, cuts_of, is_name_of }
 import ./inbox { Exception, Inbox, Words }
 import ./review { Review }
-import ./seams { ends_with_stop, has_final_stop, has_not, may_cut_off_not }
-import ./splits { Split, WordCount, halves }
+import ./seams { ends_with_stop, has_final_stop, has_not, has_stop, is_break, may_cut_off_not }
+import ./sentences { Cut, is_capitalized }
+import ./splits { Split, Splits, WordCount, halves, split_up, words_in }
 import ./wording { wording_of }
 
 // Why a passage is left whole.
@@ -15,12 +16,13 @@ pub table Obstacle | reason: Str {
   listed           | "not listed under the same “not” as this wording"
   treated_apart    | "in a letter where this wording is set apart, marked, split or a signature"
   negation         | "with a “not” that may belong to both pieces"
+  unbroken         | "with neither a stop nor a line break before a capital where the pieces meet"
 }
 
 // A longer passage, and where it would be split.
 pub data Candidate { words: Words, count: WordCount, obstacle: Obstacle? }
 
-// The officer has left every copy of the passage alone, and its "not"s stay where they belong.
+// The officer has left every copy of the passage alone, and each has a break where it's split.
 spec fn is_safe_in(
   response: Response,
   it: Candidate,
@@ -34,16 +36,18 @@ spec fn is_safe_in(
         and not decided.is_reviewed(whole.passage)
         and whole.passage.only_in is none
         and whole.passage.nots_above == shared.nots_above
-        and keeps_nots(whole.text, it.count, shared.wording)
+        and breaks_after(whole, it.count)
     }
   }
 }
 
-// If the rest has a "not", the two pieces meet at a stop.
-spec fn keeps_nots(text: Str, count: WordCount, shared: Str) -> Bool {
-  halves(text, count) is some((first, second))
+// The pieces meet at a stop, or at a line break before a capital. A "not" anywhere calls for both
+// the stop and the capital.
+spec fn breaks_after(whole: Sentence, count: WordCount) -> Bool {
+  halves(whole.text, count) is some((first, second))
     and (ends_with_stop(first)
-      or not has_not(if wording_of(first) == shared { second } else { first }))
+      or (whole.line_breaks.has(words_in(first)) and is_capitalized(second)))
+    and if has_not(whole.text) { ends_with_stop(first) and is_capitalized(second) }
 }
 
 spec fn adjoins(whole: Str, shared: Str) -> Bool {
@@ -108,14 +112,58 @@ fn candidates_in(
     it.obstacle is not none or is_safe_in(response, it, shared, received, decided)
   }
 
-  found = response.written.filter_map(
+  proposed = response.written.filter_map(
     whole => candidate_of(whole, response, shared, is_finished, received, decided)
   )
+  flaws = knock_on_flaws(proposed, response, received)
+  found =
+    proposed.map(it => Candidate { ..it, obstacle: it.obstacle else flaws.get(it.words.wording) })
 
   // A split covers its words wherever the letter has them, so what stops one copy stops them all.
   found.map(
     it => found.first_where(other => other.words == it.words and other.obstacle is not none) else it
   )
+}
+
+// A split reaches its words even where they're a piece of another passage, or the signature, and
+// they may have no break there. Returns the proposed splits that would lead to such a cut.
+fn knock_on_flaws(
+  proposed: [Candidate],
+  response: Response,
+  received: Inbox,
+) -> Map<Text, Obstacle> {
+  var flaws = Map<Text, Obstacle>()
+  if proposed.is_empty() { return flaws }
+  var splits = received.splits_in(response.id)
+  for it in proposed {
+    if it.obstacle is none { splits[it.words.wording] = :after(it.count) }
+  }
+
+  if response.signature is some(name) { flaws[wording_of(name)] = :treated_apart }
+  if splits.size < 2 { return flaws }
+  for whole in response.written {
+    if splits.has(whole.passage.wording) and flaw_in_seams(whole, splits) is some(flaw) {
+      flaws[whole.passage.wording] = flaw
+    }
+  }
+
+  flaws
+}
+
+fn flaw_in_seams(whole: Sentence, splits: Splits) -> Obstacle? {
+  pieces = split_up(Cut { text: whole.text, gap: whole.gap }, splits).map(it => it.text)
+  for at in 1..pieces.size {
+    if flaw_in_seam(whole, pieces[..at].join(" "), pieces[at]) is some(flaw) { return flaw }
+  }
+
+  none
+}
+
+fn flaw_in_seam(whole: Sentence, first: Str, second: Str) -> Obstacle? {
+  is_denied = has_not(whole.text)
+  is_new_line = whole.line_breaks.has(words_in(first))
+  if is_break(is_denied, has_stop(first), is_new_line, is_capitalized(second)) { return none }
+  if is_denied { :negation } else { :unbroken }
 }
 
 fn candidate_of(
@@ -159,7 +207,7 @@ fn flaw_in_pieces(
   received: Inbox,
 ) -> Obstacle? {
   claim if result is none {
-    whole.passage.nots_above == shared.nots_above and keeps_nots(whole.text, count, shared.wording)
+    whole.passage.nots_above == shared.nots_above and breaks_after(whole, count)
   }
 
   (first, second) = halves(whole.text, count) else panic("a longer passage has more words")
@@ -171,7 +219,11 @@ fn flaw_in_pieces(
   if whole.passage.nots_above != shared.nots_above { return :listed }
   if would_sign or is_treated_apart(shared.wording, response.id, received) { return :treated_apart }
   rest = if is_first { second } else { first }
-  if may_cut_off_not(first, second, rest, is_finished) { :negation } else { none }
+  if may_cut_off_not(first, second, rest, is_finished) {
+    :negation
+  } else {
+    flaw_in_seam(whole, first, second)
+  }
 }
 
 fn is_treated_apart(wording: Str, id: Int, received: Inbox) -> Bool {

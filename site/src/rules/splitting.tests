@@ -28,8 +28,8 @@ test "wording is split off either end, as its words are compared, and just once"
     ("PLEASE plant  more trees! ours is bare.", "PLEASE plant more trees!|ours is bare."),
     ("Please plant more trees ... soon", "Please plant more trees ...|soon"),
     (
-      "Please plant more trees yes please plant more trees",
-      "Please plant more trees|yes please plant more trees",
+      "Please plant more trees. yes please plant more trees",
+      "Please plant more trees.|yes please plant more trees",
     ),
   )
   var received = campaign("Please plant more trees.", ["Cy: {text}"])
@@ -70,6 +70,10 @@ test "a not that may belong to the shared wording keeps its label away" {
     ("We do not want", "We do not want\nMore trees."),
     ("We do not want...", "We do not want... More trees."),
     ("Not at all.", "I support the plan\nNot at all."),
+    ("Plant trees.", "Plant trees. my street has no shade."),
+    ("Do not close it.", "Do not close it\nMy shop is there"),
+    ("Do not close Mill St.", "Do not close Mill St\nMy shop is there"),
+    ("Do not close it.", "My shop is there\nDo not close it"),
   )
   var received = campaign(wording, ["Cy: {text}"])
   decided = review_of([(wording, for_lanes)])
@@ -84,13 +88,51 @@ test "a not that stays in its own sentence stops no split" {
     (lanes, "{lanes} No one is safe there."),
     ("I support Option B.", "I support Option B. I don't drive."),
     ("Plant trees.", "I do not live on Elm St. Plant trees."),
-    ("Plant trees.", "Plant trees. my street has no shade."),
     ("Do not close Mill St.", "Do not close Mill St. My shop is there."),
-    ("Do not close it.", "Do not close it\nMy shop is there"),
-    ("Do not close Mill St.", "Do not close Mill St\nMy shop is there"),
-    ("Do not close it.", "My shop is there\nDo not close it"),
   )
   expect outcomes(wording, campaign(wording, ["Cy: {text}"]), review_of([])) == [none]
+}
+
+test "with no not, a stop is enough, and so is a line break before a capital" {
+  (text, is_split) = each(
+    ("Why wait? plant trees.", true),
+    ("I say (why wait?) plant trees.", true),
+    ("We need “shade!” plant trees.", true),
+    ("My street\nis bare\r\nPlant\ntrees.", true),
+    ("Plant trees\nÉva likes them.", true),
+    ("Plant trees Éva likes them.", false),
+    ("I would hate\nyou to Plant\nTrees.", false),
+    ("I would hate you to\n\nplant trees.", false),
+    ("I oppose this: Plant trees.", false),
+    ("I oppose lanes, etc., plant trees.", false),
+    ("Plant trees\n20 miles away.", false),
+    ("Plant trees… elsewhere.", false),
+  )
+  expect outcomes("Plant trees.", campaign("Plant trees.", ["Cy: {text}"]), review_of([]))
+    == [if is_split { none } else { some(Obstacle.unbroken) }]
+}
+
+test "a piece keeps its line breaks, and so can be split at one" {
+  var received =
+    campaign(lanes, ["Cy: {lanes} Plant trees\nSoon", "Di: Plant trees.", "Eve: Plant trees."])
+  split(edit received, lanes)
+  split(edit received, "Plant trees.")
+  expect passages_of(received)[2] == "{lanes}|Plant trees|Soon"
+}
+
+test "a split isn't made if it would reach the same words where they have no break" {
+  (other, obstacle) =
+    each(("Plant trees Soon", some(Obstacle.unbroken)), ("Plant trees\nSoon", none))
+  var received = campaign(lanes, [
+    "Cy: Plant trees\nSoon. {lanes} {other}",
+    "Di: Plant trees.",
+    "Eve: Plant trees.",
+  ])
+  split(edit received, "Plant trees.")
+  expect outcomes(lanes, received, review_of([])) == [obstacle]
+
+  signed = campaign("Save Us", ["Save Us Now: Save Us\nNow! Do. Save Us Now"])
+  expect outcomes("Save Us", signed, review_of([])) == [:treated_apart]
 }
 
 test "what the officer chose for a passage, or for the wording in its letter, leaves it whole" {
