@@ -54,6 +54,14 @@ pub fn open_entry(tab: BrowserTab, name: Str) { tab.click(css(".entry .name", te
 
 pub fn statuses(tab: BrowserTab) -> List<Text> { tab.texts(css(".entry .badge")) }
 
+// Returns the report's counts for its first issue, as in "2 objectors".
+pub fn camps(tab: BrowserTab) -> List<Text> {
+  tab.click("Report")
+  texts = tab.texts(css(".camp h3"))
+  tab.click("Letters")
+  texts
+}
+
 pub fn add_issue(tab: BrowserTab, name: Str) {
   tab.type("New issue", name)
   tab.click("Add issue")

@@ -1,5 +1,5 @@
 import test_tabs { BrowserTab, becomes_true, css, open_tab }
-import ../steps { add_issue, label, open_entry, open_with, select, selected, statuses }
+import ../steps { add_issue, camps, label, open_entry, open_with, select, selected, statuses }
 
 with test_tabs
 
@@ -89,13 +89,6 @@ test "nothing is offered for part of a word, the middle of a passage or a not" {
   steps.add_more(tab, "From: Eve\nPlease do not\nKeep the park.")
   open_entry(tab, "Ada")
   expect offered(tab) == ["1 with a “not” that may belong to both pieces"]
-}
-
-fn camps(tab: BrowserTab) -> List<Text> {
-  tab.click("Report")
-  texts = tab.texts(css(".camp h3"))
-  tab.click("Letters")
-  texts
 }
 
 test "a doubter's sentence isn't split into two that others wrote" {

@@ -1,0 +1,49 @@
+// Lists whose items have the same words, under lead-ins that say opposite things.
+import test_tabs { BrowserTab, css }
+import ./steps { add_issue, camps, label, open_with, statuses }
+
+with test_tabs
+
+const bumps = "- Speed bumps."
+const lanes = "- Cycle lanes."
+
+fn open_letters(campaign: Str, from_cy: Str) -> BrowserTab {
+  open_with("From: Ada\n{campaign}\nFrom: Ben\n{campaign}\nFrom: Cy\n{from_cy}")
+}
+
+test "someone who swaps a campaign's two lists has both items to be read" {
+  set_time_limit(240s)
+  (first, gap, second) =
+    each(("I do not want:", "\n", "I want:"), ("1. I do not want:", "\n\n", "2. I want:"))
+  tab = open_letters(
+    "{first}\n{bumps}{gap}{second}\n{lanes}",
+    "{first}\n{lanes}{gap}{second}\n{bumps}",
+  )
+  for issue in ["Lanes", "Bumps"] { add_issue(tab, issue) }
+  label(tab, "Ada", bumps, "Objects: Bumps")
+  label(tab, "Ada", lanes, "Supports: Lanes")
+  for lead_in in [first, second] { label(tab, "Ada", lead_in, "Raises no issue") }
+  expect statuses(tab) == ["Read", "Read", "2 own to read"]
+  tab.click("Report")
+  expect tab.texts(css(".bar b")) == ["0", "2", "2", "0"]
+}
+
+test "an item under a later lead-in isn't a copy of one straight under the not" {
+  set_time_limit(120s)
+  tab = open_letters(
+    "I do not want:\n{bumps}",
+    "I do not want:\n- More traffic.\n\nbut I do want:\n{bumps}",
+  )
+  add_issue(tab, "Bumps")
+  label(tab, "Ada", bumps, "Objects: Bumps")
+  expect camps(tab) == ["2 objectors", "0 supporters"]
+}
+
+test "a not still reaches the items under a subheading" {
+  set_time_limit(120s)
+  items = "\n- Trees.\nOn Elm Row:\n{lanes}"
+  tab = open_letters("I want:{items}", "I do not want:{items}")
+  add_issue(tab, "Lanes")
+  label(tab, "Ada", lanes, "Supports: Lanes")
+  expect camps(tab) == ["0 objectors", "2 supporters"]
+}
