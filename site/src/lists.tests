@@ -37,6 +37,11 @@ test "an item under a later lead-in isn't a copy of one straight under the not" 
   add_issue(tab, "Bumps")
   label(tab, "Ada", bumps, "Objects: Bumps")
   expect camps(tab) == ["2 objectors", "0 supporters"]
+  expect not tab.has_text(css(".reach"), "Another lead-in comes in between")
+  label(tab, "Cy", bumps, "Supports: Bumps")
+  expect tab.has_text(css(".reach"), "Another lead-in comes in between")
+  tab.reload()
+  expect camps(tab) == ["2 objectors", "1 supporter"]
 }
 
 test "a not still reaches the items under a subheading" {

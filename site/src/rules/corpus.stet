@@ -1,6 +1,7 @@
 // The letters cut into sentences, with an index of who wrote each one.
 import ./inbox { Inbox, Letter, Respondent, respondent_of }
 import ./intake { named_by_signature }
+import ./lead_ins { Listing }
 import ./sentences { Cut, Gap, cut_cells }
 import ./splits { Splits, spaced, split_up }
 import ./wording { wording_of }
@@ -8,7 +9,16 @@ import ./wording { wording_of }
 // What a label is attached to. Sentences with the same words are one passage, except that one
 // which has been set apart belongs only to its letter, and that an item under "I do not want:"
 // isn't the one under "I want:".
-pub data Passage { wording: Text, only_in: Int? = none, nots_above: Int = 0 }
+pub data Passage {
+  wording: Text,
+  only_in: Int? = none,
+  nots_above: Int = 0,
+  is_past_lead_in: Bool = false,
+}
+
+pub fn Passage.listing(self) -> Listing {
+  Listing { nots: @nots_above, is_past_lead_in: @is_past_lead_in }
+}
 
 pub type Sentence {
   pub readonly text: Text,
@@ -90,7 +100,7 @@ pub proof fn a_guess_lets_nothing_off(letter: Letter, splits: Splits) {
 
 spec fn is_passage_of(passage: Passage, piece: Cut, received: Inbox, id: Int) -> Bool {
   passage.wording == wording_of(piece.text)
-    and passage.nots_above == piece.nots_above
+    and passage.listing() == piece.listing()
     and passage.only_in == if received.is_set_apart(id, passage.wording) { some(id) } else { none }
 }
 
@@ -224,7 +234,8 @@ fn sentence_of(received: Inbox, id: Int, piece: Cut) -> Sentence {
 
   words = wording_of(piece.text)
   only_in = if received.is_set_apart(id, words) { id } else { none }
-  passage = Passage { wording: words, only_in, nots_above: piece.nots_above }
+  Listing { nots, is_past_lead_in } = piece.listing()
+  passage = Passage { wording: words, only_in, nots_above: nots, is_past_lead_in }
   Sentence {
     text: piece.text,
     gap: piece.gap,

@@ -8,7 +8,26 @@ import ./sentences { Cut, is_list_marker, is_lower_case, is_negation, is_sign_of
 const bullets = ["-", "–", "—", "•", "·", "▪", "◦", "●", "\u{f0b7}"]
 const longest_marker = "(viii)".size
 
-pub type LeadIn { pub readonly nots: Int = 0, has_items: Bool = false }
+// How many words such as "not" led into a sentence, and whether another lead-in came between it and
+// one of those. That may turn the list round, as "I want:" does, or be only a subheading.
+pub data Listing { nots: Int = 0, is_past_lead_in: Bool = false }
+
+// Returns the listing under one run of lead-ins and then another. It's none if there are none.
+pub fn nested(outer: Listing?, inner: Listing?) -> Listing? {
+  above = outer else return inner
+  below = inner else return outer
+  Listing {
+    nots: above.nots + below.nots,
+    is_past_lead_in: above.nots > 0 or below.is_past_lead_in,
+  }
+}
+
+fn listing_under(lead_in: [Text]) -> Listing? {
+  if lead_in.is_empty() { return none }
+  Listing { nots: lead_in.count(word => is_negation(word)) }
+}
+
+pub type LeadIn { pub readonly listing: Listing? = none, has_items: Bool = false }
 
 pub fn LeadIn.new() -> LeadIn { LeadIn {} }
 
@@ -20,7 +39,7 @@ pub fn LeadIn.follow(edit self, line: [Str], sentence_before: [Text], is_after_b
   if is_sign_off(line) {
     self = LeadIn()
   } else if is_after_colon or (is_item and not @has_items) {
-    @nots += sentence_before.count(word => is_negation(word))
+    @listing = nested(@listing, listing_under(sentence_before))
   } else if is_after_blank and not is_item and not is_lower_case(line[0]) {
     self = LeadIn()
   }
@@ -28,10 +47,10 @@ pub fn LeadIn.follow(edit self, line: [Str], sentence_before: [Text], is_after_b
   if is_item { @has_items = true }
 }
 
-// Returns the "not"s with which a sentence that ends a CSV's cell leads into the next cell.
-pub fn nots_handed_on(last: Cut) -> Int {
-  if not ends_with_colon(last.text) { return 0 }
-  last.nots_above + last.text.words().list().count(word => is_negation(word))
+// Returns the listing with which a sentence that ends a CSV's cell leads into the next cell.
+pub fn handed_on(last: Cut) -> Listing? {
+  if not ends_with_colon(last.text) { return none }
+  nested(last.under, listing_under(last.text.split_text(" ").map(word => Text(word))))
 }
 
 fn ends_with_colon(text: Str) -> Bool { text.trim_suffix("-").ends_with(":") }

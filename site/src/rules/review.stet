@@ -142,7 +142,7 @@ spec fn changes_only(passage: Passage, before: Review, after: Review) -> Bool {
 }
 
 // Labelling a sentence labels every copy of it, unless one was set apart. It neither labels nor
-// reviews a sentence whose words are different, or whose list has another "not" in its lead-in.
+// reviews a sentence whose words are different, or that's placed otherwise under a list's "not"s.
 pub proof fn labels_follow_words(
   before: Review,
   labelled: Sentence,
@@ -157,7 +157,7 @@ pub proof fn labels_follow_words(
   spec after = with_label(before, labelled.passage, label)
   spec are_joined = labelled.passage.only_in is none and other.passage.only_in is none
   spec are_alike = words_of(other.text) == words_of(labelled.text)
-    and other.passage.nots_above == labelled.passage.nots_above
+    and other.passage.listing() == labelled.passage.listing()
   claim if are_joined and are_alike { after.has_label(other.passage, label) }
 
   claim if not are_alike {

@@ -3,7 +3,7 @@
 // When in doubt this doesn't cut. Two sentences that stay joined match fewer letters, and so get
 // read, whereas a fragment such as "support the plan" could pick up a label that's wrong for it.
 import unicode
-import ./lead_ins { LeadIn, nots_handed_on }
+import ./lead_ins { LeadIn, Listing, handed_on, nested }
 import ./tidying { tidied }
 import ./wording { fold, wording_of }
 
@@ -13,14 +13,16 @@ pub type Gap = space | line | paragraph
 pub data Cut {
   text: Text,
   gap: Gap,
-  // In a list, this is how many words such as "not" led into it.
-  nots_above: Int = 0,
+  // This is none unless it's under a lead-in.
+  under: Listing? = none,
   // The text is all on one line. This has how many of its words came before each line break.
   line_breaks: List<Int> = [],
   // If the officer has split it from a longer passage, that's the last of these, after any that it
   // was itself split from.
   split_from: List<Text> = [],
 }
+
+pub fn Cut.listing(self) -> Listing { @under else Listing {} }
 
 const abbreviations = [
   "mr", "mrs", "ms", "dr", "cllr", "prof", "st", "rd", "ave", "approx", "vs", "e.g", "i.e", "a.m",
@@ -52,8 +54,8 @@ pub fn cut_cells(cells: [Text]) -> List<Cut> {
 
   var cuts = List<Cut>()
   for cell in cells {
-    nots = if cuts.last() is some(last) { nots_handed_on(last) } else { 0 }
-    cuts.append(cut(cell).map(it => Cut { ..it, nots_above: it.nots_above + nots }))
+    above = if cuts.last() is some(last) { handed_on(last) } else { none }
+    cuts.append(cut(cell).map(it => Cut { ..it, under: nested(above, it.under) }))
   }
 
   cuts
@@ -63,13 +65,13 @@ pub fn cut(letter: Str) -> List<Cut> {
   spec pieces = pieces_of(words_by_line(tidied(letter)))
   claim result.size == pieces.size
   claim every at, sentence in result {
-    sentence.text == pieces[at].words.join(" ") and sentence.nots_above == pieces[at].nots_above
+    sentence.text == pieces[at].words.join(" ") and sentence.under == pieces[at].under
   }
 
   pieces_of(words_by_line(tidied(letter))).map(piece => Cut {
     text: piece.words.join(" "),
     gap: piece.gap,
-    nots_above: piece.nots_above,
+    under: piece.under,
     line_breaks: piece.line_breaks,
   })
 }
@@ -81,7 +83,7 @@ fn words_by_line(letter: Str) -> List<List<Str>> {
   letter.lines().map(line => unicode.words(line))
 }
 
-type Piece { words: List<Text>, gap: Gap, nots_above: Int, line_breaks: List<Int> }
+type Piece { words: List<Text>, gap: Gap, under: Listing?, line_breaks: List<Int> }
   where words.size > 0
 
 fn pieces_of(lines: [List<Str>]) -> List<Piece> {
@@ -134,7 +136,7 @@ type Cutter {
   done: List<Piece> = [],
   sentence: List<Text> = [],
   gap: Gap = :paragraph,
-  nots_above: Int = 0,
+  under: Listing? = none,
   line_breaks: List<Int> = [],
   lead_in: LeadIn = LeadIn(),
   is_in_list: Bool = false,
@@ -228,7 +230,7 @@ fn Cutter.add_word(edit self, word: Str, ahead: [Str]) {
   claim @words() == (old self).words() + [word]
 
   if @ends_before(word) and not is_afterthought(ahead) { @end_sentence() }
-  if @sentence.is_empty() { @nots_above = @lead_in.nots }
+  if @sentence.is_empty() { @under = @lead_in.listing }
   @sentence.push(word)
 }
 
@@ -283,7 +285,7 @@ fn Cutter.end_sentence(edit self) {
   @done.push(Piece {
     words: replace(edit @sentence, []),
     gap: @gap,
-    nots_above: @nots_above,
+    under: @under,
     line_breaks: replace(edit @line_breaks, []),
   })
 

@@ -16,9 +16,9 @@ pub type Splits = Map<Text, Split>
 pub spec fn spaced(passages: [Cut]) -> [u8] { passages.flat_map(it => it.text.bytes + [' ']) }
 
 pub fn split_up(passage: Cut, splits: Splits) -> List<Cut> {
-  // The pieces are all the passage's words, in order, and stay under the same "not"s.
+  // The pieces are all the passage's words, in order, and stay under the same lead-ins.
   claim spaced(result) == spaced([passage])
-  claim every piece in result { piece.nots_above == passage.nots_above }
+  claim every piece in result { piece.under == passage.under }
 
   // Nothing is split unasked.
   claim if splits.is_empty() { result == [passage] }

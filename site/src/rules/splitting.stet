@@ -35,7 +35,7 @@ spec fn is_safe_in(
       not whole.is_details
         and not decided.is_reviewed(whole.passage)
         and whole.passage.only_in is none
-        and whole.passage.nots_above == shared.nots_above
+        and whole.passage.listing() == shared.listing()
         and breaks_after(whole, it.count)
     }
   }
@@ -207,7 +207,7 @@ fn flaw_in_pieces(
   received: Inbox,
 ) -> Obstacle? {
   claim if result is none {
-    whole.passage.nots_above == shared.nots_above and breaks_after(whole, count)
+    whole.passage.listing() == shared.listing() and breaks_after(whole, count)
   }
 
   (first, second) = halves(whole.text, count) else panic("a longer passage has more words")
@@ -216,7 +216,7 @@ fn flaw_in_pieces(
     and response.signature is none
     and response.written.last() == whole
     and is_name_of(received.letters[response.id].sender, second)
-  if whole.passage.nots_above != shared.nots_above { return :listed }
+  if whole.passage.listing() != shared.listing() { return :listed }
   if would_sign or is_treated_apart(shared.wording, response.id, received) { return :treated_apart }
   rest = if is_first { second } else { first }
   if may_cut_off_not(first, second, rest, is_finished) {

@@ -158,6 +158,14 @@ test "a copy under a not is left whole, and so are that letter's others" {
   expect outcomes(lanes, received, review_of([])) == [:listed, :listed, none, none]
 }
 
+test "so is one that has another lead-in between it and the not" {
+  list = "I do not want:\n- Vans.\n"
+  received = campaign("{list}{lanes}", ["Cy: {list}{son}", "Di: {list}I want:\n- Trees.\n{son}"])
+  shared = Passage { ..passage_of(lanes), nots_above: 1 }
+  expect candidates_for(shared, received, Corpus(received), review_of([])).map(it => it.obstacle)
+    == [none, :listed]
+}
+
 test "wording isn't split off to become a signature, and so escape its label" {
   text = "I object\nSave The Bays"
   received = campaign("Save The Bays", ["Save The Bays: {text}", "Di: {text}"])

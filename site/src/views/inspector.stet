@@ -61,6 +61,9 @@ view Reach(passage: Passage) {
     if passage.nots_above > 0 {
       <p>"It's listed under a “not”, so it's kept apart from any copies that aren't."</p>
     }
+    if passage.is_past_lead_in {
+      <p>"Another lead-in comes in between, so it's a copy only of items placed likewise."</p>
+    }
   </header>
 }
 
