@@ -1,6 +1,6 @@
 import test_tabs { css }
 import ../steps {
-  add_issue, add_more, backup, label, open_entry, open_report, open_with, statuses, tags,
+  add_issue, add_more, backup, camps, label, open_entry, open_report, open_with, statuses, tags,
 }
 
 with test_tabs
@@ -30,6 +30,59 @@ test "wording can be read separately in every letter, including later ones" {
   expect statuses(tab) == ["Read", "1 own to read", "1 own to read", "1 own to read"]
   tab.click("Share it again, and drop each letter's labels")
   expect statuses(tab) == List.filled(4, "1 shared left")
+}
+
+const lanes = "- Cycle lanes."
+
+test "reading a list's item separately, or sharing it again, leaves a rival's item its label" {
+  set_time_limit(240s)
+  rivals = List.filled_by(50, i => "From: Resident {i}\nI do not want:\n{lanes}").join("\n")
+  tab = test_tabs.open_tab("/")
+  tab.click("Paste letters")
+  tab.paste("Letters to add", "From: Ada\nI want:\n{lanes}\nFrom: Ben\nI want:\n{lanes}\n{rivals}")
+  tab.click("Add 52 letters")
+  add_issue(tab, "Lanes")
+  label(tab, "Resident 0", lanes, "Objects: Lanes")
+  label(tab, "Ada", lanes, "Supports: Lanes")
+  tab.click("Read it separately in every letter")
+  for _ in 0..2 {
+    tab.click("Report")
+    expect tab.texts(css(".camp h3")) == ["50 objectors", "0 supporters"]
+    expect tab.texts(css(".breakdown"))
+      == ["50 by campaign text only · 0 in own words only · 0 by both"]
+    expect tab.texts(css(".stats dd"))[2] == "2"
+    tab.reload()
+  }
+
+  open_entry(tab, "Resident 0")
+  steps.select(tab, lanes)
+  expect tab.is_visible("Read it separately in every letter")
+  open_entry(tab, "Ada")
+  steps.select(tab, lanes)
+  tab.click("Share it again, and drop each letter's labels")
+  expect camps(tab) == ["50 objectors", "0 supporters"] and statuses(tab)[0] == "2 shared left"
+}
+
+test "what an earlier build set apart in every list keeps its labels, and is shared a list at a time" {
+  set_time_limit(240s)
+  tab = test_tabs.open_tab("/")
+  letters = `{"letters":[[1,{"sender":"Ada","text":"I want:\n- Cycle lanes."}],`
+    + `[2,{"sender":"Cy","text":"I do not want:\n- Cycle lanes."}]],`
+    + `"next_id":3,"exceptions":[{"wording":"- cycle lanes"}]}`
+  review = `{"issues":[[1,"Lanes"]],"next_issue":2,"verdicts":[`
+    + `[{"wording":"- cycle lanes","only_in":1,"nots_above":0},[[1,"support"]]],`
+    + `[{"wording":"- cycle lanes","only_in":2,"nots_above":1},[[1,"object"]]]]}`
+  steps.open_backup(
+    tab,
+    "old.json",
+    (`{"received":` + letters + `,"decided":` + review + `}`).bytes,
+  )
+  expect test_tabs.becomes_true(5s, () => tab.is_visible("0 of 2 letters read"))
+  expect camps(tab) == ["1 objector", "1 supporter"]
+  steps.select(tab, lanes)
+  tab.click("Share it again, and drop each letter's labels")
+  tab.reload()
+  expect camps(tab) == ["1 objector", "0 supporters"]
 }
 
 test "wording that was set apart goes with its last letter, and comes back with Undo" {
