@@ -5,11 +5,12 @@ import storage
 import extra/undo { History }
 import widgets/toasts
 import ./rules/alterations { adapted_from, originals_of }
+import ./rules/apart
 import ./rules/campaigns { campaigns_of }
 import ./rules/corpus { Corpus, Passage, Sentence }
 import ./rules/details
 import ./rules/erasing { forget_unused }
-import ./rules/inbox { Exception, Inbox, Letter, Mark, Words }
+import ./rules/inbox { Inbox, Letter, Mark, Words }
 import ./rules/people { people_of }
 import ./rules/progress { statuses_of }
 import ./rules/review { Label, Review }
@@ -92,11 +93,14 @@ pub fn correct_letter(id: Int, letter: Letter) -> Bool {
 
 pub fn remove_letter(id: Int) -> Bool { change_inbox(it => it.remove(id)) }
 
-pub fn set_apart(exception: Exception) -> ignorable Bool {
-  change_inbox(it => it.set_apart(exception))
+// With no letter, this and `share_again` are for every letter.
+pub fn set_apart(passage: Passage, letter_id: Int?) -> ignorable Bool {
+  change_inbox(it => apart.set_apart(edit it, passage, letter_id))
 }
 
-pub fn rejoin(exception: Exception) { change_inbox(it => it.rejoin(exception)) }
+pub fn share_again(passage: Passage, letter_id: Int?) {
+  change_inbox(it => apart.share_again(edit it, passage, letter_id))
+}
 
 pub fn confirm_details(chosen: Map<Words, Mark>) -> ignorable Bool {
   var next = current()

@@ -1,11 +1,11 @@
 // Follows whole consultations from the paste to the spreadsheets, beside a plain model that shares
 // no code with the rules.
 import json
-import ./corpus { Passage }
+import ./apart
 import ./details
 import ./erasing { forget_unused }
 import ./helpers { against_lanes, for_lanes, passage_of, review_of }
-import ./inbox { Exception, Inbox, Words }
+import ./inbox { Inbox, Words }
 import ./intake { from_paste }
 import ./progress { Status, statuses_of }
 import ./report { findings_of }
@@ -230,8 +230,10 @@ fn apply(step: Step, id: Int, at: Int, edit received: Inbox, edit decided: Revie
       decided.remove_label(passage, Label { issue, stance })
     }
     :no_issue => decided.mark_reviewed(passage)
-    :set_apart(is_everywhere) => received.set_apart(exception(passage, id, is_everywhere))
-    :rejoin(is_everywhere) => received.rejoin(exception(passage, id, is_everywhere))
+    :set_apart(is_everywhere) =>
+      apart.set_apart(edit received, passage, if is_everywhere { none } else { id })
+    :rejoin(is_everywhere) =>
+      apart.share_again(edit received, passage, if is_everywhere { none } else { id })
     :mark =>
       details.confirm(edit received, Corpus(received), decided, Map.of_pairs([(words, :details)]))
     :unmark => received.mark(words, :not_details)
@@ -245,10 +247,6 @@ fn apply(step: Step, id: Int, at: Int, edit received: Inbox, edit decided: Revie
   }
 
   forget_unused(edit received, edit decided)
-}
-
-fn exception(passage: Passage, id: Int, is_everywhere: Bool) -> Exception {
-  Exception { wording: passage.wording, letter_id: if is_everywhere { none } else { id } }
 }
 
 test "a consultation agrees with a plain model" (post: [Sent; 3], steps: List<(Step, u8, u8)>) {

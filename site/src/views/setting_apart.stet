@@ -12,14 +12,14 @@ pub view SettingApart(passage: Passage) {
   if desk.received.exceptions.has(everywhere) {
     <section class="note">
       <h3>"Read separately in every letter"</h3>
-      <button class="link" on.click={desk.rejoin(everywhere)}>
+      <button class="link" on.click={desk.share_again(passage, none)}>
         "Share it again, and drop each letter's labels"
       </button>
     </section>
   } else if passage.only_in is some(id) {
     <section class="note">
       <h3>"Set apart from the other copies"</h3>
-      <button class="link" on.click={desk.rejoin(Exception { ..everywhere, letter_id: id })}>
+      <button class="link" on.click={desk.share_again(passage, id)}>
         "Share their labels again"
       </button>
     </section>
@@ -28,21 +28,18 @@ pub view SettingApart(passage: Passage) {
       <h3>"Same words, different meaning?"</h3>
       <p>"A writer may be quoting this to disagree, or its sense may depend on the letter."</p>
       if cursor.tab == :letters and cursor.letter is some(letter) {
-        <button
-          class="link"
-          on.click={desk.set_apart(Exception { ..everywhere, letter_id: letter.id })}
-        >
+        <button class="link" on.click={desk.set_apart(passage, letter.id)}>
           "Set this copy apart"
         </button>
       }
-      <button class="link" on.click={read_separately(everywhere)}>
+      <button class="link" on.click={read_separately(passage)}>
         "Read it separately in every letter"
       </button>
     </section>
   }
 }
 
-fn read_separately(everywhere: Exception) {
-  if not desk.set_apart(everywhere) { return }
+fn read_separately(passage: Passage) {
+  if not desk.set_apart(passage, none) { return }
   toasts.show("That sentence now waits to be read in each letter.")
 }
