@@ -246,8 +246,8 @@ fn current() -> Version {
 // Work that an earlier build saved may have set apart wording whose letters have gone.
 fn without_leftovers() -> Version {
   var version = current()
-  wordings = @letters.wordings()
-  version.received.edit_value(it => it.keep_apart_only(wordings))
+  used = @letters.passages()
+  version.received.edit_value(it => it.keep_apart_only(used))
   version
 }
 

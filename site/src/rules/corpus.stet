@@ -101,7 +101,8 @@ pub proof fn a_guess_lets_nothing_off(letter: Letter, splits: Splits) {
 spec fn is_passage_of(passage: Passage, piece: Cut, received: Inbox, id: Int) -> Bool {
   passage.wording == wording_of(piece.text)
     and passage.listing() == piece.listing()
-    and passage.only_in == if received.is_set_apart(id, passage.wording) { some(id) } else { none }
+    and passage.only_in
+      == if received.is_set_apart(id, passage.wording, piece.listing()) { some(id) } else { none }
 }
 
 // This asks the letter as it was received, and not the response that was made from it.
@@ -230,10 +231,11 @@ fn prepare(received: Inbox, id: Int, letter: Letter) -> Response {
 
 fn sentence_of(received: Inbox, id: Int, piece: Cut) -> Sentence {
   claim result.split_from == piece.split_from
-  claim (result.passage.only_in is none) == not received.is_set_apart(id, result.passage.wording)
+  claim (result.passage.only_in is none)
+    == not received.is_set_apart(id, result.passage.wording, piece.listing())
 
   words = wording_of(piece.text)
-  only_in = if received.is_set_apart(id, words) { id } else { none }
+  only_in = if received.is_set_apart(id, words, piece.listing()) { id } else { none }
   Listing { nots, is_past_lead_in } = piece.listing()
   passage = Passage { wording: words, only_in, nots_above: nots, is_past_lead_in }
   Sentence {
@@ -287,7 +289,7 @@ pub fn Corpus.has_own_words(self, response: Response) -> Bool {
   response.sentences.any(sentence => not @is_shared(sentence.passage))
 }
 
-// This and `wordings` cover contact details, so that unmarking finds a passage as it was.
+// This covers contact details, so that unmarking finds a passage as it was.
 pub fn Corpus.passages(self) -> Set<Passage> {
   claim every passage: Passage {
     result.has(passage) == any response in @responses {
@@ -296,16 +298,6 @@ pub fn Corpus.passages(self) -> Set<Passage> {
   }
 
   Set.of(@responses.flat_map(response => response.written.map(it => it.passage)))
-}
-
-pub fn Corpus.wordings(self) -> Set<Text> {
-  claim every wording: Text {
-    result.has(wording) == any response in @responses {
-      any sentence in response.written { sentence.passage.wording == wording }
-    }
-  }
-
-  Set.of(@responses.flat_map(response => response.written.map(it => it.passage.wording)))
 }
 
 // Returns the first copy of each shared passage.

@@ -1,7 +1,7 @@
 // A resident may ask to have a letter erased, so nothing may hold on to its words once it has gone.
 import ./corpus { Corpus, Passage, Response, letter_has, letter_holds }
 import ./inbox { Exception, Inbox, Words }
-import ./review { Review }
+import ./review { Label, Review }
 import ./wording { wording_of }
 
 spec fn is_in_a_letter(received: Inbox, passage: Passage) -> Bool {
@@ -22,10 +22,19 @@ pub fn forget_unused(edit received: Inbox, edit decided: Review) {
       == ((old decided).is_reviewed(passage) and is_in_a_letter(old received, passage))
   }
 
+  claim every passage: Passage {
+    every label: Label {
+      if is_in_a_letter(old received, passage) {
+        decided.has_label(passage, label) == (old decided).has_label(passage, label)
+      }
+    }
+  }
+
   claim every exception: Exception {
     received.exceptions.has(exception)
       == ((old received).exceptions.has(exception) and any passage: Passage {
-        passage.wording == exception.wording and is_in_a_letter(old received, passage)
+        exception.covers(passage.wording, passage.listing())
+          and is_in_a_letter(old received, passage)
       })
   }
 
@@ -48,8 +57,9 @@ pub fn forget_unused(edit received: Inbox, edit decided: Review) {
     }
   }
 
-  decided.forget_unused(letters.passages())
-  received.keep_apart_only(letters.wordings())
+  used = letters.passages()
+  decided.forget_unused(used)
+  received.keep_apart_only(used)
   received.keep_splits_only(words_in(letters.responses))
 
   // A letter that a correction has left with nothing but contact details loses its marks, and so

@@ -1,6 +1,8 @@
 // The letters as they were received, and who sent them.
 import json { Json }
 import unicode
+import ./corpus { Passage }
+import ./lead_ins { Listing }
 import ./splits { Split, Splits }
 import ./wording { wording_of }
 
@@ -95,8 +97,17 @@ pub proof fn writing_again_adds_nobody(first: Str, second: Str, first_id: Int, s
   claim respondent_of(second, second_id) == respondent_of(first, first_id)
 }
 
-// Wording that the officer has set apart from its copies, in one letter or else in all of them.
-pub data Exception { wording: Text, letter_id: Int? }
+// A passage that the officer has set apart from its copies, in one letter or else in all of them.
+// An earlier build saved no listing, and then it covers the wording under any.
+pub data Exception { wording: Text, letter_id: Int?, listing: Listing? }
+
+pub fn Exception.of(passage: Passage, letter_id: Int?) -> Exception {
+  Exception { wording: passage.wording, letter_id, listing: passage.listing() }
+}
+
+pub fn Exception.covers(self, wording: Str, listing: Listing) -> Bool {
+  @wording == wording and (@listing else listing) == listing
+}
 
 // Some wording, wherever one letter has it.
 pub data Words { letter_id: Int, wording: Text }
@@ -331,21 +342,29 @@ pub fn Inbox.set_apart(edit self, exception: Exception) { @exceptions.add(except
 
 pub fn Inbox.rejoin(edit self, exception: Exception) { @exceptions.swap_remove(exception) }
 
-pub fn Inbox.keep_apart_only(edit self, wordings: Set<Text>) {
+pub fn Inbox.keep_apart_only(edit self, used: Set<Passage>) {
   claim every exception: Exception {
     @exceptions.has(exception)
-      == ((old @exceptions).has(exception) and wordings.has(exception.wording))
+      == ((old @exceptions).has(exception)
+        and any it in used { exception.covers(it.wording, it.listing()) })
   }
 
-  @exceptions.retain(exception => wordings.has(exception.wording))
+  @exceptions.retain(exception => used.any(it => exception.covers(it.wording, it.listing())))
 }
 
-pub fn Inbox.is_set_apart(self, id: Int, wording: Str) -> Bool {
-  claim result
-    == (@exceptions.has(Exception { wording, letter_id: id })
-      or @exceptions.has(Exception { wording, letter_id: none }))
+spec fn Inbox.has_exception(self, letter_id: Int?, wording: Str, listing: Listing) -> Bool {
+  @exceptions.has(Exception { wording, letter_id, listing })
+    or @exceptions.has(Exception { wording, letter_id, listing: none })
+}
 
-  @exceptions.any(it => it.wording == wording and (it.letter_id else id) == id)
+pub fn Inbox.is_set_apart(self, id: Int, wording: Str, listing: Listing) -> Bool {
+  claim result == (@has_exception(id, wording, listing) or @has_exception(none, wording, listing))
+
+  @exceptions.any(it => it.covers(wording, listing) and (it.letter_id else id) == id)
+}
+
+pub fn Inbox.is_apart_everywhere(self, passage: Passage) -> Bool {
+  @exceptions.any(it => it.covers(passage.wording, passage.listing()) and it.letter_id is none)
 }
 
 pub fn Inbox.is_details(self, id: Int, wording: Str) -> Bool {

@@ -217,7 +217,7 @@ fn flaw_in_pieces(
     and response.written.last() == whole
     and is_name_of(received.letters[response.id].sender, second)
   if whole.passage.listing() != shared.listing() { return :listed }
-  if would_sign or is_treated_apart(shared.wording, response.id, received) { return :treated_apart }
+  if would_sign or is_treated_apart(shared, response.id, received) { return :treated_apart }
   rest = if is_first { second } else { first }
   if may_cut_off_not(first, second, rest, is_finished) {
     :negation
@@ -226,8 +226,9 @@ fn flaw_in_pieces(
   }
 }
 
-fn is_treated_apart(wording: Str, id: Int, received: Inbox) -> Bool {
-  received.is_set_apart(id, wording)
+fn is_treated_apart(shared: Passage, id: Int, received: Inbox) -> Bool {
+  wording = shared.wording
+  received.is_set_apart(id, wording, shared.listing())
     or received.is_details(id, wording)
     or received.split_of(Words { letter_id: id, wording }) is some(:after(_))
 }
@@ -271,14 +272,19 @@ pub fn put_together(edit received: Inbox, whole: Words) {
 
   if received.split_of(whole) is not some(:after(_)) { return }
   id = whole.letter_id
-  before = wordings_in(received, id)
+  before = exceptions_in(received, id)
   received.set_split(whole, :put_together)
-  after = wordings_in(received, id)
-  for wording in before {
-    if not after.has(wording) { received.rejoin(Exception { wording, letter_id: id }) }
+  after = exceptions_in(received, id)
+  for exception in before {
+    if not after.has(exception) { received.rejoin(exception) }
   }
 }
 
-fn wordings_in(received: Inbox, id: Int) -> Set<Text> {
-  Set.of(cuts_of(received.letters[id], received.splits_in(id)).map(it => wording_of(it.text)))
+// Returns the exceptions that are for this letter alone, and cover one of its passages.
+fn exceptions_in(received: Inbox, id: Int) -> List<Exception> {
+  cuts = cuts_of(received.letters[id], received.splits_in(id))
+  received.exceptions.keys().filter(exception => {
+    exception.letter_id == id
+      and cuts.any(it => exception.covers(wording_of(it.text), it.listing()))
+  })
 }

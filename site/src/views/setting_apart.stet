@@ -4,12 +4,9 @@ import widgets/toasts
 import ../cursor
 import ../desk
 import ../rules/corpus { Passage }
-import ../rules/inbox { Exception }
 
 pub view SettingApart(passage: Passage) {
-  everywhere = Exception { wording: passage.wording, letter_id: none }
-
-  if desk.received.exceptions.has(everywhere) {
+  if desk.received.is_apart_everywhere(passage) {
     <section class="note">
       <h3>"Read separately in every letter"</h3>
       <button class="link" on.click={desk.share_again(passage, none)}>
