@@ -115,6 +115,47 @@ test "a form with no known columns waits, and the preview follows what's chosen"
     == ["John Smith, MB1 2AB (letter 1)", "John Smith, MB9 7ZZ (letter 2)"]
 }
 
+test "neighbours who give no name and no email address are each a respondent" {
+  set_time_limit(240s)
+  (form, choice, repeats, respondents) = each(
+    (
+      "Address,Comments\nMill Street,I object.\nMill Street,I object too.\nMill Street,So do I.",
+      none,
+      0,
+      "3",
+    ),
+    (
+      "Postcode,Comments\nMB1 2AB,I object.\nMB1 2AB,I object too.\nMB1 2AB,So do I.",
+      some(("Postcode", "Address or email")),
+      0,
+      "3",
+    ),
+    (
+      "Name,Address,Comments\nAda,Mill Street,No.\nBen,Mill Street,Yes.",
+      some(("Name", "Left out")),
+      0,
+      "2",
+    ),
+    (
+      "Email,Postcode,Comments\na@example.org,MB1 2AB,No.\na@example.org,MB1 2AB,Never.\n,MB1 2AB,Yes.\n,MB1 2AB,Do.",
+      some(("Postcode", "Address or email")),
+      1,
+      "3",
+    ),
+  )
+  tab = open_tab("/")
+  tab.click("Paste letters")
+  tab.add_file("form.csv", "text/csv", form.bytes)
+  tab.type(css("dialog input[type=file]"), "form.csv")
+  expect becomes_true(5s, () => tab.is_visible("Leave out form.csv"))
+  if choice is some((heading, role)) { tab.type("Use {heading} of form.csv as", role) }
+  expect tab.texts(css(".preview .badge"))
+    == List.filled(repeats, "Has written before: counts once")
+  tab.click(css("dialog .primary"))
+  tab.click("Report")
+  expect tab.texts(css(".stats dd"))[1] == respondents
+}
+
 fn choices(tab: BrowserTab) -> List<Text> { tab.texts(css(".dividers label")) }
 
 test "divided by From lines, a postscript under dashes stays with its writer" {
