@@ -152,3 +152,37 @@ test "a row whose name columns are all blank names nobody, unless it has an emai
   expect sheet_of(text).letters().map(it => it.sender) == [sender]
   expect (respondent_of(sender, 1) is :named(_)) == is_named
 }
+
+table Entry | text: Str       | is_placeholder: Bool {
+  blank     | " "             | true
+  withheld  | "n/a"           | true
+  person    | "Ada Obi"       | false
+  street    | "Mill Street"   | false
+  house     | "4, Elm Row"    | false
+  email     | "a@example.org" | false
+}
+
+test "rows that are alike are one respondent only if they give a name or an email address" (
+  columns: List<(Role, Entry)>,
+  headings: [u8; 3],
+) {
+  names = ["Name", "Surname", "From", "Address", "Email", "Postcode", "Who?"]
+  used = columns[..min(columns.size, headings.size)]
+  row = used.map(it => Text(it.1.text)) + ["I object."]
+  var drawn = List<Column>()
+  for at, (role, _) in used {
+    drawn.push(Column { heading: names[Int(headings[at]) % names.size], role })
+  }
+
+  sheet = Sheet { columns: drawn + [Column { heading: "Text", role: :text }], rows: [row, row] }
+  var received = Inbox()
+  received.add_all(sheet.letters())
+  is_known = used.any(((role, entry)) => {
+    (role == :name and not entry.is_placeholder) or (role == :address and entry == :email)
+  })
+
+  if not is_known { expect received.respondent(1) != received.respondent(2) }
+  if used.any(it => it is (:name | :address, :email)) {
+    expect received.respondent(1) == received.respondent(2)
+  }
+}
