@@ -164,10 +164,8 @@ fn letter_in(row: [Text], layout: Layout) -> Letter {
   address = joined_cells(row, layout.addresses, ", ")
 
   // An address by itself would pass for a name, and make neighbours one respondent.
-  is_nameless = name.is_empty()
-    and layout.name_parts.size + layout.whole_names.size + layout.added_names.size > 0
-    and not address.is_empty()
-    and not has_email_address(wording_of(address))
+  is_nameless =
+    name.is_empty() and not address.is_empty() and not has_email_address(wording_of(address))
   sender = linked(if is_nameless { "Anonymous" } else { name }, ", ", address)
   written = cells(row, layout.texts)
   proof joining_keeps_each(written, "\n\n")

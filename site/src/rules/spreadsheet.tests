@@ -140,14 +140,14 @@ test "whatever is chosen, each cell is used once, and just as chosen" (roles: [R
   }
 }
 
-test "a row whose name columns are all blank names nobody, unless it has an email address" {
+test "a row with no name names nobody, unless it has an email address" {
   (text, sender, is_named) = each(
     ("Name,Surname,Address,Text\n, ,Mill Street,No.", "Anonymous, Mill Street", false),
     ("From,Address,Email,Text\n,Mill Street,n/a,No.", "Anonymous, Mill Street, n/a", false),
     ("Name,Address,Text\n,,No.", "", false),
     ("Name,Surname,Address,Text\n,Obi,Mill Street,No.", "Obi, Mill Street", true),
     ("Name,Address,Email,Text\n,Mill Street,a@example.org,No.", "Mill Street, a@example.org", true),
-    ("Address,Text\n4 Elm Row,No.", "4 Elm Row", true),
+    ("Address,Text\n4 Elm Row,No.", "Anonymous, 4 Elm Row", false),
   )
   expect sheet_of(text).letters().map(it => it.sender) == [sender]
   expect (respondent_of(sender, 1) is :named(_)) == is_named
