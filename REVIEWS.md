@@ -1,5 +1,7 @@
 # Reviews
 
+Since these, the first review's bug 1 and the splits in its bug 2 have been mended, and so have the second's bugs 1, 2 and 4. A split now needs a stop or a line break. The other bugs and questions stay as limits, which README.md lists.
+
 ## 2027-01-08, at 4defaf6
 
 **Tried,** mostly on the page in Chromium: splitting around every kind of "not" that I could think of, and with corrections, removals, setting apart, Undo and reloads. Also double clicks, keys behind dialogs, two tabs, a phone's width, backups that were cut short, altered or had no splits field, odd CSV files, 1,000 letters, and a letter with 2,000 passages to split. I found no lost data, no panic and no removed words left behind. The slowest step was 4 s, to open Shared wording with 1,000 letters that were alike in pairs.
