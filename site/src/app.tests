@@ -1,5 +1,5 @@
 import test_tabs { css, open_tab }
-import ./steps { open_entry, open_with, post, statuses }
+import ./steps { open_entry, open_preview, open_with, post, statuses }
 
 with test_tabs
 
@@ -70,9 +70,7 @@ test "an item under a not waits to be read, and says why" {
 test "hundreds of pasted letters are all saved and counted" {
   set_time_limit(120s)
   letters = List.filled_by(400, i => "From: Resident {i}\nBuild it.")
-  tab = open_tab("/")
-  tab.click("Paste letters")
-  tab.paste("Letters to add", letters.join("\n") + " I ride.")
+  tab = open_preview(letters.join("\n") + " I ride.")
   tab.click("Add 400 letters")
   steps.add_issue(tab, "Lanes")
   tab.click("Supports: Lanes")

@@ -1,5 +1,5 @@
 // Steps and letters that the page tests share.
-import test_tabs { BrowserTab, css, open_tab }
+import test_tabs { BrowserTab, becomes_true, css, open_tab }
 
 // Ada writes twice, Ben adds a sentence, Cy inserts a "not", and Di writes her own letter.
 pub const post = """
@@ -19,6 +19,34 @@ pub const post = """
 pub fn open_with(letters: Str) -> BrowserTab {
   tab = open_tab("/")
   add_first(tab, letters)
+  tab
+}
+
+// Opens the page, and then its dialog for adding letters.
+pub fn open_dialog() -> BrowserTab {
+  tab = open_tab("/")
+  tab.click("Paste letters")
+  tab
+}
+
+// Pastes these letters in one go, where `open_with` types them, and doesn't add them yet.
+pub fn open_preview(letters: Str) -> BrowserTab {
+  tab = open_dialog()
+  tab.paste("Letters to add", letters)
+  tab
+}
+
+// Chooses a file in the open dialog. It may not have been read yet when this returns.
+pub fn choose_file(tab: BrowserTab, name: Str, contents: Str) {
+  tab.add_file(name, if name.ends_with(".csv") { "text/csv" } else { "text/plain" }, contents.bytes)
+  tab.type(css("dialog input[type=file]"), name)
+}
+
+// Opens the dialog with this CSV, as form.csv, once it has been read.
+pub fn open_form(contents: Str) -> BrowserTab {
+  tab = open_dialog()
+  choose_file(tab, "form.csv", contents)
+  expect becomes_true(5s, () => tab.is_visible("Leave out form.csv"))
   tab
 }
 

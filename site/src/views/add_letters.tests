@@ -1,11 +1,10 @@
-import test_tabs { BrowserTab, becomes_true, css, open_tab }
-import ../steps { add_more, open_with, statuses }
+import test_tabs { BrowserTab, becomes_true, css }
+import ../steps { add_more, choose_file, open_dialog, open_form, open_preview, open_with, statuses }
 
 with test_tabs
 
 test "a paste outlasts Escape, and is cleared once it's added" {
-  tab = open_tab("/")
-  tab.click("Paste letters")
+  tab = open_dialog()
   expect tab.is_disabled("Add 0 letters")
   tab.type("Letters to add", "From: Ada\nFrom: Ben\nNo.")
   expect tab.is_visible("1 sender has no text, and will be left out.") and tab.is_visible("“Ada”")
@@ -32,8 +31,7 @@ test "the preview warns of repeats, and can take names from signatures" {
 
 test "files are read once each, and those that can't be are named" {
   set_time_limit(120s)
-  tab = open_tab("/")
-  tab.click("Paste letters")
+  tab = open_dialog()
   tab.add_file("post.txt", "text/plain", "From: Ada\nYes.".bytes)
   tab.add_file("form.CSV", "text/csv", "Name,Text\nBen,No.\nCy,Yes.".bytes)
   tab.add_file("ages.csv", "text/csv", "Name,Age\nDi,40".bytes)
@@ -50,15 +48,11 @@ test "files are read once each, and those that can't be are named" {
 
 test "files with no letter in them are named, and so is one that's chosen again" {
   set_time_limit(120s)
-  tab = open_tab("/")
-  tab.click("Paste letters")
-  tab.add_file("post.txt", "text/plain", "From: Ada\nYes.".bytes)
-  tab.add_file("blank.txt", "text/plain", "\n".bytes)
-  tab.add_file("form.csv", "text/csv", "Name,Text\n".bytes)
-  for name in ["post.txt", "blank.txt", "post.txt", "form.csv"] {
-    tab.type(css("dialog input[type=file]"), name)
-  }
-
+  tab = open_dialog()
+  choose_file(tab, "post.txt", "From: Ada\nYes.")
+  choose_file(tab, "blank.txt", "\n")
+  choose_file(tab, "post.txt", "From: Ada\nYes.")
+  choose_file(tab, "form.csv", "Name,Text\n")
   expect becomes_true(5s, () => tab.is_visible("Leave out form.csv"))
   expect tab.texts(css("dialog :is(.repeated, .alert)")) == [
     "These files were chosen again, and the repeats will be left out: post.txt.",
@@ -69,20 +63,15 @@ test "files with no letter in them are named, and so is one that's chosen again"
 }
 
 test "a spreadsheet's columns that won't be read are named before it's added" {
-  tab = open_tab("/")
-  tab.click("Paste letters")
   form = "Name,Age,Comments,Anything else?\nAda,40,Build it.,But not outside my house."
-  tab.add_file("form.csv", "text/csv", form.bytes)
-  tab.type(css("dialog input[type=file]"), "form.csv")
-  expect becomes_true(5s, () => tab.is_visible("Add 1 letter"))
+  tab = open_form(form)
+  expect tab.is_visible("Add 1 letter")
   expect tab.texts(css("dialog .alert"))
     == ["These columns of form.csv will be left out: “Age”, “Anything else?”."]
 }
 
 test "a form with no known columns waits, and the preview follows what's chosen" {
   set_time_limit(120s)
-  tab = open_tab("/")
-  tab.click("Paste letters")
   form = """
     Your name,Postcode,Ref,Your views,Anything else?
     John Smith,MB1 2AB,17,I object.,My son was hurt there.
@@ -90,9 +79,7 @@ test "a form with no known columns waits, and the preview follows what's chosen"
     ,MB1 2AB,19,I like it.,
     ,MB1 2AB,20,Plant trees.,
     """
-  tab.add_file("form.csv", "text/csv", form.bytes)
-  tab.type(css("dialog input[type=file]"), "form.csv")
-  expect becomes_true(5s, () => tab.is_visible("Leave out form.csv"))
+  tab = open_form(form)
   expect tab.is_disabled("Add 0 letters")
   tab.type("Use Your views of form.csv as", "Text")
   expect tab.texts(css(".preview b")) == List.filled(4, "Unnamed")
@@ -101,7 +88,7 @@ test "a form with no known columns waits, and the preview follows what's chosen"
   tab.type("Use Anything else? of form.csv as", "Text")
 
   // Opening the file again neither adds it twice nor loses what was chosen.
-  tab.type(css("dialog input[type=file]"), "form.csv")
+  choose_file(tab, "form.csv", form)
   test_tabs.wait(1s)
   expect tab.texts(css("dialog .alert")) == ["These columns of form.csv will be left out: “Ref”."]
   expect tab.texts(css(".preview b"))
@@ -143,11 +130,7 @@ test "neighbours who give no name and no email address are each a respondent" {
       "3",
     ),
   )
-  tab = open_tab("/")
-  tab.click("Paste letters")
-  tab.add_file("form.csv", "text/csv", form.bytes)
-  tab.type(css("dialog input[type=file]"), "form.csv")
-  expect becomes_true(5s, () => tab.is_visible("Leave out form.csv"))
+  tab = open_form(form)
   if choice is some((heading, role)) { tab.type("Use {heading} of form.csv as", role) }
   expect tab.texts(css(".preview .badge"))
     == List.filled(repeats, "Has written before: counts once")
@@ -160,11 +143,8 @@ fn choices(tab: BrowserTab) -> List<Text> { tab.texts(css(".dividers label")) }
 
 test "divided by From lines, a postscript under dashes stays with its writer" {
   set_time_limit(120s)
-  tab = open_tab("/")
-  tab.click("Paste letters")
-  tab.paste(
-    "Letters to add",
-    "From: Ada\nI object to the lanes.\n---\nP.S. They will ruin my shop.\nFrom: Ben\nI like them.",
+  tab = open_preview(
+    "From: Ada\nI object to the lanes.\n---\nP.S. They will ruin my shop.\nFrom: Ben\nI like them."
   )
   expect tab.texts(css(".preview b")) == ["Ada", "Unnamed", "Ben"]
   expect choices(tab) == [
@@ -181,10 +161,8 @@ test "divided by From lines, a postscript under dashes stays with its writer" {
 
 test "divided by dashes or by nothing, a quoted From line stays in its letter" {
   set_time_limit(120s)
-  tab = open_tab("/")
-  tab.click("Paste letters")
   text = "I object.\nFrom: City Council\nWe propose new lanes."
-  tab.paste("Letters to add", "From: Ada\n{text}\n---\nFrom: Ben\nI like them.")
+  tab = open_preview("From: Ada\n{text}\n---\nFrom: Ben\nI like them.")
   tab.click("Nothing: 1 letter")
   expect tab.texts(css(".preview b")) == ["Ada"]
   tab.click("Rows of dashes: 2 letters")
@@ -196,8 +174,7 @@ test "divided by dashes or by nothing, a quoted From line stays in its letter" {
 
 test "the choice divides text files that are already open, leaves a CSV alone, and isn't kept" {
   set_time_limit(120s)
-  tab = open_tab("/")
-  tab.click("Paste letters")
+  tab = open_dialog()
   tab.add_file("post.txt", "text/plain", "From: Ada\nYes.\n---\nPS Soon.\nFrom: Cy".bytes)
   tab.add_file("form.csv", "text/csv", "Name,Text\nBen,\"No.\n---\nFrom: me\"".bytes)
   tab.drop_files(css(".drop-zone"), ["post.txt", "form.csv"])
@@ -218,9 +195,7 @@ test "the choice divides text files that are already open, leaves a CSV alone, a
 }
 
 fn open_with_guessed_name() -> BrowserTab {
-  tab = open_tab("/")
-  tab.click("Paste letters")
-  tab.paste("Letters to add", "My shop needs the bays.\nThanks\nKeep The Parking!")
+  tab = open_preview("My shop needs the bays.\nThanks\nKeep The Parking!")
   tab.click("Take missing names from signatures")
   tab.click("Add 1 letter")
   for key in ["x", "j", "x"] { tab.press(key) }
@@ -251,12 +226,9 @@ test "no correction lets off a line that was guessed to be a name" {
 
 test "a CSV's No leaves the next cell its label, after a reload, a correction and a backup too" {
   set_time_limit(120s)
-  tab = open_tab("/")
-  tab.click("Paste letters")
   form = "Name,Response,Comments\nAda,No,Please keep the parking.\nBen,Yes,Please keep the parking."
-  tab.add_file("form.csv", "text/csv", form.bytes)
-  tab.type(css("dialog input[type=file]"), "form.csv")
-  expect becomes_true(5s, () => tab.is_visible("Add 2 letters"))
+  tab = open_form(form)
+  expect tab.is_visible("Add 2 letters")
   tab.click("Add 2 letters")
   tab.reload()
   expect tab.texts(css(".sentence")) == ["No", "Please keep the parking."]

@@ -1,5 +1,5 @@
 import test_tabs { BrowserTab, css, open_tab }
-import ../steps { add_more, backup, open_with, statuses }
+import ../steps { add_more, backup, open_preview, open_with, statuses }
 
 with test_tabs
 
@@ -19,9 +19,7 @@ test "400 addresses are confirmed in one step, which leaves the 60 additions" {
       + "Resident {i}\n{i} Elm Row\nMB1 2AB"
   })
 
-  tab = open_tab("/")
-  tab.click("Paste letters")
-  tab.paste("Letters to add", letters.join("\n"))
+  tab = open_preview(letters.join("\n"))
   tab.click("Add 400 letters")
   for sentence in ["Dear Councillors,", "Please plant more trees.", "Yours sincerely,"] {
     steps.select(tab, sentence)

@@ -1,6 +1,7 @@
 import test_tabs { css }
 import ../steps {
-  add_issue, add_more, backup, camps, label, open_entry, open_report, open_with, statuses, tags,
+  add_issue, add_more, backup, camps, label, open_entry, open_preview, open_report, open_with,
+  statuses, tags,
 }
 
 with test_tabs
@@ -37,9 +38,7 @@ const lanes = "- Cycle lanes."
 test "reading a list's item separately, or sharing it again, leaves a rival's item its label" {
   set_time_limit(240s)
   rivals = List.filled_by(50, i => "From: Resident {i}\nI do not want:\n{lanes}").join("\n")
-  tab = test_tabs.open_tab("/")
-  tab.click("Paste letters")
-  tab.paste("Letters to add", "From: Ada\nI want:\n{lanes}\nFrom: Ben\nI want:\n{lanes}\n{rivals}")
+  tab = open_preview("From: Ada\nI want:\n{lanes}\nFrom: Ben\nI want:\n{lanes}\n{rivals}")
   tab.click("Add 52 letters")
   add_issue(tab, "Lanes")
   label(tab, "Resident 0", lanes, "Objects: Lanes")

@@ -1,5 +1,7 @@
 import test_tabs { BrowserTab, becomes_true, css, open_tab }
-import ../steps { add_issue, camps, label, open_entry, open_with, select, selected, statuses }
+import ../steps {
+  add_issue, camps, label, open_entry, open_preview, open_with, select, selected, statuses,
+}
 
 with test_tabs
 
@@ -179,9 +181,7 @@ test "sixty of 400 letters are split in one step" {
     "From: Resident {i}\nI support Option B.{if i >= 340 { " I ride {i} miles." } else { "" }}"
   })
 
-  tab = open_tab("/")
-  tab.click("Paste letters")
-  tab.paste("Letters to add", letters.join("\n"))
+  tab = open_preview(letters.join("\n"))
   tab.click("Add 400 letters")
   add_issue(tab, "Option B")
   tab.click("Supports: Option B")
