@@ -1,5 +1,5 @@
 import test_tabs { css, open_tab }
-import ./steps { open_entry, open_preview, open_with, post, statuses }
+import ./steps { open_entry, open_preview, open_with, post, statuses, totals }
 
 with test_tabs
 
@@ -75,8 +75,7 @@ test "hundreds of pasted letters are all saved and counted" {
   steps.add_issue(tab, "Lanes")
   tab.click("Supports: Lanes")
   tab.reload()
-  tab.click("Report")
-  expect tab.texts(css(".stats dd")) == ["400", "400", "1", "399"]
+  expect totals(tab) == ["400", "400", "1", "399"]
   expect tab.texts(css(".camp h3")) == ["0 objectors", "400 supporters"]
 }
 

@@ -1,5 +1,5 @@
 import test_tabs { BrowserTab, becomes_true, css, open_tab }
-import ./steps { add_first, add_more, open_post, open_with, statuses, tags }
+import ./steps { add_first, add_more, miss, open_post, open_with, statuses, tags }
 
 with test_tabs
 
@@ -29,15 +29,6 @@ test "two tabs work on one consultation, and neither can undo the other's work" 
   add_more(first, "From: Eve\nNo.")
   add_more(second, "From: Flo\nYes.")
   expect statuses(first).size == 7
-}
-
-// Leaves the tab as if it had slept while another made this change.
-fn miss(tab: BrowserTab, slot: Str, change: fn()) {
-  before = tab.stored(:unsent, slot)
-  change()
-  after = tab.stored(:unsent, slot)
-  tab.store(:unsent, slot, before)
-  tab.store(:unsent, slot, after, is_heard: false)
 }
 
 test "a tab that missed another's change doesn't overwrite it" {

@@ -73,6 +73,25 @@ pub fn backup(tab: BrowserTab) -> Text {
   tab.downloads().last()?.text() else panic("nothing was downloaded")
 }
 
+pub fn start_over(tab: BrowserTab) {
+  for button in ["More", "Start over, or open a backup…", "Remove everything"] { tab.click(button) }
+}
+
+// Removes the letter that's open.
+pub fn remove_letter(tab: BrowserTab) {
+  tab.click("Edit letter")
+  tab.click("Remove letter")
+}
+
+// Leaves the tab as if it had slept while another made this change.
+pub fn miss(tab: BrowserTab, slot: Str, change: fn()) {
+  before = tab.stored(:unsent, slot)
+  change()
+  after = tab.stored(:unsent, slot)
+  tab.store(:unsent, slot, before)
+  tab.store(:unsent, slot, after, is_heard: false)
+}
+
 // Returns all that the page has stored, under any key.
 pub fn stored(tab: BrowserTab) -> Text {
   tab.stored_keys(:unsent).map(key => "{key}: {tab.stored(:unsent, key) else ""}").join("\n")
@@ -88,6 +107,13 @@ pub fn camps(tab: BrowserTab) -> List<Text> {
   texts = tab.texts(css(".camp h3"))
   tab.click("Letters")
   texts
+}
+
+// Opens the report, and returns its numbers of letters, respondents, letters with own words and
+// letters read.
+pub fn totals(tab: BrowserTab) -> List<Text> {
+  tab.click("Report")
+  tab.texts(css(".stats dd"))
 }
 
 pub fn add_issue(tab: BrowserTab, name: Str) {

@@ -1,11 +1,8 @@
 import ./erasing { forget_unused }
-import ./helpers { for_lanes, for_trees, inbox_of, passage_of, review_of }
+import ./helpers { for_lanes, for_trees, inbox_of, passage_of, review_of, words }
 import ./inbox { Exception, Letter }
 import ./progress { statuses_of }
 import ./tally { Tally, voices }
-import ./wording { wording_of }
-
-fn words(id: Int, text: Str) -> Words { Words { letter_id: id, wording: wording_of(text) } }
 
 fn mark(edit received: Inbox, decided: Review, chosen: [Words]) {
   confirm(edit received, Corpus(received), decided, Map.of(chosen, it => (it, Mark.details)))

@@ -1,5 +1,5 @@
 import ./corpus { Corpus, Passage }
-import ./inbox { Inbox, Letter }
+import ./inbox { Inbox, Letter, Words }
 import ./review { Label, Review }
 import ./wording { wording_of }
 
@@ -32,6 +32,8 @@ pub fn passages_of(received: Inbox) -> List<Text> {
 }
 
 pub fn passage_of(sentence: Str) -> Passage { Passage { wording: wording_of(sentence) } }
+
+pub fn words(id: Int, text: Str) -> Words { Words { letter_id: id, wording: wording_of(text) } }
 
 pub const for_lanes = Label { issue: 1, stance: :support }
 pub const against_lanes = Label { issue: 1, stance: :object }

@@ -1,15 +1,15 @@
 import json
 import ./corpus { Corpus }
 import ./erasing { forget_unused }
-import ./helpers { inbox_of, passages_of, review_of }
-import ./inbox { Inbox, Letter, Words }
+import ./helpers { inbox_of, passages_of, review_of, words }
+import ./inbox { Inbox, Letter }
 import ./wording { words_of }
 
 const long = "I support the lanes on Mill St. My son rides there."
 const pieces = "I support the lanes on Mill St.|My son rides there."
 
 fn split(edit received: Inbox, id: Int, whole: Str, count: WordCount) {
-  received.set_split(Words { letter_id: id, wording: wording_of(whole) }, :after(count))
+  received.set_split(words(id, whole), :after(count))
 }
 
 fn tidy(edit received: Inbox) {
@@ -26,10 +26,10 @@ table Word | text: Str {
 }
 
 test "the halves are all of a passage, and the first has just that many words" (
-  words: List<Word>,
+  drawn: List<Word>,
   less_one: u8,
 ) {
-  text = words.map(word => word.text).join(" ")
+  text = drawn.map(word => word.text).join(" ")
   compared = words_of(text)
   count = Int(less_one) % 4 + 1
   if halves(text, count) is some((first, second)) {

@@ -1,5 +1,5 @@
 import ./erasing { forget_unused }
-import ./helpers { for_lanes, inbox_of, passage_of, passages_of, review_of }
+import ./helpers { for_lanes, inbox_of, passage_of, passages_of, review_of, words }
 import ./tally { voices }
 
 const lanes = "I support the lanes on Mill St."
@@ -18,8 +18,6 @@ fn outcomes(wording: Str, received: Inbox, decided: Review) -> List<Obstacle?> {
 fn split(edit received: Inbox, wording: Str) {
   split_off(edit received, Corpus(received), review_of([]), passage_of(wording))
 }
-
-fn words(id: Int, text: Str) -> Words { Words { letter_id: id, wording: wording_of(text) } }
 
 test "wording is split off either end, as its words are compared, and just once" {
   (text, expected) = each(

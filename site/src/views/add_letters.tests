@@ -1,5 +1,8 @@
 import test_tabs { BrowserTab, becomes_true, css }
-import ../steps { add_more, choose_file, open_dialog, open_form, open_preview, open_with, statuses }
+import ../steps {
+  add_more, backup, choose_file, open_dialog, open_form, open_preview, open_with, start_over,
+  statuses, totals,
+}
 
 with test_tabs
 
@@ -95,8 +98,7 @@ test "a form with no known columns waits, and the preview follows what's chosen"
     == ["John Smith, MB1 2AB", "John Smith, MB9 7ZZ", "Unnamed", "Unnamed"]
   tab.click("Add 4 letters")
   expect tab.texts(css(".sentence")) == ["I object.", "My son was hurt there."]
-  tab.click("Report")
-  expect tab.texts(css(".stats dd"))[..2] == ["4", "4"]
+  expect totals(tab)[..2] == ["4", "4"]
   tab.click("Respondents")
   expect tab.texts(css(".alike p"))
     == ["John Smith, MB1 2AB (letter 1)", "John Smith, MB9 7ZZ (letter 2)"]
@@ -135,8 +137,7 @@ test "neighbours who give no name and no email address are each a respondent" {
   expect tab.texts(css(".preview .badge"))
     == List.filled(repeats, "Has written before: counts once")
   tab.click(css("dialog .primary"))
-  tab.click("Report")
-  expect tab.texts(css(".stats dd"))[1] == respondents
+  expect totals(tab)[1] == respondents
 }
 
 fn choices(tab: BrowserTab) -> List<Text> { tab.texts(css(".dividers label")) }
@@ -238,17 +239,9 @@ test "a CSV's No leaves the next cell its label, after a reload, a correction an
   steps.add_issue(tab, "Parking")
   steps.label(tab, "Ben", "Please keep the parking.", "Supports: Parking")
 
-  for button in [
-    "More",
-    "Download a backup",
-    "More",
-    "Start over, or open a backup…",
-    "Remove everything",
-  ] {
-    tab.click(button)
-  }
-
-  steps.open_backup(tab, "consultation.json", tab.downloads()[0].body)
+  saved = backup(tab)
+  start_over(tab)
+  steps.open_backup(tab, "consultation.json", saved)
   expect becomes_true(5s, () => tab.is_visible("0 of 2 letters read"))
   expect tab.texts(css(".sentence")) == ["No, never", "Please keep the parking."]
   tab.click("Report")

@@ -1,24 +1,21 @@
 import test_tabs { BrowserTab, becomes_true, css }
-import ../steps { add_more, open_backup, open_post, open_report, statuses }
+import ../steps { add_more, backup, open_backup, open_post, open_report, start_over, statuses }
 
 with test_tabs
 
 test "a backup brings everything back after starting over, and no other file does" {
   set_time_limit(120s)
   tab = open_report()
-  tab.click("More")
-  tab.click("Download a backup")
+  saved = backup(tab)
   tab.click("More")
   tab.click("Start over, or open a backup…")
   tab.press("escape")
   expect tab.is_visible("What residents said")
-  tab.click("More")
-  tab.click("Start over, or open a backup…")
-  tab.click("Remove everything")
+  start_over(tab)
 
   open_backup(tab, "other.json", `{}`)
   expect becomes_true(5s, () => tab.is_visible("That file isn't a backup from this page."))
-  open_backup(tab, "consultation.json", tab.downloads()[0].body)
+  open_backup(tab, "consultation.json", saved)
   expect becomes_true(5s, () => tab.is_visible("6 of 7 letters read"))
   tab.click("Report")
   expect tab.texts(css(".bar b")) == ["2", "4", "0", "3"]
@@ -126,8 +123,8 @@ test "no way of beginning changes what's stored while some of it can't be read" 
   damaged = damage(tab, each("letters", "review"))
   tab.click("Try 120 sample letters")
   expect steps.stored(tab) == damaged
-  backup = `{"received":{"letters":[[1,{"sender":"Ada","text":"No."}]],"next_id":2},"decided":{}}`
-  open_backup(tab, "backup.json", backup)
+  saved = `{"received":{"letters":[[1,{"sender":"Ada","text":"No."}]],"next_id":2},"decided":{}}`
+  open_backup(tab, "backup.json", saved)
   test_tabs.wait(1s)
   steps.add_first(tab, "Yes.")
   expect steps.stored(tab) == damaged and statuses(tab).is_empty()

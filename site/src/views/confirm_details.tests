@@ -1,5 +1,5 @@
 import test_tabs { BrowserTab, css, open_tab }
-import ../steps { add_more, backup, open_preview, open_with, statuses }
+import ../steps { add_more, backup, open_preview, open_with, remove_letter, statuses, totals }
 
 with test_tabs
 
@@ -8,8 +8,6 @@ fn offered(tab: BrowserTab) -> List<Text> { tab.texts(css(".offers .words")) }
 fn ticked(tab: BrowserTab) -> List<Text> { tab.texts(css(".offers :checked + span .words")) }
 
 fn toggle(tab: BrowserTab, text: Str) { tab.click(css(".offers .words", text: text)) }
-
-fn stats(tab: BrowserTab) -> List<Text> { tab.texts(css(".stats dd")) }
 
 test "400 addresses are confirmed in one step, which leaves the 60 additions" {
   set_time_limit(240s)
@@ -26,18 +24,16 @@ test "400 addresses are confirmed in one step, which leaves the 60 additions" {
     tab.press("x")
   }
 
-  tab.click("Report")
-  expect stats(tab) == ["400", "400", "400", "0"]
+  expect totals(tab) == ["400", "400", "400", "0"]
   tab.click("Confirm contact details")
   expect tab.is_visible("400 of 400 passages ticked")
   tab.click("Confirm")
-  expect stats(tab) == ["400", "400", "60", "340"]
+  expect totals(tab) == ["400", "400", "60", "340"]
   tab.click("Undo")
-  expect stats(tab) == ["400", "400", "400", "0"]
+  expect totals(tab) == ["400", "400", "400", "0"]
   tab.click("Redo")
   tab.reload()
-  tab.click("Report")
-  expect stats(tab) == ["400", "400", "60", "340"]
+  expect totals(tab) == ["400", "400", "60", "340"]
 }
 
 const ending = ["Keep The Parking", "P.S. My son was hurt there.", "No lanes"]
@@ -96,8 +92,7 @@ test "an open list marks nothing that another tab has since added, labelled or r
   )
   first.click("Confirm contact details")
   second = open_tab("/")
-  second.click("Edit letter")
-  second.click("Remove letter")
+  remove_letter(second)
   steps.add_issue(second, "Lanes")
   steps.label(second, "Ben", "Save It", "Objects: Lanes")
   add_more(second, "From: Cy\nNo.\nRegards,\nOak Way")

@@ -1,5 +1,5 @@
 import test_tabs { css }
-import ../steps { open_entry, open_report, open_with, statuses, tags }
+import ../steps { open_entry, open_report, open_with, remove_letter, statuses, tags }
 
 with test_tabs
 
@@ -28,8 +28,7 @@ test "removing a letter erases its words, and can leave shared wording as someon
   tab = open_with("From: Ada\nI have asthma. Build it.\nFrom: Ben\nBuild it.")
   tab.click("Raises no issue")
   expect tab.stored(:unsent, "review")?.contains("asthma") == true
-  tab.click("Edit letter")
-  tab.click("Remove letter")
+  remove_letter(tab)
   expect statuses(tab) == ["1 own to read"] and tab.count(css("dialog")) == 0
   expect tab.stored(:unsent, "review")?.contains("asthma") == false
   tab.click("Undo")

@@ -1,12 +1,12 @@
 import test_tabs { css }
-import ../steps { add_issue, label, open_report, open_with, selected }
+import ../steps { add_issue, label, open_report, open_with, selected, totals }
 
 with test_tabs
 
 test "the report counts respondents once, and keeps campaign text apart from remarks" {
   set_time_limit(120s)
   tab = open_report()
-  expect tab.texts(css(".stats dd")) == ["7", "6", "3", "6"]
+  expect totals(tab) == ["7", "6", "3", "6"]
   expect tab.is_visible("Provisional: 1 letter has sentences left to review.")
   expect tab.texts(css(".camp h3"))
     == ["2 objectors", "4 supporters", "0 objectors", "3 supporters"]
@@ -49,7 +49,7 @@ test "keys label nothing while the report hides the letter" {
   tab = open_with("No.")
   tab.click("Report")
   tab.press("x")
-  expect tab.texts(css(".stats dd")) == ["1", "1", "1", "0"]
+  expect totals(tab) == ["1", "1", "1", "0"]
   expect tab.has_text(css(".empty"), "There's nothing to count yet.")
 }
 

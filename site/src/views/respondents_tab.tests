@@ -1,5 +1,5 @@
 import test_tabs { BrowserTab, becomes_true, css, open_tab }
-import ../steps { add_issue, add_more, backup, open_with }
+import ../steps { add_issue, add_more, backup, open_with, remove_letter, start_over, totals }
 
 with test_tabs
 
@@ -28,9 +28,8 @@ fn join_rows(tab: BrowserTab, first: Int, second: Int) {
 
 // Returns how the objectors divide, and then each one's name and letters. Every letter is read.
 fn objectors(tab: BrowserTab) -> List<Text> {
-  tab.click("Report")
-  stats = tab.texts(css(".stats dd"))
-  expect stats[0] == stats[3]
+  counts = totals(tab)
+  expect counts[0] == counts[3]
   tab.texts(css(".breakdown")) + tab.texts(css("tbody :is(th, td):nth-child(-n + 2)"))
 }
 
@@ -74,7 +73,7 @@ test "namesakes are parted, the unnamed are joined, and a backup keeps both" {
   add_more(tab, "From: Anonymous\nNo.")
 
   saved = backup(tab)
-  for button in ["More", "Start over, or open a backup…", "Remove everything"] { tab.click(button) }
+  start_over(tab)
   steps.open_backup(tab, "consultation.json", saved)
   expect becomes_true(5s, () => tab.is_visible("0 of 5 letters read"))
   expect grouping(tab) == "1 3|2 4|5" and names(tab)[2] == "Unnamed (letter 5)"
@@ -88,7 +87,8 @@ test "a removed letter leaves the others joined, and nothing of itself" {
   steps.label(tab, "Mrs Quill", "9 Larch Way", "Mark as contact details")
   join_rows(tab, 1, 3)
   join_rows(tab, 1, 2)
-  for button in ["Letter 3", "Edit letter", "Remove letter"] { tab.click(button) }
+  tab.click("Letter 3")
+  remove_letter(tab)
   expect grouping(tab) == "1 2"
   kept = (steps.stored(tab) + backup(tab)).lower_ascii()
   expect kept.contains("obi") and not kept.contains("quill") and not kept.contains("larch")

@@ -1,7 +1,7 @@
 import test_tabs { css }
 import ../steps {
   add_issue, add_more, backup, camps, label, open_entry, open_preview, open_report, open_with,
-  statuses, tags,
+  remove_letter, statuses, tags, totals,
 }
 
 with test_tabs
@@ -49,7 +49,7 @@ test "reading a list's item separately, or sharing it again, leaves a rival's it
     expect tab.texts(css(".camp h3")) == ["50 objectors", "0 supporters"]
     expect tab.texts(css(".breakdown"))
       == ["50 by campaign text only · 0 in own words only · 0 by both"]
-    expect tab.texts(css(".stats dd"))[2] == "2"
+    expect totals(tab)[2] == "2"
     tab.reload()
   }
 
@@ -89,10 +89,7 @@ test "wording that was set apart goes with its last letter, and comes back with 
   private = "Our son Tom has epilepsy."
   tab = open_with("From: Ada\n{private}\nFrom: Ben\n{private}\nFrom: Cy\nI like trees.")
   tab.click("Read it separately in every letter")
-  for button in ["Edit letter", "Remove letter", "Edit letter", "Remove letter"] {
-    tab.click(button)
-  }
-
+  for _ in 0..2 { remove_letter(tab) }
   for kept in [backup(tab), steps.stored(tab)] {
     expect kept.contains("I like trees.") and not kept.contains("epilepsy")
   }

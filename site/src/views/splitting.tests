@@ -1,6 +1,7 @@
 import test_tabs { BrowserTab, becomes_true, css, open_tab }
 import ../steps {
-  add_issue, camps, label, open_entry, open_preview, open_with, select, selected, statuses,
+  add_issue, camps, label, miss, open_entry, open_preview, open_with, remove_letter, select,
+  selected, statuses, totals,
 }
 
 with test_tabs
@@ -140,7 +141,7 @@ test "an earlier build's split stays, though it wouldn't be offered now" {
   tab.store(:unsent, "letters", letters)
   tab.reload()
   steps.add_more(tab, "From: Di\nYes.")
-  for button in ["Edit letter", "Remove letter"] { tab.click(button) }
+  remove_letter(tab)
   expect sentences(tab) == ["I say", "remove the parking."]
 }
 
@@ -188,8 +189,7 @@ test "sixty of 400 letters are split in one step" {
   expect supporters(tab) == "340: 340 0 0"
   tab.click("Split 60 passages")
   expect supporters(tab) == "400: 400 0 0"
-  tab.click("Report")
-  expect tab.texts(css(".stats dd")) == ["400", "400", "60", "340"]
+  expect totals(tab) == ["400", "400", "60", "340"]
 }
 
 // Returns the page with Cy's passage split, and his letter open.
@@ -244,7 +244,7 @@ test "a split outlasts other changes, and goes with its own letter until Undo" {
   set_time_limit(240s)
   tab = open_split()
   open_entry(tab, "Ben")
-  for button in ["Edit letter", "Remove letter"] { tab.click(button) }
+  remove_letter(tab)
   expect supporters(tab) == "2: 2 0 0"
   open_entry(tab, "Cy")
   tab.click("Edit letter")
@@ -253,7 +253,7 @@ test "a split outlasts other changes, and goes with its own letter until Undo" {
   tab.click("Save")
   expect supporters(tab) == "2: 2 0 0" and statuses(tab) == ["Read", "2 own to read"]
   label(tab, "Cy", "My son rides there.", "Comments: Lanes")
-  for button in ["Edit letter", "Remove letter"] { tab.click(button) }
+  remove_letter(tab)
   for kept in [steps.backup(tab), steps.stored(tab)] {
     expect kept.contains(lanes) and not kept.contains("rides")
   }
@@ -266,17 +266,16 @@ test "a split outlasts other changes, and goes with its own letter until Undo" {
 test "a tab that missed another's label or removal splits and stores nothing of that passage" {
   set_time_limit(240s)
   tab = open_campaign(lanes, "From: Cy\n{son}\n{from_di}")
-  (slot, buttons) = each(
-    ("review", ["Comments: Lanes", "Objects: Lanes"]),
-    ("letters", ["Edit letter", "Remove letter"]),
-  )
-  before = tab.stored(:unsent, slot)
-  other = open_tab("/")
-  open_entry(other, "Cy")
-  for button in buttons { other.click(button) }
-  after = tab.stored(:unsent, slot)
-  tab.store(:unsent, slot, before)
-  tab.store(:unsent, slot, after, is_heard: false)
+  slot = each("review", "letters")
+  miss(tab, slot, () => {
+    other = open_tab("/")
+    open_entry(other, "Cy")
+    if slot == "review" {
+      for button in ["Comments: Lanes", "Objects: Lanes"] { other.click(button) }
+    } else {
+      remove_letter(other)
+    }
+  })
 
   tab.click("Split 2 passages")
   expect tab.is_visible(
