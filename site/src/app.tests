@@ -54,19 +54,6 @@ test "all that a writer wrote is drawn, and has to be reviewed" {
   expect statuses(tab) == ["Read"]
 }
 
-test "an item under a not waits to be read, and says why" {
-  set_time_limit(120s)
-  tab = open_with("From: Ada\nI want:\n- lanes\nFrom: Cy\nI do not want:\n- lanes")
-  steps.add_issue(tab, "Lanes")
-  steps.label(tab, "Ada", "- lanes", "Supports: Lanes")
-  expect statuses(tab) == ["1 own to read", "2 own to read"]
-  steps.label(tab, "Cy", "- lanes", "Objects: Lanes")
-  expect tab.has_text(css(".reach"), "It's listed under a “not”")
-  tab.reload()
-  tab.click("Report")
-  expect tab.texts(css(".camp h3")) == ["1 objector", "1 supporter"]
-}
-
 test "hundreds of pasted letters are all saved and counted" {
   set_time_limit(120s)
   letters = List.filled_by(400, i => "From: Resident {i}\nBuild it.")

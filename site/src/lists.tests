@@ -1,4 +1,5 @@
-// Lists whose items have the same words, under lead-ins that say opposite things.
+// What the page shows for lists whose items have the same words, under lead-ins that say opposite
+// things. The tests of which items are copies are in rules/lead_ins.tests.
 import test_tabs { BrowserTab, css }
 import ./steps { add_issue, camps, label, open_with, statuses }
 
@@ -9,6 +10,19 @@ const lanes = "- Cycle lanes."
 
 fn open_letters(campaign: Str, from_cy: Str) -> BrowserTab {
   open_with("From: Ada\n{campaign}\nFrom: Ben\n{campaign}\nFrom: Cy\n{from_cy}")
+}
+
+test "an item under a not waits to be read, and says why" {
+  set_time_limit(120s)
+  tab = open_with("From: Ada\nI want:\n- lanes\nFrom: Cy\nI do not want:\n- lanes")
+  add_issue(tab, "Lanes")
+  label(tab, "Ada", "- lanes", "Supports: Lanes")
+  expect statuses(tab) == ["1 own to read", "2 own to read"]
+  label(tab, "Cy", "- lanes", "Objects: Lanes")
+  expect tab.has_text(css(".reach"), "It's listed under a “not”")
+  tab.reload()
+  tab.click("Report")
+  expect tab.texts(css(".camp h3")) == ["1 objector", "1 supporter"]
 }
 
 test "someone who swaps a campaign's two lists has both items to be read" {
