@@ -18,6 +18,18 @@ test "labels and pastes are undone and redone a step at a time" {
   expect statuses(tab).size == 5 and tags(tab) == ["Objects: Lanes"]
 }
 
+test "Undo goes back 100 steps, and no further" {
+  set_time_limit(240s)
+  tab = open_with("I object.")
+  for _ in 0..101 { tab.press("x") }
+  for _ in 0..100 {
+    expect tab.is_enabled("Undo")
+    tab.click("Undo")
+  }
+
+  expect tab.is_disabled("Undo") and statuses(tab) == ["Read"]
+}
+
 test "two tabs work on one consultation, and neither can undo the other's work" {
   set_time_limit(120s)
   first = open_post()

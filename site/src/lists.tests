@@ -66,3 +66,52 @@ test "a not still reaches the items under a subheading" {
   label(tab, "Ada", lanes, "Supports: Lanes")
   expect camps(tab) == ["0 objectors", "2 supporters"]
 }
+
+// Returns the first issue's objectors and supporters, and whose words they used.
+fn counts(tab: BrowserTab) -> List<Text> {
+  tab.click("Report")
+  tab.texts(css(".camp :is(h3, .breakdown)"))
+}
+
+test "one of a letter's two like items is set apart, and a backup has each one's place" {
+  set_time_limit(240s)
+  text = "I do not want:\n- Vans.\nI want:\n- Trees.\n- Vans."
+  tab = open_with("From: Ada\n{text}\nFrom: Ben\n{text}")
+  add_issue(tab, "Vans")
+  for (item, button) in [
+    (css("#sentence-1"), "Objects: Vans"), (css("#sentence-4"), "Supports: Vans"),
+  ] {
+    tab.click(item)
+    tab.click(button)
+  }
+
+  tab.click("Set this copy apart")
+  expect steps.tags(tab) == ["Objects: Vans"]
+  expected: List<Text> = [
+    "2 objectors",
+    "2 by campaign text only · 0 in own words only · 0 by both",
+    "1 supporter",
+    "0 by campaign text only · 1 in own words only · 0 by both",
+  ]
+  expect counts(tab) == expected
+
+  letter = `"text":"I do not want:\n- Vans.\nI want:\n- Trees.\n- Vans.",`
+    + `"was_sender_guessed":false,"cell_sizes":[]`
+  saved = `{"received":{"letters":[[1,{"sender":"Ada",`
+    + letter
+    + `}],`
+    + `[2,{"sender":"Ben",`
+    + letter
+    + `}]],"next_id":3,`
+    + `"exceptions":[{"wording":"- vans","letter_id":1,"listing":{"nots":1,"is_past_lead_in":true}}],`
+    + `"marks":[],"groups":[],"next_group":1,"splits":[]},`
+    + `"decided":{"issues":[[1,"Vans"]],"next_issue":2,"verdicts":[`
+    + `[{"wording":"- vans","nots_above":1,"is_past_lead_in":false},[[1,"object"]]],`
+    + `[{"wording":"- vans","nots_above":1,"is_past_lead_in":true},[[1,"support"]]]]}}`
+  expect steps.backup(tab) == saved
+
+  other = test_tabs.open_tab("/", browser: "other")
+  steps.open_backup(other, "consultation.json", saved)
+  expect test_tabs.becomes_true(5s, () => other.is_visible("0 of 2 letters read"))
+  expect counts(other) == expected
+}

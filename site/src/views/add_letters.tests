@@ -104,6 +104,27 @@ test "a form with no known columns waits, and the preview follows what's chosen"
     == ["John Smith, MB1 2AB (letter 1)", "John Smith, MB9 7ZZ (letter 2)"]
 }
 
+test "a form and what was chosen for its columns outlast Escape, but not a reload" {
+  set_time_limit(120s)
+  tab = open_form("Who,Views\nAda,I object.\nBen,I agree.")
+  tab.type("Use Who of form.csv as", "Name")
+  tab.type("Use Views of form.csv as", "Text")
+  tab.press("escape")
+  expect tab.count(css("dialog")) == 0
+  tab.click("Paste letters")
+  expect tab.texts(css(".preview b")) == ["Ada", "Ben"] and tab.is_enabled("Add 2 letters")
+  tab.reload()
+  tab.click("Paste letters")
+  expect tab.count(css(".preview")) == 0 and tab.is_disabled("Add 0 letters")
+}
+
+test "a form with two headings that differ only in case is refused" {
+  tab = open_dialog()
+  choose_file(tab, "a.csv", "Name,Comments,comments\nAda,I object.,Truly.")
+  expect becomes_true(5s, () => tab.is_visible("a.csv can't be read at line 1."))
+  expect tab.is_disabled("Add 0 letters")
+}
+
 test "neighbours who give no name and no email address are each a respondent" {
   set_time_limit(240s)
   (form, choice, repeats, respondents) = each(

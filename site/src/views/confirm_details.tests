@@ -105,6 +105,26 @@ test "an open list marks nothing that another tab has since added, labelled or r
   expect not kept.contains("elm row") and not kept.contains("why?")
 }
 
+test "a name that the sender has in quotes is offered, and any other is a signature" {
+  set_time_limit(120s)
+  tab = open_with("""
+    From: "Ada Obi" <ada@example.org>
+    I object.
+    Ada Obi
+    From: Ben Roe <ben@example.org>
+    I object.
+    Ben Roe
+    From: Anonymous
+    I object.
+    Anonymous
+    """)
+  steps.select(tab, "I object.")
+  tab.click("Raises no issue")
+  expect statuses(tab) == ["1 own to read", "Read", "Read"]
+  tab.click("Confirm contact details")
+  expect offered(tab) == ["Ada Obi"] and ticked(tab) == ["Ada Obi"]
+}
+
 test "the list says when it's empty" {
   tab = open_with("From: Ada\nNo.\nRegards,\nAda")
   tab.click("Confirm contact details")

@@ -47,6 +47,19 @@ test "a letter can be reviewed from the keyboard" {
   expect selected(tab) == "The lanes would ruin my shop."
 }
 
+test "only the first nine issues have a number, and the tenth is labelled by its buttons" {
+  set_time_limit(120s)
+  tab = open_with("I object.")
+  for n in 1..=10 { add_issue(tab, "Issue {n}") }
+  select(tab, "I object.")
+  expect tab.texts(css(".stances kbd")) == List.filled_by(9, i => "{i + 1}")
+  expect tab.texts(css(".stances .issue")).last() == "Issue 10"
+  for key in ["9", "o"] { tab.press(key) }
+  expect tags(tab) == ["Objects: Issue 9"]
+  tab.click("Supports: Issue 10")
+  expect tags(tab) == ["Objects: Issue 9", "Supports: Issue 10"]
+}
+
 test "typing an issue's name sets off no shortcut, and a name can't be used twice" {
   tab = open_post()
   tab.press_in("New issue", "x")

@@ -133,6 +133,23 @@ test "objectors whose sentences end with a campaign's words are left whole" {
   expect supporters(tab) == "5: 5 0 0"
 }
 
+test "a whole sentence with a not is split off at an ellipsis" {
+  set_time_limit(240s)
+  tab = open_campaign("Do not close it.", "From: Cy\nDo not close it... My shop is there.")
+  expect offered(tab) == ["Split 1 passage"]
+  tab.click("Split 1 passage")
+  expect supporters(tab) == "3: 3 0 0" and statuses(tab)[2] == "1 own to read"
+}
+
+test "an ellipsis won't do if nobody ended the wording with a stop, or the rest has a not" {
+  set_time_limit(240s)
+  (wording, rest) =
+    each(("Do not close it", "My shop is there."), ("Do not close it.", "My shop has no bay."))
+  tab = open_campaign(wording, "From: Cy\nDo not close it... {rest}")
+  expect offered(tab) == ["1 with a “not” that may belong to both pieces"]
+  expect supporters(tab) == "2: 2 0 0"
+}
+
 test "an earlier build's split stays, though it wouldn't be offered now" {
   set_time_limit(120s)
   tab = open_tab("/")
