@@ -1,7 +1,8 @@
 // Finds the letters in what the officer pastes.
 import unicode
+import ./english { last_word, surely_ends_sentence }
 import ./inbox { Letter }
-import ./sentences { ends_sentence, signed_name }
+import ./sentences { signed_name }
 import ./tidying { tidied }
 
 const delivery_headers = ["date", "sent", "to", "cc"]
@@ -173,9 +174,7 @@ fn header(line: Str, name: Str) -> Text? {
   if before.equals_no_case_ascii(name) { unicode.trim(after) } else { none }
 }
 
-fn ends_as_sentence(line: Str) -> Bool {
-  unicode.words(line).last() is some(word) and ends_sentence(word)
-}
+fn ends_as_sentence(line: Str) -> Bool { surely_ends_sentence(last_word(line)) }
 
 fn is_divider(line: Str) -> Bool {
   claim if result {

@@ -2,7 +2,7 @@
 //
 // This sees a list more readily than the cutter does. If it's wrong, a sentence matches fewer
 // letters, and so gets read.
-import ./sentences { Cut, is_list_marker, is_lower_case, is_negation, is_sign_off }
+import ./english { is_list_marker, is_lower_case, is_negation, is_sign_off }
 
 // The last is the bullet that Word pastes.
 const bullets = ["-", "–", "—", "•", "·", "▪", "◦", "●", "\u{f0b7}"]
@@ -48,9 +48,9 @@ pub fn LeadIn.follow(edit self, line: [Str], sentence_before: [Text], is_after_b
 }
 
 // Returns the listing with which a sentence that ends a CSV's cell leads into the next cell.
-pub fn handed_on(last: Cut) -> Listing? {
-  if not ends_with_colon(last.text) { return none }
-  nested(last.under, listing_under(last.text.split_text(" ").map(word => Text(word))))
+pub fn handed_on(last: Str, under: Listing?) -> Listing? {
+  if not ends_with_colon(last) { return none }
+  nested(under, listing_under(last.split_text(" ").map(word => Text(word))))
 }
 
 fn ends_with_colon(text: Str) -> Bool { text.trim_suffix("-").ends_with(":") }

@@ -3,9 +3,9 @@
 import unicode
 import ./corpus { Corpus, Response, Sentence }
 import ./details { refusal }
+import ./english { has_negation, is_sign_off, last_word, surely_ends_sentence }
 import ./inbox { Inbox, Words, name_in }
 import ./review { Review }
-import ./sentences { ends_sentence, is_negation, is_sign_off }
 
 pub data Offer { key words: Words, name: Text, text: Text, is_ticked: Bool }
 
@@ -56,6 +56,5 @@ fn begins_with(wording: Str, name: Str) -> Bool {
 }
 
 fn may_be_remark(text: Str) -> Bool {
-  words = unicode.words(text)
-  words.any(word => is_negation(word)) or (words.last() is some(last) and ends_sentence(last))
+  has_negation(unicode.words(text)) or surely_ends_sentence(last_word(text))
 }

@@ -4,13 +4,11 @@
 // "Remove the parking.", and mustn't be given their label. When in doubt the passage stays whole,
 // and so gets read.
 import unicode
-import ./sentences {
-  ends_sentence, is_capitalized, is_lower_case, is_negation, unpunctuated, unquoted,
+import ./english {
+  has_any_stop, has_negation, is_capitalized, is_lower_case, is_negation, may_end_sentence,
+  surely_ends_sentence, unpunctuated,
 }
 import ./wording { fold }
-
-// Unlike "Mrs." and "e.g.", these can end a sentence. So can an initial.
-const closing_abbreviations = ["st", "rd", "ave", "a.m", "p.m"]
 
 pub spec fn ends_with_stop(text: Str) -> Bool {
   any last in unicode.words(text) {
@@ -30,8 +28,7 @@ pub fn has_stop(text: Str) -> Bool {
   claim if result { ends_with_stop(text) }
 
   last = unicode.words(text).last() else return false
-  bare = unquoted(last)
-  text.ends_with(last) and (bare.ends_with(".") or bare.ends_with("!") or bare.ends_with("?"))
+  text.ends_with(last) and has_any_stop(last)
 }
 
 // The shared wording is one of the two pieces, and `rest` is the other. `is_finished` says whether
@@ -40,34 +37,25 @@ pub fn may_cut_off_not(first: Str, second: Str, rest: Str, is_finished: Bool) ->
   proved require rest == first or rest == second
 
   // A line break or a space alone never comes between the shared wording and the rest's "not".
-  claim if has_not(rest) and not result { ends_with_stop(first) }
+  claim if has_negation(unicode.words(rest)) and not result { ends_with_stop(first) }
 
-  if not has_not(first) and not has_not(second) { return false }
+  if not has_negation(unicode.words(first)) and not has_negation(unicode.words(second)) {
+    return false
+  }
+
   last = unicode.words(first).last_where(is_worded) else return true
   next = unicode.words(second).first_where(is_worded) else return true
   if is_negation(last) or denies_what_came_before(next) { return true }
-  is_over = ends_sentence(last) or (is_closing(last) and is_capitalized(next))
+  is_over = surely_ends_sentence(last) or (may_end_sentence(last) and is_capitalized(next))
   if is_over and first.ends_with(last) { return false }
 
   // A "not" in what others wrote as a whole sentence needs only a capital.
-  has_not(rest) or not is_finished or not is_capitalized(next)
+  has_negation(unicode.words(rest)) or not is_finished or not is_capitalized(next)
 }
-
-pub fn has_final_stop(text: Str) -> Bool {
-  unicode.words(text).last() is some(last) and (ends_sentence(last) or is_closing(last))
-}
-
-pub fn has_not(text: Str) -> Bool { unicode.words(text).any(word => is_negation(word)) }
 
 fn is_worded(word: Str) -> Bool { not unpunctuated(word).is_empty() }
 
 fn denies_what_came_before(word: Str) -> Bool {
   bare = unpunctuated(word)
   fold(bare) == "not" or (is_negation(word) and is_lower_case(bare))
-}
-
-fn is_closing(word: Str) -> Bool {
-  short = word.strip_suffix(".") else return false
-  (short.size == 1 and is_capitalized(short))
-    or closing_abbreviations.any(it => it.equals_no_case_ascii(short))
 }

@@ -3,9 +3,12 @@
 // When in doubt this doesn't cut. Two sentences that stay joined match fewer letters, and so get
 // read, whereas a fragment such as "support the plan" could pick up a label that's wrong for it.
 import unicode
+import ./english {
+  has_negation, is_capitalized, is_greeting, is_heading, is_list_marker, is_lower_case, is_negation,
+  is_sign_off, surely_ends_sentence, unpunctuated,
+}
 import ./lead_ins { LeadIn, Listing, handed_on, nested }
 import ./tidying { tidied }
-import ./wording { fold, wording_of }
 
 // What separates a sentence from the one before it.
 pub type Gap = space | line | paragraph
@@ -24,29 +27,6 @@ pub data Cut {
 
 pub fn Cut.listing(self) -> Listing { @under else Listing {} }
 
-const abbreviations = [
-  "mr", "mrs", "ms", "dr", "cllr", "prof", "st", "rd", "ave", "approx", "vs", "e.g", "i.e", "a.m",
-  "p.m", "p.s",
-]
-
-const greetings = ["Dear", "Hello", "Hi"]
-const headings = ["Re:", "Subject:", "Date:", "Sent:", "To:", "Cc:"]
-
-const sign_offs = [
-  "yours", "yours sincerely", "yours faithfully", "yours truly", "sincerely", "regards",
-  "kind regards", "best regards", "best wishes", "thanks", "many thanks", "thank you",
-]
-
-// Any word that ends in "n't" is one too.
-const negations = [
-  "not", "no", "never", "nor", "neither", "none", "nobody", "nothing", "nowhere", "hardly",
-  "barely", "scarcely", "cannot", "cant", "dont", "doesnt", "didnt", "isnt", "arent", "wont",
-  "wouldnt", "shouldnt", "couldnt", "mustnt", "aint", "hadnt", "hasnt", "havent", "mightnt",
-  "neednt", "shant", "wasnt", "werent",
-]
-
-const most_greeting_words = 8
-
 pub fn cut_cells(cells: [Text]) -> List<Cut> {
   // The end of a cell always ends a sentence.
   claim result.map(it => it.text) == cells.flat_map(cell => cut(cell).map(it => it.text))
@@ -54,7 +34,7 @@ pub fn cut_cells(cells: [Text]) -> List<Cut> {
 
   var cuts = List<Cut>()
   for cell in cells {
-    above = if cuts.last() is some(last) { handed_on(last) } else { none }
+    above = if cuts.last() is some(last) { handed_on(last.text, last.under) } else { none }
     cuts.append(cut(cell).map(it => Cut { ..it, under: nested(above, it.under) }))
   }
 
@@ -115,7 +95,7 @@ spec fn are_safely_cut(pieces: [Piece]) -> Bool {
 spec fn may_end(piece: Piece, next: Text) -> Bool {
   last = piece.words[piece.words.size - 1]
   not has_negation(piece.words)
-    or ends_sentence(last)
+    or surely_ends_sentence(last)
     or is_list_marker(next)
     or (any line: List<Text> {
       line.first() == next and (is_greeting(line) or is_sign_off(line))
@@ -221,7 +201,7 @@ fn Cutter.runs_on(self, next: Str) -> Bool {
   last = @sentence.last() else return false
   if is_heading(@sentence) { return is_negation(last) or is_lower_case(next) }
   has_negation(@sentence)
-    or (not ends_sentence(last) and (is_lower_case(next) or is_negation(next)))
+    or (not surely_ends_sentence(last) and (is_lower_case(next) or is_negation(next)))
 }
 
 fn Cutter.add_word(edit self, word: Str, ahead: [Str]) {
@@ -236,7 +216,10 @@ fn Cutter.add_word(edit self, word: Str, ahead: [Str]) {
 
 fn Cutter.ends_before(self, next: Str) -> Bool {
   last = @sentence.last() else return false
-  if not ends_sentence(last) or (@sentence.size == 1 and is_list_marker(last)) { return false }
+  if not surely_ends_sentence(last) or (@sentence.size == 1 and is_list_marker(last)) {
+    return false
+  }
+
   if last.equals_no_case_ascii("no.") and next[0].is_digit() { return false }
 
   // These are the dots of an ellipsis that's typed with spaces.
@@ -256,25 +239,11 @@ fn is_afterthought(words: [Str]) -> Bool {
     and (rest.size == 1 or not word.ends_with(bare) or word[0] is '(' | '.' | '!')
 }
 
-pub fn unpunctuated(word: Str) -> Str { unicode.trim_where(word, unicode.is_punctuation_or_symbol) }
-
 // What looks like a subject or a greeting may be only the first line of a sentence.
 fn wraps_before_not(words: [Str], below: [Str]) -> Bool {
   if words.last()?.ends_with(",") == true { return false }
   next = below.first() else return false
-  is_afterthought(below) or (is_lower_case(next) and below.any(word => is_negation(word)))
-}
-
-fn has_negation(words: [Text]) -> Bool { words.any(word => is_negation(word)) }
-
-// This sees through any punctuation, as in "*not*" and "do—not".
-pub fn is_negation(word: Str) -> Bool {
-  var folded = fold(word)
-  for mark in ["´", "`", "ʼ", "′"] { folded = folded.replace(mark, "'") }
-
-  unicode
-    .split_where(folded, char => char is not 'a'..='z' | '\'')
-    .any(part => part.contains("n't") or negations.has(part.replace("'", "")))
+  is_afterthought(below) or (is_lower_case(next) and has_negation(below))
 }
 
 fn Cutter.end_sentence(edit self) {
@@ -290,53 +259,4 @@ fn Cutter.end_sentence(edit self) {
   })
 
   @gap = :space
-}
-
-pub fn ends_sentence(word: Str) -> Bool {
-  claim if result { word.has('.') or word.has('!') or word.has('?') }
-
-  bare = unquoted(word)
-  if bare.ends_with("!") or bare.ends_with("?") { return true }
-
-  // What follows an ellipsis often reverses what came before it.
-  if not bare.ends_with(".") or bare.ends_with("..") or bare.ends_with("….") { return false }
-  is_initial = bare.size == 2 and is_capitalized(bare)
-  not is_initial and not abbreviations.has(fold(bare.trim_prefix("(")))
-}
-
-// A stop may have closing quotes or a bracket after it.
-pub fn unquoted(word: Str) -> Str {
-  claim every byte: u8 { word.has(byte) or not result.has(byte) }
-
-  unicode.trim_where(word, char => char is '"' | '\'' | ')' | '”' | '’')
-}
-
-pub fn is_list_marker(word: Str) -> Bool {
-  if word is "-" | "*" | "•" | "–" { return true }
-  number = word.strip_suffix(".") else word.strip_suffix(")") else return false
-  number.size <= 2 and number.parse_digits(10) is not none
-}
-
-fn is_greeting(words: [Str]) -> Bool {
-  if words.size > most_greeting_words { return false }
-  line = words.join(" ")
-  opening = line.trim_suffix(",").trim_suffix(":")
-  if opening.equals_no_case_ascii("To whom it may concern") { return true }
-  not opening.has(',')
-    and greetings.any(word => word.equals_no_case_ascii(opening.cut(' ').0))
-    and (is_capitalized(opening) or opening != line)
-}
-
-pub fn is_sign_off(words: [Str]) -> Bool {
-  if words.size > 2 { return false }
-  line = words.join(" ")
-  (is_capitalized(line) or line.ends_with(",")) and sign_offs.has(wording_of(line.trim_suffix(",")))
-}
-
-fn is_heading(words: [Str]) -> Bool { headings.any(word => word.equals_no_case_ascii(words[0])) }
-
-pub fn is_lower_case(word: Str) -> Bool { word.bytes.first() is some('a'..='z') }
-
-pub fn is_capitalized(word: Str) -> Bool {
-  word.char_list().first() is some(c) and unicode.is_upper(c)
 }

@@ -1,4 +1,5 @@
 import ./helpers { LineEnd }
+import ./wording { wording_of }
 
 fn texts(letter: Str) -> List<Text> { cut(letter).map(sentence => sentence.text) }
 

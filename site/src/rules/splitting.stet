@@ -1,9 +1,11 @@
 // Splits shared wording off the longer passages that begin or end with it, and puts one together.
+import unicode
 import ./corpus { Corpus, Passage, Response, Sentence, cuts_of, is_name_of }
+import ./english { has_negation, is_capitalized, last_word, may_end_sentence }
 import ./inbox { Exception, Inbox, Words }
 import ./review { Review }
-import ./seams { ends_with_stop, has_final_stop, has_not, has_stop, is_break, may_cut_off_not }
-import ./sentences { Cut, is_capitalized }
+import ./seams { ends_with_stop, has_stop, is_break, may_cut_off_not }
+import ./sentences { Cut }
 import ./splits { Split, Splits, WordCount, halves, split_up, words_in }
 import ./wording { wording_of }
 
@@ -47,7 +49,9 @@ spec fn breaks_after(whole: Sentence, count: WordCount) -> Bool {
   halves(whole.text, count) is some((first, second))
     and (ends_with_stop(first)
       or (whole.line_breaks.has(words_in(first)) and is_capitalized(second)))
-    and if has_not(whole.text) { ends_with_stop(first) and is_capitalized(second) }
+    and if has_negation(unicode.words(whole.text)) {
+      ends_with_stop(first) and is_capitalized(second)
+    }
 }
 
 spec fn adjoins(whole: Str, shared: Str) -> Bool {
@@ -81,7 +85,7 @@ pub fn candidates_for(
 
   if not letters.is_shared(shared) { return [] }
   is_finished = letters.responses.any(response => {
-    response.sentences.any(it => it.passage == shared and has_final_stop(it.text))
+    response.sentences.any(it => it.passage == shared and may_end_sentence(last_word(it.text)))
   })
 
   letters.responses.flat_map(
@@ -160,7 +164,7 @@ fn flaw_in_seams(whole: Sentence, splits: Splits) -> Obstacle? {
 }
 
 fn flaw_in_seam(whole: Sentence, first: Str, second: Str) -> Obstacle? {
-  is_denied = has_not(whole.text)
+  is_denied = has_negation(unicode.words(whole.text))
   is_new_line = whole.line_breaks.has(words_in(first))
   if is_break(is_denied, has_stop(first), is_new_line, is_capitalized(second)) { return none }
   if is_denied { :negation } else { :unbroken }
