@@ -1,6 +1,7 @@
 // Pieces shared wording back together into the form letters that it came from, so that each can be
 // labelled once, in context. The grouping is a guess, and no label or count depends on it.
 import ./corpus { Corpus, Passage, Sentence }
+import ./wording { word_count }
 
 pub data Campaign {
   key name: Text,
@@ -14,7 +15,7 @@ pub data Campaign {
 const least_long_sentences = 2
 const least_words_when_long = 5
 
-pub fn is_long(sentence: Sentence) -> Bool { sentence.text.count(" ") + 1 >= least_words_when_long }
+pub fn is_long(sentence: Sentence) -> Bool { word_count(sentence.text) >= least_words_when_long }
 
 // Some letters, by their positions in the corpus, and the shared sentences that they use.
 type Group { sentences: Map<Passage, Sentence>, members: List<Int> }

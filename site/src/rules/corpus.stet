@@ -98,26 +98,24 @@ pub proof fn a_guess_lets_nothing_off(letter: Letter, splits: Splits) {
   claim named == letter or body_of(named, splits) == cuts_of(letter, splits)
 }
 
-spec fn is_passage_of(passage: Passage, piece: Cut, received: Inbox, id: Int) -> Bool {
-  passage.wording == wording_of(piece.text)
-    and passage.listing() == piece.listing()
+spec fn is_passage_of(passage: Passage, cut: Cut, received: Inbox, id: Int) -> Bool {
+  passage.wording == wording_of(cut.text)
+    and passage.listing() == cut.listing()
     and passage.only_in
-      == if received.is_set_apart(id, passage.wording, piece.listing()) { some(id) } else { none }
+      == if received.is_set_apart(id, passage.wording, cut.listing()) { some(id) } else { none }
 }
 
 // This asks the letter as it was received, and not the response that was made from it.
 pub spec fn letter_has(received: Inbox, id: Int, letter: Letter, passage: Passage) -> Bool {
   opaque
-  any piece in body_of(letter, received.splits_in(id)) {
-    is_passage_of(passage, piece, received, id)
-  }
+  any cut in body_of(letter, received.splits_in(id)) { is_passage_of(passage, cut, received, id) }
 }
 
 // The letter has a passage with this wording, either whole or in pieces.
 pub spec fn letter_holds(received: Inbox, id: Int, letter: Letter, wording: Text) -> Bool {
   opaque
-  any piece in body_of(letter, received.splits_in(id)) {
-    wording_of(piece.text) == wording or has_wording(piece.split_from, wording)
+  any cut in body_of(letter, received.splits_in(id)) {
+    wording_of(cut.text) == wording or has_wording(cut.split_from, wording)
   }
 }
 
@@ -217,7 +215,7 @@ fn prepare(received: Inbox, id: Int, letter: Letter) -> Response {
     and is_name_of(letter.sender, cuts[cuts.size - 1].text)
   signature = if is_signed { cuts.pop()?.text } else { none }
   is_named = respondent_of(letter.sender, id) is :named(_)
-  written = cuts.map(piece => sentence_of(received, id, piece))
+  written = cuts.map(cut => sentence_of(received, id, cut))
   Response {
     id,
     name: if is_named { letter.sender } else { "Unnamed (letter {id})" },
@@ -229,22 +227,22 @@ fn prepare(received: Inbox, id: Int, letter: Letter) -> Response {
   }
 }
 
-fn sentence_of(received: Inbox, id: Int, piece: Cut) -> Sentence {
-  claim result.split_from == piece.split_from
+fn sentence_of(received: Inbox, id: Int, cut: Cut) -> Sentence {
+  claim result.split_from == cut.split_from
   claim (result.passage.only_in is none)
-    == not received.is_set_apart(id, result.passage.wording, piece.listing())
+    == not received.is_set_apart(id, result.passage.wording, cut.listing())
 
-  words = wording_of(piece.text)
-  only_in = if received.is_set_apart(id, words, piece.listing()) { id } else { none }
-  Listing { nots, is_past_lead_in } = piece.listing()
+  words = wording_of(cut.text)
+  only_in = if received.is_set_apart(id, words, cut.listing()) { id } else { none }
+  Listing { nots, is_past_lead_in } = cut.listing()
   passage = Passage { wording: words, only_in, nots_above: nots, is_past_lead_in }
   Sentence {
-    text: piece.text,
-    gap: piece.gap,
+    text: cut.text,
+    gap: cut.gap,
     passage,
     is_details: received.is_details(id, words),
-    line_breaks: piece.line_breaks,
-    split_from: piece.split_from,
+    line_breaks: cut.line_breaks,
+    split_from: cut.split_from,
   }
 }
 

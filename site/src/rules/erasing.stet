@@ -60,15 +60,17 @@ pub fn forget_unused(edit received: Inbox, edit decided: Review) {
   used = letters.passages()
   decided.forget_unused(used)
   received.keep_apart_only(used)
-  received.keep_splits_only(words_in(letters.responses))
+  received.keep_splits_only(wordings_by_letter(letters.responses))
 
   // A letter that a correction has left with nothing but contact details loses its marks, and so
   // has something to review again.
-  received.keep_marks_only(words_in(letters.responses.filter(it => not it.sentences.is_empty())))
+  received.keep_marks_only(
+    wordings_by_letter(letters.responses.filter(it => not it.sentences.is_empty()))
+  )
 }
 
 // This covers a passage that's in pieces, so that putting it together finds it as it was.
-fn words_in(responses: [Response]) -> Set<Words> {
+fn wordings_by_letter(responses: [Response]) -> Set<Words> {
   claim every words: Words {
     result.has(words) == any response in responses {
       response.id == words.letter_id and response.holds(words.wording)

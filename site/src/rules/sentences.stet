@@ -13,6 +13,7 @@ import ./tidying { tidied }
 // What separates a sentence from the one before it.
 pub type Gap = space | line | paragraph
 
+// A sentence as it was cut from its letter, or a piece that the officer has split from one.
 pub data Cut {
   text: Text,
   gap: Gap,
@@ -42,17 +43,17 @@ pub fn cut_cells(cells: [Text]) -> List<Cut> {
 }
 
 pub fn cut(letter: Str) -> List<Cut> {
-  spec pieces = pieces_of(words_by_line(tidied(letter)))
-  claim result.size == pieces.size
+  spec found = sentences_of(words_by_line(tidied(letter)))
+  claim result.size == found.size
   claim every at, sentence in result {
-    sentence.text == pieces[at].words.join(" ") and sentence.under == pieces[at].under
+    sentence.text == found[at].words.join(" ") and sentence.under == found[at].under
   }
 
-  pieces_of(words_by_line(tidied(letter))).map(piece => Cut {
-    text: piece.words.join(" "),
-    gap: piece.gap,
-    under: piece.under,
-    line_breaks: piece.line_breaks,
+  sentences_of(words_by_line(tidied(letter))).map(sentence => Cut {
+    text: sentence.words.join(" "),
+    gap: sentence.gap,
+    under: sentence.under,
+    line_breaks: sentence.line_breaks,
   })
 }
 
@@ -63,12 +64,13 @@ fn words_by_line(letter: Str) -> List<List<Str>> {
   letter.lines().map(line => unicode.words(line))
 }
 
-type Piece { words: List<Text>, gap: Gap, under: Listing?, line_breaks: List<Int> }
+// A sentence that's still in words, which a Cut has joined up.
+type RawSentence { words: List<Text>, gap: Gap, under: Listing?, line_breaks: List<Int> }
   where words.size > 0
 
-fn pieces_of(lines: [List<Str>]) -> List<Piece> {
+fn sentences_of(lines: [List<Str>]) -> List<RawSentence> {
   // No word is lost, repeated or moved.
-  claim result.flat_map(piece => piece.words) == lines.flat_map(words => words)
+  claim result.flat_map(it => it.words) == lines.flat_map(words => words)
 
   // Nothing is cut off from a "not" just because a line or a page ended.
   claim are_safely_cut(result)
@@ -86,21 +88,21 @@ fn words_below(lines: [List<Str>], at: Int) -> List<Str> {
   if next.is_empty() { [] } else { next + (lines.get(at + 2) else []) }
 }
 
-spec fn are_safely_cut(pieces: [Piece]) -> Bool {
-  every at in 1..pieces.size { may_end(pieces[at - 1], pieces[at].words[0]) }
+spec fn are_safely_cut(sentences: [RawSentence]) -> Bool {
+  every at in 1..sentences.size { may_end(sentences[at - 1], sentences[at].words[0]) }
 }
 
 // A sentence with a "not" ends only at a stop, or before a list's item, a greeting or a sign-off.
 // A subject line needs no stop, but even that isn't cut right after a "not", or before lower case.
-spec fn may_end(piece: Piece, next: Text) -> Bool {
-  last = piece.words[piece.words.size - 1]
-  not has_negation(piece.words)
+spec fn may_end(sentence: RawSentence, next: Text) -> Bool {
+  last = sentence.words[sentence.words.size - 1]
+  not has_negation(sentence.words)
     or surely_ends_sentence(last)
     or is_list_marker(next)
     or (any line: List<Text> {
       line.first() == next and (is_greeting(line) or is_sign_off(line))
     })
-    or (is_heading(piece.words) and not is_negation(last) and not is_lower_case(next))
+    or (is_heading(sentence.words) and not is_negation(last) and not is_lower_case(next))
 }
 
 // Returns the name on a letter's last line, if that follows a sign-off such as "Yours sincerely".
@@ -113,7 +115,7 @@ pub fn signed_name(letter: Str) -> Text? {
 }
 
 type Cutter {
-  done: List<Piece> = [],
+  done: List<RawSentence> = [],
   sentence: List<Text> = [],
   gap: Gap = :paragraph,
   under: Listing? = none,
@@ -123,7 +125,7 @@ type Cutter {
   is_after_blank: Bool = true,
 }
 
-spec fn Cutter.words(self) -> [Text] { @done.flat_map(piece => piece.words) + @sentence }
+spec fn Cutter.words(self) -> [Text] { @done.flat_map(it => it.words) + @sentence }
 
 spec fn Cutter.is_safe(self) -> Bool {
   are_safely_cut(@done)
@@ -131,16 +133,16 @@ spec fn Cutter.is_safe(self) -> Bool {
 }
 
 // This is the sentence that has just been cut, while the next has no words yet.
-spec fn Cutter.just_ended(self) -> Piece? {
+spec fn Cutter.just_ended(self) -> RawSentence? {
   if @sentence.is_empty() { @done.last() } else { none }
 }
 
 spec fn Cutter.can_take(self, word: Text) -> Bool {
-  if @just_ended() is some(piece) { may_end(piece, word) }
+  if @just_ended() is some(last) { may_end(last, word) }
 }
 
 spec fn Cutter.can_take_any_word(self) -> Bool {
-  if @just_ended() is some(piece) { not has_negation(piece.words) }
+  if @just_ended() is some(last) { not has_negation(last.words) }
 }
 
 // Mail programs wrap lines anywhere, so a line break alone doesn't end a sentence.
@@ -251,7 +253,7 @@ fn Cutter.end_sentence(edit self) {
   claim if (old self).is_safe() { @is_safe() }
 
   if @sentence.is_empty() { return }
-  @done.push(Piece {
+  @done.push(RawSentence {
     words: replace(edit @sentence, []),
     gap: @gap,
     under: @under,

@@ -1,7 +1,7 @@
 // Divides the passages that the officer has split. A letter's text stays as it was received, so
 // this is done again each time that it's cut.
 import ./sentences { Cut }
-import ./wording { fold, wording_of }
+import ./wording { fold, word_count, wording_of }
 
 // These are words as they're compared, so a split doesn't move if a stop or a capital is corrected.
 pub type WordCount = Int where it > 0
@@ -31,15 +31,12 @@ pub fn split_up(passage: Cut, splits: Splits) -> List<Cut> {
   some(:after(count)) = splits.get(wording_of(passage.text)) else return [passage]
   (first, second) = halves(passage.text, count) else return [passage]
   split_from = passage.split_from + [passage.text]
-  seam = words_in(first)
+  seam = word_count(first)
   early = passage.line_breaks.filter(at => at < seam)
   late = passage.line_breaks.filter(at => at > seam).map(at => at - seam)
   split_up(Cut { ..passage, text: first, line_breaks: early, split_from }, splits)
     + split_up(Cut { ..passage, text: second, gap: :space, line_breaks: late, split_from }, splits)
 }
-
-// Unlike a WordCount, this counts stray stops, as a passage's line breaks do.
-pub fn words_in(text: Str) -> Int { text.count(" ") + 1 }
 
 // Returns a passage's first words, with any stray stops after them, and the rest if it has more.
 pub fn halves(text: Str, count: WordCount) -> (Str, Str)? {

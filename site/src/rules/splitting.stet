@@ -6,8 +6,8 @@ import ./inbox { Exception, Inbox, Words }
 import ./review { Review }
 import ./seams { ends_with_stop, has_stop, is_break, may_cut_off_not }
 import ./sentences { Cut }
-import ./splits { Split, Splits, WordCount, halves, split_up, words_in }
-import ./wording { wording_of }
+import ./splits { Split, Splits, WordCount, halves, split_up }
+import ./wording { word_count, wording_of }
 
 // Why a passage is left whole.
 pub table Obstacle | reason: Str {
@@ -48,7 +48,7 @@ spec fn is_safe_in(
 spec fn breaks_after(whole: Sentence, count: WordCount) -> Bool {
   halves(whole.text, count) is some((first, second))
     and (ends_with_stop(first)
-      or (whole.line_breaks.has(words_in(first)) and is_capitalized(second)))
+      or (whole.line_breaks.has(word_count(first)) and is_capitalized(second)))
     and if has_negation(unicode.words(whole.text)) {
       ends_with_stop(first) and is_capitalized(second)
     }
@@ -165,7 +165,7 @@ fn flaw_in_seams(whole: Sentence, splits: Splits) -> Obstacle? {
 
 fn flaw_in_seam(whole: Sentence, first: Str, second: Str) -> Obstacle? {
   is_denied = has_negation(unicode.words(whole.text))
-  is_new_line = whole.line_breaks.has(words_in(first))
+  is_new_line = whole.line_breaks.has(word_count(first))
   if is_break(is_denied, has_stop(first), is_new_line, is_capitalized(second)) { return none }
   if is_denied { :negation } else { :unbroken }
 }
@@ -189,9 +189,9 @@ fn candidate_of(
 fn words_before_seam(whole: Str, shared: Str) -> WordCount? {
   claim (result is not none) == adjoins(whole, shared)
 
-  if whole.strip_prefix(shared)?.starts_with(" ") == true { return shared.count(" ") + 1 }
+  if whole.strip_prefix(shared)?.starts_with(" ") == true { return word_count(shared) }
   rest = try whole.strip_suffix(shared)
-  if rest.ends_with(" ") { rest[..rest.size - 1].count(" ") + 1 } else { none }
+  if rest.ends_with(" ") { word_count(rest[..rest.size - 1]) } else { none }
 }
 
 fn earlier_choice(whole: Sentence, words: Words, received: Inbox, decided: Review) -> Obstacle? {

@@ -20,6 +20,10 @@ pub fn words_of(sentence: Str) -> List<Text> {
   unicode.words(sentence).map(fold).filter(word => not word.is_empty())
 }
 
+// Counts the words of a wording, or of a passage's text, which both have single spaces. A stop that
+// stands by itself is a word of the text, but not of its wording.
+pub fn word_count(text: Str) -> Int { text.count(" ") + 1 }
+
 // Returns one word as it's compared. A word ends at the first space.
 pub fn fold(word: Str) -> Text {
   claim not result.has(' ')
