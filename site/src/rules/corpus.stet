@@ -100,9 +100,9 @@ pub proof fn a_guess_lets_nothing_off(letter: Letter, splits: Splits) {
 
 spec fn is_passage_of(passage: Passage, cut: Cut, received: Inbox, id: Int) -> Bool {
   passage.wording == wording_of(cut.text)
-    and passage.listing() == cut.listing()
+    and passage.listing() == cut.listing
     and passage.only_in
-      == if received.is_set_apart(id, passage.wording, cut.listing()) { some(id) } else { none }
+      == if received.is_set_apart(id, passage.wording, cut.listing) { some(id) } else { none }
 }
 
 // This asks the letter as it was received, and not the response that was made from it.
@@ -230,11 +230,11 @@ fn prepare(received: Inbox, id: Int, letter: Letter) -> Response {
 fn sentence_of(received: Inbox, id: Int, cut: Cut) -> Sentence {
   claim result.split_from == cut.split_from
   claim (result.passage.only_in is none)
-    == not received.is_set_apart(id, result.passage.wording, cut.listing())
+    == not received.is_set_apart(id, result.passage.wording, cut.listing)
 
   words = wording_of(cut.text)
-  only_in = if received.is_set_apart(id, words, cut.listing()) { id } else { none }
-  Listing { nots, is_past_lead_in } = cut.listing()
+  only_in = if received.is_set_apart(id, words, cut.listing) { id } else { none }
+  Listing { nots, is_past_lead_in } = cut.listing
   passage = Passage { wording: words, only_in, nots_above: nots, is_past_lead_in }
   Sentence {
     text: cut.text,

@@ -8,49 +8,60 @@ import ./english { is_list_marker, is_lower_case, is_negation, is_sign_off }
 const bullets = ["-", "–", "—", "•", "·", "▪", "◦", "●", "\u{f0b7}"]
 const longest_marker = "(viii)".size
 
-// How many words such as "not" led into a sentence, and whether another lead-in came between it and
-// one of those. That may turn the list round, as "I want:" does, or be only a subheading.
+// A sentence's place in its list: how many words such as "not" led into it, and whether another
+// lead-in came between it and one of those. That may turn the list round, as "I want:" does, or be
+// only a subheading. A sentence that's in no list has the defaults.
 pub data Listing { nots: Int = 0, is_past_lead_in: Bool = false }
 
-// Returns the listing under one run of lead-ins and then another. It's none if there are none.
-pub fn nested(outer: Listing?, inner: Listing?) -> Listing? {
-  above = outer else return inner
-  below = inner else return outer
-  Listing {
-    nots: above.nots + below.nots,
-    is_past_lead_in: above.nots > 0 or below.is_past_lead_in,
-  }
+// Returns the listing under these lead-ins and then one or more others.
+fn Listing.followed_by(self, later: Listing) -> Listing {
+  Listing { nots: @nots + later.nots, is_past_lead_in: @nots > 0 or later.is_past_lead_in }
 }
 
-fn listing_under(lead_in: [Text]) -> Listing? {
-  if lead_in.is_empty() { return none }
+fn listing_under(lead_in: [Text]) -> Listing {
   Listing { nots: lead_in.count(word => is_negation(word)) }
 }
 
-pub type LeadIn { pub readonly listing: Listing? = none, has_items: Bool = false }
+// The list that's open at some line of a cell.
+pub type OpenList {
+  has_lead_in: Bool = false,
+  listing: Listing = Listing {},
+  has_items: Bool = false,
+}
 
-pub fn LeadIn.new() -> LeadIn { LeadIn {} }
+pub fn OpenList.new() -> OpenList { OpenList {} }
+
+// Returns the listing of a sentence that begins here, given what the cell before handed on.
+pub fn OpenList.listing_after(self, above: Listing) -> Listing {
+  if @has_lead_in { above.followed_by(@listing) } else { above }
+}
 
 // A list begins at its first item, or after a line that ends with a colon, and may have others
 // inside it. It ends at a sign-off, or at a paragraph that isn't an item.
-pub fn LeadIn.follow(edit self, line: [Str], sentence_before: [Text], is_after_blank: Bool) {
+pub fn OpenList.follow(edit self, line: [Str], sentence_before: [Text], is_after_blank: Bool) {
   is_item = may_mark_item(line[0])
   is_after_colon = sentence_before.last() is some(word) and ends_with_colon(word)
   if is_sign_off(line) {
-    self = LeadIn()
+    self = OpenList()
   } else if is_after_colon or (is_item and not @has_items) {
-    @listing = nested(@listing, listing_under(sentence_before))
+    @add_lead_in(sentence_before)
   } else if is_after_blank and not is_item and not is_lower_case(line[0]) {
-    self = LeadIn()
+    self = OpenList()
   }
 
   if is_item { @has_items = true }
 }
 
-// Returns the listing with which a sentence that ends a CSV's cell leads into the next cell.
-pub fn handed_on(last: Str, under: Listing?) -> Listing? {
-  if not ends_with_colon(last) { return none }
-  nested(under, listing_under(last.split_text(" ").map(word => Text(word))))
+fn OpenList.add_lead_in(edit self, words: [Text]) {
+  if words.is_empty() { return }
+  @listing = @listing.followed_by(listing_under(words))
+  @has_lead_in = true
+}
+
+// Returns the listing with which the last sentence of a CSV's cell leads into the next cell.
+pub fn handed_on(last: Str, listing: Listing) -> Listing {
+  if not ends_with_colon(last) { return Listing {} }
+  listing.followed_by(listing_under(last.split_text(" ").map(word => Text(word))))
 }
 
 fn ends_with_colon(text: Str) -> Bool { text.trim_suffix("-").ends_with(":") }

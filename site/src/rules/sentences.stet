@@ -7,7 +7,7 @@ import ./english {
   has_negation, is_capitalized, is_greeting, is_heading, is_list_marker, is_lower_case, is_negation,
   is_sign_off, surely_ends_sentence, unpunctuated,
 }
-import ./lead_ins { LeadIn, Listing, handed_on, nested }
+import ./lead_ins { Listing, OpenList, handed_on }
 import ./tidying { tidied }
 
 // What separates a sentence from the one before it.
@@ -17,16 +17,13 @@ pub type Gap = space | line | paragraph
 pub data Cut {
   text: Text,
   gap: Gap,
-  // This is none unless it's under a lead-in.
-  under: Listing? = none,
+  listing: Listing = Listing {},
   // The text is all on one line. This has how many of its words came before each line break.
   line_breaks: List<Int> = [],
   // If the officer has split it from a longer passage, that's the last of these, after any that it
   // was itself split from.
   split_from: List<Text> = [],
 }
-
-pub fn Cut.listing(self) -> Listing { @under else Listing {} }
 
 pub fn cut_cells(cells: [Text]) -> List<Cut> {
   // The end of a cell always ends a sentence.
@@ -35,24 +32,26 @@ pub fn cut_cells(cells: [Text]) -> List<Cut> {
 
   var cuts = List<Cut>()
   for cell in cells {
-    above = if cuts.last() is some(last) { handed_on(last.text, last.under) } else { none }
-    cuts.append(cut(cell).map(it => Cut { ..it, under: nested(above, it.under) }))
+    above = if cuts.last() is some(last) { handed_on(last.text, last.listing) } else { Listing {} }
+    cuts.append(cut(cell, above))
   }
 
   cuts
 }
 
-pub fn cut(letter: Str) -> List<Cut> {
+// A cell that follows a lead-in is given the listing that was handed on to it.
+pub fn cut(letter: Str, above: Listing = Listing {}) -> List<Cut> {
   spec found = sentences_of(words_by_line(tidied(letter)))
   claim result.size == found.size
   claim every at, sentence in result {
-    sentence.text == found[at].words.join(" ") and sentence.under == found[at].under
+    sentence.text == found[at].words.join(" ")
+      and sentence.listing == found[at].list.listing_after(above)
   }
 
   sentences_of(words_by_line(tidied(letter))).map(sentence => Cut {
     text: sentence.words.join(" "),
     gap: sentence.gap,
-    under: sentence.under,
+    listing: sentence.list.listing_after(above),
     line_breaks: sentence.line_breaks,
   })
 }
@@ -64,8 +63,8 @@ fn words_by_line(letter: Str) -> List<List<Str>> {
   letter.lines().map(line => unicode.words(line))
 }
 
-// A sentence that's still in words, which a Cut has joined up.
-type RawSentence { words: List<Text>, gap: Gap, under: Listing?, line_breaks: List<Int> }
+// A sentence whose words haven't been joined up yet, and the list that was open when it began.
+type RawSentence { words: List<Text>, gap: Gap, list: OpenList, line_breaks: List<Int> }
   where words.size > 0
 
 fn sentences_of(lines: [List<Str>]) -> List<RawSentence> {
@@ -118,9 +117,9 @@ type Cutter {
   done: List<RawSentence> = [],
   sentence: List<Text> = [],
   gap: Gap = :paragraph,
-  under: Listing? = none,
+  list_at_start: OpenList = OpenList(),
   line_breaks: List<Int> = [],
-  lead_in: LeadIn = LeadIn(),
+  list: OpenList = OpenList(),
   is_in_list: Bool = false,
   is_after_blank: Bool = true,
 }
@@ -157,7 +156,7 @@ fn Cutter.add_line(edit self, words: [Str], below: [Str]) {
     return
   }
 
-  @lead_in.follow(words, @sentence, @is_after_blank)
+  @list.follow(words, @sentence, @is_after_blank)
 
   // Whether a "not" stands alone depends on what follows it, even on the next line.
   ahead = words + below
@@ -212,7 +211,7 @@ fn Cutter.add_word(edit self, word: Str, ahead: [Str]) {
   claim @words() == (old self).words() + [word]
 
   if @ends_before(word) and not is_afterthought(ahead) { @end_sentence() }
-  if @sentence.is_empty() { @under = @lead_in.listing }
+  if @sentence.is_empty() { @list_at_start = @list }
   @sentence.push(word)
 }
 
@@ -256,7 +255,7 @@ fn Cutter.end_sentence(edit self) {
   @done.push(RawSentence {
     words: replace(edit @sentence, []),
     gap: @gap,
-    under: @under,
+    list: @list_at_start,
     line_breaks: replace(edit @line_breaks, []),
   })
 

@@ -18,7 +18,7 @@ pub spec fn spaced(passages: [Cut]) -> [u8] { passages.flat_map(it => it.text.by
 pub fn split_up(passage: Cut, splits: Splits) -> List<Cut> {
   // The pieces are all the passage's words, in order, and stay under the same lead-ins.
   claim spaced(result) == spaced([passage])
-  claim every piece in result { piece.under == passage.under }
+  claim every piece in result { piece.listing == passage.listing }
 
   // Nothing is split unasked.
   claim if splits.is_empty() { result == [passage] }

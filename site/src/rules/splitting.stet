@@ -288,7 +288,6 @@ pub fn put_together(edit received: Inbox, whole: Words) {
 fn exceptions_in(received: Inbox, id: Int) -> List<Exception> {
   cuts = cuts_of(received.letters[id], received.splits_in(id))
   received.exceptions.keys().filter(exception => {
-    exception.letter_id == id
-      and cuts.any(it => exception.covers(wording_of(it.text), it.listing()))
+    exception.letter_id == id and cuts.any(it => exception.covers(wording_of(it.text), it.listing))
   })
 }
