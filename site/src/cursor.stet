@@ -1,7 +1,8 @@
 // Where the officer is: the letter or campaign that's open, and the sentence that's selected.
 import widgets/toasts
 import ./desk
-import ./rules/corpus { Passage, Sentence }
+import ./rules/corpus { Sentence }
+import ./rules/passage { Passage }
 
 pub table Tab | title: Str {
   letters     | "Letters"

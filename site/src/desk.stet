@@ -7,10 +7,11 @@ import widgets/toasts
 import ./rules/alterations { adapted_from, originals_of }
 import ./rules/apart
 import ./rules/campaigns { campaigns_of }
-import ./rules/corpus { Corpus, Passage, Sentence }
+import ./rules/corpus { Corpus, Sentence }
 import ./rules/details
 import ./rules/erasing { forget_unused }
 import ./rules/inbox { Inbox, Letter, Mark, Words }
+import ./rules/passage { Passage }
 import ./rules/people { people_of }
 import ./rules/progress { statuses_of }
 import ./rules/review { Label, Review }

@@ -1,6 +1,7 @@
 // Sets a passage apart from its copies, in one letter or else in all, and shares it again.
-import ./corpus { Corpus, Passage, letter_has }
+import ./corpus { Corpus, letter_has }
 import ./inbox { Exception, Inbox, Letter }
+import ./passage { Passage }
 
 spec fn are_copies(one: Passage, other: Passage) -> Bool {
   one.wording == other.wording and one.listing() == other.listing()
@@ -88,11 +89,11 @@ proof fn only_exceptions_differ(
   passage: Passage,
 ) {
   require identical(after.splits, before.splits)
+
+  spec as_it_was = Passage(passage.wording, passage.listing(), only_in(before, id, passage))
   claim letter_has(after, id, letter, passage)
-    == (passage.only_in == only_in(after, id, passage) and letter_has(before, id, letter, Passage {
-      ..passage,
-      only_in: only_in(before, id, passage),
-    }))
+    == (passage.only_in == only_in(after, id, passage)
+      and letter_has(before, id, letter, as_it_was))
 
   claim if letter_has(before, id, letter, passage) {
     passage.only_in == only_in(before, id, passage)

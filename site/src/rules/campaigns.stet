@@ -1,6 +1,7 @@
 // Pieces shared wording back together into the form letters that it came from, so that each can be
 // labelled once, in context. The grouping is a guess, and no label or count depends on it.
-import ./corpus { Corpus, Passage, Sentence }
+import ./corpus { Corpus, Sentence }
+import ./passage { Passage }
 import ./wording { word_count }
 
 pub data Campaign {

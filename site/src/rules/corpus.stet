@@ -1,24 +1,10 @@
 // The letters cut into sentences, with an index of who wrote each one.
 import ./inbox { Inbox, Letter, Respondent, respondent_of }
 import ./intake { named_by_signature }
-import ./lead_ins { Listing }
+import ./passage { Passage }
 import ./sentences { Cut, Gap, cut_cells }
 import ./splits { Splits, spaced, split_up }
 import ./wording { wording_of }
-
-// What a label is attached to. Sentences with the same words are one passage, except that one
-// which has been set apart belongs only to its letter, and that an item under "I do not want:"
-// isn't the one under "I want:".
-pub data Passage {
-  wording: Text,
-  only_in: Int? = none,
-  nots_above: Int = 0,
-  is_past_lead_in: Bool = false,
-}
-
-pub fn Passage.listing(self) -> Listing {
-  Listing { nots: @nots_above, is_past_lead_in: @is_past_lead_in }
-}
 
 pub type Sentence {
   pub readonly text: Text,
@@ -234,8 +220,7 @@ fn sentence_of(received: Inbox, id: Int, cut: Cut) -> Sentence {
 
   words = wording_of(cut.text)
   only_in = if received.is_set_apart(id, words, cut.listing) { id } else { none }
-  Listing { nots, is_past_lead_in } = cut.listing
-  passage = Passage { wording: words, only_in, nots_above: nots, is_past_lead_in }
+  passage = Passage(words, cut.listing, only_in)
   Sentence {
     text: cut.text,
     gap: cut.gap,

@@ -1,6 +1,7 @@
 // A resident may ask to have a letter erased, so nothing may hold on to its words once it has gone.
-import ./corpus { Corpus, Passage, Response, letter_has, letter_holds }
+import ./corpus { Corpus, Response, letter_has, letter_holds }
 import ./inbox { Exception, Inbox, Words }
+import ./passage { Passage }
 import ./review { Label, Review }
 import ./wording { wording_of }
 

@@ -1,5 +1,6 @@
-import ./corpus { Corpus, Passage }
+import ./corpus { Corpus }
 import ./inbox { Inbox, Letter, Words }
+import ./passage { Passage }
 import ./review { Label, Review }
 import ./wording { wording_of }
 
@@ -31,7 +32,7 @@ pub fn passages_of(received: Inbox) -> List<Text> {
   Corpus(received).responses.map(response => response.written.map(it => it.text).join("|"))
 }
 
-pub fn passage_of(sentence: Str) -> Passage { Passage { wording: wording_of(sentence) } }
+pub fn passage_of(sentence: Str) -> Passage { Passage(wording_of(sentence)) }
 
 pub fn words(id: Int, text: Str) -> Words { Words { letter_id: id, wording: wording_of(text) } }
 

@@ -1,8 +1,8 @@
 // The letters as they were received, and who sent them.
 import json { Json }
 import unicode
-import ./corpus { Passage }
 import ./lead_ins { Listing }
+import ./passage { Passage }
 import ./splits { Split, Splits }
 import ./wording { wording_of }
 

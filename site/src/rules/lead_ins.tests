@@ -1,7 +1,8 @@
 // Which of a list's items are copies. The tests of what the page shows are in ../lists.tests.
-import ./corpus { Corpus, Passage }
+import ./corpus { Corpus }
 import ./helpers { corpus_of, for_lanes, passage_of, review_of }
 import ./inbox { Inbox, Letter }
+import ./passage { Passage }
 import ./tally { voices }
 
 test "a not in a list's lead-in stops the labels on its items" {
@@ -69,7 +70,7 @@ test "a not in the lead-in makes a whole list its writer's own, and nothing afte
 
 test "a list needs no markers after a colon, outlasts a page break, and ends at a sign-off" {
   found = corpus_of(["Cy: I don't want:\nLanes.\nTrees on\n\nthe road. Benches.\nRegards,"])
-  expect found.responses[0].sentences.map(it => it.passage.nots_above) == [0, 1, 1, 0]
+  expect found.responses[0].sentences.map(it => it.passage.listing().nots) == [0, 1, 1, 0]
 }
 
 test "a not in an item or in passing leaves the sentences after it shared" {

@@ -1,7 +1,8 @@
 // How far each letter has been read. This is worked out from the review each time and never stored,
 // so no later change can leave a letter marked read by mistake.
-import ./corpus { Corpus, Passage, Response, letter_says }
+import ./corpus { Corpus, Response, letter_says }
 import ./inbox { Inbox, is_regrouped }
+import ./passage { Passage }
 import ./review { Review }
 
 // The numbers count the sentences that are left. A writer's own come first.

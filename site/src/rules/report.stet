@@ -1,6 +1,7 @@
 // Gathers what the report shows: who takes each stance, and the words that they used.
-import ./corpus { Corpus, Passage }
+import ./corpus { Corpus }
 import ./inbox { Respondent }
+import ./passage { Passage }
 import ./people { people_of }
 import ./review { Label, Review, Stance }
 import ./tally { Source, Tally, voices }

@@ -4,7 +4,8 @@
 // reaches every copy, including those that arrive later, and nothing else.
 import json { Json }
 import unicode
-import ./corpus { Passage, Sentence }
+import ./corpus { Sentence }
+import ./passage { Passage }
 import ./wording { only_the_same_words_match, wording_of, words_of }
 
 pub table Stance | verb: Str {

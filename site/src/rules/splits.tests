@@ -53,7 +53,7 @@ test "a piece can be split again, and stays in its list and its paragraph" {
   split(edit received, 1, "- lanes on Elm St. Trees on Oak St. Benches", 5)
   split(edit received, 1, "Trees on Oak St. Benches", 4)
   expect Corpus(received).responses[0].written[1..]
-      .map(it => "{it.text} {it.gap.name} {it.passage.nots_above} {it.split_from.size}")
+      .map(it => "{it.text} {it.gap.name} {it.passage.listing().nots} {it.split_from.size}")
     == ["- lanes on Elm St. line 1 1", "Trees on Oak St. space 1 2", "Benches space 1 2"]
 }
 

@@ -1,8 +1,9 @@
 // Splits shared wording off the longer passages that begin or end with it, and puts one together.
 import unicode
-import ./corpus { Corpus, Passage, Response, Sentence, cuts_of, is_name_of }
+import ./corpus { Corpus, Response, Sentence, cuts_of, is_name_of }
 import ./english { has_negation, is_capitalized, last_word, may_end_sentence }
 import ./inbox { Exception, Inbox, Words }
+import ./passage { Passage }
 import ./review { Review }
 import ./seams { ends_with_stop, has_stop, is_break, may_cut_off_not }
 import ./sentences { Cut }

@@ -1,5 +1,6 @@
 import ./erasing { forget_unused }
 import ./helpers { for_lanes, inbox_of, passage_of, passages_of, review_of, words }
+import ./lead_ins { Listing }
 import ./tally { voices }
 
 const lanes = "I support the lanes on Mill St."
@@ -159,7 +160,7 @@ test "a copy under a not is left whole, and so are that letter's others" {
 test "so is one that has another lead-in between it and the not" {
   list = "I do not want:\n- Vans.\n"
   received = campaign("{list}{lanes}", ["Cy: {list}{son}", "Di: {list}I want:\n- Trees.\n{son}"])
-  shared = Passage { ..passage_of(lanes), nots_above: 1 }
+  shared = Passage(wording_of(lanes), Listing { nots: 1 })
   expect candidates_for(shared, received, Corpus(received), review_of([])).map(it => it.obstacle)
     == [none, :listed]
 }

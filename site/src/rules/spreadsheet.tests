@@ -1,5 +1,6 @@
-import ./corpus { Corpus, Passage }
+import ./corpus { Corpus }
 import ./inbox { Inbox, respondent_of }
+import ./passage { Passage }
 
 test "a spreadsheet's columns are found by name" {
   text = "Date;Email; NAME;Comments\r\n1 May;a@example.org;Ada;\"Yes.\nTruly; yes.\"\r\n;;;\r\n2 May;;;No.\r\n"
@@ -109,7 +110,7 @@ test "a cell has the same passages as it would alone, whatever is beside it" (ro
 }
 
 test "a cell that ends with a colon still leads into the next, and no further" {
-  expect passages_in(["I do not want:", "- lanes\n- trees", "Thanks."]).map(it => it.nots_above)
+  expect passages_in(["I do not want:", "- lanes\n- trees", "Thanks."]).map(it => it.listing().nots)
     == [0, 1, 1, 0]
 }
 

@@ -1,6 +1,7 @@
 // Counts the respondents who take a stance on an issue.
-import ./corpus { Corpus, Passage, letter_says, wrote }
+import ./corpus { Corpus, letter_says, wrote }
 import ./inbox { Inbox, Respondent }
+import ./passage { Passage }
 import ./review { Label, Review }
 
 // Whose words a respondent used to make a point.

@@ -5,9 +5,10 @@ import extra/prose_diff
 import ../cursor
 import ../desk
 import ../keys { most_numbered_issues }
-import ../rules/corpus { Passage, Response, Sentence }
+import ../rules/corpus { Response, Sentence }
 import ../rules/details { refusal }
 import ../rules/inbox { Words }
+import ../rules/passage { Passage }
 import ../rules/review { Label, Stance }
 import ./edit_issues { EditIssues }
 import ./labels { StanceIcon }
@@ -58,10 +59,10 @@ view Reach(passage: Passage) {
       <h2><Icon name={icons.pen_line}/>"This writer's own words"</h2>
       <p>"A label here counts for them alone."</p>
     }
-    if passage.nots_above > 0 {
+    if passage.listing().nots > 0 {
       <p>"It's listed under a “not”, so it's kept apart from any copies that aren't."</p>
     }
-    if passage.is_past_lead_in {
+    if passage.listing().is_past_lead_in {
       <p>"Another lead-in comes in between, so it's a copy only of items placed likewise."</p>
     }
   </header>

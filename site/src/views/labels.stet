@@ -1,6 +1,6 @@
 import icons { Icon }
 import ../desk
-import ../rules/corpus { Passage }
+import ../rules/passage { Passage }
 import ../rules/review { Stance }
 
 pub view StanceIcon(stance: Stance) {

@@ -3,7 +3,7 @@
 import widgets/toasts
 import ../cursor
 import ../desk
-import ../rules/corpus { Passage }
+import ../rules/passage { Passage }
 
 pub view SettingApart(passage: Passage) {
   if desk.received.is_apart_everywhere(passage) {

@@ -3,8 +3,9 @@
 import widgets/toasts
 import ../cursor
 import ../desk
-import ../rules/corpus { Passage, Sentence }
+import ../rules/corpus { Sentence }
 import ../rules/inbox { Words }
+import ../rules/passage { Passage }
 import ../rules/splitting { Obstacle, candidates_for }
 import ../rules/wording { wording_of }
 
