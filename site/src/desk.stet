@@ -5,7 +5,6 @@ import storage
 import extra/undo { History }
 import widgets/toasts
 import ./rules/alterations { adapted_from, originals_of }
-import ./rules/apart
 import ./rules/campaigns { campaigns_of }
 import ./rules/corpus { Corpus, Sentence }
 import ./rules/details
@@ -15,6 +14,7 @@ import ./rules/passage { Passage }
 import ./rules/people { people_of }
 import ./rules/progress { statuses_of }
 import ./rules/review { Label, Review }
+import ./rules/setting_apart
 import ./rules/splitting { Candidate, candidates_for }
 
 const most_undo_steps = 100
@@ -96,11 +96,11 @@ pub fn remove_letter(id: Int) -> Bool { change_inbox(it => it.remove(id)) }
 
 // With no letter, this and `share_again` are for every letter.
 pub fn set_apart(passage: Passage, letter_id: Int?) -> ignorable Bool {
-  change_inbox(it => apart.set_apart(edit it, passage, letter_id))
+  change_inbox(it => setting_apart.set_apart(edit it, passage, letter_id))
 }
 
 pub fn share_again(passage: Passage, letter_id: Int?) {
-  change_inbox(it => apart.share_again(edit it, passage, letter_id))
+  change_inbox(it => setting_apart.share_again(edit it, passage, letter_id))
 }
 
 pub fn confirm_details(chosen: Map<Words, Mark>) -> ignorable Bool {

@@ -2,7 +2,6 @@
 // no code with the rules.
 import csv
 import json
-import ./apart
 import ./corpus { Corpus }
 import ./details
 import ./erasing { forget_unused }
@@ -13,6 +12,7 @@ import ./ledger { entries_csv, entries_of, totals_csv }
 import ./progress { Status, statuses_of }
 import ./report { findings_of }
 import ./review { Label, Review, Stance }
+import ./setting_apart
 import ./splitting
 
 type Sender = ada | ben | anonymous
@@ -41,7 +41,7 @@ type Step =
   | unlabel(Issue)
   | no_issue
   | set_apart(is_everywhere: Bool)
-  | rejoin(is_everywhere: Bool)
+  | share_again(is_everywhere: Bool)
   | mark
   | unmark
   | join(other: u8)
@@ -145,7 +145,7 @@ fn Model.apply(edit self, step: Step, id: Int, point: Point) {
     :no_issue => if not @verdicts.has(place) { @verdicts[place] = Map() }
     :set_apart(is_everywhere) =>
       @apart.push(Place { point, letter: if is_everywhere { none } else { id } })
-    :rejoin(is_everywhere) =>
+    :share_again(is_everywhere) =>
       @apart.retain(it => it != Place { point, letter: if is_everywhere { none } else { id } })
     :mark => {
       is_labelled = (@verdicts.get(place)?.size else 0) > 0
@@ -234,9 +234,9 @@ fn apply(step: Step, id: Int, at: Int, edit received: Inbox, edit decided: Revie
     }
     :no_issue => decided.mark_reviewed(passage)
     :set_apart(is_everywhere) =>
-      apart.set_apart(edit received, passage, if is_everywhere { none } else { id })
-    :rejoin(is_everywhere) =>
-      apart.share_again(edit received, passage, if is_everywhere { none } else { id })
+      setting_apart.set_apart(edit received, passage, if is_everywhere { none } else { id })
+    :share_again(is_everywhere) =>
+      setting_apart.share_again(edit received, passage, if is_everywhere { none } else { id })
     :mark =>
       details.confirm(edit received, Corpus(received), decided, Map.of_pairs([(words, :details)]))
     :unmark => received.mark(words, :not_details)

@@ -48,7 +48,7 @@ spec fn are_unharmed(letters: Corpus, decided: Review, before: Inbox, after: Inb
 // longer has, that are marked already, or that can't be marked.
 pub fn confirm(edit received: Inbox, letters: Corpus, decided: Review, chosen: Map<Words, Mark>) {
   claim identical(received.letters, old received.letters)
-  claim identical(received.exceptions, old received.exceptions)
+  claim identical(received.apart, old received.apart)
   claim identical(received.groups, old received.groups)
 
   // Nothing is marked but the very words that were chosen, in the letter that they were chosen in.

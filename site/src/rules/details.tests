@@ -1,6 +1,7 @@
+import ./apart { Apart }
 import ./erasing { forget_unused }
 import ./helpers { for_lanes, for_trees, inbox_of, passage_of, review_of, words }
-import ./inbox { Exception, Letter }
+import ./inbox { Letter }
 import ./progress { statuses_of }
 import ./tally { Tally, voices }
 
@@ -70,7 +71,7 @@ test "a correction that leaves only contact details has them reviewed after all"
 test "a copy that was set apart and reviewed still is when it's unmarked" {
   var received = inbox_of(["Ada: No. Elm Row.", "Ben: Elm Row.", "Cy: Yes."])
   var decided = review_of([("Elm Row.", for_lanes)])
-  received.set_apart(Exception.of(passage_of("Elm Row."), 1))
+  received.set_apart(Apart.of(passage_of("Elm Row."), 1))
   decided.mark_reviewed(Corpus(received).responses[0].sentences[1].passage)
   mark(edit received, decided, [words(1, "Elm Row.")])
   expect said(received)[0] == "No."

@@ -1,6 +1,7 @@
 // A resident may ask to have a letter erased, so nothing may hold on to its words once it has gone.
+import ./apart { Apart }
 import ./corpus { Corpus, Response, letter_has, letter_holds }
-import ./inbox { Exception, Inbox, Words }
+import ./inbox { Inbox, Words }
 import ./passage { Passage }
 import ./review { Label, Review }
 import ./wording { wording_of }
@@ -31,11 +32,10 @@ pub fn forget_unused(edit received: Inbox, edit decided: Review) {
     }
   }
 
-  claim every exception: Exception {
-    received.exceptions.has(exception)
-      == ((old received).exceptions.has(exception) and any passage: Passage {
-        exception.covers(passage.wording, passage.listing())
-          and is_in_a_letter(old received, passage)
+  claim every entry: Apart {
+    received.apart.has(entry)
+      == ((old received).apart.has(entry) and any passage: Passage {
+        entry.covers(passage.wording, passage.listing()) and is_in_a_letter(old received, passage)
       })
   }
 

@@ -1,6 +1,7 @@
 // The letters as they were received, and who sent them.
 import json { Json }
 import unicode
+import ./apart { Apart }
 import ./lead_ins { Listing }
 import ./passage { Passage }
 import ./splits { Split, Splits }
@@ -97,18 +98,6 @@ pub proof fn writing_again_adds_nobody(first: Str, second: Str, first_id: Int, s
   claim respondent_of(second, second_id) == respondent_of(first, first_id)
 }
 
-// A passage that the officer has set apart from its copies, in one letter or else in all of them.
-// An earlier build saved no listing, and then it covers the wording under any.
-pub data Exception { wording: Text, letter_id: Int?, listing: Listing? }
-
-pub fn Exception.of(passage: Passage, letter_id: Int?) -> Exception {
-  Exception { wording: passage.wording, letter_id, listing: passage.listing() }
-}
-
-pub fn Exception.covers(self, wording: Str, listing: Listing) -> Bool {
-  @wording == wording and (@listing else listing) == listing
-}
-
 // Some wording, wherever one letter has it.
 pub data Words { letter_id: Int, wording: Text }
 
@@ -119,7 +108,7 @@ pub type Mark = details | not_details
 pub type Inbox {
   pub readonly letters: Map<Int, Letter> = Map(),
   pub readonly next_id: Int = 1,
-  pub readonly exceptions: Set<Exception> = Set(),
+  pub readonly apart: Set<Apart> = Set(),
   pub readonly marks: Map<Words, Mark> = Map(),
   // This has the group of each letter that's in one, by its id.
   pub readonly groups: Map<Int, Int> = Map(),
@@ -134,7 +123,8 @@ pub type Inbox {
   // Nor does a split.
   claim every id, _ in @splits { @letters.has(id) }
 
-pub Inbox is Json
+// Saved work and backups have an older name for this field.
+pub Inbox is Json { apart as "exceptions" }
 
 pub fn Inbox.new() -> Inbox { Inbox {} }
 
@@ -182,7 +172,7 @@ fn Inbox.add(edit self, letter: Letter) {
   claim @letters.size == old @letters.size + 1
   claim @letters.keys() == old @letters.keys() + [old @next_id]
   claim @letters.values() == old @letters.values() + [letter]
-  claim identical(@exceptions, old @exceptions) and identical(@marks, old @marks)
+  claim identical(@apart, old @apart) and identical(@marks, old @marks)
   claim identical(@splits, old @splits)
 
   @letters[@next_id] = letter
@@ -233,7 +223,7 @@ pub fn Inbox.correct(edit self, id: Int, letter: Letter) {
       }
   }
 
-  claim identical(@exceptions, old @exceptions) and identical(@marks, old @marks)
+  claim identical(@apart, old @apart) and identical(@marks, old @marks)
   claim identical(@splits, old @splits)
   claim every other, _ in @letters {
     other == id or @respondent(other) == (old self).respondent(other)
@@ -252,8 +242,8 @@ pub fn Inbox.remove(edit self, id: Int) {
     other == id or @letters.get(other) == (old @letters).get(other)
   }
 
-  claim every exception: Exception {
-    @exceptions.has(exception) == ((old @exceptions).has(exception) and exception.letter_id != id)
+  claim every entry: Apart {
+    @apart.has(entry) == ((old @apart).has(entry) and entry.letter_id != id)
   }
 
   claim every words: Words {
@@ -272,13 +262,13 @@ pub fn Inbox.remove(edit self, id: Int) {
   @marks.retain((words, _) => words.letter_id != id)
   @groups.swap_remove(id)
   @splits.swap_remove(id)
-  @exceptions.retain(exception => exception.letter_id != id)
+  @apart.retain(entry => entry.letter_id != id)
 }
 
 // Only who the letters are from has changed.
 pub spec fn is_regrouped(before: Inbox, after: Inbox) -> Bool {
   identical(after.letters, before.letters)
-    and identical(after.exceptions, before.exceptions)
+    and identical(after.apart, before.apart)
     and identical(after.marks, before.marks)
     and identical(after.splits, before.splits)
 }
@@ -338,33 +328,32 @@ fn Inbox.regroup(edit self, ids: [Int]) {
   for id in ids { @groups[id] = @next_group - 1 }
 }
 
-pub fn Inbox.set_apart(edit self, exception: Exception) { @exceptions.add(exception) }
+pub fn Inbox.set_apart(edit self, entry: Apart) { @apart.add(entry) }
 
-pub fn Inbox.rejoin(edit self, exception: Exception) { @exceptions.swap_remove(exception) }
+pub fn Inbox.share_again(edit self, entry: Apart) { @apart.swap_remove(entry) }
 
 pub fn Inbox.keep_apart_only(edit self, used: Set<Passage>) {
-  claim every exception: Exception {
-    @exceptions.has(exception)
-      == ((old @exceptions).has(exception)
-        and any it in used { exception.covers(it.wording, it.listing()) })
+  claim every entry: Apart {
+    @apart.has(entry)
+      == ((old @apart).has(entry) and any it in used { entry.covers(it.wording, it.listing()) })
   }
 
-  @exceptions.retain(exception => used.any(it => exception.covers(it.wording, it.listing())))
+  @apart.retain(entry => used.any(it => entry.covers(it.wording, it.listing())))
 }
 
-spec fn Inbox.has_exception(self, letter_id: Int?, wording: Str, listing: Listing) -> Bool {
-  @exceptions.has(Exception { wording, letter_id, listing })
-    or @exceptions.has(Exception { wording, letter_id, listing: none })
+spec fn Inbox.has_apart(self, letter_id: Int?, wording: Str, listing: Listing) -> Bool {
+  @apart.has(Apart { wording, letter_id, listing })
+    or @apart.has(Apart { wording, letter_id, listing: none })
 }
 
 pub fn Inbox.is_set_apart(self, id: Int, wording: Str, listing: Listing) -> Bool {
-  claim result == (@has_exception(id, wording, listing) or @has_exception(none, wording, listing))
+  claim result == (@has_apart(id, wording, listing) or @has_apart(none, wording, listing))
 
-  @exceptions.any(it => it.covers(wording, listing) and (it.letter_id else id) == id)
+  @apart.any(it => it.covers(wording, listing) and (it.letter_id else id) == id)
 }
 
 pub fn Inbox.is_apart_everywhere(self, passage: Passage) -> Bool {
-  @exceptions.any(it => it.covers(passage.wording, passage.listing()) and it.letter_id is none)
+  @apart.any(it => it.covers(passage.wording, passage.listing()) and it.letter_id is none)
 }
 
 pub fn Inbox.is_details(self, id: Int, wording: Str) -> Bool {

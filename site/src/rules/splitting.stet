@@ -1,8 +1,9 @@
 // Splits shared wording off the longer passages that begin or end with it, and puts one together.
 import unicode
+import ./apart { Apart }
 import ./corpus { Corpus, Response, Sentence, cuts_of, is_name_of }
 import ./english { has_negation, is_capitalized, last_word, may_end_sentence }
-import ./inbox { Exception, Inbox, Words }
+import ./inbox { Inbox, Words }
 import ./passage { Passage }
 import ./review { Review }
 import ./seams { ends_with_stop, has_stop, is_break, may_cut_off_not }
@@ -241,7 +242,7 @@ fn is_treated_apart(shared: Passage, id: Int, received: Inbox) -> Bool {
 pub fn split_off(edit received: Inbox, letters: Corpus, decided: Review, shared: Passage) {
   spec found = candidates_for(shared, old received, letters, decided)
   claim identical(received.letters, old received.letters)
-  claim identical(received.exceptions, old received.exceptions)
+  claim identical(received.apart, old received.apart)
   claim identical(received.marks, old received.marks)
   claim identical(received.groups, old received.groups)
 
@@ -277,18 +278,18 @@ pub fn put_together(edit received: Inbox, whole: Words) {
 
   if received.split_of(whole) is not some(:after(_)) { return }
   id = whole.letter_id
-  before = exceptions_in(received, id)
+  before = apart_in(received, id)
   received.set_split(whole, :put_together)
-  after = exceptions_in(received, id)
-  for exception in before {
-    if not after.has(exception) { received.rejoin(exception) }
+  after = apart_in(received, id)
+  for entry in before {
+    if not after.has(entry) { received.share_again(entry) }
   }
 }
 
-// Returns the exceptions that are for this letter alone, and cover one of its passages.
-fn exceptions_in(received: Inbox, id: Int) -> List<Exception> {
+// Returns what's set apart in this letter alone, and covers one of its passages.
+fn apart_in(received: Inbox, id: Int) -> List<Apart> {
   cuts = cuts_of(received.letters[id], received.splits_in(id))
-  received.exceptions.keys().filter(exception => {
-    exception.letter_id == id and cuts.any(it => exception.covers(wording_of(it.text), it.listing))
+  received.apart.keys().filter(entry => {
+    entry.letter_id == id and cuts.any(it => entry.covers(wording_of(it.text), it.listing))
   })
 }

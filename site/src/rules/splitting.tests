@@ -144,7 +144,7 @@ test "what the officer chose for a passage, or for the wording in its letter, le
   } else if obstacle == :marked or (obstacle == :treated_apart and each(true, false)) {
     received.mark(words(3, text), :details)
   } else {
-    received.set_apart(Exception.of(passage_of(text), 3))
+    received.set_apart(Apart.of(passage_of(text), 3))
   }
 
   expect outcomes(lanes, received, decided) == [obstacle, none]
@@ -176,7 +176,7 @@ test "a passage that's put together is as it was, and is left whole" {
   received.mark(words(3, son), :not_details)
   before = (received, decided)
   split(edit received, lanes)
-  received.set_apart(Exception.of(passage_of(lanes), 3))
+  received.set_apart(Apart.of(passage_of(lanes), 3))
   received.mark(words(3, "My son rides there."), :details)
   for piece in Corpus(received).responses[2].written { decided.mark_reviewed(piece.passage) }
   forget_unused(edit received, edit decided)

@@ -26,7 +26,7 @@ test "an item that was set apart starts afresh once its copies have gone, though
   set_apart(edit received, items_of(received)[0], none)
   received.remove(1)
   forget_unused(edit received, edit decided)
-  expect received.exceptions.is_empty()
+  expect received.apart.is_empty()
 }
 
 // Each step picks an item, whether to set it apart or share it, and whether in every letter.
@@ -47,7 +47,7 @@ test "setting apart and sharing reach an item's copies, and change no other labe
   var apart = Set<(Int?, Place)>()
   if is_apart_in_old_save {
     letter_id = if is_old_for_all { none } else { some(1) }
-    received.set_apart(Exception { wording: "- lanes", letter_id, listing: none })
+    received.set_apart(Apart { wording: "- lanes", letter_id, listing: none })
     apart.extend(Place.all.map(it => (letter_id, it)))
   }
 
