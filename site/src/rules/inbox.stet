@@ -1,7 +1,7 @@
 // The letters as they were received, and who sent them.
 import json { Json }
 import unicode
-import ./apart { Apart }
+import ./apart { Apart, has_entry }
 import ./lead_ins { Listing }
 import ./passage { Passage }
 import ./splits { Split, Splits }
@@ -341,13 +341,9 @@ pub fn Inbox.keep_apart_only(edit self, used: Set<Passage>) {
   @apart.retain(entry => used.any(it => entry.covers(it.wording, it.listing())))
 }
 
-spec fn Inbox.has_apart(self, letter_id: Int?, wording: Str, listing: Listing) -> Bool {
-  @apart.has(Apart { wording, letter_id, listing })
-    or @apart.has(Apart { wording, letter_id, listing: none })
-}
-
 pub fn Inbox.is_set_apart(self, id: Int, wording: Str, listing: Listing) -> Bool {
-  claim result == (@has_apart(id, wording, listing) or @has_apart(none, wording, listing))
+  claim result
+    == (has_entry(@apart, id, wording, listing) or has_entry(@apart, none, wording, listing))
 
   @apart.any(it => it.covers(wording, listing) and (it.letter_id else id) == id)
 }

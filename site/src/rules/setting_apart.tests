@@ -47,7 +47,7 @@ test "setting apart and sharing reach an item's copies, and change no other labe
   var apart = Set<(Int?, Place)>()
   if is_apart_in_old_save {
     letter_id = if is_old_for_all { none } else { some(1) }
-    received.set_apart(Apart { wording: "- lanes", letter_id, listing: none })
+    received.set_apart(Apart.in_every_list("- lanes", letter_id))
     apart.extend(Place.all.map(it => (letter_id, it)))
   }
 
