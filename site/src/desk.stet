@@ -9,7 +9,8 @@ import ./rules/campaigns { campaigns_of }
 import ./rules/corpus { Corpus, Sentence }
 import ./rules/details
 import ./rules/erasing { forget_unused }
-import ./rules/inbox { Inbox, Letter, Mark, Words }
+import ./rules/inbox { Inbox, Mark, Words }
+import ./rules/letter { Letter }
 import ./rules/passage { Passage }
 import ./rules/people { people_of }
 import ./rules/progress { statuses_of }

@@ -1,7 +1,9 @@
 // The letters cut into sentences, with an index of who wrote each one.
-import ./inbox { Inbox, Letter, Respondent, respondent_of }
+import ./inbox { Inbox }
 import ./intake { named_by_signature }
+import ./letter { Letter }
 import ./passage { Passage }
+import ./senders { Respondent, is_signature_of, respondent_of }
 import ./sentences { Cut, Gap, cut_cells }
 import ./splits { Splits, spaced, split_up }
 import ./wording { wording_of }
@@ -69,7 +71,9 @@ pub fn cuts_of(letter: Letter, splits: Splits) -> List<Cut> {
 spec fn body_of(letter: Letter, splits: Splits) -> [Cut] {
   written = cuts_of(letter, splits)
   last = written.size - 1
-  if last > 0 and not letter.was_sender_guessed and is_name_of(letter.sender, written[last].text) {
+  if last > 0
+      and not letter.was_sender_guessed
+      and is_signature_of(letter.sender, written[last].text) {
     written[..last]
   } else {
     written
@@ -198,7 +202,7 @@ fn prepare(received: Inbox, id: Int, letter: Letter) -> Response {
   var cuts = cuts_of(letter, received.splits_in(id))
   is_signed = cuts.size > 1
     and not letter.was_sender_guessed
-    and is_name_of(letter.sender, cuts[cuts.size - 1].text)
+    and is_signature_of(letter.sender, cuts[cuts.size - 1].text)
   signature = if is_signed { cuts.pop()?.text } else { none }
   is_named = respondent_of(letter.sender, id) is :named(_)
   written = cuts.map(cut => sentence_of(received, id, cut))
@@ -229,19 +233,6 @@ fn sentence_of(received: Inbox, id: Int, cut: Cut) -> Sentence {
     line_breaks: cut.line_breaks,
     split_from: cut.split_from,
   }
-}
-
-// A sender may have an address after the name, as in "Ada Obi, 4 Elm Row".
-pub fn is_name_of(sender: Str, text: Str) -> Bool {
-  // Nothing passes for a signature but the words that the sender's line begins with.
-  claim if result {
-    any name: Text {
-      sender.starts_with(name) and wording_of(name) == wording_of(text)
-    }
-  }
-
-  name = wording_of(sender.cut(',').0.cut('<').0)
-  not name.is_empty() and name == wording_of(text)
 }
 
 pub fn Corpus.writers_of(self, passage: Passage) -> Set<Respondent> {

@@ -1,7 +1,7 @@
 import ./apart { Apart }
 import ./erasing { forget_unused }
 import ./helpers { for_lanes, for_trees, inbox_of, passage_of, review_of, words }
-import ./inbox { Letter }
+import ./letter { Letter }
 import ./progress { statuses_of }
 import ./tally { Tally, voices }
 

@@ -1,5 +1,6 @@
 import ./corpus { Corpus }
-import ./inbox { Inbox, Letter, Words }
+import ./inbox { Inbox, Words }
+import ./letter { Letter }
 import ./passage { Passage }
 import ./review { Label, Review }
 import ./wording { wording_of }

@@ -1,102 +1,12 @@
 // The letters as they were received, and who sent them.
 import json { Json }
-import unicode
 import ./apart { Apart, has_entry }
 import ./lead_ins { Listing }
+import ./letter { Letter }
 import ./passage { Passage }
+import ./senders { Respondent, respondent_of }
 import ./splits { Split, Splits }
 import ./wording { wording_of }
-
-// The sender is empty if nobody is named. It was guessed if it first came from the text's last
-// line.
-pub data Letter {
-  sender: Text,
-  text: Text,
-  was_sender_guessed: Bool = false,
-  // A CSV's row can give the text several cells. These are the bytes in each but the last.
-  cell_sizes: List<Int> = [],
-}
-
-const between_cells = "\n\n"
-
-pub fn Letter.of_cells(sender: Str, cells: [Text]) -> Letter {
-  var cell_sizes: List<Int> = cells.map(cell => cell.size + between_cells.size)
-  _ = cell_sizes.pop()
-  Letter { sender, text: cells.join(between_cells), cell_sizes }
-}
-
-// A letter that was pasted is all one cell.
-pub fn Letter.cells(self) -> List<Text> {
-  claim result.join("") == @text
-  claim result.size == @cell_sizes.size + 1
-
-  var cells = List<Text>(), rest = @text[..]
-  for size in @cell_sizes {
-    invariant cells.join("") + rest == @text
-
-    cell = rest.first_bytes(size)
-    cells.push(cell)
-    rest = rest[cell.size..]
-  }
-
-  cells.push(rest)
-  cells
-}
-
-pub fn Letter.is_empty(self) -> Bool { @sender.is_empty() and @text.is_empty() }
-
-// Letters with the same sender are from one respondent, and each unnamed letter is from its own,
-// until the officer joins or parts them. That puts them in a group, which is only a number, so that
-// it keeps nothing of a letter that's removed.
-pub type Respondent = named(Text) | unnamed(letter_id: Int) | group(Int)
-
-// A sender that has no other words names nobody, as in "[Name withheld], n/a".
-const placeholder_words = [
-  "anonymous", "anon", "unknown", "withheld", "redacted", "name", "and", "address", "supplied",
-  "given", "provided", "no", "not", "none", "n", "a", "na", "concerned", "local", "resident",
-]
-
-// Returns who a letter is from, going only by its sender.
-pub fn respondent_of(sender: Str, letter_id: Int) -> Respondent {
-  // Two letters are never from one respondent unless their senders have the same words.
-  claim result == :unnamed(letter_id) or result == :named(wording_of(sender))
-
-  words = wording_of(sender)
-  if names_nobody(words) { :unnamed(letter_id) } else { :named(words) }
-}
-
-// Neighbours share a street or a postcode, but not an email address.
-fn names_nobody(sender: Str) -> Bool {
-  is_placeholder(if has_email_address(sender) { sender } else { sender.cut(',').0 })
-}
-
-// Returns the words before any comma or "<", as they're compared, if they name someone.
-pub fn name_in(sender: Str) -> Text? {
-  words = wording_of(sender.cut(',').0.cut('<').0)
-  name = unicode.trim_where(words, char => char is '"' | '\'' | ' ')
-  if is_placeholder(name) { none } else { name }
-}
-
-// This is looser than `email.Email`, since it needn't be an address that can be sent to.
-pub fn has_email_address(sender: Str) -> Bool {
-  unicode.split_where(sender, char => char is ' ' | ',').any(word => {
-    bare = unicode.trim_where(word, unicode.is_punctuation_or_symbol)
-    bare.cut('@').1 is some(domain) and domain.has('.')
-  })
-}
-
-fn is_placeholder(words: Str) -> Bool {
-  unicode
-    .split_where(words, char => not unicode.is_letter(char) and not unicode.is_digit(char))
-    .all(word => word.is_empty() or placeholder_words.has(word))
-}
-
-// Someone who's named in one letter is the same respondent in any other with that sender's words.
-pub proof fn writing_again_adds_nobody(first: Str, second: Str, first_id: Int, second_id: Int) {
-  require respondent_of(first, first_id) returns _ and respondent_of(second, second_id) returns _
-  require respondent_of(first, first_id) is :named(_) and wording_of(first) == wording_of(second)
-  claim respondent_of(second, second_id) == respondent_of(first, first_id)
-}
 
 // Some wording, wherever one letter has it.
 pub data Words { letter_id: Int, wording: Text }

@@ -1,7 +1,7 @@
 // Finds the letters in what the officer pastes.
 import unicode
 import ./english { last_word, surely_ends_sentence }
-import ./inbox { Letter }
+import ./letter { Letter }
 import ./sentences { signed_name }
 import ./tidying { tidied }
 

@@ -1,7 +1,8 @@
 // Which of a list's items are copies. The tests of what the page shows are in ../lists.tests.
 import ./corpus { Corpus }
 import ./helpers { corpus_of, for_lanes, passage_of, review_of }
-import ./inbox { Inbox, Letter }
+import ./inbox { Inbox }
+import ./letter { Letter }
 import ./passage { Passage }
 import ./tally { voices }
 

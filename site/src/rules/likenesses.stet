@@ -1,6 +1,7 @@
 // Points out respondents who may be one person. No count depends on this, and it joins nobody.
 import unicode
-import ./inbox { Inbox, Respondent, has_email_address, name_in }
+import ./inbox { Inbox }
+import ./senders { Respondent, has_email_address, name_in }
 import ./wording { wording_of }
 
 pub table Kind | title: Str {

@@ -1,5 +1,5 @@
 import ./helpers { inbox_of }
-import ./inbox { Letter }
+import ./letter { Letter }
 
 fn pointed_out(received: Inbox) -> Text {
   likenesses_of(received).map(it => "{it.clue.words}: {it.respondents.size}").join("|")

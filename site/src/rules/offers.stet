@@ -4,8 +4,9 @@ import unicode
 import ./corpus { Corpus, Response, Sentence }
 import ./details { refusal }
 import ./english { has_negation, is_sign_off, last_word, surely_ends_sentence }
-import ./inbox { Inbox, Words, name_in }
+import ./inbox { Inbox, Words }
 import ./review { Review }
+import ./senders { name_in }
 
 pub data Offer { key words: Words, name: Text, text: Text, is_ticked: Bool }
 

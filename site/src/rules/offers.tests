@@ -1,7 +1,8 @@
 import ./details { confirm }
 import ./helpers { for_lanes, inbox_of, review_of }
-import ./inbox { Letter, Mark }
+import ./inbox { Mark }
 import ./intake { named_by_signature }
+import ./letter { Letter }
 import ./progress { statuses_of }
 
 // A passage that starts ticked has a plus before it.

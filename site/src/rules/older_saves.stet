@@ -2,7 +2,8 @@
 // item can be shared again by itself.
 import ./apart { Apart }
 import ./corpus { Corpus, letter_has }
-import ./inbox { Inbox, Letter }
+import ./inbox { Inbox }
+import ./letter { Letter }
 import ./passage { Passage }
 
 // Replaces an older save's entry for this wording, if there is one, with one for each passage that

@@ -1,6 +1,6 @@
 // The respondents, each with their letters and the name that they go by.
 import ./corpus { Corpus, Response }
-import ./inbox { Respondent }
+import ./senders { Respondent }
 
 // The letters are in the order that they were added.
 pub data Person { name: Text, is_named: Bool, letter_ids: List<Int>, details: Set<Text> }

@@ -1,9 +1,9 @@
 // Gathers what the report shows: who takes each stance, and the words that they used.
 import ./corpus { Corpus }
-import ./inbox { Respondent }
 import ./passage { Passage }
 import ./people { people_of }
 import ./review { Label, Review, Stance }
+import ./senders { Respondent }
 import ./tally { Source, Tally, voices }
 
 // The first copy of a passage, and where to find it.

@@ -2,7 +2,8 @@
 // where that made a cut.
 import ./corpus { Corpus }
 import ./helpers { passage_of, review_of }
-import ./inbox { Inbox, Letter }
+import ./inbox { Inbox }
+import ./letter { Letter }
 import ./splitting { split_off }
 
 table Phrase | text: Str {

@@ -1,7 +1,7 @@
 import ./corpus { Corpus }
 import ./erasing { forget_unused }
 import ./helpers { for_lanes, review_of }
-import ./inbox { Letter }
+import ./letter { Letter }
 
 // No two of these have items that are copies.
 table Place | lead_ins: Str {

@@ -2,7 +2,8 @@ import json
 import ./corpus { Corpus }
 import ./erasing { forget_unused }
 import ./helpers { inbox_of, passages_of, review_of, words }
-import ./inbox { Inbox, Letter }
+import ./inbox { Inbox }
+import ./letter { Letter }
 import ./wording { words_of }
 
 const long = "I support the lanes on Mill St. My son rides there."

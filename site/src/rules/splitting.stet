@@ -1,12 +1,13 @@
 // Splits shared wording off the longer passages that begin or end with it, and puts one together.
 import unicode
 import ./apart { Apart }
-import ./corpus { Corpus, Response, Sentence, cuts_of, is_name_of }
+import ./corpus { Corpus, Response, Sentence, cuts_of }
 import ./english { has_negation, is_capitalized, last_word, may_end_sentence }
 import ./inbox { Inbox, Words }
 import ./passage { Passage }
 import ./review { Review }
 import ./seams { ends_with_stop, has_stop, is_break, may_cut_off_not }
+import ./senders { is_signature_of }
 import ./sentences { Cut }
 import ./splits { Split, Splits, WordCount, halves, split_up }
 import ./wording { word_count, wording_of }
@@ -221,7 +222,7 @@ fn flaw_in_pieces(
   would_sign = not is_first
     and response.signature is none
     and response.written.last() == whole
-    and is_name_of(received.letters[response.id].sender, second)
+    and is_signature_of(received.letters[response.id].sender, second)
   if whole.passage.listing() != shared.listing() { return :listed }
   if would_sign or is_treated_apart(shared, response.id, received) { return :treated_apart }
   rest = if is_first { second } else { first }

@@ -1,7 +1,8 @@
 // Finds the letters in a CSV file, such as a web form exports.
 import csv
 import unicode
-import ./inbox { Letter, has_email_address }
+import ./letter { Letter }
+import ./senders { has_email_address }
 import ./wording { wording_of }
 
 // What a column's cells are used for.

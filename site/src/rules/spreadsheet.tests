@@ -1,6 +1,7 @@
 import ./corpus { Corpus }
-import ./inbox { Inbox, respondent_of }
+import ./inbox { Inbox }
 import ./passage { Passage }
+import ./senders { respondent_of }
 
 test "a spreadsheet's columns are found by name" {
   text = "Date;Email; NAME;Comments\r\n1 May;a@example.org;Ada;\"Yes.\nTruly; yes.\"\r\n;;;\r\n2 May;;;No.\r\n"

@@ -1,8 +1,9 @@
 // Counts the respondents who take a stance on an issue.
 import ./corpus { Corpus, letter_says, wrote }
-import ./inbox { Inbox, Respondent }
+import ./inbox { Inbox }
 import ./passage { Passage }
 import ./review { Label, Review }
+import ./senders { Respondent }
 
 // Whose words a respondent used to make a point.
 pub table Source | title: Str {

@@ -1,7 +1,8 @@
 // An invented consultation, partly reviewed, for trying the page out.
 import ../rules/corpus { Corpus }
-import ../rules/inbox { Inbox, Letter }
+import ../rules/inbox { Inbox }
 import ../rules/intake
+import ../rules/letter { Letter }
 import ../rules/review { Label, Review, Stance }
 
 // These letters name a campaign's paragraphs in brackets.

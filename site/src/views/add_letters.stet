@@ -3,8 +3,9 @@ import widgets/dialog
 import widgets/toasts
 import ../cursor
 import ../desk
-import ../rules/inbox { Letter, respondent_of }
 import ../rules/intake { Dividers }
+import ../rules/letter { Letter }
+import ../rules/senders { respondent_of }
 import ./letter_files { LetterFiles }
 
 const example =

@@ -3,7 +3,7 @@ import unicode
 import widgets/dialog
 import widgets/toasts
 import ../desk
-import ../rules/inbox { Letter }
+import ../rules/letter { Letter }
 
 pub view EditLetter(id: Int, letter: Letter, on.close) {
   var opened = letter

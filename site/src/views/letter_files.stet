@@ -3,8 +3,8 @@ import csv
 import icons { Icon }
 import uploads
 import widgets/toasts
-import ../rules/inbox { Letter }
 import ../rules/intake { Dividers, each_division }
+import ../rules/letter { Letter }
 import ../rules/spreadsheet { Role, Sheet, sheet_of }
 
 // Plain text is divided in every way, since the officer has yet to choose.
