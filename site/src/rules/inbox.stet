@@ -315,22 +315,3 @@ pub fn Inbox.keep_splits_only(edit self, kept: Set<Words>) {
 
   @splits.retain((_, splits) => not splits.is_empty())
 }
-
-pub table Repeat | note: Str {
-  sender         | "Has written before: counts once"
-  unnamed_text   | "Already added: would count again"
-}
-
-// Says, for each letter that's about to be added, whether it repeats something.
-pub fn Inbox.repeats_among(self, batch: [Letter]) -> List<Repeat?> {
-  var known = Set.of(@letters.map((id, letter) => respondent_of(letter.sender, id)))
-  earlier = Set.of(@letters.map((_, letter) => (letter.sender, letter.text)))
-  var repeats = List<Repeat?>()
-  for i, letter in batch {
-    is_new = known.add(respondent_of(letter.sender, @next_id + i))
-    is_copy = earlier.has((letter.sender, letter.text))
-    repeats.push(if not is_new { :sender } else if is_copy { :unnamed_text } else { none })
-  }
-
-  repeats
-}

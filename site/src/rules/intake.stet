@@ -1,8 +1,7 @@
 // Finds the letters in what the officer pastes.
 import unicode
-import ./english { last_word, surely_ends_sentence }
+import ./english { is_capitalized, is_sign_off, last_word, surely_ends_sentence }
 import ./letter { Letter }
-import ./sentences { signed_name }
 import ./tidying { tidied }
 
 const delivery_headers = ["date", "sent", "to", "cc"]
@@ -191,4 +190,13 @@ pub fn named_by_signature(letter: Letter) -> Letter {
   if not letter.sender.is_empty() { return letter }
   sender = signed_name(letter.text) else return letter
   Letter { ..letter, sender, was_sender_guessed: true }
+}
+
+// Returns the name on a letter's last line, if that follows a sign-off such as "Yours sincerely".
+fn signed_name(letter: Str) -> Text? {
+  text = tidied(letter)
+  lines = text.lines().map(line => unicode.words(line)).filter(words => not words.is_empty())
+  [.., sign_off, name] = lines else return none
+  if not is_sign_off(sign_off) or name.size is not 2..=4 { return none }
+  if name.all(is_capitalized) { name.join(" ") } else { none }
 }

@@ -42,6 +42,11 @@ test "a word processor's line break ends the sender's line" {
 expect from_paste(" \n---\n").is_empty()
 expect from_paste("From: Ada\nFrom: Ben\nNo.").map(letter => letter.text) == ["", "No."]
 
+expect signed_name("No lanes.\n\nYours sincerely,\n\nÉva  Nagy\n") == "Éva Nagy"
+expect signed_name("No lanes.\nSave Our Street") is none
+expect signed_name("Regards,\nA worried resident") is none
+expect signed_name("Regards,\nJohn") is none
+
 test "a signature names only a letter that has no sender" {
   text = "No.\nRegards,\nAda Obi"
   expect named_by_signature(Letter { sender: "", text }).sender == "Ada Obi"

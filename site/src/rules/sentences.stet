@@ -104,15 +104,6 @@ spec fn may_end(sentence: RawSentence, next: Text) -> Bool {
     or (is_heading(sentence.words) and not is_negation(last) and not is_lower_case(next))
 }
 
-// Returns the name on a letter's last line, if that follows a sign-off such as "Yours sincerely".
-pub fn signed_name(letter: Str) -> Text? {
-  text = tidied(letter)
-  lines = words_by_line(text).filter(words => not words.is_empty())
-  [.., sign_off, name] = lines else return none
-  if not is_sign_off(sign_off) or name.size is not 2..=4 { return none }
-  if name.all(is_capitalized) { name.join(" ") } else { none }
-}
-
 type Cutter {
   done: List<RawSentence> = [],
   sentence: List<Text> = [],

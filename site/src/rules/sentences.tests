@@ -179,8 +179,3 @@ test "letters that look the same are cut the same" (
   expect cut(mailed).map(it => (wording_of(it.text), it.gap))
     == cut(typed).map(it => (wording_of(it.text), it.gap))
 }
-
-expect signed_name("No lanes.\n\nYours sincerely,\n\nÉva  Nagy\n") == "Éva Nagy"
-expect signed_name("No lanes.\nSave Our Street") is none
-expect signed_name("Regards,\nA worried resident") is none
-expect signed_name("Regards,\nJohn") is none

@@ -5,6 +5,7 @@ import ../cursor
 import ../desk
 import ../rules/intake { Dividers }
 import ../rules/letter { Letter }
+import ../rules/repeats { repeats_among }
 import ../rules/senders { respondent_of }
 import ./letter_files { LetterFiles }
 
@@ -115,7 +116,7 @@ view ChooseDividers(edit chosen: Dividers, found_by: Map<Dividers, List<Letter>>
 }
 
 view Preview(batch: [Letter]) {
-  live repeats = desk.received.repeats_among(batch)
+  live repeats = repeats_among(batch, desk.received.value)
 
   <ol class="preview" aria-label="Letters found">
     for i, letter in batch key i row_height 32 {
