@@ -1,4 +1,5 @@
-// The letters as they were received, and who sent them.
+// The letters as they were received, and all that's saved with them. This file adds, corrects and
+// removes letters. Each of the other things that it keeps has a part in inbox/.
 import json { Json }
 import ./apart { Apart, has_entry }
 import ./lead_ins { Listing }
@@ -8,12 +9,10 @@ import ./senders { Respondent, respondent_of }
 import ./splits { Split, Splits }
 import ./wording { wording_of }
 
+part inbox/respondents, inbox/apart_entries, inbox/marks, inbox/split_entries
+
 // Some wording, wherever one letter has it.
 pub data Words { letter_id: Int, wording: Text }
-
-// Whether the officer marked some words as contact details, or else unmarked them or left them
-// unticked.
-pub type Mark = details | not_details
 
 pub type Inbox {
   pub readonly letters: Map<Int, Letter> = Map(),
@@ -37,46 +36,6 @@ pub type Inbox {
 pub Inbox is Json { apart as "exceptions" }
 
 pub fn Inbox.new() -> Inbox { Inbox {} }
-
-// Every letter has just the one respondent that this gives.
-pub fn Inbox.respondent(self, id: Int) -> Respondent {
-  require @letters.has(id)
-
-  if @groups.get(id) is some(group) {
-    :group(group)
-  } else {
-    respondent_of(@letters[id].sender, id)
-  }
-}
-
-spec fn Inbox.sent_as(self, id: Int) -> Respondent { respondent_of(@letters[id].sender, id) }
-
-// Returns the id of the earliest letter from each sender, apart from one that's being corrected.
-fn Inbox.earliest_letters(self, except: Int? = none) -> Map<Respondent, Int> {
-  claim every who, id in result { id != except and @letters.has(id) and @sent_as(id) == who }
-
-  var earliest = Map<Respondent, Int>()
-  for id, letter in @letters {
-    if id != except {
-      _ = earliest.get_or_insert(respondent_of(letter.sender, id), id)
-    }
-  }
-
-  earliest
-}
-
-// Puts a letter with the earliest other that has its sender. If that's in no group, or there's
-// none, the sender alone says who it's from.
-fn Inbox.place(edit self, id: Int, earliest: Map<Respondent, Int>) {
-  require @letters.has(id)
-
-  if earliest.get(respondent_of(@letters[id].sender, id)) is some(other)
-      and @groups.get(other) is some(group) {
-    @groups[id] = copy group
-  } else {
-    @groups.swap_remove(id)
-  }
-}
 
 fn Inbox.add(edit self, letter: Letter) {
   claim @letters.size == old @letters.size + 1
@@ -173,145 +132,4 @@ pub fn Inbox.remove(edit self, id: Int) {
   @groups.swap_remove(id)
   @splits.swap_remove(id)
   @apart.retain(entry => entry.letter_id != id)
-}
-
-// Only who the letters are from has changed.
-pub spec fn is_regrouped(before: Inbox, after: Inbox) -> Bool {
-  identical(after.letters, before.letters)
-    and identical(after.apart, before.apart)
-    and identical(after.marks, before.marks)
-    and identical(after.splits, before.splits)
-}
-
-fn Inbox.respondents_of(self, ids: [Int]) -> Set<Respondent> {
-  claim every who: Respondent {
-    result.has(who) == any id in ids { @letters.has(id) and @respondent(id) == who }
-  }
-
-  Set.of(ids.filter(id => @letters.has(id)).map(id => @respondent(id)))
-}
-
-// Makes one respondent of those who sent these letters.
-pub fn Inbox.join(edit self, ids: [Int]) {
-  claim is_regrouped(old self, self)
-
-  // Two letters are newly from one respondent exactly if both were with letters that she chose.
-  claim every first, _ in @letters {
-    every second, _ in @letters {
-      (@respondent(first) == @respondent(second))
-        == ((old self).respondent(first) == (old self).respondent(second)
-          or ((old self).respondents_of(ids).has((old self).respondent(first))
-            and (old self).respondents_of(ids).has((old self).respondent(second))))
-    }
-  }
-
-  joined = @respondents_of(ids)
-  if joined.size > 1 {
-    @regroup(@letters.keys().filter(id => joined.has(@respondent(id))))
-  }
-}
-
-// Gives a letter a respondent of its own.
-pub fn Inbox.part(edit self, id: Int) {
-  claim is_regrouped(old self, self)
-  claim every other, _ in @letters {
-    other == id or @respondent(other) == (old self).respondent(other)
-  }
-
-  claim if @letters.has(id) {
-    every other, _ in @letters { other == id or @respondent(other) != @respondent(id) }
-  }
-
-  if not @letters.has(id) { return }
-  who = @respondent(id)
-  if @letters.any((other, _) => other != id and @respondent(other) == who) { @regroup([id]) }
-}
-
-fn Inbox.regroup(edit self, ids: [Int]) {
-  proved require every id in ids { @letters.has(id) }
-  claim is_regrouped(old self, self)
-  claim every id: Int {
-    @groups.get(id) == if ids.has(id) { some(old @next_group) } else { (old @groups).get(id) }
-  }
-
-  @next_group += 1
-  for id in ids { @groups[id] = @next_group - 1 }
-}
-
-pub fn Inbox.set_apart(edit self, entry: Apart) { @apart.add(entry) }
-
-pub fn Inbox.share_again(edit self, entry: Apart) { @apart.swap_remove(entry) }
-
-pub fn Inbox.keep_apart_only(edit self, used: Set<Passage>) {
-  claim every entry: Apart {
-    @apart.has(entry)
-      == ((old @apart).has(entry) and any it in used { entry.covers(it.wording, it.listing()) })
-  }
-
-  @apart.retain(entry => used.any(it => entry.covers(it.wording, it.listing())))
-}
-
-pub fn Inbox.is_set_apart(self, id: Int, wording: Str, listing: Listing) -> Bool {
-  claim result
-    == (has_entry(@apart, id, wording, listing) or has_entry(@apart, none, wording, listing))
-
-  @apart.any(it => it.covers(wording, listing) and (it.letter_id else id) == id)
-}
-
-pub fn Inbox.is_apart_everywhere(self, passage: Passage) -> Bool {
-  @apart.any(it => it.covers(passage.wording, passage.listing()) and it.letter_id is none)
-}
-
-pub fn Inbox.is_details(self, id: Int, wording: Str) -> Bool {
-  @marks.get(Words { letter_id: id, wording }) == :details
-}
-
-pub fn Inbox.mark(edit self, words: Words, mark: Mark) {
-  claim if @letters.has(words.letter_id) { @marks.get(words) == mark }
-  claim every other: Words {
-    other == words or @marks.get(other) == (old @marks).get(other)
-  }
-
-  claim identical(self, Inbox { ..old self, marks: @marks })
-
-  if @letters.has(words.letter_id) { @marks[words] = mark }
-}
-
-pub fn Inbox.keep_marks_only(edit self, kept: Set<Words>) {
-  claim every words: Words {
-    @marks.get(words) == if kept.has(words) { (old @marks).get(words) } else { none }
-  }
-
-  @marks.retain((words, _) => kept.has(words))
-}
-
-pub fn Inbox.splits_in(self, id: Int) -> Splits { @splits.get(id) else Map() }
-
-pub fn Inbox.split_of(self, words: Words) -> Split? {
-  splits = try @splits.get(words.letter_id)
-  splits.get(words.wording)
-}
-
-pub fn Inbox.set_split(edit self, words: Words, split: Split) {
-  claim if @letters.has(words.letter_id) { @split_of(words) == split }
-  claim every other: Words {
-    other == words or @split_of(other) == (old self).split_of(other)
-  }
-
-  claim identical(self, Inbox { ..old self, splits: @splits })
-
-  if not @letters.has(words.letter_id) { return }
-  @splits.get_or_insert(words.letter_id, Map())[words.wording] = split
-}
-
-pub fn Inbox.keep_splits_only(edit self, kept: Set<Words>) {
-  claim every words: Words {
-    @split_of(words) == if kept.has(words) { (old self).split_of(words) } else { none }
-  }
-
-  for letter_id, edit splits in @splits {
-    splits.retain((wording, _) => kept.has(Words { letter_id, wording }))
-  }
-
-  @splits.retain((_, splits) => not splits.is_empty())
 }

@@ -1,4 +1,4 @@
-import ./helpers { inbox_of }
+import ../helpers { inbox_of }
 
 // Returns each respondent's letters, as in "1 3|2".
 fn grouping(received: Inbox) -> Text {
