@@ -1,28 +1,13 @@
 // Splits shared wording off the longer passages that begin or end with it, and puts one together.
-import unicode
+// Whether a passage may be split is judged in obstacles.stet.
 import ./apart { Apart }
 import ./corpus { Corpus, Response, Sentence, cuts_of }
-import ./english { has_negation, is_capitalized, last_word, may_end_sentence }
 import ./inbox { Inbox, Words }
+import ./obstacles { Obstacle, SharedWording, breaks_after, knock_on_obstacles, obstacle_to_split }
 import ./passage { Passage }
 import ./review { Review }
-import ./seams { ends_with_stop, has_stop, is_break, may_cut_off_not }
-import ./senders { is_signature_of }
-import ./sentences { Cut }
-import ./splits { Split, Splits, WordCount, halves, split_up }
+import ./splits { Split, WordCount }
 import ./wording { word_count, wording_of }
-
-// Why a passage is left whole.
-pub table Obstacle | reason: Str {
-  marked           | "marked as contact details"
-  reviewed         | "already reviewed"
-  put_together     | "put together again"
-  set_apart        | "set apart from its copies"
-  listed           | "not listed under the same “not” as this wording"
-  treated_apart    | "in a letter where this wording is set apart, marked, split or a signature"
-  negation         | "with a “not” that may belong to both pieces"
-  unbroken         | "with neither a stop nor a line break before a capital where the pieces meet"
-}
 
 // A longer passage, and where it would be split.
 pub data Candidate { words: Words, count: WordCount, obstacle: Obstacle? }
@@ -44,17 +29,6 @@ spec fn is_safe_in(
         and breaks_after(whole, it.count)
     }
   }
-}
-
-// The pieces meet at a stop, or at a line break before a capital. A "not" anywhere calls for both
-// the stop and the capital.
-spec fn breaks_after(whole: Sentence, count: WordCount) -> Bool {
-  halves(whole.text, count) is some((first, second))
-    and (ends_with_stop(first)
-      or (whole.line_breaks.has(word_count(first)) and is_capitalized(second)))
-    and if has_negation(unicode.words(whole.text)) {
-      ends_with_stop(first) and is_capitalized(second)
-    }
 }
 
 spec fn adjoins(whole: Str, shared: Str) -> Bool {
@@ -87,44 +61,44 @@ pub fn candidates_for(
   }
 
   if not letters.is_shared(shared) { return [] }
-  is_finished = letters.responses.any(response => {
-    response.sentences.any(it => it.passage == shared and may_end_sentence(last_word(it.text)))
-  })
-
-  letters.responses.flat_map(
-    response => candidates_in(response, shared, is_finished, received, decided)
-  )
+  wording = SharedWording.of(shared, letters)
+  letters.responses.flat_map(response => candidates_in(response, wording, received, decided))
 }
 
 fn candidates_in(
   response: Response,
-  shared: Passage,
-  is_finished: Bool,
+  shared: SharedWording,
   received: Inbox,
   decided: Review,
 ) -> List<Candidate> {
   claim every it in result {
     it.words.letter_id == response.id
-      and adjoins(it.words.wording, shared.wording)
+      and adjoins(it.words.wording, shared.passage.wording)
       and any whole in response.written { whole.passage.wording == it.words.wording }
   }
 
   claim every whole in response.written {
-    if adjoins(whole.passage.wording, shared.wording) {
+    if adjoins(whole.passage.wording, shared.passage.wording) {
       any it in result { it.words.wording == whole.passage.wording }
     }
   }
 
   claim every it in result {
-    it.obstacle is not none or is_safe_in(response, it, shared, received, decided)
+    it.obstacle is not none or is_safe_in(response, it, shared.passage, received, decided)
   }
 
-  proposed = response.written.filter_map(
-    whole => candidate_of(whole, response, shared, is_finished, received, decided)
+  proposed =
+    response.written.filter_map(whole => candidate_of(whole, response, shared, received, decided))
+  allowed = proposed.filter(it => it.obstacle is none)
+  knock_ons = knock_on_obstacles(
+    Map.of(allowed, it => (it.words.wording, Split.after(it.count))),
+    response,
+    received,
   )
-  flaws = knock_on_flaws(proposed, response, received)
-  found =
-    proposed.map(it => Candidate { ..it, obstacle: it.obstacle else flaws.get(it.words.wording) })
+  found = proposed.map(it => Candidate {
+    ..it,
+    obstacle: it.obstacle else knock_ons.get(it.words.wording),
+  })
 
   // A split covers its words wherever the letter has them, so what stops one copy stops them all.
   found.map(
@@ -132,59 +106,16 @@ fn candidates_in(
   )
 }
 
-// A split reaches its words even where they're a piece of another passage, or the signature, and
-// they may have no break there. Returns the proposed splits that would lead to such a cut.
-fn knock_on_flaws(
-  proposed: [Candidate],
-  response: Response,
-  received: Inbox,
-) -> Map<Text, Obstacle> {
-  var flaws = Map<Text, Obstacle>()
-  if proposed.is_empty() { return flaws }
-  var splits = received.splits_in(response.id)
-  for it in proposed {
-    if it.obstacle is none { splits[it.words.wording] = :after(it.count) }
-  }
-
-  if response.signature is some(name) { flaws[wording_of(name)] = :treated_apart }
-  if splits.size < 2 { return flaws }
-  for whole in response.written {
-    if splits.has(whole.passage.wording) and flaw_in_seams(whole, splits) is some(flaw) {
-      flaws[whole.passage.wording] = flaw
-    }
-  }
-
-  flaws
-}
-
-fn flaw_in_seams(whole: Sentence, splits: Splits) -> Obstacle? {
-  pieces = split_up(Cut { text: whole.text, gap: whole.gap }, splits).map(it => it.text)
-  for at in 1..pieces.size {
-    if flaw_in_seam(whole, pieces[..at].join(" "), pieces[at]) is some(flaw) { return flaw }
-  }
-
-  none
-}
-
-fn flaw_in_seam(whole: Sentence, first: Str, second: Str) -> Obstacle? {
-  is_denied = has_negation(unicode.words(whole.text))
-  is_new_line = whole.line_breaks.has(word_count(first))
-  if is_break(is_denied, has_stop(first), is_new_line, is_capitalized(second)) { return none }
-  if is_denied { :negation } else { :unbroken }
-}
-
 fn candidate_of(
   whole: Sentence,
   response: Response,
-  shared: Passage,
-  is_finished: Bool,
+  shared: SharedWording,
   received: Inbox,
   decided: Review,
 ) -> Candidate? {
-  count = try words_before_seam(whole.passage.wording, shared.wording)
+  count = try words_before_seam(whole.passage.wording, shared.passage.wording)
   words = Words { letter_id: response.id, wording: whole.passage.wording }
-  obstacle = earlier_choice(whole, words, received, decided)
-    else flaw_in_pieces(whole, count, shared, is_finished, response, received)
+  obstacle = obstacle_to_split(whole, count, shared, response, received, decided)
   Candidate { words, count, obstacle }
 }
 
@@ -195,49 +126,6 @@ fn words_before_seam(whole: Str, shared: Str) -> WordCount? {
   if whole.strip_prefix(shared)?.starts_with(" ") == true { return word_count(shared) }
   rest = try whole.strip_suffix(shared)
   if rest.ends_with(" ") { word_count(rest[..rest.size - 1]) } else { none }
-}
-
-fn earlier_choice(whole: Sentence, words: Words, received: Inbox, decided: Review) -> Obstacle? {
-  if whole.is_details { return :marked }
-  if decided.is_reviewed(whole.passage) { return :reviewed }
-  if received.split_of(words) == :put_together { return :put_together }
-  if whole.passage.only_in is none { none } else { :set_apart }
-}
-
-// One piece has to be a copy like everyone else's, and to mean what theirs does.
-fn flaw_in_pieces(
-  whole: Sentence,
-  count: WordCount,
-  shared: Passage,
-  is_finished: Bool,
-  response: Response,
-  received: Inbox,
-) -> Obstacle? {
-  claim if result is none {
-    whole.passage.listing() == shared.listing() and breaks_after(whole, count)
-  }
-
-  (first, second) = halves(whole.text, count) else panic("a longer passage has more words")
-  is_first = wording_of(first) == shared.wording
-  would_sign = not is_first
-    and response.signature is none
-    and response.written.last() == whole
-    and is_signature_of(received.letters[response.id].sender, second)
-  if whole.passage.listing() != shared.listing() { return :listed }
-  if would_sign or is_treated_apart(shared, response.id, received) { return :treated_apart }
-  rest = if is_first { second } else { first }
-  if may_cut_off_not(first, second, rest, is_finished) {
-    :negation
-  } else {
-    flaw_in_seam(whole, first, second)
-  }
-}
-
-fn is_treated_apart(shared: Passage, id: Int, received: Inbox) -> Bool {
-  wording = shared.wording
-  received.is_set_apart(id, wording, shared.listing())
-    or received.is_details(id, wording)
-    or received.split_of(Words { letter_id: id, wording }) is some(:after(_))
 }
 
 pub fn split_off(edit received: Inbox, letters: Corpus, decided: Review, shared: Passage) {

@@ -69,6 +69,7 @@ test "a not that may belong to the shared wording keeps its label away" {
     ("We do not want", "We do not want\nMore trees."),
     ("We do not want...", "We do not want... More trees."),
     ("Not at all.", "I support the plan\nNot at all."),
+    ("Do not close it.", "Do not close it... Ⓐ my shop is there."),
     ("Plant trees.", "Plant trees. my street has no shade."),
     ("Do not close it.", "Do not close it\nMy shop is there"),
     ("Do not close Mill St.", "Do not close Mill St\nMy shop is there"),

@@ -5,8 +5,9 @@ import ../cursor
 import ../desk
 import ../rules/corpus { Sentence }
 import ../rules/inbox { Words }
+import ../rules/obstacles { Obstacle }
 import ../rules/passage { Passage }
-import ../rules/splitting { Obstacle, candidates_for }
+import ../rules/splitting { candidates_for }
 import ../rules/wording { wording_of }
 
 pub view SplitOffer(passage: Passage) {

@@ -1,8 +1,6 @@
 // Splits drawn letters in every way that's offered, and looks at how the writer typed each place
 // where that made a cut.
-import ./corpus { Corpus }
 import ./helpers { passage_of, review_of }
-import ./inbox { Inbox }
 import ./letter { Letter }
 import ./splitting { split_off }
 
