@@ -7,6 +7,7 @@ import widgets/tooltips
 import ./cursor { Tab }
 import ./desk
 import ./keys
+import ./saving
 import ./views/add_letters { AddLetters }
 import ./views/backups { ConsultationMenu, StorageWarning }
 import ./views/campaigns_tab { CampaignsTab }
@@ -20,10 +21,10 @@ import ./views/welcome { Welcome }
 const config = site.Config { base: "./" }
 
 // What's stored changes only after both these checks, or when the officer has said yes.
-claim never uses Storage.set except [desk.write, desk.discard_unreadable]
-claim before desk.write(_) { desk.is_all_readable() returned true }
-claim before desk.write(_) { desk.finds_other_work() returned false }
-claim before desk.discard_unreadable(_) { dialog.confirm returned true }
+claim never uses Storage.set except [saving.write, saving.discard_unreadable]
+claim before saving.write(_) { saving.is_all_readable() returned true }
+claim before saving.write(_) { saving.finds_other_work() returned false }
+claim before saving.discard_unreadable(_) { dialog.confirm returned true }
 
 view Page() {
   var is_adding = false
@@ -45,7 +46,7 @@ view Page() {
         </tabs.Tabs>
       }
       <div class="tools">
-        if @has_letters or desk.can_undo or desk.can_redo { <UndoButtons/> }
+        if @has_letters or saving.can_undo or saving.can_redo { <UndoButtons/> }
         if @has_letters {
           <button aria-label="Add letters" on.click={@is_adding = true}>
             <Icon name={icons.plus}/><span class="wide-only">"Add letters"</span>
@@ -86,8 +87,8 @@ view UndoButtons() {
     class="ghost icon"
     aria-label="Undo"
     data-tip="Undo"
-    disabled={not desk.can_undo}
-    on.click={desk.undo_step()}
+    disabled={not saving.can_undo}
+    on.click={saving.undo_step()}
   >
     <Icon name={icons.undo_2}/>
   </button>
@@ -95,8 +96,8 @@ view UndoButtons() {
     class="ghost icon"
     aria-label="Redo"
     data-tip="Redo"
-    disabled={not desk.can_redo}
-    on.click={desk.redo_step()}
+    disabled={not saving.can_redo}
+    on.click={saving.redo_step()}
   >
     <Icon name={icons.redo_2}/>
   </button>

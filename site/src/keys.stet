@@ -3,6 +3,7 @@ import widgets/shortcuts { Command, Keys }
 import ./cursor
 import ./desk
 import ./rules/review { Label, Stance }
+import ./saving
 
 type Action = step(Int) | next_waiting | no_issue | toggle(Label) | undo | redo
 
@@ -49,8 +50,8 @@ fn label_commands() -> List<Command<Action>> {
 pub fn press(event: KeyEvent) {
   chosen = @listener.press(event, @commands) else return
   match chosen {
-    :undo => desk.undo_step()
-    :redo => desk.redo_step()
+    :undo => saving.undo_step()
+    :redo => saving.redo_step()
     :step(by) => cursor.select(cursor.position + by)
     :next_waiting => cursor.go_to_next_waiting()
     :no_issue => desk.toggle_no_issue(cursor.passage_to_label else return)

@@ -7,6 +7,7 @@ import widgets/menus
 import widgets/toasts
 import ../cursor
 import ../desk
+import ../saving
 
 pub view ConsultationMenu() {
   <menus.Menu class="ghost icon" aria-label="More">
@@ -29,9 +30,9 @@ pub view OpenBackup() {
 }
 
 pub view StorageWarning() {
-  if desk.has_save_failed {
+  if saving.has_save_failed {
     <p class="alert danger screen-only" role="alert">
-      if desk.is_overtaken {
+      if saving.is_overtaken {
         "Another tab has saved other work, so this tab's can't be saved. "
         "Reloading shows the saved work, and loses this tab's. "
       } else {
@@ -41,7 +42,7 @@ pub view StorageWarning() {
     </p>
   }
 
-  if desk.is_save_unreadable {
+  if saving.is_save_unreadable {
     <div class="alert danger screen-only" role="alert">
       <div class="row">
         <b>"Some of the work saved in this browser can't be read."</b>
@@ -56,13 +57,13 @@ pub view StorageWarning() {
 fn download_backup() { Files.download(File([desk.backup()], "consultation.json")) }
 
 fn download_as_stored() {
-  Files.download(File([desk.backup_as_stored()], "damaged-consultation.json"))
+  Files.download(File([saving.backup_as_stored()], "damaged-consultation.json"))
 }
 
 action ask_to_discard() {
   skip if running
 
-  asked_about = desk.stored()
+  asked_about = saving.stored()
   detail = "This can't be undone, so download it first. What can be read is kept. "
     + "Any labels on lost letters return as you paste those again, "
     + "until you next correct or remove a letter, change what's set apart, "
@@ -73,13 +74,13 @@ action ask_to_discard() {
     accept: "Discard",
     is_destructive: true,
   ) {
-    desk.discard_unreadable(asked_about)
+    saving.discard_unreadable(asked_about)
   }
 }
 
 // Opens the sample or a backup, and returns whether it could.
-pub fn begin_with(version: desk.Version) -> ignorable Bool {
-  if desk.has_only_labels()
+pub fn begin_with(version: saving.Version) -> ignorable Bool {
+  if saving.has_only_labels()
       and not await dialog.confirm(
         "Replace the saved labels?",
         detail: "They're waiting for their letters to be pasted again.",
@@ -97,7 +98,7 @@ pub fn begin_with(version: desk.Version) -> ignorable Bool {
 action restore(file: File) {
   skip if running
 
-  if await Files.read_text(file) is some(text) and desk.read_backup(text) is some(version) {
+  if await Files.read_text(file) is some(text) and saving.read_backup(text) is some(version) {
     await begin_with(version)
   } else {
     toasts.show("That file isn't a backup from this page.", kind: :error)

@@ -3,6 +3,7 @@ import widgets/toasts
 import ../desk
 import ../rules/corpus { Corpus }
 import ../sample/sample { sample_inbox, sample_review }
+import ../saving
 import ./backups { OpenBackup, begin_with }
 
 action open_sample() {
@@ -10,7 +11,7 @@ action open_sample() {
 
   received = sample_inbox()
   decided = sample_review(Corpus(received))
-  if not await begin_with(desk.Version { received: Frozen.of(received), decided }) { return }
+  if not await begin_with(saving.Version { received: Frozen.of(received), decided }) { return }
   toasts.show("These letters are invented. To use your own, choose Start over in the ⋯ menu.")
 }
 
