@@ -14,8 +14,8 @@ import ./rules/people { people_of }
 import ./rules/progress { statuses_of }
 import ./rules/review { Label, Review }
 import ./rules/setting_apart
-import ./rules/splitting { Candidate, candidates_for }
-import ./saving { Version, commit, current }
+import ./rules/splitting { Candidate }
+import ./saving { Version }
 
 pub live received = saving.received
 pub live decided = saving.decided
@@ -34,62 +34,95 @@ pub fn original_of(sentence: Sentence) -> Sentence? {
   adapted_from(sentence, @originals)
 }
 
-// This forgets no labels, so that they return if damaged letters are pasted again in batches.
-pub fn add_letters(added: [Letter]) -> Bool {
-  var next = without_leftovers()
-  next.received.edit_value(it => it.add_all(added))
-  commit(next)
+pub fn latest_letter(id: Int) -> Letter? { saving.current().received.letters.get(id) }
+
+pub fn backup() -> Text {
+  var version = saving.current()
+  version.received.edit_value(it => drop_leftovers(edit it))
+  json.encode(version)
 }
 
-pub fn latest_letter(id: Int) -> Letter? { current().received.letters.get(id) }
+// Work that an earlier build saved may have set apart wording whose letters have gone.
+fn drop_leftovers(edit received: Inbox) { received.keep_apart_only(@letters.passages()) }
+
+// These five commands erase. Each goes on to forget all wording that no letter has any longer, with
+// its labels.
+
+fn change_and_erase_unused(change: fn(edit Inbox)) -> ignorable Bool {
+  saving.commit(next => {
+    next.received.edit_value(change)
+    next.received.edit_value(it => forget_unused(edit it, edit next.decided))
+  })
+}
 
 pub fn correct_letter(id: Int, letter: Letter) -> Bool {
-  change_inbox(it => it.correct(id, letter))
+  change_and_erase_unused(it => it.correct(id, letter))
 }
 
-pub fn remove_letter(id: Int) -> Bool { change_inbox(it => it.remove(id)) }
+pub fn remove_letter(id: Int) -> Bool { change_and_erase_unused(it => it.remove(id)) }
 
 // With no letter, this and `share_again` are for every letter.
 pub fn set_apart(passage: Passage, letter_id: Int?) -> ignorable Bool {
-  change_inbox(it => setting_apart.set_apart(edit it, passage, letter_id))
+  change_and_erase_unused(it => setting_apart.set_apart(edit it, passage, letter_id))
 }
 
 pub fn share_again(passage: Passage, letter_id: Int?) {
-  change_inbox(it => setting_apart.share_again(edit it, passage, letter_id))
+  change_and_erase_unused(it => setting_apart.share_again(edit it, passage, letter_id))
+}
+
+pub fn put_together(whole: Words) -> Bool {
+  change_and_erase_unused(it => splitting.put_together(edit it, whole))
+}
+
+// These commands erase no label, not even one that's waiting for a damaged letter to be pasted
+// again.
+
+fn change_inbox(change: fn(edit Inbox)) -> ignorable Bool {
+  saving.commit(next => next.received.edit_value(change))
+}
+
+pub fn add_letters(added: [Letter]) -> Bool {
+  change_inbox(it => {
+    drop_leftovers(edit it)
+    it.add_all(added)
+  })
 }
 
 pub fn confirm_details(chosen: Map<Words, Mark>) -> ignorable Bool {
-  var next = current()
-  letters_now = @letters
-  next.received.edit_value(it => details.confirm(edit it, letters_now, next.decided, chosen))
-  commit(next)
+  change_inbox(it => details.confirm(edit it, @letters, @decided, chosen))
 }
 
 // If another tab has corrected these words away, this mustn't store them again.
 pub fn unmark(words: Words) {
-  var next = current()
-  if not next.received.is_details(words.letter_id, words.wording) { return }
-  next.received.edit_value(it => it.mark(words, :not_details))
-  commit(next)
+  change_inbox(it => if it.is_details(words.letter_id, words.wording) {
+    it.mark(words, :not_details)
+  })
 }
 
 // Returns the passages that were split or left whole, which another tab may have changed since the
 // offer was drawn.
 pub fn split_off(shared: Passage) -> List<Candidate>? {
-  var next = current()
-  letters_now = @letters
-  found = candidates_for(shared, next.received.value, letters_now, next.decided)
-  next.received.edit_value(it => splitting.split_off(edit it, letters_now, next.decided, shared))
-  if commit(next) { found } else { none }
+  var found = List<Candidate>()
+  is_done = change_inbox(it => found = splitting.split_off(edit it, @letters, @decided, shared))
+  if is_done { found } else { none }
 }
 
-pub fn put_together(whole: Words) -> Bool {
-  change_inbox(it => splitting.put_together(edit it, whole))
+pub fn join(ids: [Int]) -> Bool { are_as_shown(ids) and change_inbox(it => it.join(ids)) }
+
+pub fn part(id: Int) -> Bool { are_as_shown([id]) and change_inbox(it => it.part(id)) }
+
+// If these letters aren't, this tells the officer.
+fn are_as_shown(ids: [Int]) -> Bool {
+  shown = @received
+  latest = saving.current().received
+  if ids.all(id => latest.letters.get(id) == shown.letters.get(id)) { return true }
+  toasts.show("That wasn't done, since another tab has changed those letters.", kind: :warning)
+  false
 }
 
-pub fn join(ids: [Int]) -> Bool { change_respondents(ids, it => it.join(ids)) }
+// These commands change only the issues and the labels.
 
-pub fn part(id: Int) -> Bool { change_respondents([id], it => it.part(id)) }
+fn change_review(change: fn(edit Review)) { saving.commit(next => change(edit next.decided)) }
 
 pub fn add_issue(name: Str) { change_review(it => it.add_issue(name)) }
 
@@ -114,49 +147,15 @@ pub fn toggle_no_issue(passage: Passage) {
   }
 }
 
+// These commands replace the whole consultation.
+
 pub fn start_over() {
-  commit(Version { received: Frozen.of(Inbox()), decided: Review() })
+  saving.commit(next => next = Version { received: Frozen.of(Inbox()), decided: Review() })
 }
 
 // This never replaces any letters, so it's also refused if another tab has added some.
 pub fn begin_with(version: Version) -> Bool {
-  if current().received.letters.is_empty() { return commit(version) }
+  if saving.current().received.letters.is_empty() { return saving.commit(next => next = version) }
   toasts.show("That wasn't opened, since another tab has added letters.", kind: :warning)
   false
-}
-
-pub fn backup() -> Text { json.encode(without_leftovers()) }
-
-fn change_review(change: fn(edit Review)) {
-  var next = current()
-  change(edit next.decided)
-  commit(next)
-}
-
-fn change_inbox(change: fn(edit Inbox)) -> ignorable Bool {
-  var next = current()
-  next.received.edit_value(change)
-  next.received.edit_value(it => forget_unused(edit it, edit next.decided))
-  commit(next)
-}
-
-// Unlike `change_inbox`, this forgets no labels, even those that are waiting for their letters.
-fn change_respondents(ids: [Int], change: fn(edit Inbox)) -> Bool {
-  seen = @received
-  var next = current()
-  if ids.any(id => next.received.letters.get(id) != seen.letters.get(id)) {
-    toasts.show("That wasn't done, since another tab has changed those letters.", kind: :warning)
-    return false
-  }
-
-  next.received.edit_value(change)
-  commit(next)
-}
-
-// Work that an earlier build saved may have set apart wording whose letters have gone.
-fn without_leftovers() -> Version {
-  var version = current()
-  used = @letters.passages()
-  version.received.edit_value(it => it.keep_apart_only(used))
-  version
 }

@@ -67,9 +67,11 @@ pub fn current() -> Version {
   Version { received: @received, decided: @decided }
 }
 
-// Makes this the next version, as one step for Undo. Returns false if that's refused.
-pub fn commit(next: Version) -> ignorable Bool {
+// Changes the latest version, as one step for Undo. Returns false if that's refused.
+pub fn commit(change: fn(edit Version)) -> ignorable Bool {
   before = current()
+  var next = copy before
+  change(edit next)
   if next == before { return true }
   if not save(next) { return false }
   @history.record(before)

@@ -128,8 +128,15 @@ fn words_before_seam(whole: Str, shared: Str) -> WordCount? {
   if rest.ends_with(" ") { word_count(rest[..rest.size - 1]) } else { none }
 }
 
-pub fn split_off(edit received: Inbox, letters: Corpus, decided: Review, shared: Passage) {
+// Returns the passages that were split or left whole.
+pub fn split_off(
+  edit received: Inbox,
+  letters: Corpus,
+  decided: Review,
+  shared: Passage,
+) -> ignorable List<Candidate> {
   spec found = candidates_for(shared, old received, letters, decided)
+  claim result == found
   claim identical(received.letters, old received.letters)
   claim identical(received.apart, old received.apart)
   claim identical(received.marks, old received.marks)
@@ -148,9 +155,12 @@ pub fn split_off(edit received: Inbox, letters: Corpus, decided: Review, shared:
     }
   }
 
-  for candidate in candidates_for(shared, received, letters, decided) {
+  candidates = candidates_for(shared, received, letters, decided)
+  for candidate in candidates {
     if candidate.obstacle is none { received.set_split(candidate.words, :after(candidate.count)) }
   }
+
+  candidates
 }
 
 // The pieces' labels, marks and splits are left for `forget_unused`. That would keep their being
