@@ -23,6 +23,16 @@ pub fn narrow(edit received: Inbox, wording: Str, letter_id: Int?) {
     it.wording == wording and (letter_id is none or letter_id == it.only_in)
   })
 
+  prove every id, letter in before.letters {
+    every passage: Passage {
+      if letter_has(before, id, letter, passage)
+          and passage.wording == wording
+          and (letter_id else id) == id {
+        covered.has(passage)
+      }
+    }
+  }
+
   for done, passage in covered {
     invariant identical(received.letters, before.letters)
       and identical(received.splits, before.splits)

@@ -27,7 +27,10 @@ pub data Cut {
 
 pub fn cut_cells(cells: [Text]) -> List<Cut> {
   // The end of a cell always ends a sentence.
-  claim result.map(it => it.text) == cells.flat_map(cell => cut(cell).map(it => it.text))
+  claim result.map(it => it.text) == cells.flat_map(cell => {
+    sentences_of(words_by_line(tidied(cell))).map(it => it.words.join(" "))
+  })
+
   claim if cells is [only] { result == cut(only) }
 
   var cuts = List<Cut>()
