@@ -26,6 +26,7 @@ pub live campaigns = campaigns_of(@letters)
 live originals = originals_of(@shared)
 pub live statuses = statuses_of(@letters, @decided)
 pub live read_count = @statuses.count((_, status) => status == :read)
+
 pub fn is_read(id: Int) -> Bool { @statuses.get(id) == :read }
 
 // Returns the shared sentence that a writer changed to make this one their own.
@@ -81,6 +82,7 @@ fn change_inbox(change: fn(edit Inbox)) -> ignorable Bool {
   saving.commit(next => next.received.edit_value(change))
 }
 
+// An older save's leftovers go first, or they would set a new letter's copy apart.
 pub fn add_letters(added: [Letter]) -> Bool {
   change_inbox(it => {
     drop_leftovers(edit it)

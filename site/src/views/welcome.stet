@@ -1,6 +1,5 @@
 // The first screen, which shows until there are letters.
 import widgets/toasts
-import ../desk
 import ../rules/corpus { Corpus }
 import ../sample/sample { sample_inbox, sample_review }
 import ../saving
